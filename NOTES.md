@@ -1,0 +1,19 @@
+# Notes
+
+## Open questions about the spec
+- **Is "expected gain" about the next wait alone?** We take it to include what the run can still gain
+  afterward, less the cost of that. Otherwise a run would never cross a plateau to reach a payoff.
+- **When is a run explored?** The spec only says that exploration is marked. By default we explore
+  where missing evidence could change the answer. The caller can turn that off, or explore a whole
+  run.
+- **What is a step?** The caller decides: an iteration, a batch, or a slice of time. The package
+  never reads a clock.
+
+## Rules that must always hold
+1. My run is never told to continue past its deadline, even to explore.
+2. My next check is always a whole number of steps ahead, and at least one.
+3. Unless the advice is marked as exploration, I'm told to continue only when the expected gain is
+   more than the cost.
+4. A run that I stopped never counts as evidence that improvement had ended.
+5. I'm not told that continuing isn't worth it when the evidence shows a wait that would pay.
+6. A report or a saved profile that's refused changes nothing that was learned.
