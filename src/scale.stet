@@ -1,0 +1,39 @@
+// Sorts the qualities that a computation reports into a few levels.
+
+// A level's number, from 0.
+pub type Level = Size
+
+// Level 0 is everything below the first boundary, and each boundary is the lowest quality of the
+// next level. A higher level needn't be a better one, since the stakes say what each is worth.
+pub type Scale { pub readonly boundaries: List<F64> }
+
+pub type QualityError = not_a_number | boundary_out_of_order(Int)
+
+QualityError is Shown {
+  fn text(self) -> Text {
+    match self {
+      :not_a_number => "a quality or a boundary is NaN"
+      :boundary_out_of_order(at) => "boundary {at} isn't above the one before it"
+    }
+  }
+}
+
+pub fn Scale.new(boundaries: [F64]) -> Scale fails QualityError {
+  for at, boundary in boundaries {
+    if boundary.is_nan() { fail :not_a_number }
+    if at > 0 and boundary <= boundaries[at - 1] { fail :boundary_out_of_order(at) }
+  }
+
+  Scale { boundaries }
+}
+
+pub fn Scale.level_count(self) -> Int { @boundaries.size + 1 }
+
+// An infinite quality is accepted, as the length of a route that hasn't been found yet would be.
+pub fn Scale.level_of(self, quality: F64) -> Level fails QualityError {
+  claim fails == quality.is_nan()
+  claim if succeeds { result < @level_count() }
+
+  if quality.is_nan() { fail :not_a_number }
+  @boundaries.count(boundary => boundary <= quality)
+}
