@@ -1,0 +1,12 @@
+import ./profile { Checkpoint, Profile }
+import ./scale { Scale }
+
+// A profile in which the qualities 0, 1, 2 and so on are also the levels.
+pub fn blank_profile(levels: Size) -> Profile {
+  Profile.new(Scale.new(List.filled_by(levels - 1, at => F64(at + 1))))
+}
+
+// A run that was looked at on every step, from step 0.
+pub fn every_step(levels: [Int]) -> List<Checkpoint> {
+  List.filled_by(levels.size, step => Checkpoint { step, quality: F64(levels[step]) })
+}

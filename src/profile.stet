@@ -1,0 +1,66 @@
+// What's been learned about a computation: how its runs moved between quality levels.
+
+import ./scale { Level, QualityError, Scale }
+
+// The quality that a run had after some number of steps.
+pub data Checkpoint { step: Size, quality: F64 }
+
+pub data Position { step: Size, level: Level }
+
+// This many runs were next looked at `steps` later, and were then at `level`.
+pub data Move { steps: Size, level: Level, runs: Int } where steps >= 1 and runs >= 1
+
+// Moves are kept by the step that they start from, since a run that's still at a level late is
+// seldom as promising as one that got there early.
+pub type Profile { pub readonly scale: Scale, moves: Map<Position, List<Move>> }
+
+pub data OutOfOrder { step: Size, previous: Size }
+
+OutOfOrder is Shown {
+  fn text(self) -> Text {
+    "step {@step} isn't after the previous checkpoint, at step {@previous}"
+  }
+}
+
+pub fn Profile.new(take scale: Scale) -> Profile { Profile { scale, moves: Map() } }
+
+// Everything that runs were seen to do next from this step and level. It's empty if none went on.
+pub fn Profile.moves_from(self, step: Size, level: Level) -> [Move] {
+  @moves.get(Position { step, level }) else []
+}
+
+// Learns from one run, however it ended. Nobody saw what would have followed its last checkpoint,
+// so nothing is recorded from there.
+//
+// Only neighboring checkpoints make a move. Pairing distant ones would be biased, since the runs
+// that lasted long enough to have such a pair are those that weren't good enough to stop.
+pub fn Profile.learn(edit self, checkpoints: [Checkpoint]) fails OutOfOrder | QualityError {
+  path = positions(@scale, checkpoints)
+  for at in 1..path.size {
+    start = path[at - 1]
+    end = path[at]
+    add_run(edit @moves.get_or_insert(start, []), end.step - start.step, end.level)
+  }
+}
+
+fn positions(scale: Scale, checkpoints: [Checkpoint]) -> List<Position> {
+  var path = List<Position>()
+  for checkpoint in checkpoints {
+    if path.last() is some(previous) and checkpoint.step <= previous.step {
+      fail OutOfOrder { step: checkpoint.step, previous: previous.step }
+    }
+
+    path.push(Position { step: checkpoint.step, level: scale.level_of(checkpoint.quality) })
+  }
+
+  path
+}
+
+fn add_run(edit moves: List<Move>, steps: Size, level: Level) {
+  require steps >= 1
+
+  match moves.find_where(move => move.steps == steps and move.level == level) {
+    some(at) => moves[at] = Move { steps, level, runs: moves[at].runs + 1 }
+    none => moves.push(Move { steps, level, runs: 1 })
+  }
+}
