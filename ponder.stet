@@ -5,6 +5,7 @@ pub module
 
 import ./src/profile
 import ./src/scale
+import ./src/stakes
 
 pub type Scale = scale.Scale
 pub type Level = scale.Level
@@ -14,3 +15,10 @@ pub type Profile = profile.Profile
 pub type Checkpoint = profile.Checkpoint
 pub type Move = profile.Move
 pub type OutOfOrder = profile.OutOfOrder
+
+pub type Stakes = stakes.Stakes
+pub type Delay = stakes.Delay
+pub type Amount = stakes.Amount
+pub type Worth = stakes.Worth
+pub type Cost = stakes.Cost
+pub type StakesError = stakes.StakesError

@@ -1,0 +1,50 @@
+// What quality is worth, and what waiting costs.
+
+// A quantity in whatever unit the caller measures worth and cost in, to six decimal places.
+pub type Amount = Decimal(6)
+
+// The limits leave room for the difference between any two worths to be an Amount.
+pub type Worth = Amount where -1_000_000_000_000 <= it <= 1_000_000_000_000
+pub type Cost = Amount where it >= 0
+
+// What a step of delay costs: the same for each, or a cost for each step up to the deadline.
+pub type Delay = per_step(Cost) | by_step(List<Cost>)
+
+pub data Stakes {
+  // What it's worth to stop at each level, starting with level 0.
+  worth: List<Worth>,
+  delay: Delay,
+  // The last step that a run may reach.
+  deadline: Size,
+  // What it costs to pause and measure the quality. The more it costs, the longer the waits.
+  check_cost: Cost = 0,
+}
+
+pub type StakesError = worth_count(given: Int, levels: Int) | delay_count(given: Int, steps: Int)
+
+StakesError is Shown {
+  fn text(self) -> Text {
+    match self {
+      :worth_count(given, levels) => "each of {levels} levels needs a worth, but there are {given}"
+      :delay_count(given, steps) => "each of {steps} steps needs a cost, but there are {given}"
+    }
+  }
+}
+
+// Returns why these stakes can't be used with this many levels, or none if they can.
+internal fn Stakes.misfit(self, levels: Int) -> StakesError? {
+  if @worth.size != levels { return :worth_count(@worth.size, levels) }
+  if @delay is :by_step(costs) and costs.size != @deadline {
+    return :delay_count(costs.size, @deadline)
+  }
+
+  none
+}
+
+// The cost of the delay from this step to the next.
+internal fn Stakes.step_cost(self, step: Int) -> Cost {
+  match @delay {
+    :per_step(cost) => cost
+    :by_step(costs) => costs[step]
+  }
+}

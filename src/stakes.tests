@@ -1,0 +1,13 @@
+test "there has to be a worth for each level" {
+  stakes = Stakes { worth: [0, 2.5], delay: :per_step(0.25), deadline: 3 }
+  expect stakes.misfit(2) is none
+  expect stakes.misfit(3) == :worth_count(2, 3)
+  expect stakes.step_cost(each(0..3)) == 0.25
+}
+
+test "costs by step have to end at the deadline" {
+  stakes = Stakes { worth: [0], delay: :by_step([1, 0, 7]), deadline: 3 }
+  expect stakes.misfit(1) is none and stakes.step_cost(2) == 7
+  deadline = each(2, 4)
+  expect Stakes { ..stakes, deadline }.misfit(1) == :delay_count(3, deadline)
+}
