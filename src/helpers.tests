@@ -10,3 +10,9 @@ pub fn blank_profile(levels: Size) -> Profile {
 pub fn every_step(levels: [Int]) -> List<Checkpoint> {
   List.filled_by(levels.size, step => Checkpoint { step, quality: F64(levels[step]) })
 }
+
+pub fn profile_of(levels: Size, runs: [List<Checkpoint>]) -> Profile {
+  var profile = blank_profile(levels)
+  for run in runs { profile.learn(run) }
+  profile
+}

@@ -1,0 +1,126 @@
+import random
+
+import ./helpers { every_step, profile_of }
+import ./profile { Checkpoint }
+
+test "a run continues only if the gain is more than the cost" {
+  profile = profile_of(2, [every_step([0, 0]), every_step([0, 1])])
+  stakes = Stakes { worth: [0, 10], delay: :per_step(4), deadline: 1, check_cost: 0.999999 }
+  expect best_waits(profile, stakes, :cautious)[0]
+    == [Wait { steps: 1, gain: 5, cost: 4.999999 }, none]
+  expect best_waits(profile, Stakes { ..stakes, check_cost: 1 }, :cautious)[0] == [none, none]
+}
+
+test "a run crosses a plateau, unless the payoff is after the deadline" {
+  profile = profile_of(2, [every_step([0, 0, 0, 0, 1])])
+  stakes = Stakes { worth: [0, 10], delay: :per_step(1), deadline: 4 }
+  expect best_waits(profile, stakes, :cautious)[0][0] == Wait { steps: 1, gain: 7, cost: 1 }
+  expect best_waits(profile, Stakes { ..stakes, deadline: 3 }, :cautious)[0][0] is none
+}
+
+test "costly checks make for longer waits" {
+  profile = profile_of(2, [every_step([0, 1, 1, 1, 1]), every_step([0, 0, 0, 0, 1])])
+  stakes = Stakes { worth: [0, 100], delay: :per_step(1), deadline: 4, check_cost: 2.9 }
+  expect best_waits(profile, stakes, :cautious)[0][0]?.steps == 1
+  expect best_waits(profile, Stakes { ..stakes, check_cost: 3.1 }, :cautious)[0][0]?.steps == 4
+}
+
+test "a run stops where delay becomes costly" {
+  profile = profile_of(4, [every_step([0, 1, 2, 3])])
+  stakes = Stakes { worth: [0, 10, 20, 30], delay: :by_step([1, 1, 11]), deadline: 3 }
+  waits = best_waits(profile, stakes, :cautious)
+  expect waits[1][1] is not none and waits[2][2] is none
+}
+
+test "a run stops before its quality falls" {
+  profile = profile_of(3, [every_step([0, 2, 1])])
+  waits =
+    best_waits(profile, Stakes { worth: [0, 5, 9], delay: :per_step(0), deadline: 2 }, :cautious)
+  expect waits[0][0] == Wait { steps: 1, gain: 9, cost: 0 } and waits[1][2] is none
+}
+
+test "the largest amounts don't overflow" {
+  profile = profile_of(2, [every_step([0, 0, 1])])
+  worth: List<Worth> = [-1_000_000_000_000, 1_000_000_000_000]
+  free = Stakes { worth, delay: :per_step(0), deadline: 3 }
+  expect best_waits(profile, free, :cautious)[0][0]?.gain == 2_000_000_000_000
+  ruinous = Stakes { ..free, delay: :per_step(9_000_000_000_000), check_cost: 9_000_000_000_000 }
+  expect best_waits(profile, ruinous, :cautious)[0][0] is none
+}
+
+// A slow model, in floats, that reads the runs themselves and tries every wait from the top down.
+data Model { runs: List<List<Checkpoint>>, worth: List<F64>, delay: List<F64>, check: F64 }
+
+fn Model.value(self, step: Int, level: Int) -> F64 {
+  var best = @worth[level]
+  for look in step + 1..=@delay.size { best = max(best, @value_of_waiting(step, level, look)) }
+  best
+}
+
+fn Model.value_of_waiting(self, step: Int, level: Int, look: Int) -> F64 {
+  values = List.filled_by(@worth.size, each => @value(look, each))
+  @mean(step, level, look, values) - @delay[step..look].sum() - @check
+}
+
+fn Model.mean(self, step: Int, level: Int, look: Int, values: [F64]) -> F64 {
+  if step == look { return values[level] }
+  var outcomes = List<F64>()
+  for run in @runs {
+    at = run.find(Checkpoint { step, quality: F64(level) }) else continue
+    next = run.get(at + 1) else continue
+    if next.step <= look {
+      outcomes.push(@mean(next.step, next.quality.to_int_clamped(0, 2), look, values))
+    }
+  }
+
+  if outcomes.is_empty() {
+    @mean(step + 1, level, look, values)
+  } else {
+    outcomes.sum() / F64(outcomes.size)
+  }
+}
+
+fn random_run(edit rng: random.Rng) -> List<Checkpoint> {
+  var run = List<Checkpoint>(), step: Size = 0
+  for _ in 0..rng.below(7) {
+    run.push(Checkpoint { step, quality: F64(rng.below(3)) })
+    step += if rng.chance(0.7) { 1 } else { 2 + rng.below(2) }
+  }
+
+  run
+}
+
+test "the table agrees with a model that tries every wait" (seed: u32) {
+  var rng = random.new(seed), runs = List<List<Checkpoint>>()
+  for _ in 0..rng.below(12) { runs.push(random_run(edit rng)) }
+  deadline = rng.below(5)
+  worth: List<Worth> = List.filled_by(3, _ => Worth(rng.below(60) - 20))
+  delay = List.filled_by(deadline, _ => rng.below(4))
+  check = rng.below(4)
+
+  stakes = Stakes {
+    worth,
+    delay: :by_step(delay.map(cost => Amount(cost))),
+    deadline,
+    check_cost: Amount(check),
+  }
+
+  waits = best_waits(profile_of(3, runs), stakes, :cautious)
+  model = Model {
+    runs,
+    worth: worth.map(each => F64(each)),
+    delay: delay.map(cost => F64(cost)),
+    check: F64(check),
+  }
+
+  // The table may round down by a millionth at each step, and never rounds up.
+  for step in 0..=deadline {
+    for level in 0..3 {
+      found = F64(value(worth[level], waits[step][level]))
+      expect -1e-9 <= model.value(step, level) - found <= 4e-6
+      if waits[step][level] is some(wait) {
+        expect -1e-9 <= model.value_of_waiting(step, level, step + wait.steps) - found <= 4e-6
+      }
+    }
+  }
+}
