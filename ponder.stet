@@ -3,6 +3,8 @@
 
 pub module
 
+import ./src/backward
+import ./src/plan
 import ./src/profile
 import ./src/scale
 import ./src/stakes
@@ -22,3 +24,9 @@ pub type Amount = stakes.Amount
 pub type Worth = stakes.Worth
 pub type Cost = stakes.Cost
 pub type StakesError = stakes.StakesError
+
+pub type Plan = plan.Plan
+pub type MinRuns = plan.MinRuns
+pub type Advice = plan.Advice
+pub type Reason = plan.Reason
+pub type Wait = backward.Wait

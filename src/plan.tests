@@ -1,0 +1,67 @@
+import ./stakes { Amount, Worth }
+import ./helpers { blank_profile, every_step, profile_of }
+
+fn stakes_until(deadline: Size) -> Stakes {
+  Stakes { worth: [0, 1, 100], delay: :per_step(2), deadline }
+}
+
+test "advice says how long to wait, and why" {
+  plan = Plan.new(profile_of(3, [every_step([0, 1, 2])]), stakes_until(2))
+  expect plan.advise(0, 0.5) == :keep_going(Wait { steps: 1, gain: 98, cost: 2 })
+  expect plan.advise(0, 0.5).wait() == 1
+  expect plan.advise(1, 2.0) == :stop(:not_worth_it)
+  expect plan.advise(1, 2.0).wait() is none
+}
+
+test "a run stops at its deadline, and however late it reports" {
+  plan = Plan.new(profile_of(3, [every_step([0, 0, 0, 2])]), stakes_until(2))
+  expect plan.advise(each(2, 3, 1 << 56), 0.0) == :stop(:deadline)
+  expect Plan.new(blank_profile(3), stakes_until(0)).advise(0, 0.0) == :stop(:deadline)
+}
+
+test "runs that were cut short don't show that waiting is useless" {
+  cut_short = profile_of(3, List.filled(1000, every_step([0, 1, 1])))
+  expect Plan.new(cut_short, stakes_until(4)).advise(each(0..4), 1.0) == :stop(:too_little_evidence)
+  expect Plan.new(cut_short, stakes_until(4)).advise(0, 0.0) == :stop(:too_little_evidence)
+}
+
+test "enough runs that went on without improving do show it" {
+  profile = profile_of(3, List.filled(10, every_step([0, 1, 1, 1, 1])))
+  expect Plan.new(profile, stakes_until(4)).advise(0, 0.0) == :stop(:not_worth_it)
+  expect Plan.new(profile, stakes_until(4), min_runs: 11).advise(0, 0.0)
+    == :stop(:too_little_evidence)
+}
+
+test "one run that went on outweighs any number that were stopped" {
+  runs = List.filled(1000, every_step([0, 1])) + [every_step([0, 1, 2])]
+  plan = Plan.new(profile_of(3, runs), stakes_until(4))
+  expect plan.advise(1, 1.0) == :keep_going(Wait { steps: 1, gain: 99, cost: 2 })
+}
+
+type Digit = Int where 0 <= it <= 9
+type Course = List<Digit> where 1 <= it.size <= 8
+
+test "wherever runs are stopped, a wait that really pays is never ruled out" (
+  course: Course,
+  stops: List<Digit>,
+  cost: Digit,
+) {
+  // Every run takes the same course, in which a level is worth ten times its number.
+  runs = stops.map(stop => every_step(course.first_items(stop)))
+  worth: List<Worth> = List.filled_by(10, level => Worth(10 * level))
+  stakes = Stakes { worth, delay: :per_step(Amount(cost)), deadline: course.size - 1 }
+  plan = Plan.new(profile_of(10, runs), stakes, min_runs: 1)
+  for step, level in course {
+    for later in step + 1..course.size {
+      if 10 * (course[later] - level) > cost * (later - step) {
+        expect plan.advise(step, F64(level)) != :stop(:not_worth_it)
+      }
+    }
+  }
+}
+
+test "stakes that don't fit the scale, and NaN, are refused" {
+  expect Plan.new(blank_profile(2), stakes_until(1)) fails :worth_count(3, 2)
+  expect Plan.new(blank_profile(3), stakes_until(1))
+    .advise(0, 0.0 / 0.0) fails QualityError.not_a_number
+}
