@@ -29,4 +29,5 @@ pub type Plan = plan.Plan
 pub type MinRuns = plan.MinRuns
 pub type Advice = plan.Advice
 pub type Reason = plan.Reason
+pub type Exploration = plan.Exploration
 pub type Wait = backward.Wait

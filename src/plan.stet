@@ -5,7 +5,11 @@ import ./profile { Profile }
 import ./scale { QualityError, Scale }
 import ./stakes { Stakes, StakesError }
 
-pub type Advice = stop(Reason) | keep_going(Wait)
+pub type Advice =
+  | stop(Reason)
+  | keep_going(Wait)
+  // Work for one more step in order to learn, whether or not that pays for this run.
+  | explore
 
 pub type Reason =
   | deadline
@@ -19,8 +23,17 @@ pub fn Advice.wait(self) -> Size? {
   match self {
     :stop(_) => none
     :keep_going(wait) => wait.steps
+    :explore => 1
   }
 }
+
+pub type Exploration =
+  // Only continue when that's expected to pay.
+  | off
+  // Also explore where more evidence could change the answer.
+  | where_unsure
+  // Look at every step up to the deadline, as for training.
+  | throughout
 
 pub type MinRuns = Int where it >= 1
 
@@ -31,6 +44,8 @@ pub type Plan {
   waits: Waits,
   // The waits that would pay if all went well wherever the evidence is thin.
   hopes: Waits,
+  // Whether too few runs have taken a single step from each step and level.
+  thin: List<List<Bool>>,
 }
 
 // The evidence at a step and level is thin until `min_runs` runs have gone on from there.
@@ -41,13 +56,37 @@ pub fn Plan.new(profile: Profile, take stakes: Stakes, min_runs: MinRuns = 10) -
   best = stakes.worth.max() else panic("a scale has at least one level")
   waits = best_waits(profile, stakes, :cautious)
   hopes = best_waits(profile, stakes, :hopeful(min_runs, best))
-  Plan { scale: profile.scale, stakes, waits, hopes }
+  thin = List.filled_by(stakes.deadline + 1, step => {
+    List.filled_by(stakes.worth.size, level => single_steps(profile, step, level) < min_runs)
+  })
+
+  Plan { scale: profile.scale, stakes, waits, hopes, thin }
+}
+
+fn single_steps(profile: Profile, step: Size, level: Size) -> Int {
+  profile.moves_from(step, level).sum(move => if move.steps == 1 { move.runs } else { 0 })
 }
 
 // Says what a run should do, if it has this quality after this many steps.
-pub fn Plan.advise(self, step: Size, quality: F64) -> Advice fails QualityError {
+pub fn Plan.advise(self, step: Size, quality: F64, exploration: Exploration) -> Advice
+    fails QualityError {
   level = @scale.level_of(quality)
   if step >= @stakes.deadline { return :stop(:deadline) }
+  if @should_explore(step, level, exploration) { return :explore }
   if @waits[step][level] is some(wait) { return :keep_going(wait) }
   :stop(if @hopes[step][level] is none { :not_worth_it } else { :too_little_evidence })
+}
+
+fn Plan.should_explore(self, step: Size, level: Size, exploration: Exploration) -> Bool {
+  match exploration {
+    :off => false
+    :where_unsure => @is_unsure(step, level)
+    :throughout => true
+  }
+}
+
+// A wait that rests on thin evidence is explored too. Otherwise the first lucky run would set a
+// long wait, and no later one would see what happens inside it.
+fn Plan.is_unsure(self, step: Size, level: Size) -> Bool {
+  @hopes[step][level] is not none and (@waits[step][level] is none or @thin[step][level])
 }

@@ -7,35 +7,36 @@ fn stakes_until(deadline: Size) -> Stakes {
 
 test "advice says how long to wait, and why" {
   plan = Plan.new(profile_of(3, [every_step([0, 1, 2])]), stakes_until(2))
-  expect plan.advise(0, 0.5) == :keep_going(Wait { steps: 1, gain: 98, cost: 2 })
-  expect plan.advise(0, 0.5).wait() == 1
-  expect plan.advise(1, 2.0) == :stop(:not_worth_it)
-  expect plan.advise(1, 2.0).wait() is none
+  expect plan.advise(0, 0.5, :off) == :keep_going(Wait { steps: 1, gain: 98, cost: 2 })
+  expect plan.advise(0, 0.5, :off).wait() == 1
+  expect plan.advise(1, 2.0, :off) == :stop(:not_worth_it)
+  expect plan.advise(1, 2.0, :off).wait() is none
 }
 
 test "a run stops at its deadline, and however late it reports" {
   plan = Plan.new(profile_of(3, [every_step([0, 0, 0, 2])]), stakes_until(2))
-  expect plan.advise(each(2, 3, 1 << 56), 0.0) == :stop(:deadline)
-  expect Plan.new(blank_profile(3), stakes_until(0)).advise(0, 0.0) == :stop(:deadline)
+  expect plan.advise(each(2, 3, 1 << 56), 0.0, each(Exploration.all)) == :stop(:deadline)
+  expect Plan.new(blank_profile(3), stakes_until(0)).advise(0, 0.0, :off) == :stop(:deadline)
 }
 
 test "runs that were cut short don't show that waiting is useless" {
   cut_short = profile_of(3, List.filled(1000, every_step([0, 1, 1])))
-  expect Plan.new(cut_short, stakes_until(4)).advise(each(0..4), 1.0) == :stop(:too_little_evidence)
-  expect Plan.new(cut_short, stakes_until(4)).advise(0, 0.0) == :stop(:too_little_evidence)
+  expect Plan.new(cut_short, stakes_until(4)).advise(each(0..4), 1.0, :off)
+    == :stop(:too_little_evidence)
+  expect Plan.new(cut_short, stakes_until(4)).advise(0, 0.0, :off) == :stop(:too_little_evidence)
 }
 
 test "enough runs that went on without improving do show it" {
   profile = profile_of(3, List.filled(10, every_step([0, 1, 1, 1, 1])))
-  expect Plan.new(profile, stakes_until(4)).advise(0, 0.0) == :stop(:not_worth_it)
-  expect Plan.new(profile, stakes_until(4), min_runs: 11).advise(0, 0.0)
+  expect Plan.new(profile, stakes_until(4)).advise(0, 0.0, :off) == :stop(:not_worth_it)
+  expect Plan.new(profile, stakes_until(4), min_runs: 11).advise(0, 0.0, :off)
     == :stop(:too_little_evidence)
 }
 
 test "one run that went on outweighs any number that were stopped" {
   runs = List.filled(1000, every_step([0, 1])) + [every_step([0, 1, 2])]
   plan = Plan.new(profile_of(3, runs), stakes_until(4))
-  expect plan.advise(1, 1.0) == :keep_going(Wait { steps: 1, gain: 99, cost: 2 })
+  expect plan.advise(1, 1.0, :off) == :keep_going(Wait { steps: 1, gain: 99, cost: 2 })
 }
 
 type Digit = Int where 0 <= it <= 9
@@ -54,7 +55,7 @@ test "wherever runs are stopped, a wait that really pays is never ruled out" (
   for step, level in course {
     for later in step + 1..course.size {
       if 10 * (course[later] - level) > cost * (later - step) {
-        expect plan.advise(step, F64(level)) != :stop(:not_worth_it)
+        expect plan.advise(step, F64(level), :off) != :stop(:not_worth_it)
       }
     }
   }
@@ -63,5 +64,27 @@ test "wherever runs are stopped, a wait that really pays is never ruled out" (
 test "stakes that don't fit the scale, and NaN, are refused" {
   expect Plan.new(blank_profile(2), stakes_until(1)) fails :worth_count(3, 2)
   expect Plan.new(blank_profile(3), stakes_until(1))
-    .advise(0, 0.0 / 0.0) fails QualityError.not_a_number
+    .advise(0, 0.0 / 0.0, :off) fails QualityError.not_a_number
+}
+
+test "with nothing learned, a run explores if it may, and if it has something to gain" {
+  plan = Plan.new(blank_profile(3), stakes_until(4))
+  expect plan.advise(0, 0.0, :off) == :stop(:too_little_evidence)
+  expect plan.advise(0, 0.0, :where_unsure) == :explore
+  expect plan.advise(0, 0.0, :where_unsure).wait() == 1
+  expect plan.advise(0, 2.0, :where_unsure) == :stop(:not_worth_it)
+  expect plan.advise(0, 2.0, :throughout) == :explore
+}
+
+test "a run explores its way to where the evidence runs out" {
+  plan = Plan.new(profile_of(3, List.filled(50, every_step([0, 1, 1]))), stakes_until(4))
+  expect plan.advise(0, 0.0, :where_unsure) == :explore
+}
+
+test "a wait is trusted once enough runs have looked inside it" {
+  stakes = Stakes { ..stakes_until(2), check_cost: 1 }
+  few = Plan.new(profile_of(3, List.filled(9, every_step([0, 1, 2]))), stakes)
+  enough = Plan.new(profile_of(3, List.filled(10, every_step([0, 1, 2]))), stakes)
+  expect few.advise(0, 0.0, :where_unsure) == :explore
+  expect enough.advise(0, 0.0, :where_unsure) == :keep_going(Wait { steps: 2, gain: 100, cost: 5 })
 }
