@@ -6,6 +6,7 @@ pub module
 import ./src/backward
 import ./src/plan
 import ./src/profile
+import ./src/run
 import ./src/scale
 import ./src/stakes
 
@@ -31,3 +32,5 @@ pub type Advice = plan.Advice
 pub type Reason = plan.Reason
 pub type Exploration = plan.Exploration
 pub type Wait = backward.Wait
+
+pub type Run = run.Run

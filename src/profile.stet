@@ -1,5 +1,9 @@
 // What's been learned about a computation: how its runs moved between quality levels.
 
+part profile_json
+
+import json { Json }
+
 import ./scale { Level, QualityError, Scale }
 
 // The quality that a run had after some number of steps.
@@ -39,28 +43,28 @@ pub fn Profile.learn(edit self, checkpoints: [Checkpoint]) fails OutOfOrder | Qu
   for at in 1..path.size {
     start = path[at - 1]
     end = path[at]
-    add_run(edit @moves.get_or_insert(start, []), end.step - start.step, end.level)
+    @add(start, Move { steps: end.step - start.step, level: end.level, runs: 1 })
   }
 }
 
 fn positions(scale: Scale, checkpoints: [Checkpoint]) -> List<Position> {
   var path = List<Position>()
   for checkpoint in checkpoints {
-    if path.last() is some(previous) and checkpoint.step <= previous.step {
-      fail OutOfOrder { step: checkpoint.step, previous: previous.step }
-    }
-
+    check_order(path.last()?.step, checkpoint.step)
     path.push(Position { step: checkpoint.step, level: scale.level_of(checkpoint.quality) })
   }
 
   path
 }
 
-fn add_run(edit moves: List<Move>, steps: Size, level: Level) {
-  require steps >= 1
+internal fn check_order(last_step: Size?, step: Size) fails OutOfOrder {
+  if last_step is some(previous) and step <= previous { fail OutOfOrder { step, previous } }
+}
 
-  match moves.find_where(move => move.steps == steps and move.level == level) {
-    some(at) => moves[at] = Move { steps, level, runs: moves[at].runs + 1 }
-    none => moves.push(Move { steps, level, runs: 1 })
+fn Profile.add(edit self, start: Position, seen: Move) {
+  edit moves = @moves.get_or_insert(start, [])
+  match moves.find_where(move => move.steps == seen.steps and move.level == seen.level) {
+    some(at) => moves[at] = Move { ..seen, runs: moves[at].runs + seen.runs }
+    none => moves.push(seen)
   }
 }

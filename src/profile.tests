@@ -1,4 +1,6 @@
-import ./helpers { blank_profile, every_step }
+import json
+
+import ./helpers { blank_profile, every_step, profile_of }
 
 test "runs that made the same move are counted together" {
   var profile = blank_profile(3)
@@ -42,4 +44,42 @@ test "a run with a bad checkpoint is refused whole" {
     good + [Checkpoint { step: 3, quality: 0.0 / 0.0 }]
   ) fails QualityError.not_a_number
   expect profile == blank_profile(3)
+}
+
+const saved = `{"boundaries":[1,2],"moves":[{"step":0,"from":0,"steps":1,"to":2,"runs":2}]}`
+
+test "a profile is saved as its boundaries and its moves" {
+  profile = profile_of(3, [every_step([0, 2]), every_step([0, 2])])
+  expect json.encode(profile) == saved
+  expect json.decode<Profile>(saved) == profile
+}
+
+test "any profile reads back as it was" (runs: List<List<(u8, u8)>>) {
+  var profile = Profile.new(Scale.new([0.1, 1.0 / 3.0, 2.0, 1e300, F64.infinity()]))
+  for run in runs {
+    var checkpoints = List<Checkpoint>(), step: Size = 0
+    for (pause, quality) in run {
+      checkpoints.push(Checkpoint { step, quality: F64(quality) / 4.0 })
+      step += 1 + Int(pause)
+    }
+
+    profile.learn(checkpoints)
+  }
+
+  expect json.decode<Profile>(json.encode(profile)) == profile
+}
+
+test "a saved profile that makes no sense is refused" {
+  (good, bad) = each(
+    ("[1,2]", "[2,1]"),
+    (`"step":0`, `"step":-1`),
+    (`"from":0`, `"from":3`),
+    (`"to":2`, `"to":3`),
+    (`"steps":1`, `"steps":0`),
+    (`"runs":2`, `"runs":0`),
+    (`"runs":2`, `"runs":9223372036854775807`),
+    (`"runs":2`, `"runs":72057594037927936},{"step":0,"from":0,"steps":1,"to":1,"runs":1`),
+  )
+
+  expect json.decode<Profile>(saved.replace(good, bad)) fails json.Error { .. }
 }

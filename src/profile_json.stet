@@ -1,0 +1,45 @@
+// Saves a profile as JSON, so that what's learned outlives the program.
+
+part of profile
+
+pub data SavedProfile { boundaries: List<F64>, moves: List<SavedMove> }
+pub data SavedMove { step: Size, from: Level, steps: Size, to: Level, runs: Size }
+
+pub SavedProfile is Json { is_saved = true }
+
+pub Profile is StandIn {
+  fn stand_in(self) -> SavedProfile {
+    var moves = List<SavedMove>()
+    for start, seen in @moves {
+      for move in seen {
+        moves.push(SavedMove {
+          step: start.step,
+          from: start.level,
+          steps: move.steps,
+          to: move.level,
+          runs: move.runs,
+        })
+      }
+    }
+
+    SavedProfile { boundaries: @scale.boundaries, moves }
+  }
+
+  rejection = "must have rising boundaries, and moves of 1 step or more between its levels, each made by 1 run or more and by at most 2^56 in all"
+
+  fn from_stand_in(take saved: SavedProfile) -> Profile? {
+    var profile = Profile.new(Scale.new(saved.boundaries) catch _ { return none })
+
+    // No real profile has more runs than a Size holds, and more could overflow a forecast.
+    var total: Size = 0
+    for move in saved.moves {
+      total = try Size.of(total + move.runs)
+      if move.steps < 1 or move.runs < 1 { return none }
+      if max(move.from, move.to) >= profile.scale.level_count() { return none }
+      start = Position { step: move.step, level: move.from }
+      profile.add(start, Move { steps: move.steps, level: move.to, runs: move.runs })
+    }
+
+    profile
+  }
+}

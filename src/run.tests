@@ -1,0 +1,94 @@
+import random
+
+import ./helpers { blank_profile, every_step, profile_of }
+import ./profile { Profile }
+import ./stakes { Stakes }
+
+const six_steps = Stakes { worth: [0, 10, 100], delay: :per_step(1), deadline: 6, check_cost: 2 }
+
+// Does as it's told, on a computation that has these levels at each step.
+fn follow(edit run: Run, course: [Int]) {
+  while run.next_check is some(step) { _ = run.report(step, F64(course[step])) }
+}
+
+test "an exploring run is recorded up to its deadline" {
+  plan = Plan.new(blank_profile(3), six_steps)
+  var run = Run.new(plan, :throughout)
+  follow(edit run, [0, 1, 2, 2, 2, 2, 2, 2, 2])
+  expect run.checkpoints == every_step([0, 1, 2, 2, 2, 2, 2])
+}
+
+test "a run that overshoots is advised from where it really is" {
+  plan = Plan.new(profile_of(3, List.filled(10, every_step([0, 0, 0, 1, 1, 2]))), six_steps)
+  var run = Run.new(plan)
+  expect run.report(0, 0.0).wait() == 5 and run.next_check == 5
+  expect run.report(7, 1.0) == :stop(:deadline) and run.next_check is none
+}
+
+test "a report that's refused isn't recorded" {
+  plan = Plan.new(blank_profile(3), six_steps)
+  var run = Run.new(plan)
+  _ = run.report(2, 0.0)
+  expect run.report(each(1, 2), 1.0) fails OutOfOrder { previous: 2, .. }
+  expect run.report(3, 0.0 / 0.0) fails QualityError.not_a_number
+  expect run.finish(0.0 / 0.0) fails QualityError.not_a_number
+  expect run.checkpoints.size == 1 and run.next_check == 3
+}
+
+test "a run that finishes is recorded like one that stayed at that quality" {
+  runs = List.filled(each(0, 10), every_step([0, 0, 0, 1, 1, 2]))
+  plan = Plan.new(profile_of(3, runs), six_steps)
+  exploration = each(Exploration.all)
+  var finished = Run.new(plan, exploration), stayed = Run.new(plan, exploration)
+  _ = finished.report(0, 0.0)
+  finished.finish(1.0)
+  follow(edit stayed, [0, 1, 1, 1, 1, 1, 1])
+  expect finished.checkpoints == stayed.checkpoints
+}
+
+fn learn_by_doing(edit profile: Profile, course: [Int]) -> List<Checkpoint> {
+  plan = Plan.new(profile, six_steps)
+  var run = Run.new(plan)
+  follow(edit run, course)
+  profile.learn(run.checkpoints)
+  run.checkpoints
+}
+
+test "exploration finds a payoff that old runs always stopped short of, and then ends" {
+  var profile = profile_of(3, List.filled(500, every_step([0, 0, 0])))
+  course = [0, 0, 0, 0, 0, 2, 2]
+  for _ in 0..10 { _ = learn_by_doing(edit profile, course) }
+  expect learn_by_doing(edit profile, course).map(checkpoint => checkpoint.step) == [0, 5]
+}
+
+// At each step, these runs have a 30% chance of rising a level.
+fn learned_from_chancy_runs(seed: Int) -> Profile {
+  var rng = random.new(seed), profile = blank_profile(3)
+  for _ in 0..1500 {
+    var course: List<Int> = [0]
+    for step in 0..6 {
+      course.push(min(2, course[step] + if rng.chance(0.3) { 1 } else { 0 }))
+    }
+
+    _ = learn_by_doing(edit profile, course)
+  }
+
+  profile
+}
+
+test "learning from its own stopped runs doesn't skew the chance of improving" {
+  profile = learned_from_chancy_runs(7)
+
+  // One step and level has too few runs to measure this, so they're all added up.
+  var stayed = 0, expected = 0.0
+  for step in 0..6 {
+    for level in 0..2 {
+      for move in profile.moves_from(step, level) {
+        expected += F64(move.runs) * 0.7.powi(move.steps)
+        if move.level == level { stayed += move.runs }
+      }
+    }
+  }
+
+  expect 0.95 <= F64(stayed) / expected <= 1.05
+}
