@@ -48,20 +48,27 @@ pub type Plan {
   thin: List<List<Bool>>,
 }
 
-// The evidence at a step and level is thin until `min_runs` runs have gone on from there.
+// The evidence at a step and level is thin until `min_runs` runs have gone on from there. By
+// default that's 10, and 2 more each time that the profile's runs double, from 32 on.
+//
 // This takes time in proportion to the levels and to the square of the deadline.
-pub fn Plan.new(profile: Profile, take stakes: Stakes, min_runs: MinRuns = 10) -> Plan
+pub fn Plan.new(profile: Profile, take stakes: Stakes, min_runs: MinRuns? = none) -> Plan
     fails StakesError {
   if stakes.misfit(profile.scale.level_count()) is some(problem) { fail problem }
   best = stakes.worth.max() else panic("a scale has at least one level")
+  enough = min_runs else default_min_runs(profile.run_count)
   waits = best_waits(profile, stakes, :cautious)
-  hopes = best_waits(profile, stakes, :hopeful(min_runs, best))
+  hopes = best_waits(profile, stakes, :hopeful(enough, best))
   thin = List.filled_by(stakes.deadline + 1, step => {
-    List.filled_by(stakes.worth.size, level => single_steps(profile, step, level) < min_runs)
+    List.filled_by(stakes.worth.size, level => single_steps(profile, step, level) < enough)
   })
 
   Plan { scale: profile.scale, stakes, waits, hopes, thin }
 }
+
+// With a fixed number, a few unlucky runs could stop all later ones for good. This keeps growing,
+// but slowly, since each step and level has to be explored that many times.
+fn default_min_runs(run_count: Int) -> MinRuns { max(10, 2 * run_count.bit_width()) }
 
 fn single_steps(profile: Profile, step: Size, level: Size) -> Int {
   profile.moves_from(step, level).sum(move => if move.steps == 1 { move.runs } else { 0 })

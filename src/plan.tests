@@ -88,3 +88,11 @@ test "a wait is trusted once enough runs have looked inside it" {
   expect few.advise(0, 0.0, :where_unsure) == :explore
   expect enough.advise(0, 0.0, :where_unsure) == :keep_going(Wait { steps: 2, gain: 100, cost: 5 })
 }
+
+test "a stop is looked at again as runs pile up" {
+  went_on = List.filled(10, every_step([0, 0]))
+  young = profile_of(3, went_on + List.filled(21, every_step([0])))
+  older = profile_of(3, went_on + List.filled(22, every_step([0])))
+  expect Plan.new(young, stakes_until(1)).advise(0, 0.0, :where_unsure) == :stop(:not_worth_it)
+  expect Plan.new(older, stakes_until(1)).advise(0, 0.0, :where_unsure) == :explore
+}

@@ -16,7 +16,12 @@ pub data Move { steps: Size, level: Level, runs: Int } where steps >= 1 and runs
 
 // Moves are kept by the step that they start from, since a run that's still at a level late is
 // seldom as promising as one that got there early.
-pub type Profile { pub readonly scale: Scale, moves: Map<Position, List<Move>> }
+pub type Profile {
+  pub readonly scale: Scale,
+  // How many runs have been learned from, including those that stopped at once.
+  pub readonly run_count: Int = 0,
+  moves: Map<Position, List<Move>>,
+}
 
 pub data OutOfOrder { step: Size, previous: Size }
 
@@ -40,6 +45,7 @@ pub fn Profile.moves_from(self, step: Size, level: Level) -> [Move] {
 // that lasted long enough to have such a pair are those that weren't good enough to stop.
 pub fn Profile.learn(edit self, checkpoints: [Checkpoint]) fails OutOfOrder | QualityError {
   path = positions(@scale, checkpoints)
+  if not path.is_empty() { @run_count += 1 }
   for at in 1..path.size {
     start = path[at - 1]
     end = path[at]

@@ -24,11 +24,11 @@ test "nothing is recorded from where a run stopped" {
   expect profile.moves_from(each(1..5), 1).is_empty()
 }
 
-test "a run with fewer than two checkpoints teaches nothing" {
+test "a run with fewer than two checkpoints makes no move" {
   var profile = blank_profile(3)
   profile.learn([])
   profile.learn(every_step([1]))
-  expect profile == blank_profile(3)
+  expect profile.moves.is_empty() and profile.run_count == 1
 }
 
 test "a run with a bad checkpoint is refused whole" {
@@ -46,7 +46,8 @@ test "a run with a bad checkpoint is refused whole" {
   expect profile == blank_profile(3)
 }
 
-const saved = `{"boundaries":[1,2],"moves":[{"step":0,"from":0,"steps":1,"to":2,"runs":2}]}`
+const saved =
+  `{"boundaries":[1,2],"run_count":2,"moves":[{"step":0,"from":0,"steps":1,"to":2,"runs":2}]}`
 
 test "a profile is saved as its boundaries and its moves" {
   profile = profile_of(3, [every_step([0, 2]), every_step([0, 2])])

@@ -2,7 +2,7 @@
 
 part of profile
 
-pub data SavedProfile { boundaries: List<F64>, moves: List<SavedMove> }
+pub data SavedProfile { boundaries: List<F64>, run_count: Size, moves: List<SavedMove> }
 pub data SavedMove { step: Size, from: Level, steps: Size, to: Level, runs: Size }
 
 pub SavedProfile is Json { is_saved = true }
@@ -22,13 +22,14 @@ pub Profile is StandIn {
       }
     }
 
-    SavedProfile { boundaries: @scale.boundaries, moves }
+    SavedProfile { boundaries: @scale.boundaries, run_count: @run_count, moves }
   }
 
   rejection = "must have rising boundaries, and moves of 1 step or more between its levels, each made by 1 run or more and by at most 2^56 in all"
 
   fn from_stand_in(take saved: SavedProfile) -> Profile? {
     var profile = Profile.new(Scale.new(saved.boundaries) catch _ { return none })
+    profile.run_count = saved.run_count
 
     // No real profile has more runs than a Size holds, and more could overflow a forecast.
     var total: Size = 0

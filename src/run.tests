@@ -57,7 +57,7 @@ fn learn_by_doing(edit profile: Profile, course: [Int]) -> List<Checkpoint> {
 test "exploration finds a payoff that old runs always stopped short of, and then ends" {
   var profile = profile_of(3, List.filled(500, every_step([0, 0, 0])))
   course = [0, 0, 0, 0, 0, 2, 2]
-  for _ in 0..10 { _ = learn_by_doing(edit profile, course) }
+  for _ in 0..20 { _ = learn_by_doing(edit profile, course) }  // A profile this big needs 20.
   expect learn_by_doing(edit profile, course).map(checkpoint => checkpoint.step) == [0, 5]
 }
 
@@ -91,4 +91,10 @@ test "learning from its own stopped runs doesn't skew the chance of improving" {
   }
 
   expect 0.95 <= F64(stayed) / expected <= 1.05
+}
+
+// With this seed, none of the first ten runs that go on from step 5 at level 1 improves.
+test "a few unlucky runs don't stop the rest for good" {
+  plan = Plan.new(learned_from_chancy_runs(2), six_steps)
+  expect plan.advise(5, 1.0, :off) is :keep_going(_)
 }
