@@ -1,5 +1,7 @@
 // The stopping table, and the advice that it gives at a checkpoint.
 
+import unicode
+
 import ./backward { Wait, Waits, best_waits }
 import ./profile { Profile }
 import ./scale { QualityError, Scale }
@@ -52,7 +54,7 @@ pub type Plan {
 // default that's 10, and 2 more each time that the profile's runs double, from 32 on.
 //
 // This takes time in proportion to the levels and to the square of the deadline.
-pub fn Plan.new(profile: Profile, take stakes: Stakes, min_runs: MinRuns? = none) -> Plan
+pub fn Plan.new(profile: Profile, stakes: Stakes, min_runs: MinRuns? = none) -> Plan
     fails StakesError {
   if stakes.misfit(profile.scale.level_count()) is some(problem) { fail problem }
   best = stakes.worth.max() else panic("a scale has at least one level")
@@ -77,7 +79,10 @@ fn single_steps(profile: Profile, step: Size, level: Size) -> Int {
 // Says what a run should do, if it has this quality after this many steps.
 pub fn Plan.advise(self, step: Size, quality: F64, exploration: Exploration) -> Advice
     fails QualityError {
-  level = @scale.level_of(quality)
+  @look_up(step, @scale.level_of(quality), exploration)
+}
+
+fn Plan.look_up(self, step: Size, level: Size, exploration: Exploration) -> Advice {
   if step >= @stakes.deadline { return :stop(:deadline) }
   if @should_explore(step, level, exploration) { return :explore }
   if @waits[step][level] is some(wait) { return :keep_going(wait) }
@@ -96,4 +101,23 @@ fn Plan.should_explore(self, step: Size, level: Size, exploration: Exploration) 
 // long wait, and no later one would see what happens inside it.
 fn Plan.is_unsure(self, step: Size, level: Size) -> Bool {
   @hopes[step][level] is not none and (@waits[step][level] is none or @thin[step][level])
+}
+
+// Prints the stopping table, with a row for each step and a column for each level. A number is the
+// steps to wait, "." is a stop, and "?" is a stop for too little evidence.
+pub Plan is Shown {
+  fn text(self) -> Text {
+    levels = @scale.level_count()
+    var rows: List<List<Text>> = [["step"] + List.filled_by(levels, level => "L{level}")]
+    for step in 0..=@stakes.deadline {
+      rows.push(["{step}"] + List.filled_by(levels, level => symbol(@look_up(step, level, :off))))
+    }
+
+    unicode.format_table(rows, List.filled(levels + 1, unicode.Align.right))
+  }
+}
+
+fn symbol(advice: Advice) -> Text {
+  if advice.wait() is some(steps) { return "{steps}" }
+  if advice == :stop(:too_little_evidence) { "?" } else { "." }
 }

@@ -96,3 +96,14 @@ test "a stop is looked at again as runs pile up" {
   expect Plan.new(young, stakes_until(1)).advise(0, 0.0, :where_unsure) == :stop(:not_worth_it)
   expect Plan.new(older, stakes_until(1)).advise(0, 0.0, :where_unsure) == :explore
 }
+
+test "a plan prints as its stopping table" {
+  plan =
+    Plan.new(profile_of(3, [every_step([0, 1, 2])]), Stakes { ..stakes_until(2), check_cost: 1 })
+  expect "{plan}".lines() == [
+    "step  L0  L1  L2",
+    "   0   2   2   .",  // Level 1 is supposed to last until step 1, where it has evidence.
+    "   1   ?   1   .",
+    "   2   .   .   .",
+  ]
+}
