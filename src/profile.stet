@@ -44,9 +44,46 @@ pub fn Profile.moves_from(self, step: Size, level: Level) -> [Move] {
 // Only neighboring checkpoints make a move. Pairing distant ones would be biased, since the runs
 // that lasted long enough to have such a pair are those that weren't good enough to stop.
 pub fn Profile.learn(edit self, checkpoints: [Checkpoint]) fails OutOfOrder | QualityError {
+  claim succeeds == is_well_formed(checkpoints)
+  claim if fails { identical(self, old self) }
+  claim identical(@scale, old @scale)
+
+  // Each pair of neighboring checkpoints is counted once, and nothing else is.
+  claim if succeeds {
+    every start: Position, steps: Size, level: Level {
+      runs_that_moved(@moves_from(start.step, start.level), steps, level)
+        == runs_that_moved((old self).moves_from(start.step, start.level), steps, level)
+          + range_list(1, checkpoints.size)
+            .count(at => is_move(@scale, checkpoints[at - 1], checkpoints[at], start, steps, level))
+    }
+  }
+
+  // Stopping a run changes nothing that's known about that step, or any later one.
+  claim if checkpoints.last() is some(last) {
+    every step: Size, level: Level {
+      if step >= last.step {
+        @moves_from(step, level) == (old self).moves_from(step, level)
+      }
+    }
+  }
+
   path = positions(@scale, checkpoints)
   if not path.is_empty() { @run_count += 1 }
   for at in 1..path.size {
+    invariant identical(@scale, old @scale)
+    invariant every from: Position, steps: Size, level: Level {
+      runs_that_moved(@moves_from(from.step, from.level), steps, level)
+        == runs_that_moved((old self).moves_from(from.step, from.level), steps, level)
+          + range_list(1, min(at, path.size))
+            .count(i => is_move(@scale, checkpoints[i - 1], checkpoints[i], from, steps, level))
+    }
+
+    invariant every step: Size, level: Level {
+      if path.size > 0 and step >= path[path.size - 1].step {
+        @moves_from(step, level) == (old self).moves_from(step, level)
+      }
+    }
+
     start = path[at - 1]
     end = path[at]
     @add(start, Move { steps: end.step - start.step, level: end.level, runs: 1 })
@@ -54,6 +91,18 @@ pub fn Profile.learn(edit self, checkpoints: [Checkpoint]) fails OutOfOrder | Qu
 }
 
 fn positions(scale: Scale, checkpoints: [Checkpoint]) -> List<Position> {
+  claim succeeds == is_well_formed(checkpoints)
+  claim if succeeds {
+    result.size == checkpoints.size
+      and every at, checkpoint in checkpoints { is_at(scale, checkpoint, result[at]) }
+  }
+
+  claim if succeeds {
+    every j in 0..result.size {
+      every i in 0..j { result[i].step < result[j].step }
+    }
+  }
+
   var path = List<Position>()
   for checkpoint in checkpoints {
     check_order(path.last()?.step, checkpoint.step)
@@ -68,9 +117,48 @@ internal fn check_order(last_step: Size?, step: Size) fails OutOfOrder {
 }
 
 fn Profile.add(edit self, start: Position, seen: Move) {
+  claim identical(@scale, old @scale)
+  claim every other: Position {
+    other == start
+      or @moves_from(other.step, other.level) == (old self).moves_from(other.step, other.level)
+  }
+
+  claim every steps: Size, level: Level {
+    runs_that_moved(@moves_from(start.step, start.level), steps, level)
+      == runs_that_moved((old self).moves_from(start.step, start.level), steps, level)
+        + if steps == seen.steps and level == seen.level { seen.runs } else { 0 }
+  }
+
   edit moves = @moves.get_or_insert(start, [])
   match moves.find_where(move => move.steps == seen.steps and move.level == seen.level) {
     some(at) => moves[at] = Move { ..seen, runs: moves[at].runs + seen.runs }
     none => moves.push(seen)
   }
+}
+
+pub spec fn is_well_formed(checkpoints: [Checkpoint]) -> Bool {
+  every at, checkpoint in checkpoints {
+    not checkpoint.quality.is_nan() and (at == 0 or checkpoints[at - 1].step < checkpoint.step)
+  }
+}
+
+pub spec fn runs_that_moved(moves: [Move], steps: Int, level: Int) -> Int {
+  moves.sum(move => if move.steps == steps and move.level == level { move.runs } else { 0 })
+}
+
+pub spec fn is_move(
+  scale: Scale,
+  first: Checkpoint,
+  second: Checkpoint,
+  start: Position,
+  steps: Int,
+  level: Int,
+) -> Bool {
+  is_at(scale, first, start)
+    and second.step - first.step == steps
+    and scale.level(second.quality) == level
+}
+
+spec fn is_at(scale: Scale, checkpoint: Checkpoint, position: Position) -> Bool {
+  checkpoint.step == position.step and scale.level(checkpoint.quality) == position.level
 }

@@ -32,8 +32,12 @@ pub fn Scale.level_count(self) -> Int { @boundaries.size + 1 }
 // An infinite quality is accepted, as the length of a route that hasn't been found yet would be.
 pub fn Scale.level_of(self, quality: F64) -> Level fails QualityError {
   claim fails == quality.is_nan()
-  claim if succeeds { result < @level_count() }
+  claim if succeeds { result == @level(quality) and result < @level_count() }
 
   if quality.is_nan() { fail :not_a_number }
+  @boundaries.count(boundary => boundary <= quality)
+}
+
+pub spec fn Scale.level(self, quality: F64) -> Int {
   @boundaries.count(boundary => boundary <= quality)
 }
