@@ -1,6 +1,7 @@
 // Works backward from the deadline, to find the best wait from every step and level.
 
 import ./forecast { Outlook, forecasts }
+import ./meaning { best_value, values_at, wait_cost, wait_gain }
 import ./profile { Profile }
 import ./stakes { Amount, Stakes, Worth }
 
@@ -19,16 +20,38 @@ pub data Wait {
 pub type Waits = List<List<Wait?>>
 
 pub fn best_waits(profile: Profile, stakes: Stakes, outlook: Outlook) -> Waits {
+  proved require stakes.delay_fits()
+  claim is_solved(profile, stakes, outlook, result)
+
   var waits = List.filled_by(stakes.deadline + 1, _ => List<Wait?>.filled(stakes.worth.size, none))
 
   // A step's row is final once every later check has been offered to it.
   for look in reverse 0..stakes.deadline + 1 {
+    invariant waits.size == stakes.deadline + 1
+    invariant every step, row in waits {
+      is_best_row(profile, stakes, outlook, step, max(look, step + 1), row)
+    }
+
     values =
       List.filled_by(stakes.worth.size, level => value(stakes.worth[level], waits[look][level]))
+    prove values.map(each => each.units) == values_at(profile, stakes, outlook, look)
     expected = forecasts(profile, outlook, look, values)
 
     var cost: i128 = stakes.check_cost.units
     for step in reverse 0..look {
+      invariant cost == wait_cost(stakes, step, look)
+      invariant waits.size == stakes.deadline + 1
+      invariant every at, row in waits {
+        is_best_row(
+          profile,
+          stakes,
+          outlook,
+          at,
+          if at < step { look + 1 } else { max(look, at + 1) },
+          row,
+        )
+      }
+
       cost += stakes.step_cost(step).units
       offer(edit waits[step], stakes.worth, expected[look - step], look - step, cost)
     }
@@ -48,10 +71,73 @@ fn value(worth: Worth, wait: Wait?) -> Worth {
 // Takes this wait at each level where it pays, and is as good as the best so far. Shorter waits are
 // offered later, so they win ties: they cost no more, and teach more.
 fn offer(edit row: List<Wait?>, worth: [Worth], expected: [Worth], steps: Size, cost: i128) {
+  claim row.size == old row.size
+  claim every level, wait in row {
+    gain = expected[level].units - worth[level].units
+    if gain > cost and gain - cost >= profit((old row)[level]) {
+      wait is some(taken)
+        and taken.steps == steps
+        and taken.gain.units == gain
+        and taken.cost.units == cost
+    } else {
+      wait == (old row)[level]
+    }
+  }
+
   for level in 0..row.size {
     gain = expected[level] - worth[level]
     if gain.units > cost and expected[level].units - cost >= value(worth[level], row[level]).units {
       row[level] = Wait { steps, gain, cost: Amount.units(Int(cost)) }
     }
   }
+}
+
+pub spec fn is_solved(
+  profile: Profile,
+  stakes: Stakes,
+  outlook: Outlook,
+  waits: [List<Wait?>],
+) -> Bool {
+  waits.size == stakes.deadline + 1
+    and every step, row in waits { is_best_row(profile, stakes, outlook, step, step + 1, row) }
+}
+
+// Each wait in the row pays, and is the best of those that end at the step `earliest` or later.
+spec fn is_best_row(
+  profile: Profile,
+  stakes: Stakes,
+  outlook: Outlook,
+  step: Int,
+  earliest: Int,
+  row: [Wait?],
+) -> Bool {
+  row.size == stakes.worth.size and every level, wait in row {
+    stakes.worth[level].units + profit(wait)
+        == best_value(profile, stakes, outlook, step, level, earliest)
+      and if wait is some(taken) {
+        pays(profile, stakes, outlook, step, level, taken)
+      } else {
+        true
+      }
+  }
+}
+
+// The wait ends by the deadline, its gain and cost are the true ones, and the gain is greater.
+pub spec fn pays(
+  profile: Profile,
+  stakes: Stakes,
+  outlook: Outlook,
+  step: Int,
+  level: Int,
+  wait: Wait,
+) -> Bool {
+  look = step + wait.steps
+  step < look <= stakes.deadline
+    and wait.gain.units == wait_gain(profile, stakes, outlook, step, level, look)
+    and wait.cost.units == wait_cost(stakes, step, look)
+    and wait.gain > wait.cost
+}
+
+pub spec fn profit(wait: Wait?) -> Int {
+  if wait is some(taken) { taken.gain.units - taken.cost.units } else { 0 }
 }

@@ -1,5 +1,6 @@
 // Predicts what a run can expect from a wait, by joining the moves that were seen end to end.
 
+import ./meaning { expected_value, total_value }
 import ./profile { Profile }
 import ./stakes { Worth }
 
@@ -18,8 +19,16 @@ pub fn forecasts(
   look: Size,
   values: [Worth],
 ) -> List<List<Worth>> {
+  spec ends = values.map(value => value.units)
+
+  claim result.size == look + 1
+  claim every wait, row in result { is_forecast(profile, outlook, ends, look, wait, row) }
+
   var rows: List<List<Worth>> = [copy values]
-  for _ in 0..look {
+  for done in 0..look {
+    invariant rows.size == done + 1 and rows[0] == values
+    invariant every wait, each in rows { is_forecast(profile, outlook, ends, look, wait, each) }
+
     row = List.filled_by(values.size, level => forecast(profile, outlook, look, rows, level))
     rows.push(row)
   }
@@ -36,9 +45,23 @@ fn forecast(
   rows: [List<Worth>],
   level: Size,
 ) -> Worth {
+  proved require 1 <= rows.size <= look
+  proved require every earlier, row in rows {
+    is_forecast(profile, outlook, rows[0].map(value => value.units), look, earlier, row)
+  }
+
+  spec ends = rows[0].map(value => value.units)
+
+  claim result.units == expected_value(profile, outlook, ends, look - rows.size, level, look)
+
   wait = rows.size
   var runs: i128 = 0, total: i128 = 0
-  for move in profile.moves_from(look - wait, level) {
+  step = look - wait
+  moves = profile.moves_from(step, level)
+  for at, move in moves {
+    invariant runs == moves[..at].sum(each => if step + each.steps <= look { each.runs } else { 0 })
+    invariant total == total_value(profile, outlook, ends, step, look, moves[..at])
+
     if move.steps <= wait {
       runs += move.runs
       total += i128(move.runs) * rows[wait - move.steps][move.level].units
@@ -48,4 +71,17 @@ fn forecast(
   if outlook is :hopeful(min_runs, best) and runs < min_runs { return best }
   if runs == 0 { return rows[wait - 1][level] }
   Worth.units(Int(total.floor_div(runs)))
+}
+
+pub spec fn is_forecast(
+  profile: Profile,
+  outlook: Outlook,
+  ends: [Int],
+  look: Int,
+  wait: Int,
+  row: [Worth],
+) -> Bool {
+  row.size == ends.size and every level, value in row {
+    value.units == expected_value(profile, outlook, ends, look - wait, level, look)
+  }
 }

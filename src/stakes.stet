@@ -48,3 +48,7 @@ internal fn Stakes.step_cost(self, step: Int) -> Cost {
     :by_step(costs) => costs[step]
   }
 }
+
+pub spec fn Stakes.delay_fits(self) -> Bool {
+  if @delay is :by_step(costs) { costs.size == @deadline } else { true }
+}
