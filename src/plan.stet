@@ -2,7 +2,9 @@
 
 import unicode
 
-import ./backward { Wait, Waits, best_waits }
+import ./backward { Wait, Waits, best_waits, is_solved, pays, profit }
+import ./forecast { Outlook }
+import ./meaning { no_wait_beats_the_best, wait_cost, wait_gain }
 import ./profile { Profile }
 import ./scale { QualityError, Scale }
 import ./stakes { Stakes, StakesError }
@@ -48,7 +50,16 @@ pub type Plan {
   hopes: Waits,
   // Whether too few runs have taken a single step from each step and level.
   thin: List<List<Bool>>,
+  // What the tables were worked out from.
+  pub readonly evidence: ProofOnly<Profile>,
+  hopeful: ProofOnly<Outlook>,
 }
+  claim is_solved(@evidence, @stakes, :cautious, @waits)
+  claim is_solved(@evidence, @stakes, @hopeful, @hopes)
+  claim @hopeful is :hopeful(min_runs, best)
+    and min_runs >= 1
+    and every worth in @stakes.worth { worth <= best }
+  claim identical(@scale, @evidence.scale)
 
 // The evidence at a step and level is thin until `min_runs` runs have gone on from there. By
 // default that's 10, and 2 more each time that the profile's runs double, from 32 on.
@@ -56,16 +67,30 @@ pub type Plan {
 // This takes time in proportion to the levels and to the square of the deadline.
 pub fn Plan.new(profile: Profile, stakes: Stakes, min_runs: MinRuns? = none) -> Plan
     fails StakesError {
+  claim succeeds == (stakes.worth.size == profile.scale.level_count() and stakes.delay_fits())
+  claim if succeeds {
+    identical(result.evidence, profile) and result.stakes == stakes
+  }
+
   if stakes.misfit(profile.scale.level_count()) is some(problem) { fail problem }
   best = stakes.worth.max() else panic("a scale has at least one level")
   enough = min_runs else default_min_runs(profile.run_count)
   waits = best_waits(profile, stakes, :cautious)
-  hopes = best_waits(profile, stakes, :hopeful(enough, best))
+  hopeful = Outlook.hopeful(enough, best)
+  hopes = best_waits(profile, stakes, hopeful)
   thin = List.filled_by(stakes.deadline + 1, step => {
     List.filled_by(stakes.worth.size, level => single_steps(profile, step, level) < enough)
   })
 
-  Plan { scale: profile.scale, stakes, waits, hopes, thin }
+  Plan {
+    scale: profile.scale,
+    stakes,
+    waits,
+    hopes,
+    thin,
+    evidence: proof_only(profile),
+    hopeful: proof_only(hopeful),
+  }
 }
 
 // With a fixed number, a few unlucky runs could stop all later ones for good. This keeps growing,
@@ -79,6 +104,40 @@ fn single_steps(profile: Profile, step: Size, level: Size) -> Int {
 // Says what a run should do, if it has this quality after this many steps.
 pub fn Plan.advise(self, step: Size, quality: F64, exploration: Exploration) -> Advice
     fails QualityError {
+  spec level = @evidence.scale.level(quality)
+
+  claim fails == quality.is_nan()
+
+  // Every wait is a step or more, and ends by the deadline.
+  claim if succeeds and result.wait() is some(steps) {
+    steps >= 1 and step + steps <= @stakes.deadline
+  }
+
+  claim if succeeds { (result == :stop(:deadline)) == (step >= @stakes.deadline) }
+
+  // A run is told to keep going only if that pays, and no other wait would pay more.
+  claim if succeeds and result is :keep_going(wait) {
+    pays(@evidence, @stakes, :cautious, step, level, wait)
+      and every look in step + 1..=@stakes.deadline { @profit(step, level, look) <= profit(wait) }
+  }
+
+  claim if succeeds and exploration == :off { result != :explore }
+
+  // A run is told to stop only if no wait would pay.
+  claim if succeeds and result is :stop(_) {
+    every look in step + 1..=@stakes.deadline { @profit(step, level, look) <= 0 }
+  }
+
+  // Where no run has gone on, going on is never ruled out while some level would repay a step.
+  claim if succeeds
+      and result == :stop(:not_worth_it)
+      and @evidence.moves_from(step, level).is_empty() {
+    every worth in @stakes.worth {
+      worth.units - @stakes.worth[level].units <= wait_cost(@stakes, step, step + 1)
+    }
+  }
+
+  proof no_wait_beats_the_best(@evidence, @stakes, :cautious, step, level, step + 1)
   @look_up(step, @scale.level_of(quality), exploration)
 }
 
@@ -120,4 +179,9 @@ pub Plan is Shown {
 fn symbol(advice: Advice) -> Text {
   if advice.wait() is some(steps) { return "{steps}" }
   if advice == :stop(:too_little_evidence) { "?" } else { "." }
+}
+
+// The expected gain of waiting until `look`, less its cost.
+pub spec fn Plan.profit(self, step: Int, level: Int, look: Int) -> Int {
+  wait_gain(@evidence, @stakes, :cautious, step, level, look) - wait_cost(@stakes, step, look)
 }

@@ -19,6 +19,18 @@ pub fn Run.new(plan: Plan, exploration: Exploration = :where_unsure) -> Run {
 // Records the quality after `step` steps in all, and says what to do next. A run that overshot its
 // wait should give the step that it really reached.
 pub fn Run.report(edit self, step: Size, quality: F64) -> Advice fails OutOfOrder | QualityError {
+  claim succeeds
+    == (not quality.is_nan()
+      and if (old @checkpoints).last() is some(last) { last.step < step } else { true })
+  claim if fails { identical(self, old self) }
+  claim if succeeds { result == @plan.advise(step, quality, @exploration) }
+  claim if succeeds {
+    identical(@checkpoints, old @checkpoints + [Checkpoint { step, quality }])
+  }
+
+  claim identical(@plan, old @plan) and @exploration == old @exploration
+  claim if succeeds and @next_check is some(next) { step < next <= @plan.stakes.deadline }
+
   check_order(@checkpoints.last()?.step, step)
   advice = @plan.advise(step, quality, @exploration)
   @checkpoints.push(Checkpoint { step, quality })
@@ -32,5 +44,11 @@ pub fn Run.report(edit self, step: Size, quality: F64) -> Advice fails OutOfOrde
 // It records just the checks that the plan would have made. With any more, finished runs would
 // outnumber the unfinished ones that were stopped, and with any fewer they would go missing.
 pub fn Run.finish(edit self, quality: F64) fails OutOfOrder | QualityError {
-  while @next_check is some(step) { _ = @report(step, quality) }
+  claim terminates
+
+  while @next_check is some(step) {
+    decreases if @next_check is some(next) { max(@plan.stakes.deadline - next, 0) + 1 } else { 0 }
+
+    _ = @report(step, quality)
+  }
 }
