@@ -43,12 +43,12 @@ pub fn Run.report(edit self, step: Size, quality: F64) -> Advice fails OutOfOrde
 //
 // It records just the checks that the plan would have made. With any more, finished runs would
 // outnumber the unfinished ones that were stopped, and with any fewer they would go missing.
-pub fn Run.finish(edit self, quality: F64) fails OutOfOrder | QualityError {
+pub fn Run.finish(edit self, step: Size, quality: F64) fails OutOfOrder | QualityError {
   claim terminates
 
-  while @next_check is some(step) {
+  while @next_check is some(due) {
     decreases if @next_check is some(next) { max(@plan.stakes.deadline - next, 0) + 1 } else { 0 }
 
-    _ = @report(step, quality)
+    _ = @report(max(due, step), quality)
   }
 }

@@ -31,7 +31,7 @@ test "a report that's refused isn't recorded" {
   _ = run.report(2, 0.0)
   expect run.report(each(1, 2), 1.0) fails OutOfOrder { previous: 2, .. }
   expect run.report(3, 0.0 / 0.0) fails QualityError.not_a_number
-  expect run.finish(0.0 / 0.0) fails QualityError.not_a_number
+  expect run.finish(3, 0.0 / 0.0) fails QualityError.not_a_number
   expect run.checkpoints.size == 1 and run.next_check == 3
 }
 
@@ -41,9 +41,17 @@ test "a run that finishes is recorded like one that stayed at that quality" {
   exploration = each(Exploration.all)
   var finished = Run.new(plan, exploration), stayed = Run.new(plan, exploration)
   _ = finished.report(0, 0.0)
-  finished.finish(1.0)
+  finished.finish(1, 1.0)
   follow(edit stayed, [0, 1, 1, 1, 1, 1, 1])
   expect finished.checkpoints == stayed.checkpoints
+}
+
+test "a run that finishes late isn't credited with finishing sooner" {
+  plan = Plan.new(blank_profile(3), six_steps)
+  var run = Run.new(plan)
+  _ = run.report(0, 0.0)
+  run.finish(4, 2.0)
+  expect run.checkpoints.map(checkpoint => checkpoint.step) == [0, 4]
 }
 
 fn learn_by_doing(edit profile: Profile, course: [Int]) -> List<Checkpoint> {
