@@ -1,6 +1,8 @@
 // Defines what a wait gains and costs, for the claims. Nothing here is compiled, and it shares no
 // arithmetic with the code. Amounts are in millionths.
 
+part meaning_lemmas
+
 import ./forecast { Outlook }
 import ./profile { Move, Profile }
 import ./stakes { Stakes }
@@ -103,25 +105,4 @@ pub spec fn wait_cost(stakes: Stakes, step: Int, look: Int) -> Int {
 
 spec fn worth_of(stakes: Stakes, level: Int) -> Int {
   if 0 <= level < stakes.worth.size { stakes.worth[level].units } else { 0 }
-}
-
-pub proof fn no_wait_beats_the_best(
-  profile: Profile,
-  stakes: Stakes,
-  outlook: Outlook,
-  step: Int,
-  level: Int,
-  earliest: Int,
-) {
-  decreases max(stakes.deadline + 1 - earliest, 0)
-  claim every look in earliest..=stakes.deadline {
-    worth_of(stakes, level)
-        + wait_gain(profile, stakes, outlook, step, level, look)
-        - wait_cost(stakes, step, look)
-      <= best_value(profile, stakes, outlook, step, level, earliest)
-  }
-
-  if earliest <= stakes.deadline {
-    no_wait_beats_the_best(profile, stakes, outlook, step, level, earliest + 1)
-  }
 }

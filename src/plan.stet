@@ -4,7 +4,7 @@ import unicode
 
 import ./backward { Wait, Waits, best_waits, is_solved, pays, profit }
 import ./forecast { Outlook }
-import ./meaning { no_wait_beats_the_best, wait_cost, wait_gain }
+import ./meaning { no_wait_beats_the_best, value_is_at_most, wait_cost, wait_gain }
 import ./profile { Profile }
 import ./scale { QualityError, Scale }
 import ./stakes { Stakes, StakesError }
@@ -59,7 +59,7 @@ pub type Plan {
   claim @hopeful is :hopeful(min_runs, best)
     and min_runs >= 1
     and every worth in @stakes.worth { worth <= best }
-  claim identical(@scale, @evidence.scale)
+  claim identical(@scale, @evidence.scale) and @stakes.worth.size == @scale.level_count()
 
 // The evidence at a step and level is thin until `min_runs` runs have gone on from there. By
 // default that's 10, and 2 more each time that the profile's runs double, from 32 on.
@@ -121,6 +121,11 @@ pub fn Plan.advise(self, step: Size, quality: F64, exploration: Exploration) -> 
       and every look in step + 1..=@stakes.deadline { @profit(step, level, look) <= profit(wait) }
   }
 
+  // Whatever the evidence, it isn't told to pay for a wait that no answer at all could repay.
+  claim if succeeds and result is :keep_going(wait) {
+    any worth in @stakes.worth { worth.units - @stakes.worth[level].units > wait.cost.units }
+  }
+
   claim if succeeds and exploration == :off { result != :explore }
 
   // A run is told to stop only if no wait would pay.
@@ -138,6 +143,14 @@ pub fn Plan.advise(self, step: Size, quality: F64, exploration: Exploration) -> 
   }
 
   proof no_wait_beats_the_best(@evidence, @stakes, :cautious, step, level, step + 1)
+  proof value_is_at_most(
+    @evidence,
+    @stakes,
+    (@stakes.worth.max() else 0).units,
+    step,
+    level,
+    step + 1,
+  )
   @look_up(step, @scale.level_of(quality), exploration)
 }
 

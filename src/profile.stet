@@ -22,6 +22,9 @@ pub type Profile {
   pub readonly run_count: Int = 0,
   moves: Map<Position, List<Move>>,
 }
+  claim every _, seen in @moves {
+    every move in seen { move.level < @scale.level_count() }
+  }
 
 pub data OutOfOrder { step: Size, previous: Size }
 
@@ -35,6 +38,8 @@ pub fn Profile.new(take scale: Scale) -> Profile { Profile { scale, moves: Map()
 
 // Everything that runs were seen to do next from this step and level. It's empty if none went on.
 pub fn Profile.moves_from(self, step: Size, level: Level) -> [Move] {
+  claim every move in result { move.level < @scale.level_count() }
+
   @moves.get(Position { step, level }) else []
 }
 
@@ -117,6 +122,7 @@ internal fn check_order(last_step: Size?, step: Size) fails OutOfOrder {
 }
 
 fn Profile.add(edit self, start: Position, seen: Move) {
+  proved require seen.level < @scale.level_count()
   claim identical(@scale, old @scale)
   claim every other: Position {
     other == start
