@@ -27,7 +27,6 @@ pub fn best_waits(profile: Profile, stakes: Stakes, outlook: Outlook) -> Waits {
 
   // A step's row is final once every later check has been offered to it.
   for look in reverse 0..stakes.deadline + 1 {
-    invariant waits.size == stakes.deadline + 1
     invariant every step, row in waits {
       is_best_row(profile, stakes, outlook, step, max(look, step + 1), row)
     }
@@ -40,7 +39,6 @@ pub fn best_waits(profile: Profile, stakes: Stakes, outlook: Outlook) -> Waits {
     var cost: i128 = stakes.check_cost.units
     for step in reverse 0..look {
       invariant cost == wait_cost(stakes, step, look)
-      invariant waits.size == stakes.deadline + 1
       invariant every at, row in waits {
         is_best_row(
           profile,

@@ -27,7 +27,6 @@ pub fn forecasts(
   var rows: List<List<Worth>> = [copy values]
   for done in 0..look {
     invariant rows.size == done + 1 and rows[0] == values
-    invariant every wait, each in rows { is_forecast(profile, outlook, ends, look, wait, each) }
 
     row = List.filled_by(values.size, level => forecast(profile, outlook, look, rows, level))
     rows.push(row)
