@@ -73,6 +73,7 @@ test "any profile reads back as it was" (runs: List<List<(u8, u8)>>) {
 test "a saved profile that makes no sense is refused" {
   (good, bad) = each(
     ("[1,2]", "[2,1]"),
+    (`"run_count":2`, `"run_count":-1`),
     (`"step":0`, `"step":-1`),
     (`"from":0`, `"from":3`),
     (`"to":2`, `"to":3`),
@@ -83,4 +84,12 @@ test "a saved profile that makes no sense is refused" {
   )
 
   expect json.decode<Profile>(saved.replace(good, bad)) fails json.Error { .. }
+}
+
+test "a profile with the largest counts that can be read can still learn and be saved" {
+  var profile = json.decode<Profile>(
+    saved.replace(":2,\"moves", ":{1 << 56},\"moves").replace(":2}", ":{1 << 56}}")
+  )
+  profile.learn(every_step([0, 2]))
+  expect json.encode(profile).count("{(1 << 56) + 1}") == 2
 }

@@ -2,8 +2,8 @@
 
 part of profile
 
-pub data SavedProfile { boundaries: List<F64>, run_count: Size, moves: List<SavedMove> }
-pub data SavedMove { step: Size, from: Level, steps: Size, to: Level, runs: Size }
+pub data SavedProfile { boundaries: List<F64>, run_count: Int, moves: List<SavedMove> }
+pub data SavedMove { step: Size, from: Level, steps: Size, to: Level, runs: Int }
 
 pub SavedProfile is Json { is_saved = true }
 
@@ -25,16 +25,16 @@ pub Profile is StandIn {
     SavedProfile { boundaries: @scale.boundaries, run_count: @run_count, moves }
   }
 
-  rejection = "must have rising boundaries, and moves of 1 step or more between its levels, each made by 1 run or more and by at most 2^56 in all"
+  rejection = "has a boundary out of order, or an impossible level, step or count of runs"
 
   fn from_stand_in(take saved: SavedProfile) -> Profile? {
     var profile = Profile.new(Scale.new(saved.boundaries) catch _ { return none })
-    profile.run_count = saved.run_count
+    profile.run_count = try Size.of(saved.run_count)
 
     // No real profile has more runs than a Size holds, and more could overflow a forecast.
     var total: Size = 0
     for move in saved.moves {
-      total = try Size.of(total + move.runs)
+      total = try Size.of(total + try Size.of(move.runs))
       if move.steps < 1 or move.runs < 1 { return none }
       if max(move.from, move.to) >= profile.scale.level_count() { return none }
       start = Position { step: move.step, level: move.from }
