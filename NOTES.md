@@ -17,3 +17,12 @@
 4. A run that I stopped never counts as evidence that improvement had ended.
 5. I'm not told that continuing isn't worth it when the evidence shows a wait that would pay.
 6. A report or a saved profile that's refused changes nothing that was learned.
+
+## Other rules
+- If the gain only equals the cost, the run stops. If two waits pay equally, it takes the shorter.
+- Every wait is charged one check, even a wait that ends at the deadline.
+- A worth is at most 10^12 either side of zero, so that the difference between two always fits.
+- Quality may fall as well as rise, and may be infinite.
+- A run may go on reporting after it's told to stop, and those checkpoints are evidence too.
+- `finish` does nothing once a run has been told to stop.
+- A saved profile is refused whole if any part of it is impossible.
