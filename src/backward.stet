@@ -100,7 +100,8 @@ pub spec fn is_solved(
     and every step, row in waits { is_best_row(profile, stakes, outlook, step, step + 1, row) }
 }
 
-// Each wait in the row pays, and is the best of those that end at the step `earliest` or later.
+// Each wait in the row pays, and is the best of those that end at the step `earliest` or later. If
+// several are equally good, it's the shortest.
 spec fn is_best_row(
   profile: Profile,
   stakes: Stakes,
@@ -114,6 +115,10 @@ spec fn is_best_row(
         == best_value(profile, stakes, outlook, step, level, earliest)
       and if wait is some(taken) {
         pays(profile, stakes, outlook, step, level, taken)
+          and every look in earliest..step + taken.steps {
+            wait_gain(profile, stakes, outlook, step, level, look) - wait_cost(stakes, step, look)
+              < profit(wait)
+          }
       } else {
         true
       }

@@ -2,7 +2,7 @@
 
 import unicode
 
-import ./backward { Wait, Waits, best_waits, is_solved, pays, profit }
+import ./backward { Wait, Waits, best_waits, is_solved, pays }
 import ./forecast { Outlook }
 import ./meaning { no_wait_beats_the_best, value_is_at_most, wait_cost, wait_gain }
 import ./profile { Profile }
@@ -24,6 +24,10 @@ pub type Reason =
 
 // How many steps to work before the next check, or none if the run should stop.
 pub fn Advice.wait(self) -> Size? {
+  claim (result is none) == (self is :stop(_))
+  claim if self is :keep_going(wait) { result == wait.steps }
+  claim if self == :explore { result == 1 }
+
   match self {
     :stop(_) => none
     :keep_going(wait) => wait.steps
@@ -115,21 +119,29 @@ pub fn Plan.advise(self, step: Size, quality: F64, exploration: Exploration) -> 
 
   claim if succeeds { (result == :stop(:deadline)) == (step >= @stakes.deadline) }
 
-  // A run is told to keep going only if that pays, and no other wait would pay more.
+  // Outside exploration, the wait that the caller takes pays, and no other would pay more. Nor
+  // would a shorter one pay as much.
+  claim if succeeds and result != :explore and result.wait() is some(steps) {
+    taken = @profit(step, level, step + steps)
+    taken > 0
+      and (every look in step + 1..=@stakes.deadline { @profit(step, level, look) <= taken })
+      and every look in step + 1..step + steps { @profit(step, level, look) < taken }
+  }
+
+  // The gain and the cost that come with a wait are the true ones.
   claim if succeeds and result is :keep_going(wait) {
     pays(@evidence, @stakes, :cautious, step, level, wait)
-      and every look in step + 1..=@stakes.deadline { @profit(step, level, look) <= profit(wait) }
   }
 
   // Whatever the evidence, it isn't told to pay for a wait that no answer at all could repay.
-  claim if succeeds and result is :keep_going(wait) {
-    any worth in @stakes.worth { worth.units - @stakes.worth[level].units > wait.cost.units }
+  claim if succeeds and result != :explore and result.wait() is some(steps) {
+    @could_repay(step, level, step + steps)
   }
 
   claim if succeeds and exploration == :off { result != :explore }
 
   // A run is told to stop only if no wait would pay.
-  claim if succeeds and result is :stop(_) {
+  claim if succeeds and result.wait() is none {
     every look in step + 1..=@stakes.deadline { @profit(step, level, look) <= 0 }
   }
 
@@ -137,9 +149,7 @@ pub fn Plan.advise(self, step: Size, quality: F64, exploration: Exploration) -> 
   claim if succeeds
       and result == :stop(:not_worth_it)
       and @evidence.moves_from(step, level).is_empty() {
-    every worth in @stakes.worth {
-      worth.units - @stakes.worth[level].units <= wait_cost(@stakes, step, step + 1)
-    }
+    not @could_repay(step, level, step + 1)
   }
 
   proof no_wait_beats_the_best(@evidence, @stakes, :cautious, step, level, step + 1)
@@ -197,4 +207,11 @@ fn symbol(advice: Advice) -> Text {
 // The expected gain of waiting until `look`, less its cost.
 pub spec fn Plan.profit(self, step: Int, level: Int, look: Int) -> Int {
   wait_gain(@evidence, @stakes, :cautious, step, level, look) - wait_cost(@stakes, step, look)
+}
+
+// Some level is worth enough more than this one to repay waiting until `look`.
+pub spec fn Plan.could_repay(self, step: Int, level: Int, look: Int) -> Bool {
+  0 <= level < @stakes.worth.size and any worth in @stakes.worth {
+    worth.units - @stakes.worth[level].units > wait_cost(@stakes, step, look)
+  }
 }

@@ -13,6 +13,22 @@ test "advice says how long to wait, and why" {
   expect plan.advise(1, 2.0, :off).wait() is none
 }
 
+test "a long wait reaches the caller whole" {
+  // Only the last step brings a gain, so any shorter wait would be paid for in vain.
+  steps = each(2, 13, 70)
+  profile = profile_of(3, List.filled(10, every_step(List.filled(steps, 0) + [2])))
+  stakes = Stakes { worth: [0, 1, 100], delay: :per_step(1), deadline: steps, check_cost: 29 }
+  advice = Plan.new(profile, stakes).advise(0, 0.0, each(Exploration.off, :where_unsure))
+  expect advice == :keep_going(Wait { steps, gain: 100, cost: Amount(steps + 29) })
+  expect advice.wait() == steps
+}
+
+test "of two waits that pay equally, the shorter is taken" {
+  profile = profile_of(3, [every_step([0, 0, 2, 2])])
+  stakes = Stakes { worth: [0, 1, 100], delay: :per_step(0), deadline: 3, check_cost: 1 }
+  expect Plan.new(profile, stakes).advise(0, 0.0, :off).wait() == 2
+}
+
 test "a run stops at its deadline, and however late it reports" {
   plan = Plan.new(profile_of(3, [every_step([0, 0, 0, 2])]), stakes_until(2))
   expect plan.advise(each(2, 3, 1 << 56), 0.0, each(Exploration.all)) == :stop(:deadline)
