@@ -103,6 +103,12 @@ pub spec fn wait_cost(stakes: Stakes, step: Int, look: Int) -> Int {
   }
 }
 
+// How many runs are enough by default: 10, and 2 more each time that the profile's runs double,
+// from 32 on.
+pub spec fn runs_needed(run_count: Int) -> Int {
+  if run_count < 32 { 10 } else { runs_needed(run_count / 2) + 2 }
+}
+
 spec fn worth_of(stakes: Stakes, level: Int) -> Int {
   if 0 <= level < stakes.worth.size { stakes.worth[level].units } else { 0 }
 }

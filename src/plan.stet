@@ -3,11 +3,10 @@
 import unicode
 
 import ./backward { Wait, Waits, best_waits, is_solved, pays }
-import ./forecast { Outlook }
-import ./meaning { no_wait_beats_the_best, value_is_at_most, wait_cost, wait_gain }
+import ./meaning { no_wait_beats_the_best, runs_needed, value_is_at_most, wait_cost, wait_gain }
 import ./profile { Profile }
 import ./scale { QualityError, Scale }
-import ./stakes { Stakes, StakesError }
+import ./stakes { Stakes, StakesError, Worth }
 
 pub type Advice =
   | stop(Reason)
@@ -56,13 +55,12 @@ pub type Plan {
   thin: List<List<Bool>>,
   // What the tables were worked out from.
   pub readonly evidence: ProofOnly<Profile>,
-  hopeful: ProofOnly<Outlook>,
+  pub readonly min_runs: ProofOnly<MinRuns>,
+  best: ProofOnly<Worth>,
 }
   claim is_solved(@evidence, @stakes, :cautious, @waits)
-  claim is_solved(@evidence, @stakes, @hopeful, @hopes)
-  claim @hopeful is :hopeful(min_runs, best)
-    and min_runs >= 1
-    and every worth in @stakes.worth { worth <= best }
+  claim is_solved(@evidence, @stakes, :hopeful(@min_runs, @best), @hopes)
+  claim @stakes.worth.has(@best) and every worth in @stakes.worth { worth <= @best }
   claim identical(@scale, @evidence.scale) and @stakes.worth.size == @scale.level_count()
 
 // The evidence at a step and level is thin until `min_runs` runs have gone on from there. By
@@ -76,12 +74,15 @@ pub fn Plan.new(profile: Profile, stakes: Stakes, min_runs: MinRuns? = none) -> 
     identical(result.evidence, profile) and result.stakes == stakes
   }
 
+  claim if succeeds {
+    result.min_runs == (min_runs else runs_needed(profile.run_count))
+  }
+
   if stakes.misfit(profile.scale.level_count()) is some(problem) { fail problem }
   best = stakes.worth.max() else panic("a scale has at least one level")
   enough = min_runs else default_min_runs(profile.run_count)
   waits = best_waits(profile, stakes, :cautious)
-  hopeful = Outlook.hopeful(enough, best)
-  hopes = best_waits(profile, stakes, hopeful)
+  hopes = best_waits(profile, stakes, :hopeful(enough, best))
   thin = List.filled_by(stakes.deadline + 1, step => {
     List.filled_by(stakes.worth.size, level => single_steps(profile, step, level) < enough)
   })
@@ -93,13 +94,18 @@ pub fn Plan.new(profile: Profile, stakes: Stakes, min_runs: MinRuns? = none) -> 
     hopes,
     thin,
     evidence: proof_only(profile),
-    hopeful: proof_only(hopeful),
+    min_runs: proof_only(enough),
+    best: proof_only(best),
   }
 }
 
 // With a fixed number, a few unlucky runs could stop all later ones for good. This keeps growing,
 // but slowly, since each step and level has to be explored that many times.
-fn default_min_runs(run_count: Int) -> MinRuns { max(10, 2 * run_count.bit_width()) }
+fn default_min_runs(run_count: Int) -> MinRuns {
+  claim result == runs_needed(run_count)
+
+  max(10, 2 * run_count.bit_width())
+}
 
 fn single_steps(profile: Profile, step: Size, level: Size) -> Int {
   profile.moves_from(step, level).sum(move => if move.steps == 1 { move.runs } else { 0 })

@@ -113,6 +113,27 @@ test "a stop is looked at again as runs pile up" {
   expect Plan.new(older, stakes_until(1)).advise(0, 0.0, :where_unsure) == :explore
 }
 
+test default_min_runs {
+  0         => 10
+  31        => 10
+  32        => 12
+  63        => 12
+  64        => 14
+  4095      => 24
+  4096      => 26
+  1_000_000 => 40
+  1 << 56   => 114
+}
+
+test "a large profile needs more runs to rule out a wait, unless the number is fixed" {
+  (went_on, reason) = each((25, Reason.too_little_evidence), (26, Reason.not_worth_it))
+  runs = List.filled(went_on, every_step([0, 0])) + List.filled(5000, every_step([0]))
+  profile = profile_of(3, runs)
+  expect Plan.new(profile, stakes_until(1)).advise(0, 0.0, :off) == :stop(reason)
+  expect Plan.new(profile, stakes_until(1), min_runs: 5).advise(0, 0.0, :off)
+    == :stop(:not_worth_it)
+}
+
 test "a plan prints as its stopping table" {
   plan =
     Plan.new(profile_of(3, [every_step([0, 1, 2])]), Stakes { ..stakes_until(2), check_cost: 1 })
