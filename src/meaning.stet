@@ -5,7 +5,7 @@ part meaning_lemmas
 
 import ./forecast { Outlook }
 import ./profile { Move, Profile }
-import ./stakes { Stakes }
+import ./stakes { Stakes, Worth }
 
 // What a run can expect to end up with, less its costs from here on, if it takes the best choice
 // between stopping now and waiting for a check at the step `earliest` or later.
@@ -99,6 +99,16 @@ pub spec fn wait_cost(stakes: Stakes, step: Int, look: Int) -> Int {
       costs[step..look].sum(cost => cost.units)
     } else {
       0
+    }
+  }
+}
+
+// The two profiles have the same moves from every place where `min_runs` of the first one's runs
+// went on. Anywhere else, the second may hold anything.
+pub spec fn agrees_where_known(seen: Profile, truth: Profile, min_runs: Int) -> Bool {
+  truth.scale.level_count() == seen.scale.level_count() and every step: Size, level: Size {
+    if seen.moves_from(step, level).sum(move => move.runs) >= min_runs {
+      truth.moves_from(step, level) == seen.moves_from(step, level)
     }
   }
 }

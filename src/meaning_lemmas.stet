@@ -102,3 +102,139 @@ proof fn total_is_at_most(
     }
   }
 }
+
+// Supposing the best is never too modest, whatever the truth is where the evidence is thin.
+pub proof fn no_truth_beats_the_hope(
+  seen: Profile,
+  stakes: Stakes,
+  min_runs: Int,
+  best: Worth,
+  step: Int,
+  level: Int,
+) {
+  require 1 <= min_runs <= Int.max_value(), 0 <= step, 0 <= level < stakes.worth.size
+  require stakes.worth.size == seen.scale.level_count(),
+    every worth in stakes.worth { worth <= best }
+  claim every truth: Profile {
+    if agrees_where_known(seen, truth, min_runs) {
+      every look in step + 1..=stakes.deadline {
+        worth_of(stakes, level)
+            + wait_gain(truth, stakes, :cautious, step, level, look)
+            - wait_cost(stakes, step, look)
+          <= best_value(seen, stakes, :hopeful(min_runs, best), step, level, step + 1)
+      }
+    }
+  } by {
+    if agrees_where_known(seen, truth, min_runs) {
+      hope_bounds_value(seen, truth, stakes, min_runs, best, step, level, step + 1)
+      no_wait_beats_the_best(truth, stakes, :cautious, step, level, step + 1)
+    }
+  }
+}
+
+proof fn hope_bounds_value(
+  seen: Profile,
+  truth: Profile,
+  stakes: Stakes,
+  min_runs: Int,
+  best: Worth,
+  step: Int,
+  level: Int,
+  earliest: Int,
+) {
+  require agrees_where_known(seen, truth, min_runs), 1 <= min_runs <= Int.max_value()
+  require stakes.worth.size == seen.scale.level_count(),
+    every worth in stakes.worth { worth <= best }
+  require 0 <= step < earliest, 0 <= level < stakes.worth.size
+  decreases max(stakes.deadline + 1 - earliest, 0)
+  claim best_value(truth, stakes, :cautious, step, level, earliest)
+    <= best_value(seen, stakes, :hopeful(min_runs, best), step, level, earliest)
+
+  if earliest <= stakes.deadline {
+    hope_bounds_value(seen, truth, stakes, min_runs, best, step, level, earliest + 1)
+    spec real = values_at(truth, stakes, :cautious, earliest)
+    spec hoped = values_at(seen, stakes, :hopeful(min_runs, best), earliest)
+    prove every each in 0..stakes.worth.size { real[each] <= min(hoped[each], best.units) } by {
+      hope_bounds_value(seen, truth, stakes, min_runs, best, earliest, each, earliest + 1)
+      value_is_at_most(truth, stakes, best.units, earliest, each, earliest + 1)
+    }
+
+    hope_bounds_mean(seen, truth, min_runs, best, real, hoped, step, level, earliest)
+  }
+}
+
+proof fn hope_bounds_mean(
+  seen: Profile,
+  truth: Profile,
+  min_runs: Int,
+  best: Worth,
+  real: [Int],
+  hoped: [Int],
+  step: Int,
+  level: Int,
+  look: Int,
+) {
+  require agrees_where_known(seen, truth, min_runs), 1 <= min_runs <= Int.max_value()
+  require real.size == hoped.size == seen.scale.level_count(),
+    every each, value in real { value <= min(hoped[each], best.units) }
+  require 0 <= step <= look, Size.of(look) is not none, 0 <= level < real.size
+  decreases (look - step, 1, 0)
+  claim expected_value(truth, :cautious, real, step, level, look)
+    <= expected_value(seen, :hopeful(min_runs, best), hoped, step, level, look)
+
+  if step < look {
+    mean_is_at_most(truth, real, best.units, step, level, look)
+    spec moves = seen.moves_from(step, level)
+    spec runs = moves.sum(move => if step + move.steps <= look { move.runs } else { 0 })
+    if runs >= min_runs {
+      prove runs <= moves.sum(move => move.runs)
+      prove truth.moves_from(step, level) == moves
+      hope_bounds_total(seen, truth, min_runs, best, real, hoped, step, look, moves)
+      spec real_total = total_value(truth, :cautious, real, step, look, moves)
+      spec hoped_total = total_value(seen, :hopeful(min_runs, best), hoped, step, look, moves)
+      prove expected_value(truth, :cautious, real, step, level, look) == real_total.floor_div(runs)
+      prove expected_value(seen, :hopeful(min_runs, best), hoped, step, level, look)
+        == hoped_total.floor_div(runs)
+      prove real_total.floor_div(runs) <= hoped_total.floor_div(runs)
+    }
+  }
+}
+
+proof fn hope_bounds_total(
+  seen: Profile,
+  truth: Profile,
+  min_runs: Int,
+  best: Worth,
+  real: [Int],
+  hoped: [Int],
+  step: Int,
+  look: Int,
+  moves: [Move],
+) {
+  require agrees_where_known(seen, truth, min_runs), 1 <= min_runs <= Int.max_value()
+  require real.size == hoped.size == seen.scale.level_count(),
+    every each, value in real { value <= min(hoped[each], best.units) }
+  require 0 <= step < look,
+    Size.of(look) is not none,
+    every move in moves { move.level < real.size }
+  decreases (look - step, 0, moves.size)
+  claim total_value(truth, :cautious, real, step, look, moves)
+    <= total_value(seen, :hopeful(min_runs, best), hoped, step, look, moves)
+
+  if moves.last() is some(last) {
+    hope_bounds_total(seen, truth, min_runs, best, real, hoped, step, look, moves[..moves.size - 1])
+    if step + last.steps <= look {
+      hope_bounds_mean(
+        seen,
+        truth,
+        min_runs,
+        best,
+        real,
+        hoped,
+        step + last.steps,
+        last.level,
+        look,
+      )
+    }
+  }
+}

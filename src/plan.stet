@@ -3,7 +3,10 @@
 import unicode
 
 import ./backward { Wait, Waits, best_waits, is_solved, pays }
-import ./meaning { no_wait_beats_the_best, runs_needed, value_is_at_most, wait_cost, wait_gain }
+import ./meaning {
+  agrees_where_known, no_truth_beats_the_hope, no_wait_beats_the_best, runs_needed,
+  value_is_at_most, wait_cost, wait_gain,
+}
 import ./profile { Profile }
 import ./scale { QualityError, Scale }
 import ./stakes { Stakes, StakesError, Worth }
@@ -151,22 +154,40 @@ pub fn Plan.advise(self, step: Size, quality: F64, exploration: Exploration) -> 
     every look in step + 1..=@stakes.deadline { @profit(step, level, look) <= 0 }
   }
 
-  // Where no run has gone on, going on is never ruled out while some level would repay a step.
-  claim if succeeds
-      and result == :stop(:not_worth_it)
-      and @evidence.moves_from(step, level).is_empty() {
+  // The reason is :not_worth_it just when no wait pays, even supposing the best where evidence is
+  // thin.
+  claim if succeeds and result is :stop(_) and step < @stakes.deadline {
+    (result == :stop(:not_worth_it)) == not @might_pay(step, level)
+  }
+
+  // So it never rests on what few runs have seen. Whatever really happens from those places, at
+  // this step or any later one, no wait would pay.
+  claim if succeeds and result == :stop(:not_worth_it) {
+    every truth: Profile {
+      if agrees_where_known(@evidence, truth, @min_runs) {
+        every look in step + 1..=@stakes.deadline {
+          wait_gain(truth, @stakes, :cautious, step, level, look) <= wait_cost(@stakes, step, look)
+        }
+      }
+    }
+  }
+
+  // Where the evidence is thin, going on is never ruled out while some level would repay a step.
+  claim if succeeds and result == :stop(:not_worth_it) and @is_thin(step, level) {
     not @could_repay(step, level, step + 1)
   }
 
   proof no_wait_beats_the_best(@evidence, @stakes, :cautious, step, level, step + 1)
-  proof value_is_at_most(
+  proof no_wait_beats_the_best(
     @evidence,
     @stakes,
-    (@stakes.worth.max() else 0).units,
+    :hopeful(@min_runs, @best),
     step,
     level,
     step + 1,
   )
+  proof no_truth_beats_the_hope(@evidence, @stakes, @min_runs, @best, step, level)
+  proof value_is_at_most(@evidence, @stakes, @best.units, step, level, step + 1)
   @look_up(step, @scale.level_of(quality), exploration)
 }
 
@@ -220,4 +241,18 @@ pub spec fn Plan.could_repay(self, step: Int, level: Int, look: Int) -> Bool {
   0 <= level < @stakes.worth.size and any worth in @stakes.worth {
     worth.units - @stakes.worth[level].units > wait_cost(@stakes, step, look)
   }
+}
+
+// Some wait pays, if a run is supposed to reach the best level from wherever the evidence is thin.
+pub spec fn Plan.might_pay(self, step: Int, level: Int) -> Bool {
+  any look in step + 1..=@stakes.deadline {
+    wait_gain(@evidence, @stakes, :hopeful(@min_runs, @best), step, level, look)
+      > wait_cost(@stakes, step, look)
+  }
+}
+
+// Too few runs were checked one step after this place. A longer move hides what happened inside it.
+pub spec fn Plan.is_thin(self, step: Size, level: Size) -> Bool {
+  @evidence.moves_from(step, level).filter(move => move.steps == 1).sum(move => move.runs)
+    < @min_runs
 }

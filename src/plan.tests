@@ -49,6 +49,24 @@ test "enough runs that went on without improving do show it" {
     == :stop(:too_little_evidence)
 }
 
+test "thin evidence inside a long wait keeps it from being ruled out" {
+  // Step 0 is well known. Checks cost so much that only one wait, with none inside it, could pay.
+  known = each(1, 3)
+  stakes = Stakes { worth: [0, 1, 100], delay: :per_step(1), deadline: 4, check_cost: 60 }
+  cut_short = profile_of(3, List.filled(10, every_step(List.filled(known + 1, 0))))
+  expect Plan.new(cut_short, stakes).hopes[0][0]?.steps == known + 1
+  expect Plan.new(cut_short, stakes).advise(0, 0.0, :off) == :stop(:too_little_evidence)
+  expect Plan.new(cut_short, stakes).advise(0, 0.0, :where_unsure) == :explore
+}
+
+test "thin evidence doesn't matter where even the best level would only cover the cost" {
+  profile = profile_of(3, List.filled(10, every_step([0, 0, 0])))
+  stakes = Stakes { worth: [0, 1, 100], delay: :per_step(30), deadline: 4, check_cost: 10 }
+  expect Plan.new(profile, stakes).advise(0, 0.0, :off) == :stop(:not_worth_it)
+  expect Plan.new(profile, Stakes { ..stakes, check_cost: 9.999999 }).advise(0, 0.0, :off)
+    == :stop(:too_little_evidence)
+}
+
 test "one run that went on outweighs any number that were stopped" {
   runs = List.filled(1000, every_step([0, 1])) + [every_step([0, 1, 2])]
   plan = Plan.new(profile_of(3, runs), stakes_until(4))
