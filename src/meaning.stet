@@ -103,6 +103,13 @@ pub spec fn wait_cost(stakes: Stakes, step: Int, look: Int) -> Int {
   }
 }
 
+// How many runs were checked one step after this place. A longer move hides what happened inside
+// it.
+pub spec fn single_step_runs(profile: Profile, step: Int, level: Int) -> Int {
+  if Size.of(step) is none or Size.of(level) is none { return 0 }
+  profile.moves_from(step, level).filter(move => move.steps == 1).sum(move => move.runs)
+}
+
 // The two profiles have the same moves from every place where `min_runs` of the first one's runs
 // went on. Anywhere else, the second may hold anything.
 pub spec fn agrees_where_known(seen: Profile, truth: Profile, min_runs: Int) -> Bool {

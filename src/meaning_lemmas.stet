@@ -23,10 +23,18 @@ pub proof fn no_wait_beats_the_best(
   }
 }
 
+pub proof fn no_wait_costs_less_than_a_step(stakes: Stakes, step: Int) {
+  require stakes.delay_fits(), 0 <= step
+  claim every look in step + 1..=stakes.deadline {
+    wait_cost(stakes, step, step + 1) <= wait_cost(stakes, step, look)
+  }
+}
+
 // No run expects more than the best level is worth.
 pub proof fn value_is_at_most(
   profile: Profile,
   stakes: Stakes,
+  outlook: Outlook,
   most: Int,
   step: Int,
   level: Int,
@@ -35,23 +43,25 @@ pub proof fn value_is_at_most(
   require stakes.worth.size == profile.scale.level_count(),
     every worth in stakes.worth { worth.units <= most }
   require 0 <= step < earliest, 0 <= level < stakes.worth.size
+  require if outlook is :hopeful(_, best) { best.units <= most } else { true }
   decreases max(stakes.deadline + 1 - earliest, 0)
-  claim best_value(profile, stakes, :cautious, step, level, earliest) <= most
+  claim best_value(profile, stakes, outlook, step, level, earliest) <= most
   claim every look in earliest..=stakes.deadline {
-    worth_of(stakes, level) + wait_gain(profile, stakes, :cautious, step, level, look) <= most
+    worth_of(stakes, level) + wait_gain(profile, stakes, outlook, step, level, look) <= most
   }
 
   if earliest <= stakes.deadline {
-    value_is_at_most(profile, stakes, most, step, level, earliest + 1)
+    value_is_at_most(profile, stakes, outlook, most, step, level, earliest + 1)
     prove every each in 0..stakes.worth.size {
-      best_value(profile, stakes, :cautious, earliest, each, earliest + 1) <= most
+      best_value(profile, stakes, outlook, earliest, each, earliest + 1) <= most
     } by {
-      value_is_at_most(profile, stakes, most, earliest, each, earliest + 1)
+      value_is_at_most(profile, stakes, outlook, most, earliest, each, earliest + 1)
     }
 
     mean_is_at_most(
       profile,
-      values_at(profile, stakes, :cautious, earliest),
+      outlook,
+      values_at(profile, stakes, outlook, earliest),
       most,
       step,
       level,
@@ -62,6 +72,7 @@ pub proof fn value_is_at_most(
 
 proof fn mean_is_at_most(
   profile: Profile,
+  outlook: Outlook,
   values: [Int],
   most: Int,
   step: Int,
@@ -70,17 +81,19 @@ proof fn mean_is_at_most(
 ) {
   require values.size == profile.scale.level_count(), every value in values { value <= most }
   require 0 <= step <= look, Size.of(look) is not none, 0 <= level < values.size
+  require if outlook is :hopeful(_, best) { best.units <= most } else { true }
   decreases (look - step, 1, 0)
-  claim expected_value(profile, :cautious, values, step, level, look) <= most
+  claim expected_value(profile, outlook, values, step, level, look) <= most
 
   if step < look {
-    mean_is_at_most(profile, values, most, step + 1, level, look)
-    total_is_at_most(profile, values, most, step, look, profile.moves_from(step, level))
+    mean_is_at_most(profile, outlook, values, most, step + 1, level, look)
+    total_is_at_most(profile, outlook, values, most, step, look, profile.moves_from(step, level))
   }
 }
 
 proof fn total_is_at_most(
   profile: Profile,
+  outlook: Outlook,
   values: [Int],
   most: Int,
   step: Int,
@@ -91,14 +104,15 @@ proof fn total_is_at_most(
   require 0 <= step < look,
     Size.of(look) is not none,
     every move in moves { move.level < values.size }
+  require if outlook is :hopeful(_, best) { best.units <= most } else { true }
   decreases (look - step, 0, moves.size)
-  claim total_value(profile, :cautious, values, step, look, moves)
+  claim total_value(profile, outlook, values, step, look, moves)
     <= most * moves.sum(move => if step + move.steps <= look { move.runs } else { 0 })
 
   if moves.last() is some(last) {
-    total_is_at_most(profile, values, most, step, look, moves[..moves.size - 1])
+    total_is_at_most(profile, outlook, values, most, step, look, moves[..moves.size - 1])
     if step + last.steps <= look {
-      mean_is_at_most(profile, values, most, step + last.steps, last.level, look)
+      mean_is_at_most(profile, outlook, values, most, step + last.steps, last.level, look)
     }
   }
 }
@@ -156,7 +170,7 @@ proof fn hope_bounds_value(
     spec hoped = values_at(seen, stakes, :hopeful(min_runs, best), earliest)
     prove every each in 0..stakes.worth.size { real[each] <= min(hoped[each], best.units) } by {
       hope_bounds_value(seen, truth, stakes, min_runs, best, earliest, each, earliest + 1)
-      value_is_at_most(truth, stakes, best.units, earliest, each, earliest + 1)
+      value_is_at_most(truth, stakes, :cautious, best.units, earliest, each, earliest + 1)
     }
 
     hope_bounds_mean(seen, truth, min_runs, best, real, hoped, step, level, earliest)
@@ -183,7 +197,7 @@ proof fn hope_bounds_mean(
     <= expected_value(seen, :hopeful(min_runs, best), hoped, step, level, look)
 
   if step < look {
-    mean_is_at_most(truth, real, best.units, step, level, look)
+    mean_is_at_most(truth, :cautious, real, best.units, step, level, look)
     spec moves = seen.moves_from(step, level)
     spec runs = moves.sum(move => if step + move.steps <= look { move.runs } else { 0 })
     if runs >= min_runs {

@@ -4,8 +4,9 @@ import unicode
 
 import ./backward { Wait, Waits, best_waits, is_solved, pays }
 import ./meaning {
-  agrees_where_known, no_truth_beats_the_hope, no_wait_beats_the_best, runs_needed,
-  value_is_at_most, wait_cost, wait_gain,
+  agrees_where_known, no_truth_beats_the_hope, no_wait_beats_the_best,
+  no_wait_costs_less_than_a_step, runs_needed, single_step_runs, value_is_at_most, wait_cost,
+  wait_gain,
 }
 import ./profile { Profile }
 import ./scale { QualityError, Scale }
@@ -63,6 +64,12 @@ pub type Plan {
 }
   claim is_solved(@evidence, @stakes, :cautious, @waits)
   claim is_solved(@evidence, @stakes, :hopeful(@min_runs, @best), @hopes)
+  claim @thin.size == @stakes.deadline + 1 and every step, row in @thin {
+    row.size == @stakes.worth.size and every level, is_thin in row {
+      is_thin == (single_step_runs(@evidence, step, level) < @min_runs)
+    }
+  }
+  claim @stakes.delay_fits()
   claim @stakes.worth.has(@best) and every worth in @stakes.worth { worth <= @best }
   claim identical(@scale, @evidence.scale) and @stakes.worth.size == @scale.level_count()
 
@@ -111,6 +118,8 @@ fn default_min_runs(run_count: Int) -> MinRuns {
 }
 
 fn single_steps(profile: Profile, step: Size, level: Size) -> Int {
+  claim result == single_step_runs(profile, step, level)
+
   profile.moves_from(step, level).sum(move => if move.steps == 1 { move.runs } else { 0 })
 }
 
@@ -147,8 +156,6 @@ pub fn Plan.advise(self, step: Size, quality: F64, exploration: Exploration) -> 
     @could_repay(step, level, step + steps)
   }
 
-  claim if succeeds and exploration == :off { result != :explore }
-
   // A run is told to stop only if no wait would pay.
   claim if succeeds and result.wait() is none {
     every look in step + 1..=@stakes.deadline { @profit(step, level, look) <= 0 }
@@ -177,6 +184,24 @@ pub fn Plan.advise(self, step: Size, quality: F64, exploration: Exploration) -> 
     not @could_repay(step, level, step + 1)
   }
 
+  // Exactly when a run explores.
+  claim if succeeds and step < @stakes.deadline {
+    (result == :explore) == match exploration {
+      :off => false
+      :where_unsure =>
+        @might_pay(step, level) and (@is_thin(step, level) or not @is_known_to_pay(step, level))
+      :throughout => true
+    }
+  }
+
+  // Unless it asked to explore throughout, no run takes even one step that no answer could repay.
+  claim if succeeds and exploration != :throughout and result.wait() is not none {
+    @could_repay(step, level, step + 1)
+  }
+
+  // A run that may explore is never stopped for lack of evidence.
+  claim if succeeds and exploration != :off { result != :stop(:too_little_evidence) }
+
   proof no_wait_beats_the_best(@evidence, @stakes, :cautious, step, level, step + 1)
   proof no_wait_beats_the_best(
     @evidence,
@@ -187,7 +212,17 @@ pub fn Plan.advise(self, step: Size, quality: F64, exploration: Exploration) -> 
     step + 1,
   )
   proof no_truth_beats_the_hope(@evidence, @stakes, @min_runs, @best, step, level)
-  proof value_is_at_most(@evidence, @stakes, @best.units, step, level, step + 1)
+  proof value_is_at_most(@evidence, @stakes, :cautious, @best.units, step, level, step + 1)
+  proof value_is_at_most(
+    @evidence,
+    @stakes,
+    :hopeful(@min_runs, @best),
+    @best.units,
+    step,
+    level,
+    step + 1,
+  )
+  proof no_wait_costs_less_than_a_step(@stakes, step)
   @look_up(step, @scale.level_of(quality), exploration)
 }
 
@@ -251,8 +286,11 @@ pub spec fn Plan.might_pay(self, step: Int, level: Int) -> Bool {
   }
 }
 
-// Too few runs were checked one step after this place. A longer move hides what happened inside it.
-pub spec fn Plan.is_thin(self, step: Size, level: Size) -> Bool {
-  @evidence.moves_from(step, level).filter(move => move.steps == 1).sum(move => move.runs)
-    < @min_runs
+// Some wait pays on the evidence as it stands.
+pub spec fn Plan.is_known_to_pay(self, step: Int, level: Int) -> Bool {
+  any look in step + 1..=@stakes.deadline { @profit(step, level, look) > 0 }
+}
+
+pub spec fn Plan.is_thin(self, step: Int, level: Int) -> Bool {
+  single_step_runs(@evidence, step, level) < @min_runs
 }

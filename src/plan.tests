@@ -1,4 +1,5 @@
 import ./stakes { Amount, Worth }
+import ./profile { Checkpoint }
 import ./helpers { blank_profile, every_step, profile_of }
 
 fn stakes_until(deadline: Size) -> Stakes {
@@ -121,6 +122,29 @@ test "a wait is trusted once enough runs have looked inside it" {
   enough = Plan.new(profile_of(3, List.filled(10, every_step([0, 1, 2]))), stakes)
   expect few.advise(0, 0.0, :where_unsure) == :explore
   expect enough.advise(0, 0.0, :where_unsure) == :keep_going(Wait { steps: 2, gain: 100, cost: 5 })
+}
+
+test "long moves don't show what happens inside a wait" {
+  leap = [Checkpoint { step: 0, quality: 0.0 }, Checkpoint { step: 2, quality: 2.0 }]
+  stakes = Stakes { ..stakes_until(2), check_cost: 1 }
+  (stepped, advice) = each(
+    (0, Advice.explore),
+    (9, :explore),
+    (10, :keep_going(Wait { steps: 2, gain: 100, cost: 5 })),
+  )
+  profile = profile_of(3, List.filled(20, leap) + List.filled(stepped, every_step([0, 1, 2])))
+  expect Plan.new(profile, stakes).advise(0, 0.0, :where_unsure) == advice
+}
+
+test "however late it is, a run only explores if a better level could repay a step" {
+  // Less is better here, and the middle level is exactly one step's cost short of the best.
+  stakes = Stakes { worth: [100, 97, 96.999999], delay: :per_step(2), deadline: 40, check_cost: 1 }
+  plan = Plan.new(blank_profile(3), stakes)
+  for step in 0..40 {
+    expect plan.advise(step, 0.0, :where_unsure) == :stop(:not_worth_it)
+    expect plan.advise(step, 1.0, :where_unsure) == :stop(:not_worth_it)
+    expect plan.advise(step, 2.0, :where_unsure) == :explore
+  }
 }
 
 test "a stop is looked at again as runs pile up" {
