@@ -11,8 +11,12 @@ pub type Run {
   // The step at which the next report is expected, or none once the run has been told to stop.
   pub readonly next_check: Size? = 0,
 }
+  claim if @next_check is some(due) and @checkpoints.last() is some(last) { last.step < due }
 
 pub fn Run.new(plan: Plan, exploration: Exploration = :where_unsure) -> Run {
+  claim identical(result.plan, plan) and result.exploration == exploration
+  claim result.checkpoints.is_empty() and result.next_check == 0
+
   Run { plan, exploration }
 }
 
@@ -29,6 +33,10 @@ pub fn Run.report(edit self, step: Size, quality: F64) -> Advice fails OutOfOrde
   }
 
   claim identical(@plan, old @plan) and @exploration == old @exploration
+  claim if succeeds {
+    if result.wait() is some(steps) { @next_check == step + steps } else { @next_check is none }
+  }
+
   claim if succeeds and @next_check is some(next) { step < next <= @plan.stakes.deadline }
 
   check_order(@checkpoints.last()?.step, step)
@@ -44,11 +52,54 @@ pub fn Run.report(edit self, step: Size, quality: F64) -> Advice fails OutOfOrde
 // It records just the checks that the plan would have made. With any more, finished runs would
 // outnumber the unfinished ones that were stopped, and with any fewer they would go missing.
 pub fn Run.finish(edit self, step: Size, quality: F64) fails OutOfOrder | QualityError {
+  spec reported = old @checkpoints.size
+
   claim terminates
+  claim fails == (quality.is_nan() and old @next_check is not none)
+  claim if fails or old @next_check is none { identical(self, old self) }
+  claim identical(@plan, old @plan) and @exploration == old @exploration
+  claim reported <= @checkpoints.size and identical(@checkpoints[..reported], old @checkpoints)
+
+  // It starts at the check that was due, or at `step` if that's later, and goes on until it's told
+  // to stop.
+  claim if succeeds and old @next_check is some(due) {
+    @checkpoints.get(reported)?.step == max(due, step)
+      and @next_check is none
+      and @stays_at(quality, reported)
+  }
 
   while @next_check is some(due) {
+    invariant identical(@plan, old @plan) and @exploration == old @exploration
+    invariant reported <= @checkpoints.size
+      and identical(@checkpoints[..reported], old @checkpoints)
+    invariant if @checkpoints.size == reported {
+      identical(self, old self)
+    } else {
+      not quality.is_nan()
+        and old @next_check is some(first)
+        and @checkpoints[reported].step == max(first, step)
+        and step <= @checkpoints[@checkpoints.size - 1].step
+    }
+
+    invariant @stays_at(quality, reported)
     decreases if @next_check is some(next) { max(@plan.stakes.deadline - next, 0) + 1 } else { 0 }
 
     _ = @report(max(due, step), quality)
+  }
+}
+
+// Each checkpoint from the index `from` on has this quality, and is followed by just the check that
+// the plan asks for there.
+pub spec fn Run.stays_at(self, quality: F64, from: Size) -> Bool {
+  every at in from..@checkpoints.size {
+    here = @checkpoints[at]
+    next = if at + 1 < @checkpoints.size { some(@checkpoints[at + 1].step) } else { @next_check }
+    identical(here.quality, quality)
+      and not quality.is_nan()
+      and if @plan.advise(here.step, quality, @exploration).wait() is some(steps) {
+        next == here.step + steps
+      } else {
+        next is none
+      }
   }
 }

@@ -18,6 +18,22 @@ test "an exploring run is recorded up to its deadline" {
   expect run.checkpoints == every_step([0, 1, 2, 2, 2, 2, 2])
 }
 
+test "a run explores where it's unsure, unless it's told otherwise" {
+  plan = Plan.new(blank_profile(3), six_steps)
+  var by_default = Run.new(plan), off = Run.new(plan, :off)
+  expect by_default.report(0, 0.0) == :explore
+  expect by_default.report(1, 2.0) == :stop(:not_worth_it)
+  expect off.report(0, 0.0) == :stop(:too_little_evidence) and off.next_check is none
+}
+
+test "a run may go on reporting after it's told to stop" {
+  plan = Plan.new(blank_profile(3), six_steps)
+  var run = Run.new(plan)
+  expect run.report(0, 2.0) == :stop(:not_worth_it)
+  expect run.report(1, 0.0) == :explore and run.next_check == 2
+  expect run.checkpoints == every_step([2, 0])
+}
+
 test "a run that overshoots is advised from where it really is" {
   plan = Plan.new(profile_of(3, List.filled(10, every_step([0, 0, 0, 1, 1, 2]))), six_steps)
   var run = Run.new(plan)
@@ -52,6 +68,14 @@ test "a run that finishes late isn't credited with finishing sooner" {
   _ = run.report(0, 0.0)
   run.finish(4, 2.0)
   expect run.checkpoints.map(checkpoint => checkpoint.step) == [0, 4]
+}
+
+test "finishing a run that was stopped doesn't show that it had stopped improving" {
+  plan = Plan.new(blank_profile(3), six_steps)
+  var run = Run.new(plan, :off)
+  _ = run.report(0, 1.0)
+  run.finish(each(0, 1, 9), 1.0)
+  expect run.checkpoints == every_step([1]) and run.next_check is none
 }
 
 fn learn_by_doing(edit profile: Profile, course: [Int]) -> List<Checkpoint> {
