@@ -34,7 +34,12 @@ OutOfOrder is Shown {
   }
 }
 
-pub fn Profile.new(take scale: Scale) -> Profile { Profile { scale, moves: Map() } }
+pub fn Profile.new(take scale: Scale) -> Profile {
+  claim identical(result.scale, old scale) and result.run_count == 0
+  claim every step: Size, level: Level { result.moves_from(step, level).is_empty() }
+
+  Profile { scale, moves: Map() }
+}
 
 // Everything that runs were seen to do next from this step and level. It's empty if none went on.
 pub fn Profile.moves_from(self, step: Size, level: Level) -> [Move] {
@@ -52,6 +57,9 @@ pub fn Profile.learn(edit self, checkpoints: [Checkpoint]) fails OutOfOrder | Qu
   claim succeeds == is_well_formed(checkpoints)
   claim if fails { identical(self, old self) }
   claim identical(@scale, old @scale)
+  claim if succeeds {
+    @run_count == old @run_count + if checkpoints.is_empty() { 0 } else { 1 }
+  }
 
   // Each pair of neighboring checkpoints is counted once, and nothing else is.
   claim if succeeds {
@@ -123,7 +131,7 @@ internal fn check_order(last_step: Size?, step: Size) fails OutOfOrder {
 
 fn Profile.add(edit self, start: Position, seen: Move) {
   proved require seen.level < @scale.level_count()
-  claim identical(@scale, old @scale)
+  claim identical(@scale, old @scale) and @run_count == old @run_count
   claim every other: Position {
     other == start
       or @moves_from(other.step, other.level) == (old self).moves_from(other.step, other.level)

@@ -6,6 +6,7 @@ pub type Level = Size
 // Level 0 is everything below the first boundary, and each boundary is the lowest quality of the
 // next level. A higher level needn't be a better one, since the stakes say what each is worth.
 pub type Scale { pub readonly boundaries: List<F64> }
+  claim are_rising(@boundaries)
 
 pub type QualityError = not_a_number | boundary_out_of_order(Int)
 
@@ -19,6 +20,9 @@ QualityError is Shown {
 }
 
 pub fn Scale.new(boundaries: [F64]) -> Scale fails QualityError {
+  claim succeeds == are_rising(boundaries)
+  claim if succeeds { identical(result.boundaries, boundaries) }
+
   for at, boundary in boundaries {
     if boundary.is_nan() { fail :not_a_number }
     if at > 0 and boundary <= boundaries[at - 1] { fail :boundary_out_of_order(at) }
@@ -34,10 +38,21 @@ pub fn Scale.level_of(self, quality: F64) -> Level fails QualityError {
   claim fails == quality.is_nan()
   claim if succeeds { result == @level(quality) and result < @level_count() }
 
+  // The quality reaches each boundary below its level, and none above it.
+  claim if succeeds {
+    every at, boundary in @boundaries { (at < result) == (boundary <= quality) }
+  }
+
   if quality.is_nan() { fail :not_a_number }
   @boundaries.count(boundary => boundary <= quality)
 }
 
 pub spec fn Scale.level(self, quality: F64) -> Int {
   @boundaries.count(boundary => boundary <= quality)
+}
+
+pub spec fn are_rising(boundaries: [F64]) -> Bool {
+  every at, boundary in boundaries {
+    not boundary.is_nan() and (at == 0 or boundaries[at - 1] < boundary)
+  }
 }
