@@ -1,0 +1,163 @@
+// Compares all that a caller sees with a slow model, which is written from the README. It reads the
+// runs themselves and shares no code with the package or its claims. Amounts are in millionths.
+
+import random
+
+const levels = 3
+
+data Model {
+  runs: List<List<Checkpoint>>,
+  worth: List<Int>,
+  delay: List<Int>,
+  check: Int,
+  min_runs: Int,
+  // The means that have been worked out, by (is_hopeful, step, level, look).
+  means: Map<(Bool, Int, Int, Int), Int> = Map(),
+}
+
+// The checkpoints that came next after this step and level, if they came by the step `look`.
+fn Model.sequels(self, step: Int, level: Int, look: Int) -> List<Checkpoint> {
+  @runs.filter_map(run => {
+    next = try run.get(try run.find(Checkpoint { step, quality: F64(level) }) + 1)
+    if next.step <= look { next } else { none }
+  })
+}
+
+fn Model.mean(edit self, is_hopeful: Bool, step: Int, level: Int, look: Int) -> Int {
+  key = (is_hopeful, step, level, look)
+  if @means.get(key) is some(known) { return known }
+
+  sequels = @sequels(step, level, look)
+  mean = if step == look {
+    @worth[level] + (@profits(is_hopeful, step, level).max() else 0)
+  } else if is_hopeful and sequels.size < @min_runs {
+    @worth.max() else panic("there are levels")
+  } else if sequels.is_empty() {
+    @mean(is_hopeful, step + 1, level, look)
+  } else {
+    var total = 0
+    for next in sequels {
+      total += @mean(is_hopeful, next.step, next.quality.to_int_clamped(0, levels - 1), look)
+    }
+
+    total.floor_div(sequels.size)
+  }
+
+  @means[key] = mean
+  mean
+}
+
+fn Model.cost(self, step: Int, look: Int) -> Int { @delay[step..look].sum() + @check }
+
+// The gain less the cost of each wait, by its steps. A wait of no steps is a stop.
+fn Model.profits(edit self, is_hopeful: Bool, step: Int, level: Int) -> List<Int> {
+  var profits: List<Int> = [0]
+  for look in step + 1..=@delay.size {
+    profits.push(@mean(is_hopeful, step, level, look) - @worth[level] - @cost(step, look))
+  }
+
+  profits
+}
+
+fn Model.advise(edit self, step: Int, level: Int, exploration: Exploration) -> Advice {
+  if step >= @delay.size { return :stop(:deadline) }
+  if exploration == :throughout { return :explore }
+
+  profits = @profits(false, step, level)
+  var steps = 0
+  for longer, profit in profits {
+    if profit > profits[steps] { steps = longer }
+  }
+
+  might_pay = @profits(true, step, level).any(profit => profit > 0)
+  is_thin = @sequels(step, level, step + 1).size < @min_runs
+
+  if steps > 0 and (exploration == :off or not is_thin) {
+    cost = @cost(step, step + steps)
+    gain = profits[steps] + cost
+    return :keep_going(Wait { steps, gain: Amount.units(gain), cost: Amount.units(cost) })
+  }
+
+  if not might_pay { return :stop(:not_worth_it) }
+  if exploration == :off { :stop(:too_little_evidence) } else { :explore }
+}
+
+// Runs start and stop anywhere, skip steps, and may outlast the deadline.
+fn random_run(edit rng: random.Rng, deadline: Int, volatility: F64) -> List<Checkpoint> {
+  var run = List<Checkpoint>(), level = rng.below(levels)
+  var step = if rng.chance(0.8) { 0 } else { rng.below(deadline + 1) }
+  end = if rng.chance(0.6) { deadline + 2 } else { rng.below(deadline + 2) }
+  while step < end {
+    run.push(Checkpoint { step, quality: F64(level) })
+    step += if rng.chance(0.85) { 1 } else { rng.between(2, 4) }
+    if rng.chance(volatility) { level = rng.below(levels) }
+  }
+
+  run
+}
+
+// Round amounts make ties common. Some cases have long deadlines, and costly checks for long waits.
+fn random_model(edit rng: random.Rng) -> Model {
+  deadline = if rng.chance(0.25) { rng.between(14, 18) } else { rng.below(7) }
+  volatility = rng.float() / 2.0
+  Model {
+    runs: List.filled_by(rng.below(16), _ => random_run(edit rng, deadline, volatility)),
+    worth: List.filled_by(levels, _ => 1_000_000 * (rng.below(40) - 10)),
+    delay: List.filled_by(deadline, _ => 250_000 * rng.below(4)),
+    check: 1_000_000 * rng.below(8),
+    min_runs: rng.between(1, 4),
+  }
+}
+
+fn Model.plan(self) -> Plan {
+  var profile = Profile.new(Scale.new([1.0, 2.0]))
+  for run in @runs { profile.learn(run) }
+
+  stakes = Stakes {
+    worth: @worth.map(worth => Amount.units(worth)),
+    delay: :by_step(@delay.map(cost => Amount.units(cost))),
+    deadline: @delay.size,
+    check_cost: Amount.units(@check),
+  }
+
+  Plan.new(profile, stakes, @min_runs)
+}
+
+// Returns all the advice that was compared.
+fn compare_with_model(seed: Int) -> List<Advice> {
+  var rng = random.new(seed), model = random_model(edit rng), compared = List<Advice>()
+  plan = model.plan()
+  table = "{plan}".lines()
+  for step in 0..=model.delay.size {
+    for level in 0..levels {
+      for exploration in Exploration.all {
+        expected = model.advise(step, level, exploration)
+        (wait, symbol) = match expected {
+          :keep_going(paying) => (some(paying.steps), "{paying.steps}")
+          :explore => (some(1), "")
+          :stop(reason) => (none, if reason == :too_little_evidence { "?" } else { "." })
+        }
+
+        var run = Run.new(plan, exploration)
+        advice = run.report(step, F64(level))
+        expect advice == expected and advice.wait() == wait
+        expect run.next_check == wait.map(steps => step + steps)
+        if exploration == :off { expect table[step + 1].words().get(level + 1) == symbol }
+        if exploration != :throughout { compared.push(advice) }
+      }
+    }
+  }
+
+  compared
+}
+
+test "advice and the printed table agree with the model" (seed: u32) {
+  _ = compare_with_model(seed)
+}
+
+test "the model's cases reach every kind of advice, and long waits" {
+  var compared = List<Advice>()
+  for seed in 0..40 { compared.append(compare_with_model(seed)) }
+  expect compared.has(:explore) and Reason.all.all(reason => compared.has(:stop(reason)))
+  expect compared.any(advice => (advice.wait() else 0) > 12)
+}
