@@ -70,11 +70,34 @@ test "any profile reads back as it was" (runs: List<List<(u8, u8)>>) {
   expect json.decode<Profile>(json.encode(profile)) == profile
 }
 
+type Visit = Int where -1 <= it <= 2
+
+// A run is at a level on each step, or isn't looked at. So runs start anywhere, and share places.
+test "a profile of runs that join and part reads back as it was" (runs: List<List<Visit>>) {
+  profile = profile_of(3, runs.map(run => every_step(run).filter(seen => seen.quality >= 0.0)))
+  expect json.decode<Profile>(json.encode(profile)) == profile
+}
+
+test "a profile at the ends of the steps and the qualities reads back as it was" {
+  var profile = Profile.new(Scale.new([-F64.infinity(), F64.infinity()]))
+  profile.learn([
+    Checkpoint { step: 0, quality: -F64.infinity() },
+    Checkpoint { step: 1 << 56, quality: F64.infinity() },
+  ])
+
+  expect json.decode<Profile>(json.encode(profile)) == profile
+}
+
 test "a saved profile that makes no sense is refused" {
   (good, bad) = each(
     ("[1,2]", "[2,1]"),
     (`"run_count":2`, `"run_count":-1`),
+    (`"run_count":2`, `"run_count":1`),
+    (`"runs":2`, `"runs":2},{"step":1,"from":1,"steps":1,"to":1,"runs":1`),
+    (`"runs":2`, `"runs":2},{"step":1,"from":2,"steps":1,"to":1,"runs":3`),
+    ("[1,2]", "[{json.encode(-F64.infinity())},2]"),
     (`"step":0`, `"step":-1`),
+    (`"step":0`, `"step":72057594037927936`),
     (`"from":0`, `"from":3`),
     (`"to":2`, `"to":3`),
     (`"steps":1`, `"steps":0`),

@@ -36,11 +36,28 @@ pub Profile is StandIn {
     for move in saved.moves {
       total = try Size.of(total + try Size.of(move.runs))
       if move.steps < 1 or move.runs < 1 { return none }
-      if max(move.from, move.to) >= profile.scale.level_count() { return none }
+      if Size.of(move.step + move.steps) is none { return none }
+      if not profile.scale.can_reach(move.from) or not profile.scale.can_reach(move.to) {
+        return none
+      }
+
       start = Position { step: move.step, level: move.from }
       profile.add(start, Move { steps: move.steps, level: move.to, runs: move.runs })
     }
 
+    // A count that's too low would also lower the evidence that a plan asks for.
+    if profile.run_count < fewest_runs(saved.moves) { return none }
     profile
   }
+}
+
+// The fewest runs that could have made these moves. Where more left than arrived, the rest started.
+fn fewest_runs(moves: [SavedMove]) -> Int {
+  var started = Map<Position, Int>()
+  for move in moves {
+    started.get_or_insert(Position { step: move.step, level: move.from }, 0) += move.runs
+    started.get_or_insert(Position { step: move.step + move.steps, level: move.to }, 0) -= move.runs
+  }
+
+  started.values().sum(runs => max(runs, 0))
 }

@@ -33,6 +33,11 @@ pub fn Scale.new(boundaries: [F64]) -> Scale fails QualityError {
 
 pub fn Scale.level_count(self) -> Int { @boundaries.size + 1 }
 
+// Whether any quality has this level. None is below a boundary of minus infinity.
+internal fn Scale.can_reach(self, level: Level) -> Bool {
+  level < @level_count() and (level > 0 or @boundaries.first() != -F64.infinity())
+}
+
 // An infinite quality is accepted, as the length of a route that hasn't been found yet would be.
 pub fn Scale.level_of(self, quality: F64) -> Level fails QualityError {
   claim fails == quality.is_nan()
