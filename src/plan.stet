@@ -128,6 +128,7 @@ pub fn Plan.advise(self, step: Size, quality: F64, exploration: Exploration) -> 
     fails QualityError {
   spec level = @evidence.scale.level(quality)
 
+  claim never panics
   claim fails == quality.is_nan()
 
   // Every wait is a step or more, and ends by the deadline.

@@ -1,5 +1,7 @@
-import ./stakes { Amount, Worth }
-import ./profile { Checkpoint }
+import json
+import ./stakes { Amount, Cost, Worth }
+
+import ./profile { Checkpoint, SavedMove, SavedProfile }
 import ./helpers { blank_profile, every_step, profile_of }
 
 fn stakes_until(deadline: Size) -> Stakes {
@@ -94,6 +96,19 @@ test "wherever runs are stopped, a wait that really pays is never ruled out" (
       }
     }
   }
+}
+
+test "any amounts can be planned for, with the most runs that can be read" (
+  worth: [Worth; 2],
+  delay: Cost,
+  check_cost: Cost,
+) {
+  moves = [1, 2].map(steps => SavedMove { step: 0, from: 0, steps, to: 1, runs: 1 << 55 })
+  saved = SavedProfile { boundaries: [1.0], run_count: 1 << 56, moves }
+  profile = json.decode<Profile>(json.encode(saved))
+  stakes = Stakes { worth: copy worth[..], delay: :per_step(delay), deadline: 3, check_cost }
+  pays = i128(worth[1].units) - worth[0].units > i128(delay.units) + check_cost.units
+  expect Plan.new(profile, stakes).advise(0, 0.0, :off).wait() == if pays { some(1) } else { none }
 }
 
 test "stakes that don't fit the scale, and NaN, are refused" {

@@ -23,6 +23,7 @@ pub fn Run.new(plan: Plan, exploration: Exploration = :where_unsure) -> Run {
 // Records the quality after `step` steps in all, and says what to do next. A run that overshot its
 // wait should give the step that it really reached.
 pub fn Run.report(edit self, step: Size, quality: F64) -> Advice fails OutOfOrder | QualityError {
+  claim never panics
   claim succeeds
     == (not quality.is_nan()
       and if (old @checkpoints).last() is some(last) { last.step < step } else { true })
@@ -54,6 +55,7 @@ pub fn Run.report(edit self, step: Size, quality: F64) -> Advice fails OutOfOrde
 pub fn Run.finish(edit self, step: Size, quality: F64) fails OutOfOrder | QualityError {
   spec reported = old @checkpoints.size
 
+  claim never panics
   claim terminates
   claim fails == (quality.is_nan() and old @next_check is not none)
   claim if fails or old @next_check is none { identical(self, old self) }
