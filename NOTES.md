@@ -1,6 +1,12 @@
 # Notes
 
 ## Open questions about the spec
+- **Should a run explore for the sake of an earlier step?** Today it only explores where evidence
+  could change its own answer, so it never takes a step that no level could repay. The price is that
+  `:where_unsure` can go on for good. With worths of 0, 5 and 10, a step that costs 1 and a check that
+  costs 4, a run explores from level 0 in the hope of a two-step wait, reaches level 1, and is
+  stopped. No run sees the second step, so every later one explores too. A long wait that's trusted
+  can hide a thin place in the same way. Some runs with `:throughout` end it.
 - **Is "expected gain" about the next wait alone?** We take it to include what the run can still gain
   afterward, less the cost of that. Otherwise a run would never cross a plateau to reach a payoff.
 - **When is a run explored?** The spec only says that exploration is marked. By default we explore

@@ -161,3 +161,31 @@ test "the model's cases reach every kind of advice, and long waits" {
   expect compared.has(:explore) and Reason.all.all(reason => compared.has(:stop(reason)))
   expect compared.any(advice => (advice.wait() else 0) > 12)
 }
+
+test "runs that are stopped never change the advice from where they stopped, or later" (seed: u32) {
+  var rng = random.new(seed), model = random_model(edit rng)
+  before = model.plan()
+  stop = rng.below(model.delay.size + 1)
+  for _ in 0..30 {
+    model.runs.push(random_run(edit rng, model.delay.size, 0.1).filter(seen => seen.step <= stop))
+  }
+
+  after = model.plan()
+  for step in stop..=model.delay.size {
+    for level in 0..levels {
+      for exploration in Exploration.all {
+        expect after.advise(step, F64(level), exploration)
+          == before.advise(step, F64(level), exploration)
+      }
+    }
+  }
+}
+
+test "a refusal says what's wrong" {
+  expect "{QualityError.not_a_number}" == "a quality or a boundary is NaN"
+  expect "{QualityError.boundary_out_of_order(2)}" == "boundary 2 isn't above the one before it"
+  expect "{OutOfOrder { step: 3, previous: 5 }}"
+    == "step 3 isn't after the previous checkpoint, at step 5"
+  expect "{StakesError.worth_count(3, 2)}" == "each of 2 levels needs a worth, but there are 3"
+  expect "{StakesError.delay_count(3, 4)}" == "each of 4 steps needs a cost, but there are 3"
+}

@@ -1,5 +1,6 @@
 import random
 
+import ./backward { Wait }
 import ./helpers { blank_profile, every_step, profile_of }
 import ./profile { Profile }
 import ./stakes { Stakes }
@@ -91,6 +92,22 @@ test "exploration finds a payoff that old runs always stopped short of, and then
   course = [0, 0, 0, 0, 0, 2, 2]
   for _ in 0..20 { _ = learn_by_doing(edit profile, course) }  // A profile this big needs 20.
   expect learn_by_doing(edit profile, course).map(checkpoint => checkpoint.step) == [0, 5]
+}
+
+// This is an open question in NOTES.md. Step 0 explores in the hope of a wait of two steps. But at
+// step 1 no level could repay another check, so the run stops, and step 2 is never seen.
+test "with costly checks, exploration can go on until some runs are explored throughout" {
+  stakes = Stakes { worth: [0, 5, 10], delay: :per_step(1), deadline: 2, check_cost: 4 }
+  stopped = List.filled(50, every_step([0, 1]))
+  stuck = Plan.new(profile_of(3, stopped), stakes)
+  var run = Run.new(stuck)
+  expect run.report(0, 0.0) == :explore
+  expect run.report(1, 1.0) == :stop(:not_worth_it)
+
+  var training = Run.new(stuck, :throughout)
+  follow(edit training, [0, 1, 2])
+  trained = Plan.new(profile_of(3, stopped + List.filled(12, training.checkpoints)), stakes)
+  expect trained.advise(0, 0.0, :where_unsure) == :keep_going(Wait { steps: 2, gain: 10, cost: 6 })
 }
 
 // At each step, these runs have a 30% chance of rising a level.
