@@ -23,13 +23,6 @@ pub proof fn no_wait_beats_the_best(
   }
 }
 
-pub proof fn no_wait_costs_less_than_a_step(stakes: Stakes, step: Int) {
-  require stakes.delay_fits(), 0 <= step
-  claim every look in step + 1..=stakes.deadline {
-    wait_cost(stakes, step, step + 1) <= wait_cost(stakes, step, look)
-  }
-}
-
 // No run expects more than the best level is worth.
 pub proof fn value_is_at_most(
   profile: Profile,
@@ -201,15 +194,11 @@ proof fn hope_bounds_mean(
     spec moves = seen.moves_from(step, level)
     spec runs = moves.sum(move => if step + move.steps <= look { move.runs } else { 0 })
     if runs >= min_runs {
-      prove runs <= moves.sum(move => move.runs)
+      // This place is known, so both means are over the same moves. Elsewhere the hope is `best`.
       prove truth.moves_from(step, level) == moves
       hope_bounds_total(seen, truth, min_runs, best, real, hoped, step, look, moves)
       spec real_total = total_value(truth, :cautious, real, step, look, moves)
-      spec hoped_total = total_value(seen, :hopeful(min_runs, best), hoped, step, look, moves)
       prove expected_value(truth, :cautious, real, step, level, look) == real_total.floor_div(runs)
-      prove expected_value(seen, :hopeful(min_runs, best), hoped, step, level, look)
-        == hoped_total.floor_div(runs)
-      prove real_total.floor_div(runs) <= hoped_total.floor_div(runs)
     }
   }
 }

@@ -4,9 +4,8 @@ import unicode
 
 import ./backward { Wait, Waits, best_waits, is_solved, pays }
 import ./meaning {
-  agrees_where_known, no_truth_beats_the_hope, no_wait_beats_the_best,
-  no_wait_costs_less_than_a_step, runs_needed, single_step_runs, value_is_at_most, wait_cost,
-  wait_gain,
+  agrees_where_known, no_truth_beats_the_hope, no_wait_beats_the_best, runs_needed,
+  single_step_runs, value_is_at_most, wait_cost, wait_gain,
 }
 import ./profile { Profile }
 import ./scale { QualityError, Scale }
@@ -223,7 +222,6 @@ pub fn Plan.advise(self, step: Size, quality: F64, exploration: Exploration) -> 
     level,
     step + 1,
   )
-  proof no_wait_costs_less_than_a_step(@stakes, step)
   @look_up(step, @scale.level_of(quality), exploration)
 }
 

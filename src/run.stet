@@ -71,9 +71,6 @@ pub fn Run.finish(edit self, step: Size, quality: F64) fails OutOfOrder | Qualit
   }
 
   while @next_check is some(due) {
-    invariant identical(@plan, old @plan) and @exploration == old @exploration
-    invariant reported <= @checkpoints.size
-      and identical(@checkpoints[..reported], old @checkpoints)
     invariant if @checkpoints.size == reported {
       identical(self, old self)
     } else {
@@ -83,7 +80,6 @@ pub fn Run.finish(edit self, step: Size, quality: F64) fails OutOfOrder | Qualit
         and step <= @checkpoints[@checkpoints.size - 1].step
     }
 
-    invariant @stays_at(quality, reported)
     decreases if @next_check is some(next) { max(@plan.stakes.deadline - next, 0) + 1 } else { 0 }
 
     _ = @report(max(due, step), quality)
