@@ -3,8 +3,8 @@
 ## Open questions about the spec
 - **Should a run explore for the sake of an earlier step?** Today it only explores where evidence
   could change its own answer, so it never takes a step that no level could repay. The price is that
-  `:where_unsure` can go on for good. With worths of 0, 5 and 10, a step that costs 1 and a check that
-  costs 4, a run explores from level 0 in the hope of a two-step wait, reaches level 1, and is
+  `:where_unsure` can go on for good. With worths of 0, 5 and 10, a step that costs 1 and a check
+  that costs 4, a run explores from level 0 in the hope of a two-step wait, reaches level 1, and is
   stopped. No run sees the second step, so every later one explores too. A long wait that's trusted
   can hide a thin place in the same way. Some runs with `:throughout` end it.
 - **Is "expected gain" about the next wait alone?** We take it to include what the run can still gain
@@ -30,5 +30,6 @@
 - A worth is at most 10^12 either side of zero, so that the difference between two always fits.
 - Quality may fall as well as rise, and may be infinite.
 - A run may go on reporting after it's told to stop, and those checkpoints are evidence too.
-- `finish` does nothing once a run has been told to stop.
-- A saved profile is refused whole if any part of it is impossible.
+- `finish` accepts a step before the last report, and records from the check that was due.
+- A saved profile is refused whole if any part of it is impossible. That includes more moves than
+  its count of runs could have made.

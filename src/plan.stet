@@ -72,8 +72,8 @@ pub type Plan {
   claim @stakes.worth.has(@best) and every worth in @stakes.worth { worth <= @best }
   claim identical(@scale, @evidence.scale) and @stakes.worth.size == @scale.level_count()
 
-// The evidence at a step and level is thin until `min_runs` runs have gone on from there. By
-// default that's 10, and 2 more each time that the profile's runs double, from 32 on.
+// The evidence at a step and level is thin until `min_runs` runs have taken a single step from
+// there. By default that's 10, and 2 more each time that the profile's runs double, from 32 on.
 //
 // This takes time in proportion to the levels and to the square of the deadline.
 pub fn Plan.new(profile: Profile, stakes: Stakes, min_runs: MinRuns? = none) -> Plan
