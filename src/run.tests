@@ -79,6 +79,22 @@ test "finishing a run that was stopped doesn't show that it had stopped improvin
   expect run.checkpoints == every_step([1]) and run.next_check is none
 }
 
+test "runs that go on after a stop are learned from, even those that end by themselves" {
+  // The caller ignores the advice. Every other search ends at step 3, with the best answer.
+  var profile = blank_profile(3)
+  plan = Plan.new(profile, six_steps)
+  for job in 0..100 {
+    var run = Run.new(plan, :off)
+    ends = job % 2 == 0
+    for step in 0..if ends { 3 } else { 7 } { _ = run.report(step, 0.0) }
+    if ends { run.finish(3, 2.0) }
+    profile.learn(run.checkpoints)
+  }
+
+  expect Plan.new(profile, six_steps).advise(0, 0.0, :off)
+    == :keep_going(Wait { steps: 3, gain: 50, cost: 5 })
+}
+
 fn learn_by_doing(edit profile: Profile, course: [Int]) -> List<Checkpoint> {
   plan = Plan.new(profile, six_steps)
   var run = Run.new(plan)
