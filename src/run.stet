@@ -33,6 +33,7 @@ pub fn Run.report(edit self, step: Size, quality: F64) -> Advice fails OutOfOrde
     identical(@checkpoints, old @checkpoints + [Checkpoint { step, quality }])
   }
 
+  claim if succeeds { @holds_work(old @checkpoints, step, quality) }
   claim identical(@plan, old @plan) and @exploration == old @exploration
   claim if succeeds {
     if result.wait() is some(steps) { @next_check == step + steps } else { @next_check is none }
@@ -61,6 +62,7 @@ pub fn Run.finish(edit self, step: Size, quality: F64) fails OutOfOrder | Qualit
   claim if fails or old @next_check is none { identical(self, old self) }
   claim identical(@plan, old @plan) and @exploration == old @exploration
   claim reported <= @checkpoints.size and identical(@checkpoints[..reported], old @checkpoints)
+  claim if succeeds { @holds_work(old @checkpoints, step, quality) }
 
   // It starts at the check that was due, or at `step` if that's later, and goes on until it's told
   // to stop.
@@ -84,6 +86,15 @@ pub fn Run.finish(edit self, step: Size, quality: F64) fails OutOfOrder | Qualit
 
     _ = @report(max(due, step), quality)
   }
+}
+
+// No work is lost, whatever the advice was. If the run has worked since the checkpoints `before`,
+// then the next one has the quality that it reached, and is no sooner than it reached it.
+pub spec fn Run.holds_work(self, before: [Checkpoint], step: Size, quality: F64) -> Bool {
+  if before.last() is some(last) and step <= last.step { return true }
+  @checkpoints.get(before.size) is some(next)
+    and step <= next.step
+    and identical(next.quality, quality)
 }
 
 // Each checkpoint from the index `from` on has this quality, and is followed by just the check that
