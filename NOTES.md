@@ -29,7 +29,7 @@
 - Every wait is charged one check, even a wait that ends at the deadline.
 - A worth is at most 10^12 either side of zero, so that the difference between two always fits.
 - Quality may fall as well as rise, and may be infinite.
-- A run may go on reporting after it's told to stop, and those checkpoints are evidence too.
+- A run may go on after it's told to stop. What it then reports, or finishes with, is evidence too.
 - `finish` accepts a step before the last report, and records from the check that was due.
 - A saved profile is refused whole if any part of it is impossible. That includes more moves than
   its count of runs could have made.

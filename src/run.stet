@@ -52,39 +52,35 @@ pub fn Run.report(edit self, step: Size, quality: F64) -> Advice fails OutOfOrde
 // tried everything. Unlike being stopped, that does show that improvement ended.
 //
 // It records just the checks that the plan would have made. With any more, finished runs would
-// outnumber the unfinished ones that were stopped, and with any fewer they would go missing.
+// outnumber the unfinished ones that were stopped, and with any fewer they would go missing. A run
+// that was told to stop is recorded only if it worked on regardless.
 pub fn Run.finish(edit self, step: Size, quality: F64) fails OutOfOrder | QualityError {
   spec reported = old @checkpoints.size
+  spec is_stopped =
+    old @next_check is none and (old @checkpoints).last() is some(last) and step <= last.step
 
   claim never panics
   claim terminates
-  claim fails == (quality.is_nan() and old @next_check is not none)
-  claim if fails or old @next_check is none { identical(self, old self) }
+  claim fails == (quality.is_nan() and not is_stopped)
+  claim if fails or is_stopped { identical(self, old self) }
   claim identical(@plan, old @plan) and @exploration == old @exploration
   claim reported <= @checkpoints.size and identical(@checkpoints[..reported], old @checkpoints)
   claim if succeeds { @holds_work(old @checkpoints, step, quality) }
 
-  // It starts at the check that was due, or at `step` if that's later, and goes on until it's told
-  // to stop.
-  claim if succeeds and old @next_check is some(due) {
-    @checkpoints.get(reported)?.step == max(due, step)
+  // It starts at `step`, or at a check that was due later, and goes on until it's told to stop.
+  claim if succeeds and not is_stopped {
+    @checkpoints.get(reported)?.step == max(old @next_check else step, step)
       and @next_check is none
       and @stays_at(quality, reported)
   }
 
-  while @next_check is some(due) {
-    invariant if @checkpoints.size == reported {
-      identical(self, old self)
-    } else {
-      not quality.is_nan()
-        and old @next_check is some(first)
-        and @checkpoints[reported].step == max(first, step)
-        and step <= @checkpoints[@checkpoints.size - 1].step
-    }
+  if @next_check is none and @checkpoints.last() is some(latest) and step <= latest.step { return }
 
+  _ = @report(max(@next_check else step, step), quality)
+  while @next_check is some(due) {
     decreases if @next_check is some(next) { max(@plan.stakes.deadline - next, 0) + 1 } else { 0 }
 
-    _ = @report(max(due, step), quality)
+    _ = @report(due, quality)
   }
 }
 

@@ -57,8 +57,8 @@ test "a run that finishes is recorded like one that stayed at that quality" {
   plan = Plan.new(profile_of(3, runs), six_steps)
   exploration = each(Exploration.all)
   var finished = Run.new(plan, exploration), stayed = Run.new(plan, exploration)
-  _ = finished.report(0, 0.0)
-  finished.finish(1, 1.0)
+  may_work = finished.report(0, 0.0).wait() is not none
+  finished.finish(if may_work { 1 } else { 0 }, 1.0)
   follow(edit stayed, [0, 1, 1, 1, 1, 1, 1])
   expect finished.checkpoints == stayed.checkpoints
 }
@@ -75,8 +75,20 @@ test "finishing a run that was stopped doesn't show that it had stopped improvin
   plan = Plan.new(blank_profile(3), six_steps)
   var run = Run.new(plan, :off)
   _ = run.report(0, 1.0)
-  run.finish(each(0, 1, 9), 1.0)
-  expect run.checkpoints == every_step([1]) and run.next_check is none
+  _ = run.report(1, 1.0)
+  run.finish(each(0, 1), 1.0)
+  expect run.checkpoints == every_step([1, 1]) and run.next_check is none
+}
+
+test "a run that works on after a stop and finishes is recorded from where it finished" {
+  plan = Plan.new(blank_profile(3), six_steps)
+  var run = Run.new(plan, :off)
+  _ = run.report(0, 1.0)
+  step = each(1, 9)
+  expect run.finish(step, 0.0 / 0.0) fails QualityError.not_a_number
+  run.finish(step, 1.0)
+  expect run.checkpoints == every_step([1]) + [Checkpoint { step, quality: 1.0 }]
+  expect run.next_check is none
 }
 
 test "runs that go on after a stop are learned from, even those that end by themselves" {
