@@ -76,6 +76,38 @@ test "one run that went on outweighs any number that were stopped" {
   expect plan.advise(1, 1.0, :off) == :keep_going(Wait { steps: 1, gain: 99, cost: 2 })
 }
 
+// A run that was looked at only at step 0, at level 0, and then at this step and level.
+fn one_move(step: Size, level: Int) -> List<Checkpoint> {
+  [Checkpoint { step: 0, quality: 0.0 }, Checkpoint { step, quality: F64(level) }]
+}
+
+test "runs that were stopped inside a wait don't water down the ones that took it" {
+  runs = List.filled(50, one_move(5, 2)) + List.filled(each(0, 500), one_move(1, 0))
+  expect Plan.new(profile_of(3, runs), stakes_until(5)).advise(0, 0.0, :off)
+    == :keep_going(Wait { steps: 5, gain: 100, cost: 10 })
+}
+
+test "runs that were stopped add no weight to a few that went on in vain" {
+  // Of the 250 runs that reached step 5, 50 improved.
+  runs = List.filled(50, one_move(5, 2))
+    + List.filled(150, one_move(5, 0))
+    + List.filled(50, every_step([0, 0, 0, 0, 0, 0]))
+    + List.filled(each(0, 750), one_move(1, 0))
+  exploration = each(Exploration.off, :where_unsure)
+  expect Plan.new(profile_of(3, runs), stakes_until(5)).advise(0, 0.0, exploration)
+    == :keep_going(Wait { steps: 5, gain: 20, cost: 10 })
+}
+
+test "runs that were stopped don't rule out a wait that might pay" {
+  // A quarter of the long moves reached level 1, and nobody knows what follows that.
+  runs = List.filled(50, one_move(3, 1))
+    + List.filled(150, one_move(3, 0))
+    + List.filled(50, every_step([0, 0, 0, 0, 0, 0]))
+    + List.filled(each(0, 750), one_move(1, 0))
+  expect Plan.new(profile_of(3, runs), stakes_until(5)).advise(0, 0.0, :off)
+    == :stop(:too_little_evidence)
+}
+
 type Digit = Int where 0 <= it <= 9
 type Course = List<Digit> where 1 <= it.size <= 8
 
