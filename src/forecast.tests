@@ -1,4 +1,6 @@
-import ./helpers { blank_profile, every_step }
+import random
+
+import ./helpers { blank_profile, every_step, profile_of }
 import ./profile { Checkpoint }
 
 test "single steps are joined into a longer wait" {
@@ -28,6 +30,49 @@ test "runs that were stopped don't water down the ones that went on" {
   profile.learn(every_step([0, 1, 2]))
   for _ in 0..99 { profile.learn(every_step([0, 1])) }
   expect forecasts(profile, :cautious, 2, [0, 10, 100])[2][0] == 100
+}
+
+type Digit = Int where 0 <= it <= 9
+
+// Every run takes the same course. A byte's bits say at which steps one was looked at, so runs
+// start, skip and stop anywhere.
+test "a wait that some run saw through is forecast exactly, however the rest were stopped" (
+  course: [Digit; 8],
+  looks: List<u8>,
+) {
+  whole = every_step(course.map(level => Int(level)))
+  runs = looks.map(bits => whole.filter(seen => (Int(bits) >> seen.step) & 1 == 1))
+  profile = profile_of(10, runs)
+  values = List.filled_by(10, level => Worth(level))
+  for run in runs {
+    for at, end in run {
+      rows = forecasts(profile, :cautious, end.step, values)
+      for start in run[..at] {
+        expect rows[end.step - start.step][course[start.step]] == values[course[end.step]]
+      }
+    }
+  }
+}
+
+// The copies show nothing new but their stop, so only the rounding may change. Every run starts at
+// step 0, since a copy that was stopped as it started would leave no trace.
+test "copies of the runs that are stopped at any step change no forecast" (seed: u32) {
+  var rng = random.new(seed)
+  runs = List.filled_by(rng.between(1, 12), _ => {
+    every_step(List.filled_by(rng.between(1, 8), _ => rng.below(3)))
+      .filter(seen => seen.step == 0 or rng.chance(0.6))
+  })
+
+  stop = rng.below(8)
+  stopped = runs.map(run => run.filter(seen => seen.step <= stop))
+  before = profile_of(3, runs)
+  after = profile_of(3, runs + List.filled(rng.between(1, 30), stopped).flat_map(copies => copies))
+  for look in 0..9 {
+    expected = forecasts(before, :cautious, look, [0, 10, 100])
+    for wait, row in forecasts(after, :cautious, look, [0, 10, 100]) {
+      for level, value in row { expect -0.0001 <= value - expected[wait][level] <= 0.0001 }
+    }
+  }
 }
 
 test "a hopeful forecast supposes the best until enough runs have gone on" {
