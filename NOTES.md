@@ -7,6 +7,10 @@
   that costs 4, a run explores from level 0 in the hope of a two-step wait, reaches level 1, and is
   stopped. No run sees the second step, so every later one explores too. A long wait that's trusted
   can hide a thin place in the same way. Some runs with `:throughout` end it.
+- **How far should a few runs that went on be trusted over many that were stopped?** By rule 4,
+  wholly: one long move can decide a wait that a thousand stopped runs never reached the end of, so
+  a lucky one overstates the gain until more are learned. The alternative is to count on no gain
+  until `min_runs` runs have gone on. Where none went on from a place, we already count on none.
 - **Is "expected gain" about the next wait alone?** We take it to include what the run can still gain
   afterward, less the cost of that. Otherwise a run would never cross a plateau to reach a payoff.
 - **When is a run explored?** The spec only says that exploration is marked. By default we explore

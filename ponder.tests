@@ -13,7 +13,11 @@ data Model {
   min_runs: Int,
   // The means that have been worked out, by (is_hopeful, step, level, look).
   means: Map<(Bool, Int, Int, Int), Int> = Map(),
+  // The same for `furthest`, by (step, level, look).
+  furthest_found: Map<(Int, Int, Int), (Int, i128)> = Map(),
 }
+
+fn level_of(seen: Checkpoint) -> Int { seen.quality.to_int_clamped(0, levels - 1) }
 
 // The checkpoints that came next after this step and level, if they came by the step `look`.
 fn Model.sequels(self, step: Int, level: Int, look: Int) -> List<Checkpoint> {
@@ -21,6 +25,25 @@ fn Model.sequels(self, step: Int, level: Int, look: Int) -> List<Checkpoint> {
     next = try run.get(try run.find(Checkpoint { step, quality: F64(level) }) + 1)
     if next.step <= look { next } else { none }
   })
+}
+
+// The last step that runs were followed to from here, and the share that was, in parts of 10^18.
+fn Model.furthest(edit self, step: Int, level: Int, look: Int) -> (Int, i128) {
+  if @furthest_found.get((step, level, look)) is some(known) { return known }
+
+  onward = @sequels(step, level, look).map(next => @furthest(next.step, level_of(next), look))
+  until = onward.map(each => each.0).max() else return (step, 1_000_000_000_000_000_000)
+  here = Checkpoint { step, quality: F64(level) }
+  arrived = @runs.count(run => run.has(here) and run.first() != here)
+  left = @runs.count(run => run.has(here) and run.last() != here)
+  var followed: i128 = 0
+  for (end, share) in onward {
+    if end == until { followed += share }
+  }
+
+  found = (until, max(followed / max(arrived, left), 1))
+  @furthest_found[(step, level, look)] = found
+  found
 }
 
 fn Model.mean(edit self, is_hopeful: Bool, step: Int, level: Int, look: Int) -> Int {
@@ -35,12 +58,25 @@ fn Model.mean(edit self, is_hopeful: Bool, step: Int, level: Int, look: Int) -> 
   } else if sequels.is_empty() {
     @mean(is_hopeful, step + 1, level, look)
   } else {
-    var total = 0
-    for next in sequels {
-      total += @mean(is_hopeful, next.step, next.quality.to_int_clamped(0, levels - 1), look)
+    (until, _) = @furthest(step, level, look)
+    var total = 0, so_far: i128 = 0, all_followed: i128 = 0
+    for end in step + 1..=look {
+      var values = List<Int>(), followed: i128 = 0
+      for next in sequels.filter(next => next.step == end) {
+        values.push(@mean(is_hopeful, end, level_of(next), look))
+        (reached, share) = @furthest(end, level_of(next), look)
+        if reached == until { followed += share }
+      }
+
+      total += values.sum()
+      if followed == 0 { continue }
+      so_far = (so_far * all_followed + followed * values.sum().floor_div(values.size)).floor_div(
+        all_followed + followed
+      )
+      all_followed += followed
     }
 
-    total.floor_div(sequels.size)
+    if is_hopeful { max(Int(so_far), total.floor_div(sequels.size)) } else { Int(so_far) }
   }
 
   @means[key] = mean

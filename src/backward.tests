@@ -62,22 +62,39 @@ fn Model.value_of_waiting(self, step: Int, level: Int, look: Int) -> F64 {
   @mean(step, level, look, values) - @delay[step..look].sum() - @check
 }
 
+// The step and level of each run's next checkpoint after this one, if that came by the step `look`.
+fn Model.sequels(self, step: Int, level: Int, look: Int) -> List<(Int, Int)> {
+  @runs.filter_map(run => {
+    next = try run.get(try run.find(Checkpoint { step, quality: F64(level) }) + 1)
+    if next.step <= look { (next.step, next.quality.to_int_clamped(0, 2)) } else { none }
+  })
+}
+
+// The chance that a run from here goes on to be checked at the step `end`.
+fn Model.chance_of_check(self, step: Int, level: Int, end: Int) -> F64 {
+  if step == end { return 1.0 }
+  here = Checkpoint { step, quality: F64(level) }
+  arrived = @runs.count(run => run.has(here) and run.first() != here)
+  left = @runs.count(run => run.has(here) and run.last() != here)
+  @sequels(step, level, end).sum(next => {
+    @chance_of_check(next.0, next.1, end) / F64(max(arrived, left))
+  })
+}
+
 fn Model.mean(self, step: Int, level: Int, look: Int, values: [F64]) -> F64 {
   if step == look { return values[level] }
-  var outcomes = List<F64>()
-  for run in @runs {
-    at = run.find(Checkpoint { step, quality: F64(level) }) else continue
-    next = run.get(at + 1) else continue
-    if next.step <= look {
-      outcomes.push(@mean(next.step, next.quality.to_int_clamped(0, 2), look, values))
+  for end in reverse step + 1..look + 1 {
+    var total = 0.0, weights = 0.0
+    for _, alike in @sequels(step, level, end).group_by(next => next.0) {
+      weight = alike.sum(next => @chance_of_check(next.0, next.1, end))
+      total += weight * alike.sum(next => @mean(next.0, next.1, look, values)) / F64(alike.size)
+      weights += weight
     }
+
+    if weights > 0.0 { return total / weights }
   }
 
-  if outcomes.is_empty() {
-    @mean(step + 1, level, look, values)
-  } else {
-    outcomes.sum() / F64(outcomes.size)
-  }
+  @mean(step + 1, level, look, values)
 }
 
 fn random_run(edit rng: random.Rng) -> List<Checkpoint> {

@@ -1,7 +1,11 @@
 // Predicts what a run can expect from a wait, by joining the moves that were seen end to end.
 
-import ./meaning { expected_value, total_value }
-import ./profile { Profile }
+import ./follow_up { FollowUp, are_follow_ups, follow_ups }
+import ./meaning {
+  expected_value, followed_runs, furthest_check, is_rounded_down, longer_moves_add_nothing,
+  total_value, value_as_followed, weight_up_to,
+}
+import ./profile { Move, Profile }
 import ./stakes { Worth }
 
 // What to suppose where evidence is missing.
@@ -10,6 +14,9 @@ pub type Outlook =
   | cautious
   // Wherever fewer than `min_runs` runs went on, the run might reach the best level.
   | hopeful(min_runs: Int, best: Worth)
+  // Like `cautious`, but a move counts for all its runs, however soon they were stopped. No plan
+  // uses this, but a hope is never below it.
+  | pooled
 
 // Given what each level is worth at the step `look`, returns what a run can expect from waiting
 // until then. The result's item [wait][level] is for a run at that level, `wait` steps earlier.
@@ -24,27 +31,36 @@ pub fn forecasts(
   claim result.size == look + 1
   claim every wait, row in result { is_forecast(profile, outlook, ends, look, wait, row) }
 
+  follow = follow_ups(profile, look)
   var rows: List<List<Worth>> = [copy values]
   for done in 0..look {
     invariant rows.size == done + 1 and rows[0] == values
 
-    row = List.filled_by(values.size, level => forecast(profile, outlook, look, rows, level))
+    row = List.filled_by(
+      values.size,
+      level => forecast(profile, outlook, look, rows, follow, level),
+    )
     rows.push(row)
   }
 
   rows
 }
 
-// The forecast for a wait that's one step longer than the longest in `rows`. It's the mean over
-// every move that fits in the wait, rounded down so that rounding never invents a gain.
+// What the moves of one length add up to. `followed` is in shares of a run.
+data Tally { runs: i128 = 0, total: i128 = 0, followed: i128 = 0 }
+
+// The forecast for a wait that's one step longer than the longest in `rows`. It's a mean over every
+// move that fits in the wait, rounded down so that rounding never invents a gain.
 fn forecast(
   profile: Profile,
   outlook: Outlook,
   look: Size,
   rows: [List<Worth>],
+  follow: [List<FollowUp>],
   level: Size,
 ) -> Worth {
   proved require 1 <= rows.size <= look
+  proved require follow.size == look + 1 and are_follow_ups(profile, look, follow)
   proved require every earlier, row in rows {
     is_forecast(profile, outlook, rows[0].map(value => value.units), look, earlier, row)
   }
@@ -54,22 +70,113 @@ fn forecast(
   claim result.units == expected_value(profile, outlook, ends, look - rows.size, level, look)
 
   wait = rows.size
-  var runs: i128 = 0, total: i128 = 0
   step = look - wait
+  until = follow[wait][level].until
+  var runs: i128 = 0, total: i128 = 0, by_length = List<Tally>()
   moves = profile.moves_from(step, level)
   for at, move in moves {
     invariant runs == moves[..at].sum(each => if step + each.steps <= look { each.runs } else { 0 })
     invariant total == total_value(profile, outlook, ends, step, look, moves[..at])
+    invariant by_length.size <= wait
+    invariant every each in moves[..at] { each.steps > wait or each.steps <= by_length.size }
+    invariant are_tallies(profile, outlook, ends, step, level, look, moves[..at], by_length)
+
+    prove every steps: Int {
+      moves[..at + 1].filter(each => each.steps == steps)
+        == moves[..at].filter(each => each.steps == steps)
+          + if move.steps == steps { [move] } else { [] }
+    }
 
     if move.steps <= wait {
+      value = i128(move.runs) * rows[wait - move.steps][move.level].units
       runs += move.runs
-      total += i128(move.runs) * rows[wait - move.steps][move.level].units
+      total += value
+      by_length.grow_to(move.steps, Tally {})
+      edit tally = by_length[move.steps - 1]
+      tally.runs += move.runs
+      tally.total += value
+      tally.followed += follow[wait - move.steps][move.level].of(move.runs, until)
     }
   }
 
   if outlook is :hopeful(min_runs, best) and runs < min_runs { return best }
   if runs == 0 { return rows[wait - 1][level] }
-  Worth.units(Int(total.floor_div(runs)))
+  proof longer_moves_add_nothing(profile, outlook, ends, step, level, look, by_length.size, wait)
+  mean = match outlook {
+    :cautious => mean_as_followed(by_length)
+    :pooled => total.floor_div(runs)
+    :hopeful(_, _) => max(mean_as_followed(by_length), total.floor_div(runs))
+  }
+
+  Worth.units(Int(mean))
+}
+
+// Each length of move gives a mean of its own, which counts for the runs that were followed
+// furthest. If it counted for all its runs, those that were stopped would outvote those that went
+// on. Single moves can't be weighed like that, since it's often the best runs that are stopped.
+fn mean_as_followed(by_length: [Tally]) -> i128 {
+  claim every profile: Profile, outlook: Outlook, ends: [Int], step: Size, level: Size, look: Size {
+    if are_tallies(
+      profile,
+      outlook,
+      ends,
+      step,
+      level,
+      look,
+      profile.moves_from(step, level),
+      by_length,
+    ) {
+      result == value_as_followed(profile, outlook, ends, step, level, look, by_length.size)
+    }
+  }
+
+  var mean: i128 = 0, followed: i128 = 0
+  for at, tally in by_length {
+    invariant every profile: Profile, outlook: Outlook, ends: [Int], step: Size, level: Size, look: Size {
+      if are_tallies(
+        profile,
+        outlook,
+        ends,
+        step,
+        level,
+        look,
+        profile.moves_from(step, level),
+        by_length,
+      ) {
+        mean == value_as_followed(profile, outlook, ends, step, level, look, at)
+          and followed == weight_up_to(profile, step, level, look, at)
+      }
+    }
+
+    if tally.followed > 0 {
+      followed += tally.followed
+      gap = tally.total.floor_div(tally.runs) - mean
+      part = gap.mul_div(tally.followed, followed, :floor) else panic("a part of a gap fits")
+      proof is_rounded_down(part, gap, tally.followed, followed)
+      mean += part
+    }
+  }
+
+  mean
+}
+
+spec fn are_tallies(
+  profile: Profile,
+  outlook: Outlook,
+  ends: [Int],
+  step: Int,
+  level: Int,
+  look: Int,
+  moves: [Move],
+  by_length: [Tally],
+) -> Bool {
+  every at, tally in by_length {
+    alike = moves.filter(move => move.steps == at + 1)
+    tally.runs == alike.sum(move => move.runs)
+      and tally.total == total_value(profile, outlook, ends, step, look, alike)
+      and tally.followed
+        == followed_runs(profile, step, look, furthest_check(profile, step, level, look), alike)
+  }
 }
 
 pub spec fn is_forecast(

@@ -75,6 +75,21 @@ test "copies of the runs that are stopped at any step change no forecast" (seed:
   }
 }
 
+test "each length of move counts for the runs that were followed furthest" {
+  // The single steps lead to 50 on average, but just one of those four runs was followed.
+  leap = [Checkpoint { step: 0, quality: 0.0 }, Checkpoint { step: 2, quality: 0.0 }]
+  steps = [every_step([0, 0, 0]), every_step([0, 0]), every_step([0, 2]), every_step([0, 2])]
+  profile = profile_of(3, steps + [leap])
+  expect forecasts(profile, :cautious, each(2, 3), [0, 10, 100]).last()?.get(0) == 25
+  expect forecasts(profile, :pooled, 2, [0, 10, 100])[2][0] == 40
+}
+
+test "one long move that showed nothing doesn't end the hope for runs that were stopped" {
+  leap = [Checkpoint { step: 0, quality: 0.0 }, Checkpoint { step: 2, quality: 0.0 }]
+  profile = profile_of(2, List.filled(9, every_step([0, 0])) + [leap])
+  expect forecasts(profile, :hopeful(10, 10), 2, [0, 10])[2][0] == 9
+}
+
 test "a hopeful forecast supposes the best until enough runs have gone on" {
   var profile = blank_profile(2)
   for _ in 0..3 { profile.learn(every_step([0, 0])) }

@@ -46,7 +46,7 @@ pub spec fn expected_value(
   level: Int,
   look: Int,
 ) -> Int {
-  decreases (max(look - step, 0), 1, 0)
+  decreases (max(look - step, 0), 2, 0)
 
   if Size.of(step) is none or Size.of(level) is none { return 0 }
   if step >= look { return values.get(level) else 0 }
@@ -58,7 +58,111 @@ pub spec fn expected_value(
     return expected_value(profile, outlook, values, step + 1, level, look)
   }
 
-  total_value(profile, outlook, values, step, look, moves).floor_div(runs)
+  pooled = total_value(profile, outlook, values, step, look, moves).floor_div(runs)
+  as_followed = value_as_followed(profile, outlook, values, step, level, look, look - step)
+  match outlook {
+    :cautious => as_followed
+    :pooled => pooled
+    :hopeful(_, _) => max(as_followed, pooled)
+  }
+}
+
+// The moves of each length up to `longest` give a mean. This is the mean of those, in which each
+// counts for its runs that were followed furthest.
+pub spec fn value_as_followed(
+  profile: Profile,
+  outlook: Outlook,
+  values: [Int],
+  step: Size,
+  level: Size,
+  look: Int,
+  longest: Int,
+) -> Int {
+  decreases (max(look - step, 0), 1, max(longest, 0))
+
+  if longest <= 0 { return 0 }
+  shorter = value_as_followed(profile, outlook, values, step, level, look, longest - 1)
+  moves = profile.moves_from(step, level).filter(move => move.steps == longest)
+  runs = moves.sum(move => move.runs)
+  weight = weight_of(profile, step, level, look, longest)
+  if weight <= 0 or runs <= 0 { return shorter }
+
+  mean = total_value(profile, outlook, values, step, look, moves).floor_div(runs)
+  shorter + ((mean - shorter) * weight).floor_div(weight_up_to(profile, step, level, look, longest))
+}
+
+// How many runs made a move of this length and were then followed furthest, in shares of a run.
+pub spec fn weight_of(profile: Profile, step: Size, level: Size, look: Int, steps: Int) -> Int {
+  claim result >= 0
+
+  moves = profile.moves_from(step, level).filter(move => move.steps == steps)
+  followed_runs(profile, step, look, furthest_check(profile, step, level, look), moves)
+}
+
+pub spec fn weight_up_to(
+  profile: Profile,
+  step: Size,
+  level: Size,
+  look: Int,
+  longest: Int,
+) -> Int {
+  decreases max(longest, 0)
+  claim result >= 0
+
+  if longest <= 0 { return 0 }
+  weight_up_to(profile, step, level, look, longest - 1)
+    + weight_of(profile, step, level, look, longest)
+}
+
+// The last step, up to `look`, that the moves from this place lead to when they're joined.
+pub spec fn furthest_check(profile: Profile, step: Int, level: Int, look: Int) -> Int {
+  decreases (max(look - step, 0), 1, 0)
+  claim result >= step
+
+  if Size.of(step) is none or Size.of(level) is none { return step }
+  furthest_step(profile, step, look, profile.moves_from(step, level))
+}
+
+pub spec fn furthest_step(profile: Profile, step: Int, look: Int, moves: [Move]) -> Int {
+  decreases (max(look - step, 0), 0, moves.size)
+  claim result >= step
+
+  move = moves.last() else return step
+  others = furthest_step(profile, step, look, moves[..moves.size - 1])
+  if step + move.steps > look { return others }
+  max(others, furthest_check(profile, step + move.steps, move.level, look))
+}
+
+// The share of the runs at this place that was followed to that step, in parts of 10^18.
+pub spec fn share_followed(profile: Profile, step: Int, level: Int, look: Int) -> Int {
+  decreases (max(look - step, 0), 1, 0)
+  claim result >= 1
+
+  until = furthest_check(profile, step, level, look)
+  if until == step or Size.of(step) is none or Size.of(level) is none {
+    return 1_000_000_000_000_000_000
+  }
+
+  followed = followed_runs(profile, step, look, until, profile.moves_from(step, level))
+  max(followed.floor_div(max(profile.checked(step, level), 1)), 1)
+}
+
+// How many of the runs that made these moves were followed to the step `until`, in those parts.
+pub spec fn followed_runs(
+  profile: Profile,
+  step: Int,
+  look: Int,
+  until: Int,
+  moves: [Move],
+) -> Int {
+  decreases (max(look - step, 0), 0, moves.size)
+  claim result >= 0
+
+  move = moves.last() else return 0
+  others = followed_runs(profile, step, look, until, moves[..moves.size - 1])
+  end = step + move.steps
+  if end > look or furthest_check(profile, end, move.level, look) != until { return others }
+  others + move.runs * share_followed(profile, end, move.level, look)
 }
 
 // Adds up what each run can expect after its move, for the moves that end by the step `look`.

@@ -168,12 +168,12 @@ pub fn Plan.advise(self, step: Size, quality: F64, exploration: Exploration) -> 
   }
 
   // So it never rests on what few runs have seen. Whatever really happens from those places, at
-  // this step or any later one, no wait would pay.
+  // this step or any later one, no wait would pay on the mean over all the moves.
   claim if succeeds and result == :stop(:not_worth_it) {
     every truth: Profile {
       if agrees_where_known(@evidence, truth, @min_runs) {
         every look in step + 1..=@stakes.deadline {
-          wait_gain(truth, @stakes, :cautious, step, level, look) <= wait_cost(@stakes, step, look)
+          wait_gain(truth, @stakes, :pooled, step, level, look) <= wait_cost(@stakes, step, look)
         }
       }
     }

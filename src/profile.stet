@@ -21,9 +21,14 @@ pub type Profile {
   // How many runs have been learned from, including those that stopped at once.
   pub readonly run_count: Int = 0,
   moves: Map<Position, List<Move>>,
+  // How many runs those moves brought to each place.
+  arrivals: Map<Position, Int>,
 }
   claim every _, seen in @moves {
     every move in seen { move.level < @scale.level_count() }
+  }
+  claim every end: Position {
+    (@arrivals.get(end) else 0) == runs_that_arrived(@moves, end)
   }
 
 pub data OutOfOrder { step: Size, previous: Size }
@@ -38,7 +43,7 @@ pub fn Profile.new(take scale: Scale) -> Profile {
   claim identical(result.scale, old scale) and result.run_count == 0
   claim every step: Size, level: Level { result.moves_from(step, level).is_empty() }
 
-  Profile { scale, moves: Map() }
+  Profile { scale, moves: Map(), arrivals: Map() }
 }
 
 // Everything that runs were seen to do next from this step and level. It's empty if none went on.
@@ -46,6 +51,14 @@ pub fn Profile.moves_from(self, step: Size, level: Level) -> [Move] {
   claim every move in result { move.level < @scale.level_count() }
 
   @moves.get(Position { step, level }) else []
+}
+
+// How many runs were checked at this step and level: those that arrived, or if more left, those.
+internal fn Profile.runs_at(self, step: Size, level: Level) -> Int {
+  claim result == @checked(step, level)
+
+  arrived = @arrivals.get(Position { step, level }) else 0
+  max(arrived, @moves_from(step, level).sum(move => move.runs))
 }
 
 // Learns from one run, however it ended. Nobody saw what would have followed its last checkpoint,
@@ -148,6 +161,19 @@ fn Profile.add(edit self, start: Position, seen: Move) {
     some(at) => moves[at] = Move { ..seen, runs: moves[at].runs + seen.runs }
     none => moves.push(seen)
   }
+
+  end = Position { step: start.step + seen.steps, level: seen.level }
+  @arrivals.get_or_insert(end, 0) += seen.runs
+}
+
+pub spec fn Profile.checked(self, step: Size, level: Level) -> Int {
+  left = @moves_from(step, level).sum(move => move.runs)
+  max(runs_that_arrived(@moves, Position { step, level }), left)
+}
+
+spec fn runs_that_arrived(moves: Map<Position, List<Move>>, end: Position) -> Int {
+  moves.entry_list()
+    .sum(entry => runs_that_moved(entry.value, end.step - entry.key.step, end.level))
 }
 
 pub spec fn is_well_formed(checkpoints: [Checkpoint]) -> Bool {
