@@ -128,14 +128,6 @@ proof fn followed_mean_is_at_most(
       prove runs > 0
       spec mean = total_value(profile, outlook, values, step, look, alike).floor_div(runs)
       prove mean <= most
-      spec shorter = value_as_followed(profile, outlook, values, step, level, look, longest - 1)
-      blend_is_at_most(
-        shorter,
-        mean,
-        weight,
-        weight_up_to(profile, step, level, look, longest),
-        most,
-      )
     }
   }
 }
@@ -143,11 +135,6 @@ proof fn followed_mean_is_at_most(
 pub proof fn is_rounded_down(part: Int, gap: Int, weight: Int, all: Int) {
   require all > 0, part * all <= gap * weight < (part + 1) * all
   claim part == (gap * weight).floor_div(all)
-}
-
-proof fn blend_is_at_most(first: Int, second: Int, weight: Int, all: Int, most: Int) {
-  require 0 < weight <= all, second <= most, weight == all or first <= most
-  claim first + ((second - first) * weight).floor_div(all) <= most
 }
 
 proof fn some_move_leads_furthest(profile: Profile, step: Int, look: Int, moves: [Move]) {
