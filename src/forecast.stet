@@ -113,7 +113,8 @@ fn forecast(
 
 // Each length of move gives a mean of its own, which counts for the runs that were followed
 // furthest. If it counted for all its runs, those that were stopped would outvote those that went
-// on. Single moves can't be weighed like that, since it's often the best runs that are stopped.
+// on. Weighing each move by itself would be biased, since it's often the best runs that are
+// stopped.
 fn mean_as_followed(by_length: [Tally]) -> i128 {
   claim every profile: Profile, outlook: Outlook, ends: [Int], step: Size, level: Size, look: Size {
     if are_tallies(

@@ -75,7 +75,8 @@ pub type Plan {
 // The evidence at a step and level is thin until `min_runs` runs have taken a single step from
 // there. By default that's 10, and 2 more each time that the profile's runs double, from 32 on.
 //
-// This takes time in proportion to the levels and to the square of the deadline.
+// This takes time in proportion to the square of the deadline, and to the different moves at a
+// step.
 pub fn Plan.new(profile: Profile, stakes: Stakes, min_runs: MinRuns? = none) -> Plan
     fails StakesError {
   claim succeeds == (stakes.worth.size == profile.scale.level_count() and stakes.delay_fits())
