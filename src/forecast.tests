@@ -84,7 +84,7 @@ test "each length of move counts for the runs that were followed furthest" {
   expect forecasts(profile, :pooled, 2, [0, 10, 100])[2][0] == 40
 }
 
-// This is an open question in NOTES.md. Half of the single steps lead where no run has gone on.
+// Half of the single steps lead where no run has gone on.
 test "no gain is counted on from a dead end, even if a long move shows one" {
   leap = [Checkpoint { step: 0, quality: 0.0 }, Checkpoint { step: 2, quality: 2.0 }]
   profile = profile_of(3, [leap, every_step([0, 1, 2]), every_step([0, 0])])
