@@ -149,6 +149,15 @@ test "stakes that don't fit the scale, and NaN, are refused" {
     .advise(0, 0.0 / 0.0, :off) fails QualityError.not_a_number
 }
 
+test "a deadline that's too far off is refused, with the deadline and the limit" {
+  deadline = each(1_000_000_000_000, 10_001)
+  stakes = Stakes { worth: [0], delay: :per_step(1), deadline }
+  var message = ""
+  _ = Plan.new(blank_profile(1), stakes) catch e { message = "{e}" }
+  expect message.words().has("{deadline}") and message.words().has("10000")
+  expect message.contains("longer steps")
+}
+
 test "with nothing learned, a run explores if it may, and if it has something to gain" {
   plan = Plan.new(blank_profile(3), stakes_until(4))
   expect plan.advise(0, 0.0, :off) == :stop(:too_little_evidence)
