@@ -20,7 +20,7 @@ pub data Wait {
 pub type Waits = List<List<Wait?>>
 
 pub fn best_waits(profile: Profile, stakes: Stakes, outlook: Outlook) -> Waits {
-  proved require stakes.delay_fits()
+  proved require stakes.delay_fits(), stakes.deadline <= 10_000
   claim is_solved(profile, stakes, outlook, result)
 
   var waits = List.filled_by(stakes.deadline + 1, _ => List<Wait?>.filled(stakes.worth.size, none))

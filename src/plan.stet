@@ -79,7 +79,13 @@ pub type Plan {
 // step.
 pub fn Plan.new(profile: Profile, stakes: Stakes, min_runs: MinRuns? = none) -> Plan
     fails StakesError {
-  claim succeeds == (stakes.worth.size == profile.scale.level_count() and stakes.delay_fits())
+  claim succeeds
+    == (stakes.worth.size == profile.scale.level_count()
+      and stakes.delay_fits()
+      and stakes.deadline <= 10_000)
+
+  // Stakes are refused at once, before any table is built.
+  claim if fails { best_waits never called }
   claim if succeeds {
     identical(result.evidence, profile) and result.stakes == stakes
   }
