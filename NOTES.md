@@ -8,7 +8,6 @@
   second step, so every later one explores too. The alternative is to take the wait that's hoped for
   wherever the place itself isn't thin. That ends nearly all such cases, but `:explore` would have
   to hold a number of steps, which breaks callers that match on it.
-- **Should a deadline be limited?** None is refused, though a huge one takes all the time or memory.
 
 ## Rules that must always hold
 1. My run is never told to continue past its deadline, even to explore.
@@ -18,6 +17,7 @@
 4. A run that I stopped never counts as evidence that improvement had ended.
 5. I'm not told that continuing isn't worth it when the evidence shows a wait that would pay.
 6. A report or a saved profile that's refused changes nothing that was learned.
+7. A deadline that's too far off is an error that I can handle, and never a crash.
 
 ## Other rules
 - The caller defines a step: an iteration, a batch, or a slice of time.
@@ -32,6 +32,7 @@
 - If the gain only equals the cost, the run stops. If two waits pay equally, it takes the shorter.
 - Every wait is charged one check, even a wait that ends at the deadline.
 - A worth is at most 10^12 either side of zero, so that the difference between two always fits.
+- A deadline above 10,000 is reported only if the stakes have no other fault.
 - Quality may fall as well as rise, and may be infinite.
 - A run may go on after it's told to stop. What it then reports, or finishes with, is evidence too.
 - `finish` accepts a step before the last report, and takes it to mean that the end was noticed late.

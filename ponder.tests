@@ -224,4 +224,6 @@ test "a refusal says what's wrong" {
     == "step 3 isn't after the previous checkpoint, at step 5"
   expect "{StakesError.worth_count(3, 2)}" == "each of 2 levels needs a worth, but there are 3"
   expect "{StakesError.delay_count(3, 4)}" == "each of 4 steps needs a cost, but there are 3"
+  expect "{StakesError.deadline_too_far(10_001, 10_000)}"
+    == "a deadline of 10001 steps is over the limit of 10000 steps, so use longer steps"
 }

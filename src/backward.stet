@@ -3,7 +3,7 @@
 import ./forecast { Outlook, forecasts }
 import ./meaning { best_value, values_at, wait_cost, wait_gain }
 import ./profile { Profile }
-import ./stakes { Amount, Stakes, Worth }
+import ./stakes { Amount, Stakes, Worth, max_deadline }
 
 // A wait that's expected to pay for itself.
 pub data Wait {
@@ -20,7 +20,7 @@ pub data Wait {
 pub type Waits = List<List<Wait?>>
 
 pub fn best_waits(profile: Profile, stakes: Stakes, outlook: Outlook) -> Waits {
-  proved require stakes.delay_fits(), stakes.deadline <= 10_000
+  proved require stakes.delay_fits(), stakes.deadline <= max_deadline
   claim is_solved(profile, stakes, outlook, result)
 
   var waits = List.filled_by(stakes.deadline + 1, _ => List<Wait?>.filled(stakes.worth.size, none))

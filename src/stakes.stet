@@ -10,23 +10,31 @@ pub type Cost = Amount where it >= 0
 // What a step of delay costs: the same for each, or a cost for each step up to the deadline.
 pub type Delay = per_step(Cost) | by_step(List<Cost>)
 
+// Planning takes time in proportion to the square of the deadline.
+internal const max_deadline = 10_000
+
 pub data Stakes {
   // What it's worth to stop at each level, starting with level 0.
   worth: List<Worth>,
   delay: Delay,
-  // The last step that a run may reach.
+  // The last step that a run may reach, which can be at most 10,000.
   deadline: Size,
   // What it costs to pause and measure the quality. The more it costs, the longer the waits.
   check_cost: Cost = 0,
 }
 
-pub type StakesError = worth_count(given: Int, levels: Int) | delay_count(given: Int, steps: Int)
+pub type StakesError =
+  | worth_count(given: Int, levels: Int)
+  | delay_count(given: Int, steps: Int)
+  | deadline_too_far(given: Int, limit: Int)
 
 StakesError is Shown {
   fn text(self) -> Text {
     match self {
       :worth_count(given, levels) => "each of {levels} levels needs a worth, but there are {given}"
       :delay_count(given, steps) => "each of {steps} steps needs a cost, but there are {given}"
+      :deadline_too_far(given, limit) =>
+        "a deadline of {given} steps is over the limit of {limit} steps, so use longer steps"
     }
   }
 }
@@ -38,6 +46,7 @@ internal fn Stakes.misfit(self, levels: Int) -> StakesError? {
     return :delay_count(costs.size, @deadline)
   }
 
+  if @deadline > max_deadline { return :deadline_too_far(@deadline, max_deadline) }
   none
 }
 

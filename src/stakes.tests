@@ -11,3 +11,18 @@ test "costs by step have to end at the deadline" {
   deadline = each(2, 4)
   expect Stakes { ..stakes, deadline }.misfit(1) == :delay_count(3, deadline)
 }
+
+test "a deadline may be at most 10,000 steps" {
+  stakes = Stakes { worth: [0], delay: :per_step(1), deadline: 10_000 }
+  expect stakes.misfit(1) is none
+  deadline = each(10_001, 1 << 56)
+  expect Stakes { ..stakes, deadline }.misfit(1) == :deadline_too_far(deadline, 10_000)
+}
+
+test "a deadline that's too far off is the last thing to be reported" {
+  stakes = Stakes { worth: [0], delay: :by_step([1]), deadline: 10_001 }
+  expect stakes.misfit(2) == :worth_count(1, 2)
+  expect stakes.misfit(1) == :delay_count(1, 10_001)
+  expect Stakes { ..stakes, delay: :by_step(List.filled(10_001, Cost(1))) }.misfit(1)
+    == :deadline_too_far(10_001, 10_000)
+}
