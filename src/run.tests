@@ -122,6 +122,71 @@ test "exploration finds a payoff that old runs always stopped short of, and then
   expect learn_by_doing(edit profile, course).map(checkpoint => checkpoint.step) == [0, 5]
 }
 
+// Follows the default advice, learns the run, and returns what it was told at each check.
+fn take_advice(
+  edit profile: Profile,
+  stakes: Stakes,
+  min_runs: Int,
+  course: [Int],
+) -> List<Advice> {
+  plan = Plan.new(profile, stakes, min_runs)
+  var run = Run.new(plan), told = List<Advice>()
+  while run.next_check is some(step) { told.push(run.report(step, F64(course[step]))) }
+  profile.learn(run.checkpoints)
+  told
+}
+
+// What each of 200 runs is told, starting with nothing learned.
+fn train(stakes: Stakes, course: [Int]) -> List<List<Advice>> {
+  var profile = blank_profile(stakes.worth.size)
+  List.filled_by(200, _ => take_advice(edit profile, stakes, 10, course))
+}
+
+// The runs after the last one that was told to explore, which has to be among the first `most`.
+fn after_exploring(told: [List<Advice>], most: Int) -> [List<Advice>] {
+  last = told.find_last_where(run => run.has(:explore)) else panic("the first run explores")
+  expect last < most
+  told[last + 1..]
+}
+
+test "with costly checks, runs find out that no wait pays, and then stop at once" {
+  stakes = Stakes { worth: [0, 4, 10], delay: :per_step(0.5), deadline: 6, check_cost: 6 }
+  told = train(stakes, [0, 1, 1, 1, 1, 1, 1])
+  for run in after_exploring(told, 60) { expect run == [:stop(:not_worth_it)] }
+}
+
+// From level 1, no level could repay another step and its check.
+const costly_checks = Stakes { worth: [0, 5, 10], delay: :per_step(1), deadline: 4, check_cost: 4 }
+
+test "with costly checks, runs find a wait that pays, and go no further" {
+  told = train(costly_checks, [0, 1, 2, 2, 2])
+  expect told.all(run => run.sum(advice => advice.wait() else 0) <= 2)
+  for run in after_exploring(told, 40) {
+    expect run == [:keep_going(Wait { steps: 2, gain: 10, cost: 6 }), :stop(:not_worth_it)]
+  }
+}
+
+test "runs find a wait that pays beyond a shorter one that's known" {
+  stakes = Stakes { worth: [0, 0, 6, 10], delay: :per_step(1), deadline: 3, check_cost: 4 }
+  for run in after_exploring(train(stakes, [0, 1, 2, 3]), 30) {
+    expect run == [:keep_going(Wait { steps: 3, gain: 10, cost: 7 }), :stop(:deadline)]
+  }
+}
+
+test "a run explores for the sake of an earlier step, but only by default" {
+  var profile = profile_of(3, List.filled(10, every_step([0, 1])))
+  plan = Plan.new(profile, costly_checks, min_runs: 10)
+  expect plan.advise(0, 0.0, :off) == :stop(:too_little_evidence)
+  expect plan.advise(1, 1.0, :off) == :stop(:not_worth_it)
+  expect take_advice(edit profile, costly_checks, 10, [0, 1, 2, 2, 2])
+    == [:explore, :explore, :stop(:not_worth_it)]
+}
+
+test "no run explores if no wait could pay from anywhere" {
+  plan = Plan.new(blank_profile(2), Stakes { ..costly_checks, worth: [0, 5] }, min_runs: 10)
+  expect plan.advise(each(0..4), each(0.0, 1.0), :where_unsure) == :stop(:not_worth_it)
+}
+
 // This is an open question in NOTES.md. Step 0 explores in the hope of a wait of two steps. But at
 // step 1 no level could repay another check, so the run stops, and step 2 is never seen.
 test "with costly checks, exploration can go on until some runs are explored throughout" {
