@@ -2,8 +2,8 @@ import random
 
 import ./backward { Wait }
 import ./helpers { blank_profile, every_step, profile_of }
-import ./profile { Profile }
-import ./stakes { Stakes }
+import ./profile { Checkpoint, Profile }
+import ./stakes { Amount, Stakes, Worth }
 
 const six_steps = Stakes { worth: [0, 10, 100], delay: :per_step(1), deadline: 6, check_cost: 2 }
 
@@ -185,6 +185,74 @@ test "a run explores for the sake of an earlier step, but only by default" {
 test "no run explores if no wait could pay from anywhere" {
   plan = Plan.new(blank_profile(2), Stakes { ..costly_checks, worth: [0, 5] }, min_runs: 10)
   expect plan.advise(each(0..4), each(0.0, 1.0), :where_unsure) == :stop(:not_worth_it)
+}
+
+// Four levels, in any order of worth. Checks are often costly enough to decide the matter.
+fn random_stakes(edit rng: random.Rng) -> Stakes {
+  deadline = rng.between(1, 6)
+  Stakes {
+    worth: List.filled_by(4, _ => Worth(rng.below(16) - 3)),
+    delay: :by_step(List.filled_by(deadline, _ => Amount(rng.below(3)))),
+    deadline,
+    check_cost: Amount(rng.below(8)),
+  }
+}
+
+fn random_course(edit rng: random.Rng, stakes: Stakes) -> List<Int> {
+  List.filled_by(stakes.deadline + 1, _ => rng.below(stakes.worth.size))
+}
+
+test "if all runs take one course, at most min_runs times the deadline of them explore" (
+  seed: u32,
+) {
+  var rng = random.new(seed)
+  for _ in 0..10 {
+    stakes = random_stakes(edit rng)
+    course = random_course(edit rng, stakes)
+    min_runs = rng.between(1, 3)
+    most = min_runs * stakes.deadline
+    var profile = blank_profile(4)
+    told = List.filled_by(2 * most + 2, _ => take_advice(edit profile, stakes, min_runs, course))
+    expect told.count(run => run.has(:explore)) <= most
+  }
+}
+
+// The first runs come from logs, which start, skip and stop anywhere. The stakes keep changing.
+test "on one course, every run that explores takes a step that too few runs have taken" (
+  seed: u32,
+) {
+  var rng = random.new(seed)
+  course = List.filled_by(7, _ => rng.below(4))
+  logs = List.filled_by(rng.below(12), _ => every_step(course).filter(_ => rng.chance(0.5)))
+  min_runs = rng.between(1, 3)
+  var profile = profile_of(4, logs)
+  for _ in 0..30 {
+    missing = missing_steps(profile, min_runs, course)
+    if take_advice(edit profile, random_stakes(edit rng), min_runs, course).has(:explore) {
+      expect missing_steps(profile, min_runs, course) < missing
+    }
+  }
+}
+
+// How many more single steps it would take for no place on this course to be thin.
+fn missing_steps(profile: Profile, min_runs: Int, course: [Int]) -> Int {
+  var missing = 0
+  for step, level in course {
+    singles = profile.moves_from(step, level).filter(move => move.steps == 1)
+    missing += max(min_runs - singles.sum(move => move.runs), 0)
+  }
+
+  missing
+}
+
+// No number of runs is promised here, so the seeds are fixed.
+test "exploring ends where runs take several courses, too" {
+  set_time_limit(120s)
+  var rng = random.new(each(0..150)), profile = blank_profile(4)
+  stakes = random_stakes(edit rng)
+  courses = List.filled_by(3, _ => [0] + random_course(edit rng, stakes)[1..])
+  told = List.filled_by(120, job => take_advice(edit profile, stakes, 2, courses[job % 3]))
+  expect not told[90..].any(run => run.has(:explore))
 }
 
 // This is an open question in NOTES.md. Step 0 explores in the hope of a wait of two steps. But at
