@@ -1,13 +1,7 @@
 # Notes
 
 ## Open questions about the spec
-- **Should `:explore` be able to ask for a longer wait?** Today it's always one step, and a run only
-  explores where evidence could change its own answer. So `:where_unsure` can go on for good, often
-  at a loss. With worths of 0, 5 and 10, a step that costs 1 and a check that costs 4, a run explores
-  from level 0 in the hope of a two-step wait, reaches level 1, and is stopped. No run sees the
-  second step, so every later one explores too. The alternative is to take the wait that's hoped for
-  wherever the place itself isn't thin. That ends nearly all such cases, but `:explore` would have
-  to hold a number of steps, which breaks callers that match on it.
+None.
 
 ## Rules that must always hold
 1. My run is never told to continue past its deadline, even to explore.
@@ -18,6 +12,9 @@
 5. I'm not told that continuing isn't worth it when the evidence shows a wait that would pay.
 6. A report or a saved profile that's refused changes nothing that was learned.
 7. A deadline that's too far off is an error that I can handle, and never a crash.
+8. Exploring ends. Say that I start with an empty profile, fix `min_runs`, follow the default advice,
+   and learn each run before I plan the next. If all my runs take the same course, at most `min_runs`
+   times the deadline of them are ever told to explore.
 
 ## Other rules
 - The caller defines a step: an iteration, a batch, or a slice of time.
@@ -27,7 +24,8 @@
   can decide a wait, so a lucky one overstates the gain until more are learned.
 - No gain is counted on from a place that no run has gone on from, even if long moves over it show
   one.
-- By default, a run explores where it's unsure: where missing evidence could change the answer.
+- By default, a run explores where it's unsure: where missing evidence could change the answer, at
+  this place or an earlier one. README.md says how far. `:explore` is always one step.
 - A trusted wait isn't looked inside now and then, so one that's chosen early can hide a better plan.
 - If the gain only equals the cost, the run stops. If two waits pay equally, it takes the shorter.
 - Every wait is charged one check, even a wait that ends at the deadline.

@@ -15,6 +15,9 @@ data Model {
   means: Map<(Bool, Int, Int, Int), Int> = Map(),
   // The same for `furthest`, by (step, level, look).
   furthest_found: Map<(Int, Int, Int), (Int, i128)> = Map(),
+  // The same for `need` and `explores`, by (step, level).
+  needs: Map<(Int, Int), (Int, Int)> = Map(),
+  explored: Map<(Int, Int), Bool> = Map(),
 }
 
 fn level_of(seen: Checkpoint) -> Int { seen.quality.to_int_clamped(0, levels - 1) }
@@ -95,27 +98,72 @@ fn Model.profits(edit self, is_hopeful: Bool, step: Int, level: Int) -> List<Int
   profits
 }
 
-fn Model.advise(edit self, step: Int, level: Int, exploration: Exploration) -> Advice {
-  if step >= @delay.size { return :stop(:deadline) }
-  if exploration == :throughout { return :explore }
-
-  profits = @profits(false, step, level)
+// The steps of the shortest wait that pays most, or 0 if none pays.
+fn Model.best_wait(edit self, is_hopeful: Bool, step: Int, level: Int) -> Int {
+  profits = @profits(is_hopeful, step, level)
   var steps = 0
   for longer, profit in profits {
     if profit > profits[steps] { steps = longer }
   }
 
-  might_pay = @profits(true, step, level).any(profit => profit > 0)
-  is_thin = @sequels(step, level, step + 1).size < @min_runs
+  steps
+}
 
-  if steps > 0 and (exploration == :off or not is_thin) {
+// The level that each run was at one step after this place, if it was checked then.
+fn Model.singles(self, step: Int, level: Int) -> List<Int> {
+  @sequels(step, level, step + 1).map(level_of)
+}
+
+fn Model.is_open(edit self, step: Int, level: Int) -> Bool {
+  @best_wait(true, step, level) > 0
+    and (@best_wait(false, step, level) == 0 or @singles(step, level).size < @min_runs)
+}
+
+// Of the open places that lead here, the last step that one hopes to wait for, and the most runs
+// that one wants. Both are 0 if none does.
+fn Model.need(edit self, step: Int, level: Int) -> (Int, Int) {
+  if @needs.get((step, level)) is some(known) { return known }
+
+  var until = 0, runs = 0
+  if @is_open(step, level) { runs = max(@singles(step, level).size, @min_runs) }
+  for before in 0..if step > 0 { levels } else { 0 } {
+    singles = @singles(step - 1, before)
+    (end, wanted) = @need(step - 1, before)
+    if singles.has(level) and singles.size >= @min_runs and end >= step {
+      until = max(until, end)
+      runs = max(runs, wanted)
+    }
+  }
+
+  if runs > 0 { until = max(until, step + @best_wait(true, step, level)) }
+  @needs[(step, level)] = (until, runs)
+  (until, runs)
+}
+
+fn Model.explores(edit self, step: Int, level: Int) -> Bool {
+  if @explored.get((step, level)) is some(known) { return known }
+
+  (until, runs) = @need(step, level)
+  singles = @singles(step, level)
+  explores = @is_open(step, level)
+    or (step < until and (singles.size < runs or singles.any(next => @explores(step + 1, next))))
+  @explored[(step, level)] = explores
+  explores
+}
+
+fn Model.advise(edit self, step: Int, level: Int, exploration: Exploration) -> Advice {
+  if step >= @delay.size { return :stop(:deadline) }
+  if exploration == :throughout { return :explore }
+  if exploration == :where_unsure and @explores(step, level) { return :explore }
+
+  steps = @best_wait(false, step, level)
+  if steps > 0 {
     cost = @cost(step, step + steps)
-    gain = profits[steps] + cost
+    gain = @profits(false, step, level)[steps] + cost
     return :keep_going(Wait { steps, gain: Amount.units(gain), cost: Amount.units(cost) })
   }
 
-  if not might_pay { return :stop(:not_worth_it) }
-  if exploration == :off { :stop(:too_little_evidence) } else { :explore }
+  :stop(if @best_wait(true, step, level) == 0 { :not_worth_it } else { :too_little_evidence })
 }
 
 // Runs start and stop anywhere, skip steps, and may outlast the deadline.
@@ -210,8 +258,15 @@ test "runs that are stopped never change the advice from where they stopped, or 
   for step in stop..=model.delay.size {
     for level in 0..levels {
       for exploration in Exploration.all {
-        expect after.advise(step, F64(level), exploration)
-          == before.advise(step, F64(level), exploration)
+        was = before.advise(step, F64(level), exploration)
+        now = after.advise(step, F64(level), exploration)
+        if exploration == :where_unsure and not model.is_open(step, level) {
+          // They may open or settle an earlier place, for whose sake a run explores here.
+          allowed = [:explore, before.advise(step, F64(level), :off)]
+          expect allowed.has(was) and allowed.has(now)
+        } else {
+          expect now == was
+        }
       }
     }
   }

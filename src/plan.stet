@@ -3,6 +3,7 @@
 import unicode
 
 import ./backward { Wait, Waits, best_waits, is_solved, pays }
+import ./exploring { explores_with_cause, is_open_at, places_to_explore }
 import ./meaning {
   agrees_where_known, no_truth_beats_the_hope, no_wait_beats_the_best, runs_needed,
   single_step_runs, value_is_at_most, wait_cost, wait_gain,
@@ -40,7 +41,7 @@ pub fn Advice.wait(self) -> Size? {
 pub type Exploration =
   // Only continue when that's expected to pay.
   | off
-  // Also explore where more evidence could change the answer.
+  // Also explore where more evidence could change the answer, at this step or an earlier one.
   | where_unsure
   // Look at every step up to the deadline, as for training.
   | throughout
@@ -54,8 +55,8 @@ pub type Plan {
   waits: Waits,
   // The waits that would pay if all went well wherever the evidence is thin.
   hopes: Waits,
-  // Whether too few runs have taken a single step from each step and level.
-  thin: List<List<Bool>>,
+  // Whether a run explores by default, at each step and level.
+  explores: List<List<Bool>>,
   // What the tables were worked out from.
   pub readonly evidence: ProofOnly<Profile>,
   pub readonly min_runs: ProofOnly<MinRuns>,
@@ -63,11 +64,7 @@ pub type Plan {
 }
   claim is_solved(@evidence, @stakes, :cautious, @waits)
   claim is_solved(@evidence, @stakes, :hopeful(@min_runs, @best), @hopes)
-  claim @thin.size == @stakes.deadline + 1 and every step, row in @thin {
-    row.size == @stakes.worth.size and every level, is_thin in row {
-      is_thin == (single_step_runs(@evidence, step, level) < @min_runs)
-    }
-  }
+  claim explores_with_cause(@evidence, @waits, @hopes, @min_runs, @explores)
   claim @stakes.delay_fits()
   claim @stakes.worth.has(@best) and every worth in @stakes.worth { worth <= @best }
   claim identical(@scale, @evidence.scale) and @stakes.worth.size == @scale.level_count()
@@ -99,16 +96,14 @@ pub fn Plan.new(profile: Profile, stakes: Stakes, min_runs: MinRuns? = none) -> 
   enough = min_runs else default_min_runs(profile.run_count)
   waits = best_waits(profile, stakes, :cautious)
   hopes = best_waits(profile, stakes, :hopeful(enough, best))
-  thin = List.filled_by(stakes.deadline + 1, step => {
-    List.filled_by(stakes.worth.size, level => single_steps(profile, step, level) < enough)
-  })
+  explores = places_to_explore(profile, waits, hopes, enough)
 
   Plan {
     scale: profile.scale,
     stakes,
     waits,
     hopes,
-    thin,
+    explores,
     evidence: proof_only(profile),
     min_runs: proof_only(enough),
     best: proof_only(best),
@@ -121,12 +116,6 @@ fn default_min_runs(run_count: Int) -> MinRuns {
   claim result == runs_needed(run_count)
 
   max(10, 2 * run_count.bit_width())
-}
-
-fn single_steps(profile: Profile, step: Size, level: Size) -> Int {
-  claim result == single_step_runs(profile, step, level)
-
-  profile.moves_from(step, level).sum(move => if move.steps == 1 { move.runs } else { 0 })
 }
 
 // Says what a run should do, if it has this quality after this many steps.
@@ -191,19 +180,25 @@ pub fn Plan.advise(self, step: Size, quality: F64, exploration: Exploration) -> 
     not @could_repay(step, level, step + 1)
   }
 
-  // Exactly when a run explores.
+  // When a run explores.
   claim if succeeds and step < @stakes.deadline {
-    (result == :explore) == match exploration {
-      :off => false
-      :where_unsure =>
-        @might_pay(step, level) and (@is_thin(step, level) or not @is_known_to_pay(step, level))
-      :throughout => true
+    match exploration {
+      :off => result != :explore
+      :where_unsure => result == :explore or not @is_open(step, level)
+      :throughout => result == :explore
     }
   }
 
-  // Unless it asked to explore throughout, no run takes even one step that no answer could repay.
+  // By default it only does so for this place's sake, or for an earlier one's. And it goes no
+  // further than some wait that would pay supposing the best.
+  claim if succeeds and exploration == :where_unsure and result == :explore {
+    @is_open(step, level) or (@is_open_before(step) and @might_pay_past(step))
+  }
+
+  // Unless it's for an earlier place's sake, or it asked to explore throughout, no run takes even
+  // one step that no answer could repay.
   claim if succeeds and exploration != :throughout and result.wait() is not none {
-    @could_repay(step, level, step + 1)
+    @could_repay(step, level, step + 1) or (result == :explore and not @is_open(step, level))
   }
 
   // A run that may explore is never stopped for lack of evidence.
@@ -218,6 +213,7 @@ pub fn Plan.advise(self, step: Size, quality: F64, exploration: Exploration) -> 
     level,
     step + 1,
   )
+  proof tables_say_what_pays(self)
   proof no_truth_beats_the_hope(@evidence, @stakes, @min_runs, @best, step, level)
   proof value_is_at_most(@evidence, @stakes, :cautious, @best.units, step, level, step + 1)
   proof value_is_at_most(
@@ -242,15 +238,9 @@ fn Plan.look_up(self, step: Size, level: Size, exploration: Exploration) -> Advi
 fn Plan.should_explore(self, step: Size, level: Size, exploration: Exploration) -> Bool {
   match exploration {
     :off => false
-    :where_unsure => @is_unsure(step, level)
+    :where_unsure => @explores[step][level]
     :throughout => true
   }
-}
-
-// A wait that rests on thin evidence is explored too. Otherwise the first lucky run would set a
-// long wait, and no later one would see what happens inside it.
-fn Plan.is_unsure(self, step: Size, level: Size) -> Bool {
-  @hopes[step][level] is not none and (@waits[step][level] is none or @thin[step][level])
 }
 
 // Prints the stopping table, with a row for each step and a column for each level. A number is the
@@ -299,4 +289,46 @@ pub spec fn Plan.is_known_to_pay(self, step: Int, level: Int) -> Bool {
 
 pub spec fn Plan.is_thin(self, step: Int, level: Int) -> Bool {
   single_step_runs(@evidence, step, level) < @min_runs
+}
+
+// Missing evidence could change the answer here.
+pub spec fn Plan.is_open(self, step: Int, level: Int) -> Bool {
+  @might_pay(step, level) and (@is_thin(step, level) or not @is_known_to_pay(step, level))
+}
+
+pub spec fn Plan.is_open_before(self, step: Int) -> Bool {
+  any earlier in 0..step {
+    any level in 0..@stakes.worth.size { @is_open(earlier, level) }
+  }
+}
+
+// Some wait that starts by this step and ends after it pays, supposing the best.
+pub spec fn Plan.might_pay_past(self, step: Int) -> Bool {
+  any start in 0..=step {
+    any level in 0..@stakes.worth.size {
+      any look in step + 1..=@stakes.deadline {
+        wait_gain(@evidence, @stakes, :hopeful(@min_runs, @best), start, level, look)
+          > wait_cost(@stakes, start, look)
+      }
+    }
+  }
+}
+
+proof fn tables_say_what_pays(plan: Plan) {
+  claim every step in 0..=plan.stakes.deadline {
+    every level in 0..plan.stakes.worth.size {
+      plan.is_open(step, level)
+        == is_open_at(plan.evidence, plan.waits, plan.hopes, plan.min_runs, step, level)
+    }
+  } by {
+    no_wait_beats_the_best(plan.evidence, plan.stakes, :cautious, step, level, step + 1)
+    no_wait_beats_the_best(
+      plan.evidence,
+      plan.stakes,
+      :hopeful(plan.min_runs, plan.best),
+      step,
+      level,
+      step + 1,
+    )
+  }
 }

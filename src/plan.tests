@@ -192,7 +192,7 @@ test "long moves don't show what happens inside a wait" {
   expect Plan.new(profile, stakes).advise(0, 0.0, :where_unsure) == advice
 }
 
-test "however late it is, a run only explores if a better level could repay a step" {
+test "however late it is, the first run only explores if a better level could repay a step" {
   // Less is better here, and the middle level is exactly one step's cost short of the best.
   stakes = Stakes { worth: [100, 97, 96.999999], delay: :per_step(2), deadline: 40, check_cost: 1 }
   plan = Plan.new(blank_profile(3), stakes)

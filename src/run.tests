@@ -2,7 +2,7 @@ import random
 
 import ./backward { Wait }
 import ./helpers { blank_profile, every_step, profile_of }
-import ./profile { Checkpoint, Profile }
+import ./profile { Profile }
 import ./stakes { Amount, Stakes, Worth }
 
 const six_steps = Stakes { worth: [0, 10, 100], delay: :per_step(1), deadline: 6, check_cost: 2 }
@@ -247,28 +247,32 @@ fn missing_steps(profile: Profile, min_runs: Int, course: [Int]) -> Int {
 
 // No number of runs is promised here, so the seeds are fixed.
 test "exploring ends where runs take several courses, too" {
-  set_time_limit(120s)
   var rng = random.new(each(0..150)), profile = blank_profile(4)
   stakes = random_stakes(edit rng)
   courses = List.filled_by(3, _ => [0] + random_course(edit rng, stakes)[1..])
-  told = List.filled_by(120, job => take_advice(edit profile, stakes, 2, courses[job % 3]))
+  told = List.filled_by(120, _ => take_advice(edit profile, stakes, 2, courses[rng.below(3)]))
   expect not told[90..].any(run => run.has(:explore))
 }
 
-// This is an open question in NOTES.md. Step 0 explores in the hope of a wait of two steps. But at
-// step 1 no level could repay another check, so the run stops, and step 2 is never seen.
-test "with costly checks, exploration can go on until some runs are explored throughout" {
-  stakes = Stakes { worth: [0, 5, 10], delay: :per_step(1), deadline: 2, check_cost: 4 }
-  stopped = List.filled(50, every_step([0, 1]))
-  stuck = Plan.new(profile_of(3, stopped), stakes)
-  var run = Run.new(stuck)
-  expect run.report(0, 0.0) == :explore
-  expect run.report(1, 1.0) == :stop(:not_worth_it)
+test "a place that's open with nothing thin ahead is settled by runs that go on" {
+  // The long moves showed no gain. The single steps did, but few of them were followed.
+  leap = every_step([0, 0, 0]).filter(seen => seen.step != 1)
+  runs = List.filled(20, leap) + List.filled(10, every_step([0, 1, 2]))
+  var profile = profile_of(3, runs + List.filled(100, every_step([0, 1])))
+  stakes = Stakes { ..costly_checks, deadline: 2 }
+  told = List.filled_by(200, _ => take_advice(edit profile, stakes, 10, [0, 1, 2]))
+  for run in after_exploring(told, 21) { expect run[0].wait() == 2 }
+}
 
-  var training = Run.new(stuck, :throughout)
-  follow(edit training, [0, 1, 2])
-  trained = Plan.new(profile_of(3, stopped + List.filled(12, training.checkpoints)), stakes)
-  expect trained.advise(0, 0.0, :where_unsure) == :keep_going(Wait { steps: 2, gain: 10, cost: 6 })
+test "an open place that no run comes to any more doesn't keep the others exploring" {
+  // Runs used to start at level 0. That stays open, since nobody followed those that stayed there.
+  var profile = profile_of(3, List.filled(12, every_step([0, 0])) + [every_step([0, 1])])
+  stakes = Stakes { ..costly_checks, deadline: 2 }
+  (went_on, advice) = each((12, Advice.explore), (13, :stop(:not_worth_it)))
+  for _ in 0..went_on { profile.learn(every_step([1, 1, 1])) }
+  plan = Plan.new(profile, stakes, min_runs: 10)
+  expect plan.advise(0, 0.0, :where_unsure) == :explore
+  expect plan.advise(1, 1.0, :where_unsure) == advice
 }
 
 // At each step, these runs have a 30% chance of rising a level.
