@@ -224,6 +224,29 @@ pub spec fn agrees_where_known(seen: Profile, truth: Profile, min_runs: Int) -> 
   }
 }
 
+// Of the moves that end by the deadline, those that leave this place all have one length, and so on
+// from wherever they lead. A place that fewer than `min_runs` runs left that way doesn't count, and
+// nor does what follows it.
+pub spec fn has_one_length_ahead(
+  profile: Profile,
+  min_runs: Int,
+  deadline: Int,
+  step: Int,
+  level: Int,
+) -> Bool {
+  decreases max(deadline - step, 0)
+
+  if Size.of(step) is none or Size.of(level) is none { return true }
+  moves = profile.moves_from(step, level)
+  moves.sum(move => if step + move.steps <= deadline { move.runs } else { 0 }) < min_runs
+    or every move in moves {
+      if step + move.steps <= deadline {
+        (every other in moves { other.steps == move.steps or step + other.steps > deadline })
+          and has_one_length_ahead(profile, min_runs, deadline, step + move.steps, move.level)
+      }
+    }
+}
+
 // How many runs are enough by default: 10, and 2 more each time that the profile's runs double,
 // from 32 on.
 pub spec fn runs_needed(run_count: Int) -> Int {

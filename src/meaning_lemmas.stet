@@ -82,20 +82,28 @@ proof fn mean_is_at_most(
     mean_is_at_most(profile, outlook, values, most, step + 1, level, look)
     total_is_at_most(profile, outlook, values, most, step, look, profile.moves_from(step, level))
     followed_mean_is_at_most(profile, outlook, values, most, step, level, look, look - step)
-    spec moves = profile.moves_from(step, level)
-    some_move_leads_furthest(profile, step, look, moves)
-    prove every move in moves {
-      if step + move.steps <= look
-          and furthest_check(profile, step + move.steps, move.level, look)
-            == furthest_check(profile, step, level, look) {
-        weight_up_to(profile, step, level, look, look - step) > 0
-      }
-    } by {
-      if step + move.steps <= look
-          and furthest_check(profile, step + move.steps, move.level, look)
-            == furthest_check(profile, step, level, look) {
-        furthest_move_has_weight(profile, step, level, look, move, look - step)
-      }
+    moves_have_weight(profile, step, level, look)
+  }
+}
+
+proof fn moves_have_weight(profile: Profile, step: Size, level: Size, look: Size) {
+  claim if any move in profile.moves_from(step, level) { step + move.steps <= look } {
+    weight_up_to(profile, step, level, look, look - step) > 0
+  }
+
+  spec moves = profile.moves_from(step, level)
+  some_move_leads_furthest(profile, step, look, moves)
+  prove every move in moves {
+    if step + move.steps <= look
+        and furthest_check(profile, step + move.steps, move.level, look)
+          == furthest_check(profile, step, level, look) {
+      weight_up_to(profile, step, level, look, look - step) > 0
+    }
+  } by {
+    if step + move.steps <= look
+        and furthest_check(profile, step + move.steps, move.level, look)
+          == furthest_check(profile, step, level, look) {
+      furthest_move_has_weight(profile, step, level, look, move, look - step)
     }
   }
 }
@@ -248,10 +256,24 @@ proof fn total_is_at_most(
   }
 }
 
+// A hope is never below the pooled mean. That's also the cautious one where moves have one length.
+spec fn is_under_hope(
+  seen: Profile,
+  outlook: Outlook,
+  min_runs: Int,
+  deadline: Int,
+  step: Int,
+  level: Int,
+) -> Bool {
+  outlook == :pooled
+    or (outlook == :cautious and has_one_length_ahead(seen, min_runs, deadline, step, level))
+}
+
 // Supposing the best is never too modest, whatever the truth is where the evidence is thin.
 pub proof fn no_truth_beats_the_hope(
   seen: Profile,
   stakes: Stakes,
+  outlook: Outlook,
   min_runs: Int,
   best: Worth,
   step: Int,
@@ -261,18 +283,20 @@ pub proof fn no_truth_beats_the_hope(
   require stakes.worth.size == seen.scale.level_count(),
     every worth in stakes.worth { worth <= best }
   claim every truth: Profile {
-    if agrees_where_known(seen, truth, min_runs) {
+    if agrees_where_known(seen, truth, min_runs)
+        and is_under_hope(seen, outlook, min_runs, stakes.deadline, step, level) {
       every look in step + 1..=stakes.deadline {
         worth_of(stakes, level)
-            + wait_gain(truth, stakes, :pooled, step, level, look)
+            + wait_gain(truth, stakes, outlook, step, level, look)
             - wait_cost(stakes, step, look)
           <= best_value(seen, stakes, :hopeful(min_runs, best), step, level, step + 1)
       }
     }
   } by {
-    if agrees_where_known(seen, truth, min_runs) {
-      hope_bounds_value(seen, truth, stakes, min_runs, best, step, level, step + 1)
-      no_wait_beats_the_best(truth, stakes, :pooled, step, level, step + 1)
+    if agrees_where_known(seen, truth, min_runs)
+        and is_under_hope(seen, outlook, min_runs, stakes.deadline, step, level) {
+      hope_bounds_value(seen, truth, stakes, outlook, min_runs, best, step, level, step + 1)
+      no_wait_beats_the_best(truth, stakes, outlook, step, level, step + 1)
     }
   }
 }
@@ -281,6 +305,7 @@ proof fn hope_bounds_value(
   seen: Profile,
   truth: Profile,
   stakes: Stakes,
+  outlook: Outlook,
   min_runs: Int,
   best: Worth,
   step: Int,
@@ -291,28 +316,52 @@ proof fn hope_bounds_value(
   require stakes.worth.size == seen.scale.level_count(),
     every worth in stakes.worth { worth <= best }
   require 0 <= step < earliest, 0 <= level < stakes.worth.size
+  require is_under_hope(seen, outlook, min_runs, stakes.deadline, step, level)
   decreases max(stakes.deadline + 1 - earliest, 0)
-  claim best_value(truth, stakes, :pooled, step, level, earliest)
+  claim best_value(truth, stakes, outlook, step, level, earliest)
     <= best_value(seen, stakes, :hopeful(min_runs, best), step, level, earliest)
 
   if earliest <= stakes.deadline {
-    hope_bounds_value(seen, truth, stakes, min_runs, best, step, level, earliest + 1)
-    spec real = values_at(truth, stakes, :pooled, earliest)
+    hope_bounds_value(seen, truth, stakes, outlook, min_runs, best, step, level, earliest + 1)
+    spec real = values_at(truth, stakes, outlook, earliest)
     spec hoped = values_at(seen, stakes, :hopeful(min_runs, best), earliest)
-    prove every each in 0..stakes.worth.size { real[each] <= min(hoped[each], best.units) } by {
-      hope_bounds_value(seen, truth, stakes, min_runs, best, earliest, each, earliest + 1)
-      value_is_at_most(truth, stakes, :pooled, best.units, earliest, each, earliest + 1)
+    prove every each in 0..stakes.worth.size { real[each] <= best.units } by {
+      value_is_at_most(truth, stakes, outlook, best.units, earliest, each, earliest + 1)
     }
 
-    hope_bounds_mean(seen, truth, min_runs, best, real, hoped, step, level, earliest)
+    prove every each in 0..stakes.worth.size {
+      if is_under_hope(seen, outlook, min_runs, stakes.deadline, earliest, each) {
+        real[each] <= hoped[each]
+      }
+    } by {
+      if is_under_hope(seen, outlook, min_runs, stakes.deadline, earliest, each) {
+        hope_bounds_value(
+          seen,
+          truth,
+          stakes,
+          outlook,
+          min_runs,
+          best,
+          earliest,
+          each,
+          earliest + 1,
+        )
+      }
+    }
+
+    hope_bounds_mean(
+      seen, truth, outlook, min_runs, best, stakes.deadline, real, hoped, step, level, earliest,
+    )
   }
 }
 
 proof fn hope_bounds_mean(
   seen: Profile,
   truth: Profile,
+  outlook: Outlook,
   min_runs: Int,
   best: Worth,
+  deadline: Size,
   real: [Int],
   hoped: [Int],
   step: Int,
@@ -321,22 +370,38 @@ proof fn hope_bounds_mean(
 ) {
   require agrees_where_known(seen, truth, min_runs), 1 <= min_runs <= Int.max_value()
   require real.size == hoped.size == seen.scale.level_count(),
-    every each, value in real { value <= min(hoped[each], best.units) }
-  require 0 <= step <= look, Size.of(look) is not none, 0 <= level < real.size
+    every value in real { value <= best.units }
+  require every each, value in real {
+    if is_under_hope(seen, outlook, min_runs, deadline, look, each) { value <= hoped[each] }
+  }
+
+  require 0 <= step <= look <= deadline, 0 <= level < real.size
+  require is_under_hope(seen, outlook, min_runs, deadline, step, level)
   decreases (look - step, 1, 0)
-  claim expected_value(truth, :pooled, real, step, level, look)
+  claim expected_value(truth, outlook, real, step, level, look)
     <= expected_value(seen, :hopeful(min_runs, best), hoped, step, level, look)
 
   if step < look {
-    mean_is_at_most(truth, :pooled, real, best.units, step, level, look)
+    mean_is_at_most(truth, outlook, real, best.units, step, level, look)
     spec moves = seen.moves_from(step, level)
     spec runs = moves.sum(move => if step + move.steps <= look { move.runs } else { 0 })
     if runs >= min_runs {
       // This place is known, so both means are over the same moves. Elsewhere the hope is `best`.
       prove truth.moves_from(step, level) == moves
-      hope_bounds_total(seen, truth, min_runs, best, real, hoped, step, look, moves)
-      spec real_total = total_value(truth, :pooled, real, step, look, moves)
-      prove expected_value(truth, :pooled, real, step, level, look) == real_total.floor_div(runs)
+      prove runs <= moves.sum(move => if step + move.steps <= deadline { move.runs } else { 0 })
+      hope_bounds_total(
+        seen, truth, outlook, min_runs, best, deadline, real, hoped, step, look, moves,
+      )
+      spec real_total = total_value(truth, outlook, real, step, look, moves)
+      if outlook == :cautious {
+        prove any move in moves { step + move.steps <= look }
+        spec first = moves.first_where(move => step + move.steps <= look)
+        if first is some(move) {
+          one_length_is_pooled(truth, real, step, level, look, move.steps)
+        }
+      }
+
+      prove expected_value(truth, outlook, real, step, level, look) == real_total.floor_div(runs)
     }
   }
 }
@@ -344,8 +409,10 @@ proof fn hope_bounds_mean(
 proof fn hope_bounds_total(
   seen: Profile,
   truth: Profile,
+  outlook: Outlook,
   min_runs: Int,
   best: Worth,
+  deadline: Size,
   real: [Int],
   hoped: [Int],
   step: Int,
@@ -354,22 +421,44 @@ proof fn hope_bounds_total(
 ) {
   require agrees_where_known(seen, truth, min_runs), 1 <= min_runs <= Int.max_value()
   require real.size == hoped.size == seen.scale.level_count(),
-    every each, value in real { value <= min(hoped[each], best.units) }
-  require 0 <= step < look,
-    Size.of(look) is not none,
-    every move in moves { move.level < real.size }
+    every value in real { value <= best.units }
+  require every each, value in real {
+    if is_under_hope(seen, outlook, min_runs, deadline, look, each) { value <= hoped[each] }
+  }
+
+  require 0 <= step < look <= deadline, every move in moves { move.level < real.size }
+  require every move in moves {
+    if step + move.steps <= look {
+      is_under_hope(seen, outlook, min_runs, deadline, step + move.steps, move.level)
+    }
+  }
+
   decreases (look - step, 0, moves.size)
-  claim total_value(truth, :pooled, real, step, look, moves)
+  claim total_value(truth, outlook, real, step, look, moves)
     <= total_value(seen, :hopeful(min_runs, best), hoped, step, look, moves)
 
   if moves.last() is some(last) {
-    hope_bounds_total(seen, truth, min_runs, best, real, hoped, step, look, moves[..moves.size - 1])
+    hope_bounds_total(
+      seen,
+      truth,
+      outlook,
+      min_runs,
+      best,
+      deadline,
+      real,
+      hoped,
+      step,
+      look,
+      moves[..moves.size - 1],
+    )
     if step + last.steps <= look {
       hope_bounds_mean(
         seen,
         truth,
+        outlook,
         min_runs,
         best,
+        deadline,
         real,
         hoped,
         step + last.steps,
@@ -377,5 +466,90 @@ proof fn hope_bounds_total(
         look,
       )
     }
+  }
+}
+
+// If the moves that fit all have one length, then how far their runs were followed doesn't matter.
+proof fn one_length_is_pooled(
+  profile: Profile,
+  values: [Int],
+  step: Size,
+  level: Size,
+  look: Size,
+  steps: Int,
+) {
+  spec moves = profile.moves_from(step, level)
+  spec runs = moves.sum(move => if step + move.steps <= look { move.runs } else { 0 })
+
+  require every move in moves { (step + move.steps <= look) == (move.steps == steps) }
+  require runs > 0
+
+  claim value_as_followed(profile, :cautious, values, step, level, look, look - step)
+    == total_value(profile, :cautious, values, step, look, moves).floor_div(runs)
+
+  prove any move in moves { step + move.steps <= look }
+  moves_have_weight(profile, step, level, look)
+  only_one_length_counts(profile, values, step, level, look, steps, look - step)
+  total_of_one_length(profile, values, step, look, steps, moves)
+}
+
+proof fn only_one_length_counts(
+  profile: Profile,
+  values: [Int],
+  step: Size,
+  level: Size,
+  look: Size,
+  steps: Int,
+  longest: Int,
+) {
+  spec alike = profile.moves_from(step, level).filter(move => move.steps == steps)
+  spec weight = weight_of(profile, step, level, look, steps)
+
+  require every move in profile.moves_from(step, level) {
+    (step + move.steps <= look) == (move.steps == steps)
+  }
+
+  require 0 <= longest <= look - step, steps >= 1, alike.sum(move => move.runs) > 0
+  decreases longest
+
+  claim weight_up_to(profile, step, level, look, longest)
+    == if longest < steps { 0 } else { weight }
+  claim if longest >= steps and weight > 0 {
+    value_as_followed(profile, :cautious, values, step, level, look, longest)
+      == total_value(profile, :cautious, values, step, look, alike)
+        .floor_div(alike.sum(move => move.runs))
+  }
+
+  if longest > 0 {
+    only_one_length_counts(profile, values, step, level, look, steps, longest - 1)
+    if longest != steps {
+      prove profile.moves_from(step, level).filter(move => move.steps == longest).is_empty()
+    }
+  }
+}
+
+proof fn total_of_one_length(
+  profile: Profile,
+  values: [Int],
+  step: Size,
+  look: Size,
+  steps: Int,
+  moves: [Move],
+) {
+  spec alike = moves.filter(move => move.steps == steps)
+
+  require every move in moves { (step + move.steps <= look) == (move.steps == steps) }
+  decreases moves.size
+
+  claim total_value(profile, :cautious, values, step, look, alike)
+    == total_value(profile, :cautious, values, step, look, moves)
+  claim alike.sum(move => move.runs)
+    == moves.sum(move => if step + move.steps <= look { move.runs } else { 0 })
+
+  if moves.last() is some(last) {
+    spec others = moves[..moves.size - 1]
+    total_of_one_length(profile, values, step, look, steps, others)
+    prove alike
+      == others.filter(move => move.steps == steps) + if last.steps == steps { [last] } else { [] }
   }
 }

@@ -5,8 +5,8 @@ import unicode
 import ./backward { Wait, Waits, best_waits, is_solved, pays }
 import ./exploring { explores_with_cause, is_open_at, places_to_explore }
 import ./meaning {
-  agrees_where_known, no_truth_beats_the_hope, no_wait_beats_the_best, runs_needed,
-  single_step_runs, value_is_at_most, wait_cost, wait_gain,
+  agrees_where_known, has_one_length_ahead, no_truth_beats_the_hope, no_wait_beats_the_best,
+  runs_needed, single_step_runs, value_is_at_most, wait_cost, wait_gain,
 }
 import ./profile { Profile }
 import ./scale { QualityError, Scale }
@@ -175,6 +175,20 @@ pub fn Plan.advise(self, step: Size, quality: F64, exploration: Exploration) -> 
     }
   }
 
+  // Nor would one pay on the mean that advice uses, unless the run could come to a known place that
+  // moves of several lengths leave. There, following more runs can shift the weight between them.
+  claim if succeeds
+      and result == :stop(:not_worth_it)
+      and has_one_length_ahead(@evidence, @min_runs, @stakes.deadline, step, level) {
+    every truth: Profile {
+      if agrees_where_known(@evidence, truth, @min_runs) {
+        every look in step + 1..=@stakes.deadline {
+          wait_gain(truth, @stakes, :cautious, step, level, look) <= wait_cost(@stakes, step, look)
+        }
+      }
+    }
+  }
+
   // Where the evidence is thin, going on is never ruled out while some level would repay a step.
   claim if succeeds and result == :stop(:not_worth_it) and @is_thin(step, level) {
     not @could_repay(step, level, step + 1)
@@ -214,7 +228,8 @@ pub fn Plan.advise(self, step: Size, quality: F64, exploration: Exploration) -> 
     step + 1,
   )
   proof tables_say_what_pays(self)
-  proof no_truth_beats_the_hope(@evidence, @stakes, @min_runs, @best, step, level)
+  proof no_truth_beats_the_hope(@evidence, @stakes, :pooled, @min_runs, @best, step, level)
+  proof no_truth_beats_the_hope(@evidence, @stakes, :cautious, @min_runs, @best, step, level)
   proof value_is_at_most(@evidence, @stakes, :cautious, @best.units, step, level, step + 1)
   proof value_is_at_most(
     @evidence,

@@ -108,6 +108,31 @@ test "runs that were stopped don't rule out a wait that might pay" {
     == :stop(:too_little_evidence)
 }
 
+// The advice at step 0, before and after the best turns out to follow the thin place where 100 runs
+// like `risers` ended.
+fn before_and_after_good_news(risers: List<Checkpoint>) -> (Advice, Advice) {
+  stakes = Stakes { worth: [0, 0, 100], delay: :per_step(20), deadline: 3 }
+  runs = List.filled(100, risers)
+    + List.filled(90, every_step([0, 0, 0]))
+    + List.filled(10, every_step([0, 0, 0, 0]))
+  news = List.filled(100, every_step([0, 0, 1, 2]).filter(seen => seen.step >= 2))
+  (
+    Plan.new(profile_of(3, runs), stakes, min_runs: 10).advise(0, 0.0, :off),
+    Plan.new(profile_of(3, runs + news), stakes, min_runs: 10).advise(0, 0.0, :off),
+  )
+}
+
+test "good news from a thin place doesn't overturn :not_worth_it" {
+  expect before_and_after_good_news(every_step([0, 0, 1]))
+    == (:stop(:not_worth_it), :stop(:not_worth_it))
+}
+
+// This is the limit that README.md gives.
+test "good news can overturn :not_worth_it where moves of several lengths leave one place" {
+  expect before_and_after_good_news(one_move(2, 1))
+    == (:stop(:not_worth_it), :keep_going(Wait { steps: 3, gain: 90.90909, cost: 60 }))
+}
+
 type Digit = Int where 0 <= it <= 9
 type Course = List<Digit> where 1 <= it.size <= 8
 
