@@ -4,9 +4,14 @@
 // pay or the place is thin. Runs explore there. But the evidence that it lacks may be many steps
 // on, where a run would stop or skip ahead for its own sake. So runs explore on the way there too.
 
-import ./backward { Wait, Waits }
-import ./meaning { single_step_runs }
+part exploring_lemmas
+
+import ./backward { Wait, Waits, is_solved, profit }
+import ./meaning {
+  is_one_course, known_course_is_exact, no_wait_beats_the_best, single_step_runs, values_at,
+}
 import ./profile { Profile }
+import ./stakes { Stakes, Worth }
 
 // What the open places that lead to a place need from it: single steps up to the step `until`,
 // until `runs` runs have taken each.
@@ -21,10 +26,23 @@ pub fn places_to_explore(
 ) -> List<List<Bool>> {
   proved require is_table(profile, hopes), is_table(profile, waits), waits.size == hopes.size
   claim explores_with_cause(profile, waits, hopes, min_runs, result)
+  claim every stakes: Stakes, best: Worth {
+    if are_tables(profile, stakes, min_runs, best, waits, hopes) {
+      goes_on_until_thin(profile, min_runs, result)
+    }
+  }
 
   needs = needs_by_place(profile, waits, hopes, min_runs)
   var explores = needs.map(row => List.filled(row.size, false))
   for step in reverse 0..needs.size - 1 {
+    invariant every at, row in explores {
+      if step <= at < needs.size - 1 {
+        meets_needs(profile, min_runs, at, needs[at], row, explores[at + 1])
+      } else {
+        not row.has(true)
+      }
+    }
+
     explores[step] = List.filled_by(needs[step].size, level => {
       is_thin = single_steps(profile, step, level) < min_runs
       is_open(waits[step][level], hopes[step][level], is_thin)
@@ -33,6 +51,7 @@ pub fn places_to_explore(
     })
   }
 
+  proof needs_lead_to_thin(profile, waits, hopes, min_runs, needs, explores)
   explores
 }
 
@@ -70,9 +89,18 @@ fn needs_by_place(
     }
   }
 
+  claim are_needs(profile, waits, hopes, min_runs, result)
+
   levels = profile.scale.level_count()
   var needs = List<List<Need?>>(), earlier = List<Need?>.filled(levels, none)
   for step in 0..hopes.size {
+    invariant needs.size == step and are_needs(profile, waits, hopes, min_runs, needs)
+    invariant if step > 0 {
+      is_passed_on(profile, min_runs, step - 1, needs[step - 1], levels, earlier)
+    } else {
+      earlier.all(each => each is none)
+    }
+
     invariant earlier.size == levels and every each in earlier {
       if each is some(need) {
         is_open_before(profile, waits, hopes, min_runs, step)
@@ -126,10 +154,20 @@ fn passed_on(profile: Profile, step: Size, row: [Need?], min_runs: Int) -> List<
     }
   }
 
+  claim is_passed_on(profile, min_runs, step, row, row.size, result)
+
   var next = List<Need?>.filled(row.size, none)
   for level, each in row {
+    invariant is_passed_on(profile, min_runs, step, row, level, next)
+
     if each is some(need) and step < need.until and single_steps(profile, step, level) >= min_runs {
-      for move in profile.moves_from(step, level) {
+      moves = profile.moves_from(step, level)
+      for at, move in moves {
+        invariant is_passed_on(profile, min_runs, step, row, level, next)
+        invariant every done in moves[..at] {
+          done.steps > 1 or covers(need_of(next, done.level), need)
+        }
+
         if move.steps == 1 { next[move.level] = both(next[move.level], need) }
       }
     }
@@ -159,9 +197,9 @@ pub spec fn explores_with_cause(
   explores: [List<Bool>],
 ) -> Bool {
   explores.size == hopes.size and every step, row in explores {
-    row.size == profile.scale.level_count() and every level, is_explored in row {
+    row.size == profile.scale.level_count() and every level, does_explore in row {
       is_open = is_open_at(profile, waits, hopes, min_runs, step, level)
-      if is_explored {
+      if does_explore {
         is_open
           or (is_open_before(profile, waits, hopes, min_runs, step)
             and is_hoped_for(hopes, step + 1, step + 1))
@@ -214,4 +252,23 @@ spec fn wait_at(waits: Waits, step: Int, level: Int) -> Wait? {
 
 spec fn is_table(profile: Profile, waits: Waits) -> Bool {
   waits.size >= 1 and every row in waits { row.size == profile.scale.level_count() }
+}
+
+// If all runs took one course, then a run on it that explores goes on doing so until it has taken a
+// step from a thin place.
+pub spec fn goes_on_until_thin(profile: Profile, min_runs: Int, explores: [List<Bool>]) -> Bool {
+  every course: [Int] {
+    if is_one_course(profile, course) and course.size >= explores.size {
+      every step in 0..explores.size {
+        if is_explored(explores, step, course[step])
+            and single_step_runs(profile, step, course[step]) >= min_runs {
+          step + 2 < explores.size and is_explored(explores, step + 1, course[step + 1])
+        }
+      }
+    }
+  }
+}
+
+spec fn is_explored(explores: [List<Bool>], step: Int, level: Int) -> Bool {
+  0 <= step < explores.size and 0 <= level < explores[step].size and explores[step][level]
 }

@@ -247,6 +247,18 @@ pub spec fn has_one_length_ahead(
     }
 }
 
+// Every move that was seen is part of this course, which gives the level at each step.
+pub spec fn is_one_course(profile: Profile, course: [Int]) -> Bool {
+  (every level in course { 0 <= level < profile.scale.level_count() })
+    and every step: Size, level: Size {
+      every move in profile.moves_from(step, level) {
+        step + move.steps < course.size
+          and level == course[step]
+          and move.level == course[step + move.steps]
+      }
+    }
+}
+
 // How many runs are enough by default: 10, and 2 more each time that the profile's runs double,
 // from 32 on.
 pub spec fn runs_needed(run_count: Int) -> Int {

@@ -553,3 +553,104 @@ proof fn total_of_one_length(
       == others.filter(move => move.steps == steps) + if last.steps == steps { [last] } else { [] }
   }
 }
+
+// If all runs took one course, a forecast along it is exact until it comes to a thin place.
+pub proof fn known_course_is_exact(
+  profile: Profile,
+  outlook: Outlook,
+  min_runs: Int,
+  values: [Int],
+  course: [Int],
+  step: Size,
+  look: Size,
+) {
+  require is_known_course(profile, outlook, min_runs, values, course, step, look)
+  decreases (look - step, 2, 0)
+  claim expected_value(profile, outlook, values, step, course[step], look) == values[course[look]]
+
+  if step < look {
+    spec moves = profile.moves_from(step, course[step])
+    spec runs = moves.sum(move => if step + move.steps <= look { move.runs } else { 0 })
+    prove single_step_runs(profile, step, course[step]) >= min_runs
+    prove runs >= min_runs
+    total_is_exact(profile, outlook, min_runs, values, course, step, look, moves)
+    followed_mean_is_exact(profile, outlook, min_runs, values, course, step, look, look - step)
+    moves_have_weight(profile, step, course[step], look)
+  }
+}
+
+spec fn is_known_course(
+  profile: Profile,
+  outlook: Outlook,
+  min_runs: Int,
+  values: [Int],
+  course: [Int],
+  step: Int,
+  look: Int,
+) -> Bool {
+  is_one_course(profile, course)
+    and 0 <= step <= look < course.size
+    and values.size == profile.scale.level_count()
+    and min_runs >= 1
+    and (if outlook is :hopeful(enough, _) { enough == min_runs } else { true })
+    and every at in step..look { single_step_runs(profile, at, course[at]) >= min_runs }
+}
+
+proof fn followed_mean_is_exact(
+  profile: Profile,
+  outlook: Outlook,
+  min_runs: Int,
+  values: [Int],
+  course: [Int],
+  step: Size,
+  look: Size,
+  longest: Int,
+) {
+  require is_known_course(profile, outlook, min_runs, values, course, step, look)
+  require step < look, 0 <= longest <= look - step
+  decreases (look - step, 1, longest)
+  claim if weight_up_to(profile, step, course[step], look, longest) > 0 {
+    value_as_followed(profile, outlook, values, step, course[step], look, longest)
+      == values[course[look]]
+  }
+
+  if longest > 0 {
+    followed_mean_is_exact(profile, outlook, min_runs, values, course, step, look, longest - 1)
+    spec alike = profile.moves_from(step, course[step]).filter(move => move.steps == longest)
+    total_is_exact(profile, outlook, min_runs, values, course, step, look, alike)
+    spec runs = alike.sum(move => move.runs)
+    if weight_of(profile, step, course[step], look, longest) > 0 {
+      prove runs > 0
+      prove total_value(profile, outlook, values, step, look, alike).floor_div(runs)
+        == values[course[look]]
+    }
+  }
+}
+
+proof fn total_is_exact(
+  profile: Profile,
+  outlook: Outlook,
+  min_runs: Int,
+  values: [Int],
+  course: [Int],
+  step: Size,
+  look: Size,
+  moves: [Move],
+) {
+  require is_known_course(profile, outlook, min_runs, values, course, step, look), step < look
+  require every move in moves {
+    step + move.steps > look or move.level == course[step + move.steps]
+  }
+
+  decreases (look - step, 0, moves.size)
+  claim total_value(profile, outlook, values, step, look, moves)
+    == values[course[look]]
+      * moves.sum(move => if step + move.steps <= look { move.runs } else { 0 })
+
+  if moves.last() is some(last) {
+    total_is_exact(profile, outlook, min_runs, values, course, step, look, moves[..moves.size - 1])
+    if step + last.steps <= look {
+      known_course_is_exact(profile, outlook, min_runs, values, course, step + last.steps, look)
+    }
+  }
+}

@@ -3,10 +3,10 @@
 import unicode
 
 import ./backward { Wait, Waits, best_waits, is_solved, pays }
-import ./exploring { explores_with_cause, is_open_at, places_to_explore }
+import ./exploring { explores_with_cause, goes_on_until_thin, is_open_at, places_to_explore }
 import ./meaning {
-  agrees_where_known, has_one_length_ahead, no_truth_beats_the_hope, no_wait_beats_the_best,
-  runs_needed, single_step_runs, value_is_at_most, wait_cost, wait_gain,
+  agrees_where_known, has_one_length_ahead, is_one_course, no_truth_beats_the_hope,
+  no_wait_beats_the_best, runs_needed, single_step_runs, value_is_at_most, wait_cost, wait_gain,
 }
 import ./profile { Profile }
 import ./scale { QualityError, Scale }
@@ -65,6 +65,7 @@ pub type Plan {
   claim is_solved(@evidence, @stakes, :cautious, @waits)
   claim is_solved(@evidence, @stakes, :hopeful(@min_runs, @best), @hopes)
   claim explores_with_cause(@evidence, @waits, @hopes, @min_runs, @explores)
+  claim goes_on_until_thin(@evidence, @min_runs, @explores)
   claim @stakes.delay_fits()
   claim @stakes.worth.has(@best) and every worth in @stakes.worth { worth <= @best }
   claim identical(@scale, @evidence.scale) and @stakes.worth.size == @scale.level_count()
@@ -227,7 +228,7 @@ pub fn Plan.advise(self, step: Size, quality: F64, exploration: Exploration) -> 
     level,
     step + 1,
   )
-  proof tables_say_what_pays(self)
+  proof explores_for_an_open_place(self, step, level)
   proof no_truth_beats_the_hope(@evidence, @stakes, :pooled, @min_runs, @best, step, level)
   proof no_truth_beats_the_hope(@evidence, @stakes, :cautious, @min_runs, @best, step, level)
   proof value_is_at_most(@evidence, @stakes, :cautious, @best.units, step, level, step + 1)
@@ -241,6 +242,24 @@ pub fn Plan.advise(self, step: Size, quality: F64, exploration: Exploration) -> 
     step + 1,
   )
   @look_up(step, @scale.level_of(quality), exploration)
+}
+
+// Say that all runs took one course. Then a run on it that's told to explore is at a thin place, or
+// is told to explore at the next step too. So each such run takes a step from a thin place.
+pub proof fn exploring_is_never_in_vain(
+  plan: Plan,
+  course: [Int],
+  step: Size,
+  quality: F64,
+  next_quality: F64,
+) {
+  require is_one_course(plan.evidence, course), step < plan.stakes.deadline < course.size
+  require not quality.is_nan(), plan.evidence.scale.level(quality) == course[step]
+  require not next_quality.is_nan(), plan.evidence.scale.level(next_quality) == course[step + 1]
+  claim if plan.advise(step, quality, :where_unsure) == :explore {
+    plan.is_thin(step, course[step])
+      or plan.advise(step + 1, next_quality, :where_unsure) == :explore
+  }
 }
 
 fn Plan.look_up(self, step: Size, level: Size, exploration: Exploration) -> Advice {
@@ -329,21 +348,30 @@ pub spec fn Plan.might_pay_past(self, step: Int) -> Bool {
   }
 }
 
-proof fn tables_say_what_pays(plan: Plan) {
-  claim every step in 0..=plan.stakes.deadline {
-    every level in 0..plan.stakes.worth.size {
-      plan.is_open(step, level)
-        == is_open_at(plan.evidence, plan.waits, plan.hopes, plan.min_runs, step, level)
+// Restates `explores_with_cause`, which is about the tables, in terms of what pays.
+proof fn explores_for_an_open_place(plan: Plan, step: Int, level: Int) {
+  require 0 <= step, 0 <= level < plan.stakes.worth.size
+  claim if step < plan.stakes.deadline and plan.is_open(step, level) { plan.explores[step][level] }
+  claim if step < plan.stakes.deadline
+      and plan.explores[step][level]
+      and not plan.is_open(step, level) {
+    plan.is_open_before(step) and plan.might_pay_past(step)
+  }
+
+  prove every at in 0..=plan.stakes.deadline {
+    every each in 0..plan.stakes.worth.size {
+      plan.is_open(at, each)
+        == is_open_at(plan.evidence, plan.waits, plan.hopes, plan.min_runs, at, each)
     }
   } by {
-    no_wait_beats_the_best(plan.evidence, plan.stakes, :cautious, step, level, step + 1)
+    no_wait_beats_the_best(plan.evidence, plan.stakes, :cautious, at, each, at + 1)
     no_wait_beats_the_best(
       plan.evidence,
       plan.stakes,
       :hopeful(plan.min_runs, plan.best),
-      step,
-      level,
-      step + 1,
+      at,
+      each,
+      at + 1,
     )
   }
 }
