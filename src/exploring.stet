@@ -158,8 +158,6 @@ fn passed_on(profile: Profile, step: Size, row: [Need?], min_runs: Int) -> List<
 
   var next = List<Need?>.filled(row.size, none)
   for level, each in row {
-    invariant is_passed_on(profile, min_runs, step, row, level, next)
-
     if each is some(need) and step < need.until and single_steps(profile, step, level) >= min_runs {
       moves = profile.moves_from(step, level)
       for at, move in moves {

@@ -244,9 +244,6 @@ proof fn lasting_need_is_met(
   if lasts(profile, min_runs, needs, course, step)
       and single_step_runs(profile, step, course[step]) >= min_runs {
     lasting_need_is_met(profile, min_runs, needs, explores, course, step + 1)
-    prove any move in profile.moves_from(step, course[step]) {
-      move.steps == 1 and move.level == course[step + 1]
-    }
   }
 }
 
@@ -273,7 +270,6 @@ proof fn every_need_lasts(
       hope_is_known(profile, stakes, min_runs, best, waits, hopes, needs, course, step)
     } else {
       every_need_lasts(profile, stakes, min_runs, best, waits, hopes, needs, course, step - 1)
-      prove passes(profile, min_runs, step - 1, needs[step - 1], course[step - 1], course[step])
     }
   }
 }

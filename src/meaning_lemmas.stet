@@ -388,13 +388,11 @@ proof fn hope_bounds_mean(
     if runs >= min_runs {
       // This place is known, so both means are over the same moves. Elsewhere the hope is `best`.
       prove truth.moves_from(step, level) == moves
-      prove runs <= moves.sum(move => if step + move.steps <= deadline { move.runs } else { 0 })
       hope_bounds_total(
         seen, truth, outlook, min_runs, best, deadline, real, hoped, step, look, moves,
       )
       spec real_total = total_value(truth, outlook, real, step, look, moves)
       if outlook == :cautious {
-        prove any move in moves { step + move.steps <= look }
         spec first = moves.first_where(move => step + move.steps <= look)
         if first is some(move) {
           one_length_is_pooled(truth, real, step, level, look, move.steps)
@@ -487,7 +485,6 @@ proof fn one_length_is_pooled(
   claim value_as_followed(profile, :cautious, values, step, level, look, look - step)
     == total_value(profile, :cautious, values, step, look, moves).floor_div(runs)
 
-  prove any move in moves { step + move.steps <= look }
   moves_have_weight(profile, step, level, look)
   only_one_length_counts(profile, values, step, level, look, steps, look - step)
   total_of_one_length(profile, values, step, look, steps, moves)
@@ -522,9 +519,6 @@ proof fn only_one_length_counts(
 
   if longest > 0 {
     only_one_length_counts(profile, values, step, level, look, steps, longest - 1)
-    if longest != steps {
-      prove profile.moves_from(step, level).filter(move => move.steps == longest).is_empty()
-    }
   }
 }
 
@@ -549,8 +543,6 @@ proof fn total_of_one_length(
   if moves.last() is some(last) {
     spec others = moves[..moves.size - 1]
     total_of_one_length(profile, values, step, look, steps, others)
-    prove alike
-      == others.filter(move => move.steps == steps) + if last.steps == steps { [last] } else { [] }
   }
 }
 
@@ -571,7 +563,6 @@ pub proof fn known_course_is_exact(
   if step < look {
     spec moves = profile.moves_from(step, course[step])
     spec runs = moves.sum(move => if step + move.steps <= look { move.runs } else { 0 })
-    prove single_step_runs(profile, step, course[step]) >= min_runs
     prove runs >= min_runs
     total_is_exact(profile, outlook, min_runs, values, course, step, look, moves)
     followed_mean_is_exact(profile, outlook, min_runs, values, course, step, look, look - step)
