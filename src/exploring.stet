@@ -13,8 +13,8 @@ import ./meaning {
 import ./profile { Profile }
 import ./stakes { Stakes, Worth }
 
-// What the open places that lead to a place need from it: single steps up to the step `until`,
-// until `runs` runs have taken each.
+// What the open places that lead to a place need from it: that `runs` runs take each single
+// step, up to the step `until`.
 data Need { until: Size, runs: Int }
 
 // The item [step][level] says whether a run explores there.

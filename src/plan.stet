@@ -20,7 +20,7 @@ pub type Advice =
 
 pub type Reason =
   | deadline
-  // No wait pays, and none would even if every run that nobody followed had gone well.
+  // No wait pays, even supposing the best wherever the evidence is thin.
   | not_worth_it
   // No wait is known to pay, but too few runs have gone on to rule one out.
   | too_little_evidence
