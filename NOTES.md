@@ -15,6 +15,14 @@ None.
 8. Exploring ends. Say that I start with an empty profile, fix `min_runs`, follow the default advice,
    and learn each run before I plan the next. If all my runs take the same course, at most `min_runs`
    times the deadline of them are ever told to explore.
+9. However my runs overlap or end, those that one budget started never spend more in all than its
+   limit, plus one refill for each of them.
+10. A budget only delays learning. Say that my runs all ask to explore, on the same stakes, and each
+    is closed before the next starts. In any stretch of them whose refills add up to the hold, at
+    least one may explore.
+11. Until it's closed, a run is advised exactly as one without a budget would be, given the
+    exploration that it got. So its exploring is never cut short for lack of money.
+12. A closed run is never told to explore again, and closing it twice frees nothing.
 
 ## Other rules
 - The caller defines a step: an iteration, a batch, or a slice of time.
@@ -37,3 +45,6 @@ None.
   It records from the check that was due, if any.
 - A saved profile is refused whole if any part of it is impossible. That includes more moves than
   its count of runs could have made.
+- A run that asks for exploring off, or doesn't get its hold, still brings the budget a refill.
+- A saved budget is refused whole if an amount is negative, if more is free than its limit, or if
+  money is missing though it has started no run.
