@@ -4,6 +4,8 @@
 pub module
 
 import ./src/backward
+import ./src/budget
+import ./src/budgeted_run
 import ./src/plan
 import ./src/profile
 import ./src/run
@@ -34,3 +36,7 @@ pub type Exploration = plan.Exploration
 pub type Wait = backward.Wait
 
 pub type Run = run.Run
+
+pub type Budget = budget.Budget
+pub type BudgetedRun = budgeted_run.BudgetedRun
+pub type HoldOverLimit = budget.HoldOverLimit

@@ -58,6 +58,17 @@ internal fn Stakes.step_cost(self, step: Int) -> Cost {
   }
 }
 
+// What it costs to explore every step before the deadline, each with its check. That can be far
+// more than an Amount holds, so it's in millionths.
+internal fn Stakes.price_of_every_step(self) -> i128 {
+  delay: i128 = match @delay {
+    :per_step(cost) => i128(cost.units) * @deadline
+    :by_step(costs) => costs.sum(cost => i128(cost.units))
+  }
+
+  delay + i128(@check_cost.units) * @deadline
+}
+
 pub spec fn Stakes.delay_fits(self) -> Bool {
   if @delay is :by_step(costs) { costs.size == @deadline } else { true }
 }

@@ -1,0 +1,70 @@
+// Limits what runs may spend on exploring, however they overlap and whatever their plans.
+
+import ./budgeted_run { BudgetedRun, Hold, hold_needed }
+import ./plan { Exploration, Plan }
+import ./profile { Checkpoint }
+import ./stakes { Cost }
+
+pub type Budget {
+  // The most that can be free and held together.
+  pub readonly limit: Cost,
+  // What each run adds as it starts, up to the limit.
+  pub readonly refill: Cost,
+  pub readonly free: Cost,
+  pub readonly held: Cost = 0,
+  runs_started: Int = 0,
+  // What's held for each run under way that holds anything, by its number.
+  holds: Map<Int, Cost> = Map(),
+}
+
+// The hold is in millionths, since it may be too large for an Amount.
+pub data HoldOverLimit { hold_millionths: i128, limit: Cost }
+
+HoldOverLimit is Shown {
+  fn text(self) -> Text {
+    hold = "{@hold_millionths / 1_000_000}.{Int(@hold_millionths % 1_000_000).zero_pad(6)}"
+    "exploring needs a hold of {hold}, which is over the budget's limit of {@limit}"
+  }
+}
+
+pub fn Budget.new(limit: Cost, refill: Cost) -> Budget { Budget { limit, refill, free: limit } }
+
+// Starts a run, and holds the price of every step that it could explore. If less than that is free,
+// the run holds nothing, and has exploring off to its end.
+pub fn Budget.start(edit self, plan: Plan, exploration: Exploration = :where_unsure) -> BudgetedRun
+    fails HoldOverLimit {
+  from plan
+
+  BudgetedRun.new(plan, exploration, @reserve(hold_needed(plan, exploration)))
+}
+
+// Frees the run's hold, and returns its checkpoints for a profile to learn.
+pub fn Budget.close(edit self, take run: BudgetedRun) -> List<Checkpoint> {
+  @release(run.hold)
+  run.into_checkpoints()
+}
+
+// Adds the refill, and then holds all of the millionths that are needed, or none of them.
+internal fn Budget.reserve(edit self, needed: i128) -> Hold fails HoldOverLimit {
+  if needed > @limit.units {
+    fail HoldOverLimit { hold_millionths: needed, limit: @limit }
+  }
+
+  number = @runs_started
+  @runs_started += 1
+  @free += min(@refill, @limit - @held - @free)
+  amount: Cost = if needed <= @free.units { Cost.units(Int(needed)) } else { 0 }
+  @free -= amount
+  @held += amount
+  if amount > 0 { @holds[number] = amount }
+  Hold { number, amount }
+}
+
+// A hold that isn't one of this budget's frees nothing.
+internal fn Budget.release(edit self, hold: Hold) {
+  if @holds.get(hold.number) != hold.amount { return }
+
+  _ = @holds.swap_remove(hold.number)
+  @held -= hold.amount
+  @free += hold.amount
+}
