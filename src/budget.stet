@@ -38,9 +38,9 @@ pub fn Budget.start(edit self, plan: Plan, exploration: Exploration = :where_uns
   BudgetedRun.new(plan, exploration, @reserve(hold_needed(plan, exploration)))
 }
 
-// Frees the run's hold, and returns its checkpoints for a profile to learn.
+// Frees what the run didn't spend of its hold, and returns its checkpoints for a profile to learn.
 pub fn Budget.close(edit self, take run: BudgetedRun) -> List<Checkpoint> {
-  @release(run.hold)
+  @release(run.hold, run.spent)
   run.into_checkpoints()
 }
 
@@ -61,10 +61,10 @@ internal fn Budget.reserve(edit self, needed: i128) -> Hold fails HoldOverLimit 
 }
 
 // A hold that isn't one of this budget's frees nothing.
-internal fn Budget.release(edit self, hold: Hold) {
+internal fn Budget.release(edit self, hold: Hold, spent: Cost) {
   if @holds.get(hold.number) != hold.amount { return }
 
   _ = @holds.swap_remove(hold.number)
   @held -= hold.amount
-  @free += hold.amount
+  @free += hold.amount - spent
 }

@@ -1,4 +1,8 @@
-import ./helpers { blank_profile }
+import ./backward { Wait }
+import ./helpers { blank_profile, every_step }
+import ./plan { Advice }
+import ./profile { OutOfOrder }
+import ./scale { QualityError }
 import ./stakes { Amount, Stakes }
 
 // A step's price is 5, and the hold is 20.
@@ -83,4 +87,79 @@ test "another budget's run frees nothing, unless a run under way has its number 
   _ = budget.close(other.start(shorter))
   _ = budget.close(other.start(plan))
   expect budget.has(free: 30, held: 20)
+}
+
+test "a small budget spreads exploring out, and the runs still find the wait that pays" {
+  var profile = blank_profile(3), budget = Budget.new(20, 2), total = Amount(0)
+  course = [0.0, 1.0, 2.0, 2.0, 2.0]
+  for number in 1..=200 {
+    plan = Plan.new(profile, costly_checks, min_runs: 10)
+    var run = budget.start(plan), told = List<Advice>()
+    while run.next_check() is some(step) { told.push(run.report(step, course[step])) }
+
+    if number > 31 {
+      expect told == [:keep_going(Wait { steps: 2, gain: 10, cost: 6 }), :stop(:not_worth_it)]
+      expect run.spent == 0
+    } else if number == 31 {
+      expect told == [:explore, :explore, :stop(:not_worth_it)] and run.spent == 10
+    } else if number % 3 == 1 {
+      expect told == [:explore, :stop(:not_worth_it)] and run.spent == 5
+    } else {
+      expect run.exploration() == :off and told == [:stop(:too_little_evidence)] and run.spent == 0
+    }
+
+    total += run.spent
+    profile.learn(budget.close(run))
+  }
+
+  expect total == 60 and budget.has(free: 20, held: 0)
+}
+
+test "runs that overlap share the budget" {
+  plan = first_plan()
+  var budget = Budget.new(50, 3), a = budget.start(plan)
+  expect budget.has(free: 30, held: 20)
+  b = budget.start(plan)
+  expect budget.has(free: 10, held: 40)
+  var c = budget.start(plan)
+  expect c.exploration() == :off and budget.has(free: 10, held: 40)
+
+  _ = a.report(0, 0.0)
+  _ = a.report(1, 1.0)
+  expect budget.close(a) == every_step([0, 1]) and budget.has(free: 25, held: 20)
+  expect c.report(0, 0.0) == :stop(:too_little_evidence)
+  d = budget.start(plan)
+  expect d.exploration() == :where_unsure and budget.has(free: 8, held: 40)
+
+  _ = budget.close(b)
+  _ = budget.close(c)
+  expect budget.has(free: 28, held: 20)
+}
+
+test "a run isn't charged for an overshoot, a refused report or the checks after it ends" {
+  plan = first_plan(Stakes { ..costly_checks, delay: :by_step([1, 2, 3, 4]), check_cost: 0.5 })
+  var budget = Budget.new(12, 0), run = budget.start(plan, :throughout)
+  expect run.exploration() == :throughout and budget.has(free: 0, held: 12)
+  expect run.report(0, 0.0) == :explore and run.report(2, 0.0) == :explore
+  expect run.report(2, 0.0) fails OutOfOrder { .. }
+  expect run.report(3, 0.0 / 0.0) fails QualityError.not_a_number
+  run.finish(3, 1.0)
+  expect run.checkpoints().map(checkpoint => checkpoint.step) == [0, 2, 3, 4] and run.spent == 5
+
+  _ = budget.close(run)
+  for _ in 0..10 { expect budget.start(plan).exploration() == :off }
+  expect budget.has(free: 7, held: 0)
+}
+
+test "steps that cost nothing are explored on an empty budget" {
+  plan = first_plan(Stakes { ..costly_checks, delay: :per_step(0), check_cost: 0 })
+  var budget = Budget.new(0, 0), run = budget.start(plan)
+  expect run.report(0, 0.0) == :explore and run.spent == 0
+}
+
+test "a run that's closed in the middle of exploring has spent that step" {
+  plan = first_plan()
+  var budget = Budget.new(20, 0), run = budget.start(plan, :throughout)
+  expect run.report(0, 0.0) == :explore and run.spent == 5
+  expect budget.close(run) == every_step([0]) and budget.has(free: 15, held: 0)
 }

@@ -1,15 +1,21 @@
 // A run that a budget started, with the money that's held for it.
 
-import ./plan { Exploration, Plan }
-import ./profile { Checkpoint }
+import ./plan { Advice, Exploration, Plan }
+import ./profile { Checkpoint, OutOfOrder }
 import ./run { Run }
+import ./scale { QualityError }
 import ./stakes { Cost }
 
 // The money that a budget set aside for a run. A budget numbers its runs as it starts them.
 internal data Hold { number: Int, amount: Cost }
 
 // It's unique, since a copy could spend the hold a second time, or explore on after it was freed.
-pub unique type BudgetedRun { run: Run, internal readonly hold: Hold }
+pub unique type BudgetedRun {
+  run: Run,
+  internal readonly hold: Hold,
+  // The price of each step that it was told to explore.
+  pub readonly spent: Cost = 0,
+}
 
 // The hold that a run needs in order to explore as it asks, in millionths.
 internal fn hold_needed(plan: Plan, asked: Exploration) -> i128 {
@@ -24,5 +30,23 @@ internal fn BudgetedRun.new(plan: Plan, asked: Exploration, hold: Hold) -> Budge
 
 // The exploration that the run got: what it asked for, or `:off` if too little was free.
 pub fn BudgetedRun.exploration(self) -> Exploration { @run.exploration }
+
+pub fn BudgetedRun.checkpoints(self) -> [Checkpoint] { @run.checkpoints }
+
+// The step at which the next report is expected, or none once the run has been told to stop.
+pub fn BudgetedRun.next_check(self) -> Size? { @run.next_check }
+
+// Does what `Run.report` does. If the advice is to explore, the run spends that step's price.
+pub fn BudgetedRun.report(edit self, step: Size, quality: F64) -> Advice
+    fails OutOfOrder | QualityError {
+  advice = @run.report(step, quality)
+  if advice == :explore { @spent += @run.plan.stakes.step_price(step) }
+  advice
+}
+
+// Does what `Run.finish` does. The checks that it fills in were never made, so they cost nothing.
+pub fn BudgetedRun.finish(edit self, step: Size, quality: F64) fails OutOfOrder | QualityError {
+  @run.finish(step, quality)
+}
 
 internal fn BudgetedRun.into_checkpoints(take self) -> List<Checkpoint> { @run.checkpoints }

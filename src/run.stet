@@ -5,7 +5,7 @@ import ./profile { Checkpoint, OutOfOrder, check_order }
 import ./scale { QualityError }
 
 pub type Run {
-  plan: read Plan,
+  internal readonly plan: read Plan,
   pub readonly exploration: Exploration,
   pub readonly checkpoints: List<Checkpoint> = [],
   // The step at which the next report is expected, or none once the run has been told to stop.

@@ -58,8 +58,11 @@ internal fn Stakes.step_cost(self, step: Int) -> Cost {
   }
 }
 
-// What it costs to explore every step before the deadline, each with its check. That can be far
-// more than an Amount holds, so it's in millionths.
+// What it costs to explore one step, with its check.
+internal fn Stakes.step_price(self, step: Int) -> Cost { @step_cost(step) + @check_cost }
+
+// The price of every step before the deadline. That can be far more than an Amount holds, so it's
+// in millionths.
 internal fn Stakes.price_of_every_step(self) -> i128 {
   delay: i128 = match @delay {
     :per_step(cost) => i128(cost.units) * @deadline
