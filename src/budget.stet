@@ -1,5 +1,9 @@
 // Limits what runs may spend on exploring, however they overlap and whatever their plans.
 
+part budget_json
+
+import json { Json }
+
 import ./budgeted_run { BudgetedRun, Hold, hold_needed }
 import ./plan { Exploration, Plan }
 import ./profile { Checkpoint }

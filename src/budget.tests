@@ -1,3 +1,5 @@
+import json
+
 import ./backward { Wait }
 import ./helpers { blank_profile, every_step }
 import ./plan { Advice }
@@ -162,4 +164,55 @@ test "a run that's closed in the middle of exploring has spent that step" {
   var budget = Budget.new(20, 0), run = budget.start(plan, :throughout)
   expect run.report(0, 0.0) == :explore and run.spent == 5
   expect budget.close(run) == every_step([0]) and budget.has(free: 15, held: 0)
+}
+
+const saved = `{"limit":50.000000,"refill":3.000000,"free":30.000000,"runs_started":1}`
+
+test "a saved budget counts its holds as spent, and closing their runs there frees nothing" {
+  plan = first_plan()
+  var budget = Budget.new(50, 3)
+  a = budget.start(plan)
+  expect json.encode(budget) == saved and budget.has(free: 30, held: 20)
+
+  var restored = json.decode<Budget>(saved)
+  expect restored.limit == 50 and restored.refill == 3 and restored.has(free: 30, held: 0)
+  b = restored.start(plan)
+  expect restored.has(free: 13, held: 20)
+  _ = restored.close(a)
+  expect restored.has(free: 13, held: 20)
+  _ = restored.close(b)
+  expect restored.has(free: 33, held: 0)
+}
+
+test "a budget that holds nothing reads back as it was" (limit: Cost, refill: Cost) {
+  plan = first_plan()
+  var budget = Budget.new(limit, refill)
+  expect json.decode<Budget>(json.encode(budget)) == budget
+
+  var run = budget.start(plan, if limit >= 20 { :throughout } else { :off })
+  _ = run.report(0, 0.0)
+  _ = budget.close(run)
+  expect json.decode<Budget>(json.encode(budget)) == budget
+}
+
+test "a saved budget that's impossible is refused" {
+  (good, bad) = each(
+    (`"free":30.000000`, `"free":50.000001`),
+    (`"free":30`, `"free":-1`),
+    (`"limit":50`, `"limit":-50`),
+    (`"refill":3`, `"refill":-3`),
+    (`"refill":3.000000,`, ""),
+    (`"runs_started":1`, `"runs_started":0`),
+    (`"runs_started":1`, `"runs_started":-1`),
+    (`"runs_started":1`, `"runs_started":9223372036854775807`),
+  )
+
+  expect json.decode<Budget>(saved.replace(good, bad)) fails json.Error { .. }
+}
+
+test "a budget with the largest count that can be read can still start a run and be saved" {
+  plan = first_plan()
+  var budget = json.decode<Budget>(saved.replace(":1}", ":{1 << 56}}"))
+  _ = budget.start(plan)
+  expect json.encode(budget).contains("{(1 << 56) + 1}")
 }
