@@ -4,7 +4,7 @@ part budget_json
 
 import json { Json }
 
-import ./budgeted_run { BudgetedRun, Hold, hold_needed }
+import ./budgeted_run { BudgetedRun, Hold, begin, end, hold_needed }
 import ./plan { Exploration, Plan }
 import ./profile { Checkpoint }
 import ./stakes { Cost }
@@ -39,36 +39,38 @@ pub fn Budget.start(edit self, plan: Plan, exploration: Exploration = :where_uns
     fails HoldOverLimit {
   from plan
 
-  BudgetedRun.new(plan, exploration, @reserve(hold_needed(plan, exploration)))
+  begin(plan, exploration, reserve(edit self, hold_needed(plan, exploration)))
 }
 
 // Frees what the run didn't spend of its hold, and returns its checkpoints for a profile to learn.
 pub fn Budget.close(edit self, take run: BudgetedRun) -> List<Checkpoint> {
-  @release(run.hold, run.spent)
-  run.into_checkpoints()
+  ended = end(run)
+  release(edit self, ended.hold, ended.spent)
+  ended.checkpoints
 }
 
-// Adds the refill, and then holds all of the millionths that are needed, or none of them.
-internal fn Budget.reserve(edit self, needed: i128) -> Hold fails HoldOverLimit {
-  if needed > @limit.units {
-    fail HoldOverLimit { hold_millionths: needed, limit: @limit }
+// Adds the refill, and then holds all of the millionths that are needed, or none of them. This
+// and `release` aren't methods, so that the package can call them and its users can't.
+pub fn reserve(edit budget: Budget, needed: i128) -> Hold fails HoldOverLimit {
+  if needed > budget.limit.units {
+    fail HoldOverLimit { hold_millionths: needed, limit: budget.limit }
   }
 
-  number = @runs_started
-  @runs_started += 1
-  @free += min(@refill, @limit - @held - @free)
-  amount: Cost = if needed <= @free.units { Cost.units(Int(needed)) } else { 0 }
-  @free -= amount
-  @held += amount
-  if amount > 0 { @holds[number] = amount }
+  number = budget.runs_started
+  budget.runs_started += 1
+  budget.free += min(budget.refill, budget.limit - budget.held - budget.free)
+  amount: Cost = if needed <= budget.free.units { Cost.units(Int(needed)) } else { 0 }
+  budget.free -= amount
+  budget.held += amount
+  if amount > 0 { budget.holds[number] = amount }
   Hold { number, amount }
 }
 
 // A hold that isn't one of this budget's frees nothing.
-internal fn Budget.release(edit self, hold: Hold, spent: Cost) {
-  if @holds.get(hold.number) != hold.amount { return }
+pub fn release(edit budget: Budget, hold: Hold, spent: Cost) {
+  if budget.holds.get(hold.number) != hold.amount { return }
 
-  _ = @holds.swap_remove(hold.number)
-  @held -= hold.amount
-  @free += hold.amount - spent
+  _ = budget.holds.swap_remove(hold.number)
+  budget.held -= hold.amount
+  budget.free += hold.amount - spent
 }

@@ -7,23 +7,23 @@ import ./scale { QualityError }
 import ./stakes { Cost }
 
 // The money that a budget set aside for a run. A budget numbers its runs as it starts them.
-internal data Hold { number: Int, amount: Cost }
+pub data Hold { number: Int, amount: Cost }
 
 // It's unique, since a copy could spend the hold a second time, or explore on after it was freed.
 pub unique type BudgetedRun {
   run: Run,
-  internal readonly hold: Hold,
+  hold: Hold,
   // The price of each step that it was told to explore.
   pub readonly spent: Cost = 0,
 }
 
 // The hold that a run needs in order to explore as it asks, in millionths.
-internal fn hold_needed(plan: Plan, asked: Exploration) -> i128 {
+pub fn hold_needed(plan: Plan, asked: Exploration) -> i128 {
   if asked == :off { 0 } else { plan.stakes.price_of_every_step() }
 }
 
 // A run explores only if all that it could spend is held, so it's never cut short.
-internal fn BudgetedRun.new(plan: Plan, asked: Exploration, hold: Hold) -> BudgetedRun {
+pub fn begin(plan: Plan, asked: Exploration, hold: Hold) -> BudgetedRun {
   exploration = if hold.amount.units >= hold_needed(plan, asked) { asked } else { :off }
   BudgetedRun { run: Run.new(plan, exploration), hold }
 }
@@ -49,4 +49,8 @@ pub fn BudgetedRun.finish(edit self, step: Size, quality: F64) fails OutOfOrder 
   @run.finish(step, quality)
 }
 
-internal fn BudgetedRun.into_checkpoints(take self) -> List<Checkpoint> { @run.checkpoints }
+pub data EndedRun { hold: Hold, spent: Cost, checkpoints: List<Checkpoint> }
+
+pub fn end(take run: BudgetedRun) -> EndedRun {
+  EndedRun { hold: run.hold, spent: run.spent, checkpoints: run.run.checkpoints }
+}
