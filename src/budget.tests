@@ -1,9 +1,10 @@
 import json
 
 import ./backward { Wait }
-import ./helpers { blank_profile, every_step }
+import ./helpers { blank_profile, every_step, profile_of }
 import ./plan { Advice }
 import ./profile { OutOfOrder }
+import ./run { Run }
 import ./scale { QualityError }
 import ./stakes { Amount, Stakes }
 
@@ -215,4 +216,132 @@ test "a budget with the largest count that can be read can still start a run and
   var budget = json.decode<Budget>(saved.replace(":1}", ":{1 << 56}}"))
   _ = budget.start(plan)
   expect json.encode(budget).contains("{(1 << 56) + 1}")
+}
+
+// The tests below compare a budget with a ledger that's written from the ticket. It's in
+// millionths, and follows each run with a plain Run.
+
+type Small = Int where 0 <= it <= 5
+
+type Event =
+  | start(plan: Small, asked: Exploration)
+  // These pick one of the runs under way. A report may repeat a step, or overshoot.
+  | report(run: Small, steps: Small, level: Small)
+  | finish(run: Small, steps: Small, level: Small)
+  | close(run: Small)
+  | abandon(run: Small)
+  | restart
+
+// What the ledger knows of a run. Its hold is lost at a restart.
+type Entry { plain: Run, prices: List<Int>, hold: Int, spent: Int = 0, is_lost: Bool = false }
+
+fn prices_of(stakes: Stakes) -> List<Int> {
+  delays = match stakes.delay {
+    :per_step(cost) => List.filled(stakes.deadline, cost)
+    :by_step(costs) => costs
+  }
+
+  delays.map(delay => delay.units + stakes.check_cost.units)
+}
+
+// Their holds run from 0 to 30. Half of them know a wait that pays.
+fn varied_plans() -> List<Plan> {
+  trained = profile_of(3, List.filled(10, every_step([0, 1, 2, 2, 2])))
+  uneven = Stakes { ..costly_checks, delay: :by_step([1, 0, 3, 2]), check_cost: 0.5 }
+  [
+    first_plan(),
+    first_plan(uneven),
+    first_plan(Stakes { ..costly_checks, deadline: 0 }),
+    Plan.new(trained, costly_checks),
+    Plan.new(trained, uneven, min_runs: 11),
+    Plan.new(trained, Stakes { ..costly_checks, deadline: 6 }),
+  ]
+}
+
+// The level 5 stands for a NaN.
+fn quality_of(level: Small) -> F64 {
+  if level == 5 { 0.0 / 0.0 } else { F64(level % 3) }
+}
+
+test "a budget and its runs agree with the ledger" (limit: u8, refill: Small, events: List<Event>) {
+  plans = varied_plans()
+  var budget = Budget.new(Cost(limit % 70), Cost(refill)), runs = List<BudgetedRun>()
+  var entries = List<Entry>(), free = budget.limit.units, held = 0, started = 0, spent = 0
+  for event in events {
+    match event {
+      :start(which, asked) => {
+        plan = plans[which]
+        prices = prices_of(plan.stakes)
+        wanted = if asked == :off { 0 } else { prices.sum() }
+        if wanted > budget.limit.units {
+          expect budget.start(plan, asked) fails HoldOverLimit { .. }
+        } else {
+          runs.push(budget.start(plan, asked))
+          started += 1
+          free = min(free + budget.refill.units, budget.limit.units - held)
+          (hold, got) = if free >= wanted { (wanted, asked) } else { (0, Exploration.off) }
+          entries.push(Entry { plain: Run.new(plan, got), prices, hold })
+          free -= hold
+          held += hold
+        }
+      }
+      :report(which, steps, level) => if not runs.is_empty() {
+        edit entry = entries[which % runs.size]
+        step = (entry.plain.checkpoints.last()?.step else 0) + steps % 3
+        expected = some(entry.plain.report(step, quality_of(level))) catch _ { none }
+        advice = some(runs[which % runs.size].report(step, quality_of(level))) catch _ { none }
+        expect advice == expected
+        if expected == :explore {
+          entry.spent += entry.prices[step]
+          spent += entry.prices[step]
+        }
+      }
+      :finish(which, steps, level) => if not runs.is_empty() {
+        entries[which % runs.size].plain.finish(steps, F64(level))
+        runs[which % runs.size].finish(steps, F64(level))
+      }
+      :close(which) => if not runs.is_empty() {
+        entry = entries.remove(which % runs.size)
+        expect budget.close(runs.remove(which % runs.size)) == entry.plain.checkpoints
+        if not entry.is_lost {
+          free += entry.hold - entry.spent
+          held -= entry.hold
+        }
+      }
+      :abandon(which) => if not runs.is_empty() {
+        _ = entries.remove(which % runs.size)
+        _ = runs.remove(which % runs.size)
+      }
+      :restart => {
+        budget = json.decode<Budget>(json.encode(budget))
+        held = 0
+        for edit entry in entries { entry.is_lost = true }
+      }
+    }
+
+    expect budget.free.units == free and budget.held.units == held
+    expect spent <= budget.limit.units + started * budget.refill.units
+    for at, entry in entries {
+      expect runs[at].spent.units == entry.spent
+      expect runs[at].exploration() == entry.plain.exploration
+      expect runs[at].checkpoints() == entry.plain.checkpoints
+      expect runs[at].next_check() == entry.plain.next_check
+    }
+  }
+}
+
+test "in any stretch of runs whose refills add up to the hold, one may explore" (
+  spare: Small,
+  refill: Small,
+  lengths: List<Small>,
+) {
+  plan = first_plan()
+  var budget = Budget.new(Cost(20 + spare), Cost(refill)), refills_in_vain = 0
+  for steps in lengths + List.filled(25, Small(4)) {
+    var run = budget.start(plan, :throughout)
+    refills_in_vain = if run.exploration() == :off { refills_in_vain + refill } else { 0 }
+    expect refills_in_vain < 20
+    for step in 0..steps { _ = run.report(step, 0.0) }
+    _ = budget.close(run)
+  }
 }
