@@ -1,4 +1,5 @@
 import json
+import random
 
 import ./backward { Wait }
 import ./helpers { blank_profile, every_step, profile_of }
@@ -344,4 +345,48 @@ test "in any stretch of runs whose refills add up to the hold, one may explore" 
     for step in 0..steps { _ = run.report(step, 0.0) }
     _ = budget.close(run)
   }
+}
+
+// Follows 300 runs that improve ever more slowly, and returns what they earned and spent in all.
+fn trial(seed: Int, limit: Cost, refill: Cost) -> (Amount, Amount) {
+  stakes = Stakes {
+    worth: [0, 40, 70, 90, 100],
+    delay: :per_step(1.5),
+    deadline: 30,
+    check_cost: 5,
+  }
+
+  var rng = random.new(seed), profile = blank_profile(5), budget = Budget.new(limit, refill)
+  var earned = Amount(0), spent = Amount(0)
+  for _ in 0..300 {
+    plan = Plan.new(profile, stakes)
+    var run = budget.start(plan), step: Size = 0, level = 0
+    while run.report(step, F64(level)).wait() is some(steps) {
+      for _ in 0..steps {
+        if level < 4 and rng.chance(0.3 * 0.7.powi(level)) { level += 1 }
+      }
+
+      step += steps
+      earned -= Amount(1.5) * steps + 5
+    }
+
+    earned += stakes.worth[level]
+    spent += run.spent
+    profile.learn(budget.close(run))
+  }
+
+  (earned, spent)
+}
+
+test "with costly checks, a budget has the first 300 runs earn more than 45 each" {
+  trials = List.filled_by(10, seed => trial(seed, limit: 400, refill: 2))
+  expect trials.all(((_, spent)) => spent <= 1_000)
+  expect trials.sum(((earned, _)) => earned) > 45 * 3_000
+}
+
+// Every run gets its hold of 195, as if there were no budget. The mean of ten such trials is noisy:
+// ten sets of seeds gave from 21 to 32.
+test "with money that never runs out, they earn about 30 each" {
+  earned = List.filled_by(10, seed => trial(seed, limit: 195, refill: 195).0).sum()
+  expect 20 * 3_000 < earned < 40 * 3_000
 }
