@@ -64,6 +64,8 @@ internal fn Stakes.step_price(self, step: Int) -> Cost { @step_cost(step) + @che
 // The price of every step before the deadline. That can be far more than an Amount holds, so it's
 // in millionths.
 internal fn Stakes.price_of_every_step(self) -> i128 {
+  claim if @delay_fits() { result == @price(0, @deadline) }
+
   delay: i128 = match @delay {
     :per_step(cost) => i128(cost.units) * @deadline
     :by_step(costs) => costs.sum(cost => i128(cost.units))
@@ -74,4 +76,16 @@ internal fn Stakes.price_of_every_step(self) -> i128 {
 
 pub spec fn Stakes.delay_fits(self) -> Bool {
   if @delay is :by_step(costs) { costs.size == @deadline } else { true }
+}
+
+// The price of the steps from `start` until `end`, in millionths: each one's delay, and a check.
+pub spec fn Stakes.price(self, start: Int, end: Int) -> Int {
+  @check_cost.units * (end - start) + match @delay {
+    :per_step(cost) => cost.units * (end - start)
+    :by_step(costs) => if 0 <= start <= end <= costs.size {
+      costs[start..end].sum(cost => cost.units)
+    } else {
+      0
+    }
+  }
 }
