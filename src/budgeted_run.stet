@@ -23,6 +23,7 @@ pub unique type BudgetedRun {
 
 // The hold that a run needs in order to explore as it asks, in millionths.
 pub fn hold_needed(plan: Plan, asked: Exploration) -> i128 {
+  claim never panics
   claim result == if asked == :off { 0 } else { plan.stakes.price(0, plan.stakes.deadline) }
 
   if asked == :off { 0 } else { plan.stakes.price_of_every_step() }
