@@ -85,7 +85,7 @@ pub fn end(take run: BudgetedRun) -> EndedRun {
 }
 
 // A run keeps its plan, its exploration and its hold to its end.
-pub spec fn BudgetedRun.keeps_terms(self, before: BudgetedRun) -> Bool {
+spec fn BudgetedRun.keeps_terms(self, before: BudgetedRun) -> Bool {
   identical(@run.plan, before.run.plan)
     and @run.exploration == before.run.exploration
     and @hold == before.hold

@@ -26,7 +26,6 @@ pub fn spending_is_bounded(
   var budget = Budget.new(limit, refill), runs = List<BudgetedRun>()
   spec var spent = 0, started = 0
   for event in events {
-    invariant budget.refill == refill
     invariant spent + budget.free.units + runs.sum(run => unspent(run))
       <= limit.units + started * refill.units
 
