@@ -7,9 +7,10 @@ None.
 1. My run is never told to continue past its deadline, even to explore.
 2. My next check is always a whole number of steps ahead, and at least one.
 3. Unless the advice is marked as exploration, I'm told to continue only when the expected gain is
-   more than the cost.
+   more than the cost. Both count every check that my longest wait adds.
 4. A run that I stopped never counts as evidence that improvement had ended.
-5. I'm not told that continuing isn't worth it when the evidence shows a wait that would pay.
+5. I'm not told that continuing isn't worth it when the evidence shows a wait that would pay. That
+   includes one above my longest wait, if it would still pay with the checks that this adds.
 6. A report or a saved profile that's refused changes nothing that was learned.
 7. A deadline that's too far off is an error that I can handle, and never a crash.
 8. Exploring ends. Say that I start with an empty profile, fix `min_runs`, follow the default advice,
@@ -23,6 +24,9 @@ None.
 11. Until it's closed, a run is advised exactly as one without a budget would be, given the
     exploration that it got. So its exploring is never cut short for lack of money.
 12. A closed run is never told to explore again, and closing it twice frees nothing.
+13. My run is never told to work more than my longest wait before its next check.
+14. With no longest wait, or one that's at least the deadline, every answer is as if there were no
+    such setting.
 
 ## Other rules
 - The caller defines a step: an iteration, a batch, or a slice of time.
@@ -37,6 +41,11 @@ None.
 - A trusted wait isn't looked inside now and then, so one that's chosen early can hide a better plan.
 - If the gain only equals the cost, the run stops. If two waits pay equally, it takes the shorter.
 - Every wait is charged one check, even a wait that ends at the deadline.
+- A plan is the best that keeps to the longest wait, and not the usual plan with its waits cut up.
+  So a run may check at other steps, or stop where the added checks would cost more than it gains.
+- A move that's longer than the longest wait is never a reason to keep going, since it doesn't show
+  what the checks inside it would find. But it can be a reason to explore.
+- A longest wait below 1 is reported after a wrong count of worths or costs.
 - A worth is at most 10^12 either side of zero, so that the difference between two always fits.
 - A deadline above 10,000 is reported only if the stakes have no other fault.
 - Quality may fall as well as rise, and may be infinite.
