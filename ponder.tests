@@ -281,4 +281,5 @@ test "a refusal says what's wrong" {
   expect "{StakesError.delay_count(3, 4)}" == "each of 4 steps needs a cost, but there are 3"
   expect "{StakesError.deadline_too_far(10_001, 10_000)}"
     == "a deadline of 10001 steps is over the limit of 10000 steps, so use longer steps"
+  expect "{StakesError.wait_too_short(0)}" == "a longest wait has to be at least 1 step, but it's 0"
 }

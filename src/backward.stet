@@ -51,7 +51,9 @@ pub fn best_waits(profile: Profile, stakes: Stakes, outlook: Outlook) -> Waits {
       }
 
       cost += stakes.step_cost(step).units
-      offer(edit waits[step], stakes.worth, expected[look - step], look - step, cost)
+      if stakes.checks_for(look - step) == 1 {
+        offer(edit waits[step], stakes.worth, expected[look - step], look - step, cost)
+      }
     }
   }
 

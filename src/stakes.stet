@@ -21,12 +21,15 @@ pub data Stakes {
   deadline: Size,
   // What it costs to pause and measure the quality. The more it costs, the longer the waits.
   check_cost: Cost = 0,
+  // The most steps that a run may be told to work before its next check. It has to be at least 1.
+  longest_wait: Int? = none,
 }
 
 pub type StakesError =
   | worth_count(given: Int, levels: Int)
   | delay_count(given: Int, steps: Int)
   | deadline_too_far(given: Int, limit: Int)
+  | wait_too_short(given: Int)
 
 StakesError is Shown {
   fn text(self) -> Text {
@@ -35,6 +38,7 @@ StakesError is Shown {
       :delay_count(given, steps) => "each of {steps} steps needs a cost, but there are {given}"
       :deadline_too_far(given, limit) =>
         "a deadline of {given} steps is over the limit of {limit} steps, so use longer steps"
+      :wait_too_short(given) => "a longest wait has to be at least 1 step, but it's {given}"
     }
   }
 }
@@ -46,8 +50,14 @@ internal fn Stakes.misfit(self, levels: Int) -> StakesError? {
     return :delay_count(costs.size, @deadline)
   }
 
+  if @longest_wait is some(steps) and steps < 1 { return :wait_too_short(steps) }
   if @deadline > max_deadline { return :deadline_too_far(@deadline, max_deadline) }
   none
+}
+
+// How many checks it takes to work this many steps, counting the one at the end.
+internal fn Stakes.checks_for(self, steps: Int) -> Int {
+  if @longest_wait is some(longest) { steps.ceil_div(longest) } else { 1 }
 }
 
 // The cost of the delay from this step to the next.

@@ -26,3 +26,13 @@ test "a deadline that's too far off is the last thing to be reported" {
   expect Stakes { ..stakes, delay: :by_step(List.filled(10_001, Cost(1))) }.misfit(1)
     == :deadline_too_far(10_001, 10_000)
 }
+
+test "a longest wait has to be at least 1, and may be any amount above the deadline" {
+  stakes = Stakes { worth: [0], delay: :per_step(1), deadline: 3 }
+  expect stakes.longest_wait is none
+  expect Stakes { ..stakes, longest_wait: each(1, 3, 4, Int.max_value()) }.misfit(1) is none
+  short = each(0, -1, Int.min_value())
+  expect Stakes { ..stakes, longest_wait: short, deadline: each(0, 3, 10_001) }.misfit(1)
+    == :wait_too_short(short)
+  expect Stakes { ..stakes, longest_wait: short }.misfit(2) == :worth_count(1, 2)
+}
