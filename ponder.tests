@@ -11,6 +11,7 @@ data Model {
   delay: List<Int>,
   check: Int,
   min_runs: Int,
+  longest_wait: Int? = none,
   // The means that have been worked out, by (is_hopeful, step, level, look).
   means: Map<(Bool, Int, Int, Int), Int> = Map(),
   // The same for `furthest`, by (step, level, look).
@@ -92,6 +93,7 @@ fn Model.cost(self, step: Int, look: Int) -> Int { @delay[step..look].sum() + @c
 fn Model.profits(edit self, is_hopeful: Bool, step: Int, level: Int) -> List<Int> {
   var profits: List<Int> = [0]
   for look in step + 1..=@delay.size {
+    if @longest_wait is some(longest) and look - step > longest { break }
     profits.push(@mean(is_hopeful, step, level, look) - @worth[level] - @cost(step, look))
   }
 
@@ -202,14 +204,16 @@ fn Model.plan(self) -> Plan {
     delay: :by_step(@delay.map(cost => Amount.units(cost))),
     deadline: @delay.size,
     check_cost: Amount.units(@check),
+    longest_wait: @longest_wait,
   }
 
   Plan.new(profile, stakes, @min_runs)
 }
 
 // Returns all the advice that was compared.
-fn compare_with_model(seed: Int) -> List<Advice> {
+fn compare_with_model(seed: Int, longest_wait: Int? = none) -> List<Advice> {
   var rng = random.new(seed), model = random_model(edit rng), compared = List<Advice>()
+  model.longest_wait = longest_wait
   plan = model.plan()
   table = "{plan}".lines()
   for step in 0..=model.delay.size {
@@ -239,6 +243,33 @@ test "advice and the printed table agree with the model" (seed: u32) {
   _ = compare_with_model(seed)
 }
 
+type ShortWait = Int where 1 <= it <= 5
+
+test "they agree with a longest wait too, and no wait is above it" (seed: u32, longest: ShortWait) {
+  expect compare_with_model(seed, longest).all(advice => (advice.wait() else 0) <= longest)
+}
+
+// The printed table, and the advice at every place for every kind of exploration.
+fn every_answer(plan: Plan) -> (Text, List<Advice>) {
+  var advice = List<Advice>()
+  for step in 0..=plan.stakes.deadline {
+    for level in 0..levels {
+      for exploration in Exploration.all { advice.push(plan.advise(step, F64(level), exploration)) }
+    }
+  }
+
+  ("{plan}", advice)
+}
+
+test "a longest wait that's at least the deadline changes no answer" (seed: u32) {
+  var rng = random.new(seed), model = random_model(edit rng)
+  without = every_answer(model.plan())
+  for longest in [max(model.delay.size, 1), model.delay.size + 1, Int.max_value()] {
+    model.longest_wait = longest
+    expect every_answer(model.plan()) == without
+  }
+}
+
 test "the model's cases reach every kind of advice, and long waits" {
   var compared = List<Advice>()
   for seed in 0..40 { compared.append(compare_with_model(seed)) }
@@ -248,6 +279,7 @@ test "the model's cases reach every kind of advice, and long waits" {
 
 test "runs that are stopped never change the advice from where they stopped, or later" (seed: u32) {
   var rng = random.new(seed), model = random_model(edit rng)
+  model.longest_wait = each(none, 2)
   before = model.plan()
   stop = rng.below(model.delay.size + 1)
   for _ in 0..30 {

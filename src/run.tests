@@ -188,13 +188,14 @@ test "no run explores if no wait could pay from anywhere" {
 }
 
 // Four levels, in any order of worth. Checks are often costly enough to decide the matter.
-fn random_stakes(edit rng: random.Rng) -> Stakes {
+fn random_stakes(edit rng: random.Rng, longest_wait: Int?) -> Stakes {
   deadline = rng.between(1, 6)
   Stakes {
     worth: List.filled_by(4, _ => Worth(rng.below(16) - 3)),
     delay: :by_step(List.filled_by(deadline, _ => Amount(rng.below(3)))),
     deadline,
     check_cost: Amount(rng.below(8)),
+    longest_wait,
   }
 }
 
@@ -206,8 +207,9 @@ test "if all runs take one course, at most min_runs times the deadline of them e
   seed: u32,
 ) {
   var rng = random.new(seed)
+  longest_wait: Int? = each(none, 1, 2)
   for _ in 0..10 {
-    stakes = random_stakes(edit rng)
+    stakes = random_stakes(edit rng, longest_wait)
     course = random_course(edit rng, stakes)
     min_runs = rng.between(1, 3)
     most = min_runs * stakes.deadline
@@ -226,9 +228,11 @@ test "on one course, every run that explores takes a step that too few runs have
   logs = List.filled_by(rng.below(12), _ => every_step(course).filter(_ => rng.chance(0.5)))
   min_runs = rng.between(1, 3)
   var profile = profile_of(4, logs)
+  has_longest_waits = each(false, true)
   for _ in 0..30 {
     missing = missing_steps(profile, min_runs, course)
-    if take_advice(edit profile, random_stakes(edit rng), min_runs, course).has(:explore) {
+    stakes = random_stakes(edit rng, if has_longest_waits { rng.between(1, 6) } else { none })
+    if take_advice(edit profile, stakes, min_runs, course).has(:explore) {
       expect missing_steps(profile, min_runs, course) < missing
     }
   }
@@ -248,7 +252,7 @@ fn missing_steps(profile: Profile, min_runs: Int, course: [Int]) -> Int {
 // No number of runs is promised here, so the seeds are fixed.
 test "exploring ends where runs take several courses, too" {
   var rng = random.new(each(0..150)), profile = blank_profile(4)
-  stakes = random_stakes(edit rng)
+  stakes = random_stakes(edit rng, each(none, 1, 2))
   courses = List.filled_by(3, _ => [0] + random_course(edit rng, stakes)[1..])
   told = List.filled_by(120, _ => take_advice(edit profile, stakes, 2, courses[rng.below(3)]))
   expect not told[90..].any(run => run.has(:explore))
