@@ -87,13 +87,21 @@ fn Model.mean(edit self, is_hopeful: Bool, step: Int, level: Int, look: Int) -> 
   mean
 }
 
-fn Model.cost(self, step: Int, look: Int) -> Int { @delay[step..look].sum() + @check }
+// A check is made at the end, and on the way whenever the longest wait is up.
+fn Model.cost(self, step: Int, look: Int) -> Int {
+  var cost = @delay[step..look].sum() + @check
+  for at in step + 1..look {
+    if @longest_wait is some(longest) and (at - step) % longest == 0 { cost += @check }
+  }
+
+  cost
+}
 
 // The gain less the cost of each wait, by its steps. A wait of no steps is a stop.
 fn Model.profits(edit self, is_hopeful: Bool, step: Int, level: Int) -> List<Int> {
   var profits: List<Int> = [0]
   for look in step + 1..=@delay.size {
-    if @longest_wait is some(longest) and look - step > longest { break }
+    if not is_hopeful and @longest_wait is some(longest) and look - step > longest { break }
     profits.push(@mean(is_hopeful, step, level, look) - @worth[level] - @cost(step, look))
   }
 

@@ -36,9 +36,8 @@ pub fn best_waits(profile: Profile, stakes: Stakes, outlook: Outlook) -> Waits {
     prove values.map(each => each.units) == values_at(profile, stakes, outlook, look)
     expected = forecasts(profile, outlook, look, values)
 
-    var cost: i128 = stakes.check_cost.units
+    var delay: i128 = 0
     for step in reverse 0..look {
-      invariant cost == wait_cost(stakes, step, look)
       invariant every at, row in waits {
         is_best_row(
           profile,
@@ -50,8 +49,13 @@ pub fn best_waits(profile: Profile, stakes: Stakes, outlook: Outlook) -> Waits {
         )
       }
 
-      cost += stakes.step_cost(step).units
-      if stakes.checks_for(look - step) == 1 {
+      delay += stakes.step_cost(step).units
+      checks = stakes.checks_for(look - step)
+
+      // No run is given more than its longest wait. But a longer move may show a gain that the
+      // shorter ones missed, so a hope may span several waits, and pays for the check after each.
+      if checks == 1 or outlook is :hopeful(_, _) {
+        cost = delay + i128(stakes.check_cost.units) * checks
         offer(edit waits[step], stakes.worth, expected[look - step], look - step, cost)
       }
     }

@@ -1,5 +1,7 @@
 // What a caller sees of a longest wait.
 
+import random
+
 import ponder {
   Advice, Amount, Budget, Checkpoint, Cost, Exploration, Plan, Profile, Run, Stakes, Wait,
 }
@@ -99,4 +101,70 @@ test "a run takes a shorter wait that pays, where the best one no longer would" 
   expect Plan.new(profile, stakes).advise(0, 0.0, :off) == go(4, 60, 24)
   expect Plan.new(profile, Stakes { ..stakes, longest_wait: 3 }).advise(0, 0.0, :off)
     == go(1, 50, 21)
+}
+
+// A run that was only looked at on step 0, at level 0, and on step 6.
+fn leap(level: Int) -> List<Checkpoint> {
+  [Checkpoint { step: 0, quality: 0.0 }, Checkpoint { step: 6, quality: F64(level) }]
+}
+
+test "logs with only longer gaps are too little evidence, since no check was made inside them" {
+  plan = Plan.new(profile_of(2, List.filled(100, leap(1))), stakes_with(3))
+  expect plan.advise(0, 0.0, :off) == :stop(:too_little_evidence)
+  expect plan.advise(0, 0.0, :where_unsure) == :explore
+}
+
+// Of 50 runs, 15 improved by step 6. The ten that were checked at every step were all unlucky.
+fn gain_only_in_leaps() -> Profile {
+  stepped = List.filled(10, every_step(List.filled(11, 0)))
+  profile_of(2, stepped + List.filled(15, leap(1)) + List.filled(25, leap(0)))
+}
+
+test "a gain that only longer moves show isn't ruled out, unless the added checks use it up" {
+  (stakes, advice) = each(
+    (stakes_with(none, check_cost: 12), go(6, 30, 18)),
+    (stakes_with(3, check_cost: 11.999999), Advice.stop(:too_little_evidence)),
+    (stakes_with(3, check_cost: 12), Advice.stop(:not_worth_it)),
+    (stakes_with(5, check_cost: 12), Advice.stop(:not_worth_it)),
+    (stakes_with(2, check_cost: 7.999999), Advice.stop(:too_little_evidence)),
+    (stakes_with(2, check_cost: 8), Advice.stop(:not_worth_it)),
+  )
+  plan = Plan.new(gain_only_in_leaps(), Stakes { ..stakes, deadline: 6 }, min_runs: 10)
+  expect plan.advise(0, 0.0, :off) == advice
+}
+
+test "runs explore until they've found such a gain, or have shown that it's gone" {
+  stakes = Stakes { ..stakes_with(3), deadline: 6 }
+  (course, waits): (List<Int>, List<Int>) = each((late_rise, [3, 3]), (List.filled(7, 0), []))
+  var profile = gain_only_in_leaps()
+  for _ in 0..250 {
+    plan = Plan.new(profile, stakes, min_runs: 10)
+    var run = Run.new(plan)
+    while run.next_check is some(step) { _ = run.report(step, F64(course[step])) }
+    profile.learn(run.checkpoints)
+  }
+
+  advice = told(Plan.new(profile, stakes, min_runs: 10))
+  expect not advice.has(:explore) and advice.filter_map(each => each.wait()) == waits
+}
+
+type Longest = Int where 1 <= it <= 7
+
+test "if the runs' mean gain by step 6 repays every step and check, going on isn't ruled out" (
+  seed: u32,
+  longest: Longest,
+) {
+  var rng = random.new(seed)
+  luck = rng.float() / 8.0
+  stepped = List.filled_by(rng.between(1, 6), _ => {
+    every_step(List.filled_by(7, step => if step > 0 and rng.chance(luck) { 1 } else { 0 }))
+  })
+
+  runs = stepped + List.filled_by(rng.below(12), _ => leap(rng.below(2)))
+  check_cost = rng.below(20)
+  gained = 100 * runs.count(run => run.last()?.quality == 1.0)
+  paid = runs.size * (6 + check_cost * (1 + 5 / longest))
+  stakes = Stakes { ..stakes_with(longest, Cost(check_cost)), deadline: 6 }
+  advice = Plan.new(profile_of(2, runs), stakes, min_runs: 1).advise(0, 0.0, :off)
+  expect gained <= paid or advice != :stop(:not_worth_it)
 }
