@@ -1,7 +1,7 @@
 // Works backward from the deadline, to find the best wait from every step and level.
 
 import ./forecast { Outlook, forecasts }
-import ./meaning { best_value, values_at, wait_cost, wait_gain }
+import ./meaning { best_value, delay_cost, is_choice, values_at, wait_cost, wait_gain }
 import ./profile { Profile }
 import ./stakes { Amount, Stakes, Worth, max_deadline }
 
@@ -20,7 +20,7 @@ pub data Wait {
 pub type Waits = List<List<Wait?>>
 
 pub fn best_waits(profile: Profile, stakes: Stakes, outlook: Outlook) -> Waits {
-  proved require stakes.delay_fits(), stakes.deadline <= max_deadline
+  proved require stakes.delay_fits(), stakes.wait_fits(), stakes.deadline <= max_deadline
   claim is_solved(profile, stakes, outlook, result)
 
   var waits = List.filled_by(stakes.deadline + 1, _ => List<Wait?>.filled(stakes.worth.size, none))
@@ -38,6 +38,7 @@ pub fn best_waits(profile: Profile, stakes: Stakes, outlook: Outlook) -> Waits {
 
     var delay: i128 = 0
     for step in reverse 0..look {
+      invariant delay == delay_cost(stakes, step, look)
       invariant every at, row in waits {
         is_best_row(
           profile,
@@ -131,7 +132,8 @@ spec fn is_best_row(
   }
 }
 
-// The wait ends by the deadline, its gain and cost are the true ones, and the gain is greater.
+// The wait may be chosen and ends by the deadline, its gain and cost are the true ones, and the
+// gain is greater.
 pub spec fn pays(
   profile: Profile,
   stakes: Stakes,
@@ -142,6 +144,7 @@ pub spec fn pays(
 ) -> Bool {
   look = step + wait.steps
   step < look <= stakes.deadline
+    and is_choice(stakes, outlook, step, look)
     and wait.gain.units == wait_gain(profile, stakes, outlook, step, level, look)
     and wait.cost.units == wait_cost(stakes, step, look)
     and wait.gain > wait.cost

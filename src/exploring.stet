@@ -8,7 +8,7 @@ part exploring_lemmas
 
 import ./backward { Wait, Waits, is_solved, profit }
 import ./meaning {
-  is_one_course, known_course_is_exact, no_wait_beats_the_best, single_step_runs, values_at,
+  is_one_course, known_course_can_be_split, known_course_is_exact, single_step_runs, values_at,
 }
 import ./profile { Profile }
 import ./stakes { Stakes, Worth }

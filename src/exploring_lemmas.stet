@@ -14,6 +14,8 @@ spec fn are_tables(
 ) -> Bool {
   1 <= min_runs <= Int.max_value()
     and stakes.worth.size == profile.scale.level_count()
+    and stakes.delay_fits()
+    and stakes.wait_fits()
     and is_solved(profile, stakes, :cautious, waits)
     and is_solved(profile, stakes, :hopeful(min_runs, best), hopes)
 }
@@ -302,8 +304,7 @@ proof fn hope_is_known(
     spec known = values_at(profile, stakes, :cautious, look)
     prove hoped[course[look]] <= known[course[look]]
     known_course_is_exact(profile, :hopeful(min_runs, best), min_runs, hoped, course, step, look)
-    known_course_is_exact(profile, :cautious, min_runs, known, course, step, look)
-    no_wait_beats_the_best(profile, stakes, :cautious, step, course[step], step + 1)
+    known_course_can_be_split(profile, stakes, min_runs, course, step, look)
   }
 }
 

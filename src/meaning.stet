@@ -19,13 +19,21 @@ pub spec fn best_value(
 ) -> Int {
   decreases (max(stakes.deadline + 1 - earliest, 0), 1)
 
-  if earliest > stakes.deadline { return worth_of(stakes, level) }
+  if earliest > stakes.deadline or not is_choice(stakes, outlook, step, earliest) {
+    return worth_of(stakes, level)
+  }
+
   values = values_at(profile, stakes, outlook, earliest)
   max(
     expected_value(profile, outlook, values, step, level, earliest)
       - wait_cost(stakes, step, earliest),
     best_value(profile, stakes, outlook, step, level, earliest + 1),
   )
+}
+
+// Only a hope may go past the longest wait.
+pub spec fn is_choice(stakes: Stakes, outlook: Outlook, step: Int, look: Int) -> Bool {
+  stakes.allows(look - step) or outlook is :hopeful(_, _)
 }
 
 // The value of each level to a run that's checked at the step `look`.
@@ -195,9 +203,13 @@ pub spec fn wait_gain(
     - worth_of(stakes, level)
 }
 
-// The delay from `step` to `look`, and one check.
+// The delay from `step` to `look`, and its checks. Within the longest wait, that's just one.
 pub spec fn wait_cost(stakes: Stakes, step: Int, look: Int) -> Int {
-  stakes.check_cost.units + match stakes.delay {
+  delay_cost(stakes, step, look) + stakes.check_cost.units * stakes.checks(look - step)
+}
+
+pub spec fn delay_cost(stakes: Stakes, step: Int, look: Int) -> Int {
+  match stakes.delay {
     :per_step(cost) => cost.units * (look - step)
     :by_step(costs) => if 0 <= step <= look <= costs.size {
       costs[step..look].sum(cost => cost.units)

@@ -12,10 +12,12 @@ pub proof fn no_wait_beats_the_best(
 ) {
   decreases max(stakes.deadline + 1 - earliest, 0)
   claim every look in earliest..=stakes.deadline {
-    worth_of(stakes, level)
-        + wait_gain(profile, stakes, outlook, step, level, look)
-        - wait_cost(stakes, step, look)
-      <= best_value(profile, stakes, outlook, step, level, earliest)
+    if is_choice(stakes, outlook, step, look) {
+      worth_of(stakes, level)
+          + wait_gain(profile, stakes, outlook, step, level, look)
+          - wait_cost(stakes, step, look)
+        <= best_value(profile, stakes, outlook, step, level, earliest)
+    }
   }
 
   if earliest <= stakes.deadline {
@@ -296,7 +298,6 @@ pub proof fn no_truth_beats_the_hope(
     if agrees_where_known(seen, truth, min_runs)
         and is_under_hope(seen, outlook, min_runs, stakes.deadline, step, level) {
       hope_bounds_value(seen, truth, stakes, outlook, min_runs, best, step, level, step + 1)
-      no_wait_beats_the_best(truth, stakes, outlook, step, level, step + 1)
     }
   }
 }
@@ -320,6 +321,12 @@ proof fn hope_bounds_value(
   decreases max(stakes.deadline + 1 - earliest, 0)
   claim best_value(truth, stakes, outlook, step, level, earliest)
     <= best_value(seen, stakes, :hopeful(min_runs, best), step, level, earliest)
+  claim every look in earliest..=stakes.deadline {
+    worth_of(stakes, level)
+        + wait_gain(truth, stakes, outlook, step, level, look)
+        - wait_cost(stakes, step, look)
+      <= best_value(seen, stakes, :hopeful(min_runs, best), step, level, earliest)
+  }
 
   if earliest <= stakes.deadline {
     hope_bounds_value(seen, truth, stakes, outlook, min_runs, best, step, level, earliest + 1)
@@ -567,6 +574,36 @@ pub proof fn known_course_is_exact(
     total_is_exact(profile, outlook, min_runs, values, course, step, look, moves)
     followed_mean_is_exact(profile, outlook, min_runs, values, course, step, look, look - step)
     moves_have_weight(profile, step, course[step], look)
+  }
+}
+
+// So there, waits that are allowed do as well as a longer one that pays for the checks inside it.
+pub proof fn known_course_can_be_split(
+  profile: Profile,
+  stakes: Stakes,
+  min_runs: Int,
+  course: [Int],
+  step: Size,
+  look: Size,
+) {
+  spec ends = values_at(profile, stakes, :cautious, look)
+
+  require step < look <= stakes.deadline, stakes.wait_fits(), stakes.delay_fits()
+  require is_known_course(profile, :cautious, min_runs, ends, course, step, look)
+  decreases look - step
+
+  claim ends[course[look]] - wait_cost(stakes, step, look)
+    <= best_value(profile, stakes, :cautious, step, course[step], step + 1)
+
+  spec next = min(step + (stakes.longest_wait else look), look)
+  spec values = values_at(profile, stakes, :cautious, next)
+  known_course_is_exact(profile, :cautious, min_runs, values, course, step, next)
+  no_wait_beats_the_best(profile, stakes, :cautious, step, course[step], step + 1)
+  if next < look {
+    known_course_can_be_split(profile, stakes, min_runs, course, next, look)
+    prove stakes.checks(look - step) == 1 + stakes.checks(look - next)
+    prove wait_cost(stakes, step, look)
+      == wait_cost(stakes, step, next) + wait_cost(stakes, next, look)
   }
 }
 

@@ -66,7 +66,7 @@ pub type Plan {
   claim is_solved(@evidence, @stakes, :hopeful(@min_runs, @best), @hopes)
   claim explores_with_cause(@evidence, @waits, @hopes, @min_runs, @explores)
   claim goes_on_until_thin(@evidence, @min_runs, @explores)
-  claim @stakes.delay_fits()
+  claim @stakes.delay_fits() and @stakes.wait_fits()
   claim @stakes.worth.has(@best) and every worth in @stakes.worth { worth <= @best }
   claim identical(@scale, @evidence.scale) and @stakes.worth.size == @scale.level_count()
 
@@ -80,6 +80,7 @@ pub fn Plan.new(profile: Profile, stakes: Stakes, min_runs: MinRuns? = none) -> 
   claim succeeds
     == (stakes.worth.size == profile.scale.level_count()
       and stakes.delay_fits()
+      and stakes.wait_fits()
       and stakes.deadline <= 10_000)
 
   // Stakes are refused at once, before any table is built.
@@ -132,14 +133,19 @@ pub fn Plan.advise(self, step: Size, quality: F64, exploration: Exploration) -> 
     steps >= 1 and step + steps <= @stakes.deadline
   }
 
+  // None is above the longest wait.
+  claim if succeeds and result.wait() is some(steps) and @stakes.longest_wait is some(longest) {
+    steps <= longest
+  }
+
   claim if succeeds { (result == :stop(:deadline)) == (step >= @stakes.deadline) }
 
-  // Outside exploration, the wait that the caller takes pays, and no other would pay more. Nor
-  // would a shorter one pay as much.
+  // Outside exploration, the wait that the caller takes pays, and no other that's allowed would pay
+  // more. Nor would a shorter one pay as much.
   claim if succeeds and result != :explore and result.wait() is some(steps) {
     taken = @profit(step, level, step + steps)
     taken > 0
-      and (every look in step + 1..=@stakes.deadline { @profit(step, level, look) <= taken })
+      and (every look in step + 1..=@latest_check(step) { @profit(step, level, look) <= taken })
       and every look in step + 1..step + steps { @profit(step, level, look) < taken }
   }
 
@@ -153,13 +159,14 @@ pub fn Plan.advise(self, step: Size, quality: F64, exploration: Exploration) -> 
     @could_repay(step, level, step + steps)
   }
 
-  // A run is told to stop only if no wait would pay.
+  // A run is told to stop only if no wait that's allowed would pay.
   claim if succeeds and result.wait() is none {
-    every look in step + 1..=@stakes.deadline { @profit(step, level, look) <= 0 }
+    every look in step + 1..=@latest_check(step) { @profit(step, level, look) <= 0 }
   }
 
   // The reason is :not_worth_it just when no wait pays, even supposing the best where evidence is
-  // thin.
+  // thin. Here and in the next two claims, that includes longer work, with the checks that it
+  // takes.
   claim if succeeds and result is :stop(_) and step < @stakes.deadline {
     (result == :stop(:not_worth_it)) == not @might_pay(step, level)
   }
@@ -296,6 +303,15 @@ fn symbol(advice: Advice) -> Text {
   if advice == :stop(:too_little_evidence) { "?" } else { "." }
 }
 
+// The last step at which a wait from this one may end.
+pub spec fn Plan.latest_check(self, step: Int) -> Int {
+  if @stakes.longest_wait is some(longest) {
+    min(step + longest, @stakes.deadline)
+  } else {
+    @stakes.deadline
+  }
+}
+
 // The expected gain of waiting until `look`, less its cost.
 pub spec fn Plan.profit(self, step: Int, level: Int, look: Int) -> Int {
   wait_gain(@evidence, @stakes, :cautious, step, level, look) - wait_cost(@stakes, step, look)
@@ -316,9 +332,9 @@ pub spec fn Plan.might_pay(self, step: Int, level: Int) -> Bool {
   }
 }
 
-// Some wait pays on the evidence as it stands.
+// Some wait that's allowed pays on the evidence as it stands.
 pub spec fn Plan.is_known_to_pay(self, step: Int, level: Int) -> Bool {
-  any look in step + 1..=@stakes.deadline { @profit(step, level, look) > 0 }
+  any look in step + 1..=@latest_check(step) { @profit(step, level, look) > 0 }
 }
 
 pub spec fn Plan.is_thin(self, step: Int, level: Int) -> Bool {

@@ -40,6 +40,7 @@ pub fn Run.report(edit self, step: Size, quality: F64) -> Advice fails OutOfOrde
   }
 
   claim if succeeds and @next_check is some(next) { step < next <= @plan.stakes.deadline }
+  claim if succeeds and @next_check is some(next) { @plan.stakes.allows(next - step) }
 
   check_order(@checkpoints.last()?.step, step)
   advice = @plan.advise(step, quality, @exploration)

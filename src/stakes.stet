@@ -57,6 +57,9 @@ internal fn Stakes.misfit(self, levels: Int) -> StakesError? {
 
 // How many checks it takes to work this many steps, counting the one at the end.
 internal fn Stakes.checks_for(self, steps: Int) -> Int {
+  proved require @wait_fits(), steps >= 1
+  claim result == @checks(steps)
+
   if @longest_wait is some(longest) { steps.ceil_div(longest) } else { 1 }
 }
 
@@ -86,6 +89,26 @@ internal fn Stakes.price_of_every_step(self) -> i128 {
 
 pub spec fn Stakes.delay_fits(self) -> Bool {
   if @delay is :by_step(costs) { costs.size == @deadline } else { true }
+}
+
+pub spec fn Stakes.wait_fits(self) -> Bool {
+  if @longest_wait is some(longest) { longest >= 1 } else { true }
+}
+
+// A run may be told to work this many steps in one go.
+pub spec fn Stakes.allows(self, steps: Int) -> Bool {
+  if @longest_wait is some(longest) { steps <= longest } else { true }
+}
+
+// A check at the end of these steps, and one for each longest wait that's up before then.
+pub spec fn Stakes.checks(self, steps: Int) -> Int {
+  claim result >= 1
+
+  if @longest_wait is some(longest) and 1 <= longest < steps {
+    1 + (steps - 1) / longest
+  } else {
+    1
+  }
 }
 
 // The price of the steps from `start` until `end`, in millionths: each one's delay, and a check.
