@@ -258,6 +258,143 @@ proof fn total_is_at_most(
   }
 }
 
+// Supposing the best never gives less than the evidence as it stands, for work of any length.
+pub proof fn hope_covers_evidence(
+  profile: Profile,
+  stakes: Stakes,
+  min_runs: Int,
+  best: Worth,
+  step: Int,
+  level: Int,
+  earliest: Int,
+) {
+  spec hope = best_value(profile, stakes, :hopeful(min_runs, best), step, level, earliest)
+
+  require 1 <= min_runs <= Int.max_value(), 0 <= step < earliest, 0 <= level < stakes.worth.size
+  require stakes.worth.size == profile.scale.level_count(),
+    every worth in stakes.worth { worth <= best }
+  decreases max(stakes.deadline + 1 - earliest, 0)
+
+  claim best_value(profile, stakes, :cautious, step, level, earliest) <= hope
+  claim every look in earliest..=stakes.deadline {
+    worth_of(stakes, level)
+        + wait_gain(profile, stakes, :cautious, step, level, look)
+        - wait_cost(stakes, step, look)
+      <= hope
+  }
+
+  if earliest <= stakes.deadline {
+    hope_covers_evidence(profile, stakes, min_runs, best, step, level, earliest + 1)
+    spec known = values_at(profile, stakes, :cautious, earliest)
+    spec hoped = values_at(profile, stakes, :hopeful(min_runs, best), earliest)
+    prove every each in 0..stakes.worth.size { known[each] <= min(hoped[each], best.units) } by {
+      hope_covers_evidence(profile, stakes, min_runs, best, earliest, each, earliest + 1)
+      value_is_at_most(profile, stakes, :cautious, best.units, earliest, each, earliest + 1)
+    }
+
+    hope_covers_mean(profile, min_runs, best, known, hoped, step, level, earliest)
+  }
+}
+
+spec fn are_covered(
+  profile: Profile,
+  min_runs: Int,
+  best: Worth,
+  known: [Int],
+  hoped: [Int],
+) -> Bool {
+  1 <= min_runs <= Int.max_value()
+    and known.size == hoped.size == profile.scale.level_count()
+    and every level, value in known { value <= hoped[level] and value <= best.units }
+}
+
+proof fn hope_covers_mean(
+  profile: Profile,
+  min_runs: Int,
+  best: Worth,
+  known: [Int],
+  hoped: [Int],
+  step: Size,
+  level: Size,
+  look: Size,
+) {
+  require are_covered(profile, min_runs, best, known, hoped), step <= look, level < known.size
+  decreases (look - step, 2, 0)
+  claim expected_value(profile, :cautious, known, step, level, look)
+    <= expected_value(profile, :hopeful(min_runs, best), hoped, step, level, look)
+
+  if step < look {
+    mean_is_at_most(profile, :cautious, known, best.units, step, level, look)
+    hope_covers_followed(profile, min_runs, best, known, hoped, step, level, look, look - step)
+  }
+}
+
+proof fn hope_covers_followed(
+  profile: Profile,
+  min_runs: Int,
+  best: Worth,
+  known: [Int],
+  hoped: [Int],
+  step: Size,
+  level: Size,
+  look: Size,
+  longest: Int,
+) {
+  require are_covered(profile, min_runs, best, known, hoped), step < look, longest >= 0
+  decreases (look - step, 1, longest)
+  claim value_as_followed(profile, :cautious, known, step, level, look, longest)
+    <= value_as_followed(profile, :hopeful(min_runs, best), hoped, step, level, look, longest)
+
+  if longest > 0 {
+    hope_covers_followed(profile, min_runs, best, known, hoped, step, level, look, longest - 1)
+    spec alike = profile.moves_from(step, level).filter(move => move.steps == longest)
+    hope_covers_total(profile, min_runs, best, known, hoped, step, look, alike)
+    spec runs = alike.sum(move => move.runs)
+    spec weight = weight_of(profile, step, level, look, longest)
+    if weight > 0 and runs > 0 {
+      blend_rises(
+        value_as_followed(profile, :cautious, known, step, level, look, longest - 1),
+        total_value(profile, :cautious, known, step, look, alike).floor_div(runs),
+        value_as_followed(profile, :hopeful(min_runs, best), hoped, step, level, look, longest - 1),
+        total_value(profile, :hopeful(min_runs, best), hoped, step, look, alike).floor_div(runs),
+        weight,
+        weight_up_to(profile, step, level, look, longest),
+      )
+    }
+  }
+}
+
+// A weighted mean of two numbers doesn't fall when they rise.
+proof fn blend_rises(low: Int, other_low: Int, high: Int, other_high: Int, weight: Int, all: Int) {
+  require low <= high, other_low <= other_high, 0 < weight <= all
+  claim low + ((other_low - low) * weight).floor_div(all)
+    <= high + ((other_high - high) * weight).floor_div(all)
+}
+
+proof fn hope_covers_total(
+  profile: Profile,
+  min_runs: Int,
+  best: Worth,
+  known: [Int],
+  hoped: [Int],
+  step: Size,
+  look: Size,
+  moves: [Move],
+) {
+  require are_covered(profile, min_runs, best, known, hoped), step < look
+  require every move in moves { move.level < known.size }
+  decreases (look - step, 0, moves.size)
+  claim total_value(profile, :cautious, known, step, look, moves)
+    <= total_value(profile, :hopeful(min_runs, best), hoped, step, look, moves)
+
+  if moves.last() is some(last) {
+    hope_covers_total(profile, min_runs, best, known, hoped, step, look, moves[..moves.size - 1])
+    if step + last.steps <= look {
+      hope_covers_mean(profile, min_runs, best, known, hoped, step + last.steps, last.level, look)
+    }
+  }
+}
+
 // A hope is never below the pooled mean. That's also the cautious one where moves have one length.
 spec fn is_under_hope(
   seen: Profile,

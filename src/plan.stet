@@ -5,8 +5,9 @@ import unicode
 import ./backward { Wait, Waits, best_waits, is_solved, pays }
 import ./exploring { explores_with_cause, goes_on_until_thin, is_open_at, places_to_explore }
 import ./meaning {
-  agrees_where_known, has_one_length_ahead, is_one_course, no_truth_beats_the_hope,
-  no_wait_beats_the_best, runs_needed, single_step_runs, value_is_at_most, wait_cost, wait_gain,
+  agrees_where_known, has_one_length_ahead, hope_covers_evidence, is_one_course,
+  no_truth_beats_the_hope, no_wait_beats_the_best, runs_needed, single_step_runs, value_is_at_most,
+  wait_cost, wait_gain,
 }
 import ./profile { Profile }
 import ./scale { QualityError, Scale }
@@ -164,6 +165,11 @@ pub fn Plan.advise(self, step: Size, quality: F64, exploration: Exploration) -> 
     every look in step + 1..=@latest_check(step) { @profit(step, level, look) <= 0 }
   }
 
+  // It's told that going on isn't worth it only if no longer work would pay either.
+  claim if succeeds and result == :stop(:not_worth_it) {
+    every look in step + 1..=@stakes.deadline { @profit(step, level, look) <= 0 }
+  }
+
   // The reason is :not_worth_it just when no wait pays, even supposing the best where evidence is
   // thin. Here and in the next two claims, that includes longer work, with the checks that it
   // takes.
@@ -235,6 +241,7 @@ pub fn Plan.advise(self, step: Size, quality: F64, exploration: Exploration) -> 
     level,
     step + 1,
   )
+  proof hope_covers_evidence(@evidence, @stakes, @min_runs, @best, step, level, step + 1)
   proof explores_for_an_open_place(self, step, level)
   proof no_truth_beats_the_hope(@evidence, @stakes, :pooled, @min_runs, @best, step, level)
   proof no_truth_beats_the_hope(@evidence, @stakes, :cautious, @min_runs, @best, step, level)
