@@ -1,7 +1,10 @@
 // Works backward from the deadline, to find the best wait from every step and level.
 
 import ./forecast { Outlook, forecasts }
-import ./meaning { best_value, delay_cost, is_choice, values_at, wait_cost, wait_gain }
+import ./meaning {
+  best_value, delay_cost, is_choice, is_never_limited, values_agree, values_at, wait_cost,
+  wait_gain,
+}
 import ./profile { Profile }
 import ./stakes { Amount, Stakes, Worth, max_deadline }
 
@@ -152,4 +155,32 @@ pub spec fn pays(
 
 pub spec fn profit(wait: Wait?) -> Int {
   if wait is some(taken) { taken.gain.units - taken.cost.units } else { 0 }
+}
+
+// There's only one table that solves these stakes, with or without their longest wait.
+pub proof fn tables_agree(
+  profile: Profile,
+  plain: Stakes,
+  limited: Stakes,
+  outlook: Outlook,
+  first: Waits,
+  second: Waits,
+) {
+  require is_never_limited(plain, limited)
+  require is_solved(profile, plain, outlook, first), is_solved(profile, limited, outlook, second)
+  claim first == second
+
+  prove every look in 0..=plain.deadline {
+    values_at(profile, plain, outlook, look) == values_at(profile, limited, outlook, look)
+  } by {
+    values_agree(profile, plain, limited, outlook, look)
+  }
+
+  prove every step in 0..=plain.deadline { first[step] == second[step] } by {
+    prove every level in 0..plain.worth.size { first[step][level] == second[step][level] } by {
+      prove values_at(profile, plain, outlook, step)[level]
+        == values_at(profile, limited, outlook, step)[level]
+      prove profit(first[step][level]) == profit(second[step][level])
+    }
+  }
 }

@@ -819,3 +819,49 @@ proof fn total_is_exact(
     }
   }
 }
+
+// The second stakes only add a longest wait to the first, and it's at least the deadline.
+pub spec fn is_never_limited(plain: Stakes, limited: Stakes) -> Bool {
+  plain == Stakes { ..limited, longest_wait: none } and limited.allows(limited.deadline)
+}
+
+pub proof fn values_agree(
+  profile: Profile,
+  plain: Stakes,
+  limited: Stakes,
+  outlook: Outlook,
+  look: Int,
+) {
+  require is_never_limited(plain, limited), look >= 0
+  decreases (max(plain.deadline + 1 - look, 0), 0)
+  claim values_at(profile, plain, outlook, look) == values_at(profile, limited, outlook, look)
+
+  if look <= plain.deadline {
+    prove every level in 0..plain.worth.size {
+      best_value(profile, plain, outlook, look, level, look + 1)
+        == best_value(profile, limited, outlook, look, level, look + 1)
+    } by {
+      best_values_agree(profile, plain, limited, outlook, look, level, look + 1)
+    }
+  }
+}
+
+proof fn best_values_agree(
+  profile: Profile,
+  plain: Stakes,
+  limited: Stakes,
+  outlook: Outlook,
+  step: Int,
+  level: Int,
+  earliest: Int,
+) {
+  require is_never_limited(plain, limited), 0 <= step < earliest
+  decreases (max(plain.deadline + 1 - earliest, 0), 1)
+  claim best_value(profile, plain, outlook, step, level, earliest)
+    == best_value(profile, limited, outlook, step, level, earliest)
+
+  if earliest <= plain.deadline {
+    values_agree(profile, plain, limited, outlook, earliest)
+    best_values_agree(profile, plain, limited, outlook, step, level, earliest + 1)
+  }
+}

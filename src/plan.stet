@@ -2,10 +2,10 @@
 
 import unicode
 
-import ./backward { Wait, Waits, best_waits, is_solved, pays }
+import ./backward { Wait, Waits, best_waits, is_solved, pays, tables_agree }
 import ./exploring { explores_with_cause, goes_on_until_thin, is_open_at, places_to_explore }
 import ./meaning {
-  agrees_where_known, has_one_length_ahead, hope_covers_evidence, is_one_course,
+  agrees_where_known, has_one_length_ahead, hope_covers_evidence, is_never_limited, is_one_course,
   no_truth_beats_the_hope, no_wait_beats_the_best, runs_needed, single_step_runs, value_is_at_most,
   wait_cost, wait_gain,
 }
@@ -70,6 +70,7 @@ pub type Plan {
   claim @stakes.delay_fits() and @stakes.wait_fits()
   claim @stakes.worth.has(@best) and every worth in @stakes.worth { worth <= @best }
   claim identical(@scale, @evidence.scale) and @stakes.worth.size == @scale.level_count()
+  claim @explores == places_to_explore(@evidence, @waits, @hopes, @min_runs)
 
 // The evidence at a step and level is thin until `min_runs` runs have taken a single step from
 // there. By default that's 10, and 2 more each time that the profile's runs double, from 32 on.
@@ -274,6 +275,32 @@ pub proof fn exploring_is_never_in_vain(
     plan.is_thin(step, course[step])
       or plan.advise(step + 1, next_quality, :where_unsure) == :explore
   }
+}
+
+// A longest wait that's at least the deadline changes no advice.
+pub proof fn a_distant_limit_changes_nothing(
+  plain: Plan,
+  limited: Plan,
+  step: Size,
+  quality: F64,
+  exploration: Exploration,
+) {
+  require identical(limited.evidence, plain.evidence), limited.min_runs == plain.min_runs
+  require is_never_limited(plain.stakes, limited.stakes), not quality.is_nan()
+  claim limited.advise(step, quality, exploration) == plain.advise(step, quality, exploration)
+
+  prove limited.best == plain.best
+
+  tables_agree(plain.evidence, plain.stakes, limited.stakes, :cautious, plain.waits, limited.waits)
+  tables_agree(
+    plain.evidence,
+    plain.stakes,
+    limited.stakes,
+    :hopeful(plain.min_runs, plain.best),
+    plain.hopes,
+    limited.hopes,
+  )
+  prove limited.explores == plain.explores
 }
 
 fn Plan.look_up(self, step: Size, level: Size, exploration: Exploration) -> Advice {
