@@ -178,8 +178,6 @@ pub proof fn tables_agree(
 
   prove every step in 0..=plain.deadline { first[step] == second[step] } by {
     prove every level in 0..plain.worth.size { first[step][level] == second[step][level] } by {
-      prove values_at(profile, plain, outlook, step)[level]
-        == values_at(profile, limited, outlook, step)[level]
       prove profit(first[step][level]) == profit(second[step][level])
     }
   }

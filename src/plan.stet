@@ -289,8 +289,6 @@ pub proof fn a_distant_limit_changes_nothing(
   require is_never_limited(plain.stakes, limited.stakes), not quality.is_nan()
   claim limited.advise(step, quality, exploration) == plain.advise(step, quality, exploration)
 
-  prove limited.best == plain.best
-
   tables_agree(plain.evidence, plain.stakes, limited.stakes, :cautious, plain.waits, limited.waits)
   tables_agree(
     plain.evidence,
@@ -300,7 +298,6 @@ pub proof fn a_distant_limit_changes_nothing(
     plain.hopes,
     limited.hopes,
   )
-  prove limited.explores == plain.explores
 }
 
 fn Plan.look_up(self, step: Size, level: Size, exploration: Exploration) -> Advice {
