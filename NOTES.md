@@ -1,7 +1,9 @@
 # Notes
 
 ## Open questions about the spec
-None.
+- Should a gain that only gaps above the longest wait show keep a run going? For now it doesn't. The
+  run is advised afresh at checks inside the gap, where nothing shows that it would be told to go
+  on, so rule 3 couldn't be kept. It explores, or with exploring off stops for too little evidence.
 
 ## Rules that must always hold
 1. My run is never told to continue past its deadline, even to explore.
@@ -43,8 +45,6 @@ None.
 - Every wait is charged one check, even a wait that ends at the deadline.
 - A plan is the best that keeps to the longest wait, and not the usual plan with its waits cut up.
   So a run may check at other steps, or stop where the added checks would cost more than it gains.
-- A move that's longer than the longest wait is never a reason to keep going, since it doesn't show
-  what the checks inside it would find. But it can be a reason to explore.
 - A longest wait below 1 is reported after a wrong count of worths or costs.
 - A worth is at most 10^12 either side of zero, so that the difference between two always fits.
 - A deadline above 10,000 is reported only if the stakes have no other fault.
