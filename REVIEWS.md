@@ -91,3 +91,95 @@ NOTES.md.
 - Saved budgets that were cut short, empty, negative, too precise, or really a profile.
 - 64 tasks on one shared budget, and a run that's closed in a canceled task. The money added up.
 - README.md's three programs, and the demo's figures.
+
+## 2027-01-09, a second review, at fa5e677
+
+This one looked at quality that falls, overshoots among runs that finish, logs with regular gaps,
+chancy runs and large profiles. It found three more bugs, through a separate project that adds the
+package. The code is as it was, so bugs 1 and 2 are still open. Unless it says otherwise, an example
+has the same stakes as above.
+
+### Bug 3: stopped runs count as having kept their level, and outvote the runs that went on
+
+**Input.** A check costs 50. At random, half of the runs are at level 1 at step 3 only, and the
+rest are at level 1 from step 6 on. Start with an empty profile, follow the default advice, and
+learn each of 20,000 runs before the next is planned.
+
+**Right answer.** Wait 3 steps, which earns 20.5. A wait of 6 gains 50 and costs 56, and the profile
+shows that: 6,223 runs took it, and 3,105 of them were at level 1 after it. SPEC.md says that a run
+continues only when the expected gain exceeds the cost, and NOTES.md that "runs that went on are
+trusted over those that were stopped, however few they are".
+
+**What it did.** It told 3,017 of the last 10,000 runs to keep going for 6 steps, and at the end
+still gave a gain of 76.3. Those 10,000 earned 12.2 each. Logs show it in both directions:
+- Learn 1,000 logs from level 0 at step 0 to step 6, of which half rise. `:off` stops at step 0. Add
+  5,000 that were stopped at level 1 at step 3, and 5,000 with levels 0, 0, 1 at steps 0, 3, 6. It
+  now says to keep going for 6 steps, for a gain of 91.7.
+- With worths 0, 10 and 100 and a check of 60, learn 1,000 logs from level 0 at step 0 to level 2 at
+  step 6, and 5,000 with levels 0, 0, 2 at steps 0, 3, 6. The advice is 6 steps, to gain 100 for 66.
+  Add 5,000 that were stopped at level 1 at step 3. The gain falls to 62.5, and `:off` stops for too
+  little evidence, though every run that was seen at step 6 gained 100. README.md admits that a
+  forecast can fall like this, but SPEC.md and rule 4 say that stopped runs never count as evidence
+  that improvement had ended.
+
+### Bug 4: an occasional overshoot gives wrong gains, if other runs call `finish`
+
+**Input.** A step costs 7. Every other run calls `report(0, 0.0)` and then `finish(1, 0.0)`. The
+rest reach level 1 at step 6. Learn 30 runs from an empty profile's plan, and plan again, which
+rightly gives 6 steps, to gain 50 for 44. Learn 2,000 runs on that plan. One in 20 of those that
+don't finish works a step too many, and reports step 7. Plan again, and ask about step 0.
+
+**Right answer.** Still 6 steps, to gain 50 for 44. Only half of the runs ever improve, so 7 steps
+gain 50 for 51. Nobody ignored a stop, and README.md says "An occasional overshoot is fine if you
+report the step that you really reached". The answer is right with no overshoots, and also if the
+runs that ended go on reporting, overshoot as often, and never call `finish`.
+
+**What it did.** It said to keep going for 7 steps, for a gain of 88.2 and a cost of 51.
+- Planning afresh for each of 20,000 runs doesn't end it. Of the last 10,000, 212 were told to take
+  that losing wait, or 1,328 if one run in five overshoots each of its waits.
+- If one in two does, 9,997 of them were stopped at step 0 as `:not_worth_it`. Without `finish`,
+  9,998 were told to work 6 steps.
+
+### Bug 5: logs that are checked every few steps promise a gain that they themselves rule out
+
+**Input.** The worths are 0, 1 and 100. Learn 10,000 logs, each checked at steps 0, 5 and 10. Of
+those, 9,900 have the levels 0, 1, 1, and 100 have 0, 0, 2. Ask about level 0 at step 0 with `:off`,
+which is also what a run gets when a budget can't pay its hold.
+
+**Right answer.** Stop. One run in 100 gains 100 and the rest gain 1, so the mean gain is 1.99, and
+any wait costs at least 3. NOTES.md says "No gain is counted on from a place that no run has gone on
+from". If the same runs are logged at every step, the answer is `:not_worth_it`.
+
+**What it did.** It said to keep going for 1 step, for a gain of 89 and a cost of 3, and then for 9
+more. On that plan, 1,000 such runs all went on, and lost 12 each. If each was learned before the
+next was planned, 14 went on. The default exploration says `:explore`. Item 3 above asked whether
+such a gain should count, and this shows that it can be far above anything in the logs.
+
+### More for the owner to decide
+
+11. **Should a rare, large payoff be looked for harder?** With a deadline of 2, 2% of runs gain 1,000
+    in one step, which is 20 for a cost of 3. After 10,000 default runs, 112 of 200 trials ended on
+    `:not_worth_it`. At 5%, 38 did. README.md doesn't warn that a small sample can decide this.
+12. **Should a run be charged for delay after it has ended?** A step costs 10, a check costs 30, and
+    runs call `finish` at level 1, evenly over steps 1 to 10. Working to the end earns 15 after one
+    check, but step 0 is `:not_worth_it`.
+13. **Should README.md still suggest that a run without a hold work some steps anyway?** That leads
+    to item 8. With a check of 5, a budget for one run, 5 steps worked anyway and 2% of runs finishing
+    at level 1 at step 2, 252 of 1,000 were told to keep going. The gain given was up to 50, not 2.
+14. **Rounding down at each move adds up if amounts are tiny.** Say that 1 run in 1,000 rises at each
+    of 100 steps. With a worth of 1,400 and a check of 10, the wait gains 140 for 110. With every
+    amount in millionths instead, it's `:not_worth_it`.
+15. **Very many different moves from one place are slow to learn and read.** 500,000 logs, each one
+    move from step 0 of up to 1,000,000 steps to one of 10 levels, took 107 s to learn and 104 s to
+    read back. That's far beyond any deadline. 200,000 of up to 10,000 steps took 3.7 s and 1.5 s.
+
+### What else was tried, and was right
+
+- 300 drawn chancy computations whose quality only rises, with and without a longest wait, each
+  learned from 5,000 runs by default and `:throughout`. Wherever step 0 said to go on, the promised
+  profit was within 1.2 of what 50,000 new runs earned, on worths of up to 100.
+- 5,000 drawn sets of irregular logs, with many ties. No advice changed on reversing the order of
+  the logs or the levels, doubling the logs and `min_runs`, saving and reading, lowering every worth
+  by 10^12, giving the delay by step, or giving the largest Int in place of no longest wait.
+- A saved profile of 253 MB read back the same in 1.2 s. A plan of 1,000 levels and 100 steps took
+  3.3 s.
