@@ -226,6 +226,12 @@ pub spec fn single_step_runs(profile: Profile, step: Int, level: Int) -> Int {
   profile.moves_from(step, level).filter(move => move.steps == 1).sum(move => move.runs)
 }
 
+// Some run went on from this place, and was checked again within this many steps.
+pub spec fn has_move_within(profile: Profile, step: Int, level: Int, steps: Int) -> Bool {
+  if Size.of(step) is none or Size.of(level) is none { return false }
+  any move in profile.moves_from(step, level) { move.steps <= steps }
+}
+
 // The two profiles have the same moves from every place where `min_runs` of the first one's runs
 // went on. Anywhere else, the second may hold anything.
 pub spec fn agrees_where_known(seen: Profile, truth: Profile, min_runs: Int) -> Bool {

@@ -5,7 +5,7 @@ import unicode
 import ./backward { Wait, Waits, best_waits, is_solved, pays, tables_agree }
 import ./exploring { explores_with_cause, goes_on_until_thin, is_open_at, places_to_explore }
 import ./meaning {
-  agrees_where_known, has_one_length_ahead, hope_covers_evidence, is_never_limited, is_one_course,
+  agrees_where_known, has_move_within, has_one_length_ahead, hope_covers_evidence, is_never_limited, is_one_course,
   no_truth_beats_the_hope, no_wait_beats_the_best, runs_needed, single_step_runs, value_is_at_most,
   wait_cost, wait_gain,
 }
@@ -159,6 +159,11 @@ pub fn Plan.advise(self, step: Size, quality: F64, exploration: Exploration) -> 
   // Whatever the evidence, it isn't told to pay for a wait that no answer at all could repay.
   claim if succeeds and result != :explore and result.wait() is some(steps) {
     @could_repay(step, level, step + steps)
+  }
+
+  // Nor is it sent on from a place that no run has gone on from, or to a check sooner than any had.
+  claim if succeeds and result != :explore and result.wait() is some(steps) {
+    has_move_within(@evidence, step, level, steps)
   }
 
   // A run is told to stop only if no wait that's allowed would pay.
