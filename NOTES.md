@@ -29,6 +29,8 @@
 13. My run is never told to work more than my longest wait before its next check.
 14. With no longest wait, or one that's at least the deadline, every answer is as if there were no
     such setting.
+15. Unless the advice is marked as exploration, I'm never told to continue from a place that no run
+    has gone on from.
 
 ## Other rules
 - The caller defines a step: an iteration, a batch, or a slice of time.

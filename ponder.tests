@@ -60,7 +60,7 @@ fn Model.mean(edit self, is_hopeful: Bool, step: Int, level: Int, look: Int) -> 
   } else if is_hopeful and sequels.size < @min_runs {
     @worth.max() else panic("there are levels")
   } else if sequels.is_empty() {
-    @mean(is_hopeful, step + 1, level, look)
+    @worth[level]
   } else {
     (until, _) = @furthest(step, level, look)
     var total = 0, so_far: i128 = 0, all_followed: i128 = 0
@@ -279,8 +279,9 @@ test "a longest wait that's at least the deadline changes no answer" (seed: u32)
 }
 
 test "the model's cases reach every kind of advice, and long waits" {
+  set_time_limit(120s)
   var compared = List<Advice>()
-  for seed in 0..40 { compared.append(compare_with_model(seed)) }
+  for seed in 0..140 { compared.append(compare_with_model(seed)) }
   expect compared.has(:explore) and Reason.all.all(reason => compared.has(:stop(reason)))
   expect compared.any(advice => (advice.wait() else 0) > 12)
 }

@@ -37,7 +37,7 @@ pub fn best_waits(profile: Profile, stakes: Stakes, outlook: Outlook) -> Waits {
     values =
       List.filled_by(stakes.worth.size, level => value(stakes.worth[level], waits[look][level]))
     prove values.map(each => each.units) == values_at(profile, stakes, outlook, look)
-    expected = forecasts(profile, outlook, look, values)
+    expected = forecasts(profile, stakes.worth, outlook, look, values)
 
     var delay: i128 = 0
     for step in reverse 0..look {

@@ -94,7 +94,7 @@ fn Model.mean(self, step: Int, level: Int, look: Int, values: [F64]) -> F64 {
     if weights > 0.0 { return total / weights }
   }
 
-  @mean(step + 1, level, look, values)
+  @worth[level]
 }
 
 fn random_run(edit rng: random.Rng) -> List<Checkpoint> {

@@ -303,7 +303,16 @@ proof fn hope_is_known(
     spec hoped = values_at(profile, stakes, :hopeful(min_runs, best), look)
     spec known = values_at(profile, stakes, :cautious, look)
     prove hoped[course[look]] <= known[course[look]]
-    known_course_is_exact(profile, :hopeful(min_runs, best), min_runs, hoped, course, step, look)
+    known_course_is_exact(
+      profile,
+      stakes.worth,
+      :hopeful(min_runs, best),
+      min_runs,
+      hoped,
+      course,
+      step,
+      look,
+    )
     known_course_can_be_split(profile, stakes, min_runs, course, step, look)
   }
 }

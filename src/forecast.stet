@@ -10,7 +10,7 @@ import ./stakes { Worth }
 
 // What to suppose where evidence is missing.
 pub type Outlook =
-  // Any evidence is used. Where there's none, no gain is counted on, and the run keeps its level.
+  // Any evidence is used. Where there's none, the run keeps its level's worth, and gains no more.
   | cautious
   // Wherever fewer than `min_runs` runs went on, the run might reach the best level.
   | hopeful(min_runs: Int, best: Worth)
@@ -18,10 +18,12 @@ pub type Outlook =
   // uses this, but a hope is never below it.
   | pooled
 
-// Given what each level is worth at the step `look`, returns what a run can expect from waiting
-// until then. The result's item [wait][level] is for a run at that level, `wait` steps earlier.
+// Returns what a run can expect from waiting until the step `look`. Each level has its `worth`, and
+// a value to a run that's checked then, which includes what it can still gain. The result's item
+// [wait][level] is for a run at that level, `wait` steps earlier.
 pub fn forecasts(
   profile: Profile,
+  worth: [Worth],
   outlook: Outlook,
   look: Size,
   values: [Worth],
@@ -29,7 +31,7 @@ pub fn forecasts(
   spec ends = values.map(value => value.units)
 
   claim result.size == look + 1
-  claim every wait, row in result { is_forecast(profile, outlook, ends, look, wait, row) }
+  claim every wait, row in result { is_forecast(profile, worth, outlook, ends, look, wait, row) }
 
   follow = follow_ups(profile, look)
   var rows: List<List<Worth>> = [copy values]
@@ -38,7 +40,7 @@ pub fn forecasts(
 
     row = List.filled_by(
       values.size,
-      level => forecast(profile, outlook, look, rows, follow, level),
+      level => forecast(profile, worth, outlook, look, rows, follow, level),
     )
     rows.push(row)
   }
@@ -53,6 +55,7 @@ data Tally { runs: i128 = 0, total: i128 = 0, followed: i128 = 0 }
 // move that fits in the wait, rounded down so that rounding never invents a gain.
 fn forecast(
   profile: Profile,
+  worth: [Worth],
   outlook: Outlook,
   look: Size,
   rows: [List<Worth>],
@@ -62,12 +65,12 @@ fn forecast(
   proved require 1 <= rows.size <= look
   proved require follow.size == look + 1 and are_follow_ups(profile, look, follow)
   proved require every earlier, row in rows {
-    is_forecast(profile, outlook, rows[0].map(value => value.units), look, earlier, row)
+    is_forecast(profile, worth, outlook, rows[0].map(value => value.units), look, earlier, row)
   }
 
   spec ends = rows[0].map(value => value.units)
 
-  claim result.units == expected_value(profile, outlook, ends, look - rows.size, level, look)
+  claim result.units == expected_value(profile, worth, outlook, ends, look - rows.size, level, look)
 
   wait = rows.size
   step = look - wait
@@ -76,10 +79,10 @@ fn forecast(
   moves = profile.moves_from(step, level)
   for at, move in moves {
     invariant runs == moves[..at].sum(each => if step + each.steps <= look { each.runs } else { 0 })
-    invariant total == total_value(profile, outlook, ends, step, look, moves[..at])
+    invariant total == total_value(profile, worth, outlook, ends, step, look, moves[..at])
     invariant by_length.size <= wait
     invariant every each in moves[..at] { each.steps > wait or each.steps <= by_length.size }
-    invariant are_tallies(profile, outlook, ends, step, level, look, moves[..at], by_length)
+    invariant are_tallies(profile, worth, outlook, ends, step, level, look, moves[..at], by_length)
 
     prove every steps: Int {
       moves[..at + 1].filter(each => each.steps == steps)
@@ -100,8 +103,10 @@ fn forecast(
   }
 
   if outlook is :hopeful(min_runs, best) and runs < min_runs { return best }
-  if runs == 0 { return rows[wait - 1][level] }
-  proof longer_moves_add_nothing(profile, outlook, ends, step, level, look, by_length.size, wait)
+  if runs == 0 { return worth[level] }
+  proof longer_moves_add_nothing(
+    profile, worth, outlook, ends, step, level, look, by_length.size, wait,
+  )
   mean = match outlook {
     :cautious => mean_as_followed(by_length)
     :pooled => total.floor_div(runs)
@@ -116,9 +121,10 @@ fn forecast(
 // on. Weighing each move by itself would be biased, since it's often the best runs that are
 // stopped.
 fn mean_as_followed(by_length: [Tally]) -> i128 {
-  claim every profile: Profile, outlook: Outlook, ends: [Int], step: Size, level: Size, look: Size {
+  claim every profile: Profile, worth: [Worth], outlook: Outlook, ends: [Int], step: Size, level: Size, look: Size {
     if are_tallies(
       profile,
+      worth,
       outlook,
       ends,
       step,
@@ -127,15 +133,16 @@ fn mean_as_followed(by_length: [Tally]) -> i128 {
       profile.moves_from(step, level),
       by_length,
     ) {
-      result == value_as_followed(profile, outlook, ends, step, level, look, by_length.size)
+      result == value_as_followed(profile, worth, outlook, ends, step, level, look, by_length.size)
     }
   }
 
   var mean: i128 = 0, followed: i128 = 0
   for at, tally in by_length {
-    invariant every profile: Profile, outlook: Outlook, ends: [Int], step: Size, level: Size, look: Size {
+    invariant every profile: Profile, worth: [Worth], outlook: Outlook, ends: [Int], step: Size, level: Size, look: Size {
       if are_tallies(
         profile,
+        worth,
         outlook,
         ends,
         step,
@@ -144,7 +151,7 @@ fn mean_as_followed(by_length: [Tally]) -> i128 {
         profile.moves_from(step, level),
         by_length,
       ) {
-        mean == value_as_followed(profile, outlook, ends, step, level, look, at)
+        mean == value_as_followed(profile, worth, outlook, ends, step, level, look, at)
           and followed == weight_up_to(profile, step, level, look, at)
       }
     }
@@ -163,6 +170,7 @@ fn mean_as_followed(by_length: [Tally]) -> i128 {
 
 spec fn are_tallies(
   profile: Profile,
+  worth: [Worth],
   outlook: Outlook,
   ends: [Int],
   step: Int,
@@ -174,7 +182,7 @@ spec fn are_tallies(
   every at, tally in by_length {
     alike = moves.filter(move => move.steps == at + 1)
     tally.runs == alike.sum(move => move.runs)
-      and tally.total == total_value(profile, outlook, ends, step, look, alike)
+      and tally.total == total_value(profile, worth, outlook, ends, step, look, alike)
       and tally.followed
         == followed_runs(profile, step, look, furthest_check(profile, step, level, look), alike)
   }
@@ -182,6 +190,7 @@ spec fn are_tallies(
 
 pub spec fn is_forecast(
   profile: Profile,
+  worth: [Worth],
   outlook: Outlook,
   ends: [Int],
   look: Int,
@@ -189,6 +198,6 @@ pub spec fn is_forecast(
   row: [Worth],
 ) -> Bool {
   row.size == ends.size and every level, value in row {
-    value.units == expected_value(profile, outlook, ends, look - wait, level, look)
+    value.units == expected_value(profile, worth, outlook, ends, look - wait, level, look)
   }
 }

@@ -3,33 +3,48 @@ import random
 import ./helpers { blank_profile, every_step, profile_of }
 import ./profile { Checkpoint }
 
+// The forecasts for a run that can gain nothing more after the step `look`.
+fn plain_forecasts(
+  profile: Profile,
+  outlook: Outlook,
+  look: Size,
+  worth: [Worth],
+) -> List<List<Worth>> {
+  forecasts(profile, worth, outlook, look, worth)
+}
+
 test "single steps are joined into a longer wait" {
   var profile = blank_profile(3)
   for run in [[0, 0, 0], [0, 0, 1], [0, 1, 2], [0, 1, 2]] { profile.learn(every_step(run)) }
-  expect forecasts(profile, :cautious, 2, [0, 10, 100])
-    == [[0, 10, 100], [5, 100, 100], [52.5, 100, 100]]
+  expect plain_forecasts(profile, :cautious, 2, [0, 10, 100])
+    == [[0, 10, 100], [5, 100, 100], [52.5, 10, 100]]
+}
+
+test "a run that nobody saw go on keeps its level's worth, and gains nothing after the wait" {
+  profile = profile_of(2, [every_step([0, 0])])
+  expect forecasts(profile, [0, 10], :cautious, 2, [7, 10]) == [[7, 10], [0, 10], [0, 10]]
 }
 
 test "a long move only counts for waits that it fits in" {
   var profile = blank_profile(2)
   profile.learn(every_step([0, 0, 0]))
   profile.learn([Checkpoint { step: 0, quality: 0.0 }, Checkpoint { step: 2, quality: 1.0 }])
-  expect forecasts(profile, :cautious, 1, [0, 10])[1][0] == 0
-  expect forecasts(profile, :cautious, 2, [0, 10])[2][0] == 5
+  expect plain_forecasts(profile, :cautious, 1, [0, 10])[1][0] == 0
+  expect plain_forecasts(profile, :cautious, 2, [0, 10])[2][0] == 5
 }
 
 test "a mean is rounded down, even below zero" {
   var profile = blank_profile(2)
   for end in [0, 1, 1] { profile.learn(every_step([0, end])) }
-  expect forecasts(profile, :cautious, 1, [0, 1])[1][0] == 0.666666
-  expect forecasts(profile, :cautious, 1, [-1, 0])[1][0] == -0.333334
+  expect plain_forecasts(profile, :cautious, 1, [0, 1])[1][0] == 0.666666
+  expect plain_forecasts(profile, :cautious, 1, [-1, 0])[1][0] == -0.333334
 }
 
 test "runs that were stopped don't water down the ones that went on" {
   var profile = blank_profile(3)
   profile.learn(every_step([0, 1, 2]))
   for _ in 0..99 { profile.learn(every_step([0, 1])) }
-  expect forecasts(profile, :cautious, 2, [0, 10, 100])[2][0] == 100
+  expect plain_forecasts(profile, :cautious, 2, [0, 10, 100])[2][0] == 100
 }
 
 type Digit = Int where 0 <= it <= 9
@@ -46,7 +61,7 @@ test "a wait that some run saw through is forecast exactly, however the rest wer
   values = List.filled_by(10, level => Worth(level))
   for run in runs {
     for at, end in run {
-      rows = forecasts(profile, :cautious, end.step, values)
+      rows = plain_forecasts(profile, :cautious, end.step, values)
       for start in run[..at] {
         expect rows[end.step - start.step][course[start.step]] == values[course[end.step]]
       }
@@ -68,8 +83,8 @@ test "copies of the runs that are stopped at any step change no forecast" (seed:
   before = profile_of(3, runs)
   after = profile_of(3, runs + List.filled(rng.between(1, 30), stopped).flat_map(copies => copies))
   for look in 0..9 {
-    expected = forecasts(before, :cautious, look, [0, 10, 100])
-    for wait, row in forecasts(after, :cautious, look, [0, 10, 100]) {
+    expected = plain_forecasts(before, :cautious, look, [0, 10, 100])
+    for wait, row in plain_forecasts(after, :cautious, look, [0, 10, 100]) {
       for level, value in row { expect -0.0001 <= value - expected[wait][level] <= 0.0001 }
     }
   }
@@ -80,28 +95,28 @@ test "each length of move counts for the runs that were followed furthest" {
   leap = [Checkpoint { step: 0, quality: 0.0 }, Checkpoint { step: 2, quality: 0.0 }]
   steps = [every_step([0, 0, 0]), every_step([0, 0]), every_step([0, 2]), every_step([0, 2])]
   profile = profile_of(3, steps + [leap])
-  expect forecasts(profile, :cautious, each(2, 3), [0, 10, 100]).last()?.get(0) == 25
-  expect forecasts(profile, :pooled, 2, [0, 10, 100])[2][0] == 40
+  expect plain_forecasts(profile, :cautious, each(2, 3), [0, 10, 100]).last()?.get(0) == 25
+  expect plain_forecasts(profile, :pooled, 2, [0, 10, 100])[2][0] == 40
 }
 
 // Half of the single steps lead where no run has gone on.
 test "no gain is counted on from a dead end, even if a long move shows one" {
   leap = [Checkpoint { step: 0, quality: 0.0 }, Checkpoint { step: 2, quality: 2.0 }]
   profile = profile_of(3, [leap, every_step([0, 1, 2]), every_step([0, 0])])
-  expect forecasts(profile, :cautious, 2, [0, 10, 100])[2][0] == 75
-  expect forecasts(profile, :hopeful(1, 100), 2, [0, 10, 100])[2][0] == 100
+  expect plain_forecasts(profile, :cautious, 2, [0, 10, 100])[2][0] == 75
+  expect plain_forecasts(profile, :hopeful(1, 100), 2, [0, 10, 100])[2][0] == 100
 }
 
 test "one long move that showed nothing doesn't end the hope for runs that were stopped" {
   leap = [Checkpoint { step: 0, quality: 0.0 }, Checkpoint { step: 2, quality: 0.0 }]
   profile = profile_of(2, List.filled(9, every_step([0, 0])) + [leap])
-  expect forecasts(profile, :hopeful(10, 10), 2, [0, 10])[2][0] == 9
+  expect plain_forecasts(profile, :hopeful(10, 10), 2, [0, 10])[2][0] == 9
 }
 
 test "a hopeful forecast supposes the best until enough runs have gone on" {
   var profile = blank_profile(2)
   for _ in 0..3 { profile.learn(every_step([0, 0])) }
-  expect forecasts(profile, :hopeful(4, 10), 1, [0, 10])[1][0] == 10
-  expect forecasts(profile, :hopeful(3, 10), 1, [0, 10])[1][0] == 0
-  expect forecasts(profile, :hopeful(3, 10), 2, [0, 10])[2][0] == 10
+  expect plain_forecasts(profile, :hopeful(4, 10), 1, [0, 10])[1][0] == 10
+  expect plain_forecasts(profile, :hopeful(3, 10), 1, [0, 10])[1][0] == 0
+  expect plain_forecasts(profile, :hopeful(3, 10), 2, [0, 10])[2][0] == 10
 }

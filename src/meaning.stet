@@ -25,7 +25,7 @@ pub spec fn best_value(
 
   values = values_at(profile, stakes, outlook, earliest)
   max(
-    expected_value(profile, outlook, values, step, level, earliest)
+    expected_value(profile, stakes.worth, outlook, values, step, level, earliest)
       - wait_cost(stakes, step, earliest),
     best_value(profile, stakes, outlook, step, level, earliest + 1),
   )
@@ -48,6 +48,7 @@ pub spec fn values_at(profile: Profile, stakes: Stakes, outlook: Outlook, look: 
 // The mean of those values for a run that's at this step and level, and isn't checked until `look`.
 pub spec fn expected_value(
   profile: Profile,
+  worth: [Worth],
   outlook: Outlook,
   values: [Int],
   step: Int,
@@ -62,12 +63,10 @@ pub spec fn expected_value(
   moves = profile.moves_from(step, level)
   runs = moves.sum(move => if step + move.steps <= look { move.runs } else { 0 })
   if outlook is :hopeful(min_runs, best) and runs < min_runs { return best.units }
-  if runs == 0 {
-    return expected_value(profile, outlook, values, step + 1, level, look)
-  }
+  if runs == 0 { return worth.get(level)?.units else 0 }
 
-  pooled = total_value(profile, outlook, values, step, look, moves).floor_div(runs)
-  as_followed = value_as_followed(profile, outlook, values, step, level, look, look - step)
+  pooled = total_value(profile, worth, outlook, values, step, look, moves).floor_div(runs)
+  as_followed = value_as_followed(profile, worth, outlook, values, step, level, look, look - step)
   match outlook {
     :cautious => as_followed
     :pooled => pooled
@@ -79,6 +78,7 @@ pub spec fn expected_value(
 // counts for its runs that were followed furthest.
 pub spec fn value_as_followed(
   profile: Profile,
+  worth: [Worth],
   outlook: Outlook,
   values: [Int],
   step: Size,
@@ -89,13 +89,13 @@ pub spec fn value_as_followed(
   decreases (max(look - step, 0), 1, max(longest, 0))
 
   if longest <= 0 { return 0 }
-  shorter = value_as_followed(profile, outlook, values, step, level, look, longest - 1)
+  shorter = value_as_followed(profile, worth, outlook, values, step, level, look, longest - 1)
   moves = profile.moves_from(step, level).filter(move => move.steps == longest)
   runs = moves.sum(move => move.runs)
   weight = weight_of(profile, step, level, look, longest)
   if weight <= 0 or runs <= 0 { return shorter }
 
-  mean = total_value(profile, outlook, values, step, look, moves).floor_div(runs)
+  mean = total_value(profile, worth, outlook, values, step, look, moves).floor_div(runs)
   shorter + ((mean - shorter) * weight).floor_div(weight_up_to(profile, step, level, look, longest))
 }
 
@@ -176,6 +176,7 @@ pub spec fn followed_runs(
 // Adds up what each run can expect after its move, for the moves that end by the step `look`.
 pub spec fn total_value(
   profile: Profile,
+  worth: [Worth],
   outlook: Outlook,
   values: [Int],
   step: Int,
@@ -185,9 +186,18 @@ pub spec fn total_value(
   decreases (max(look - step, 0), 0, moves.size)
 
   move = moves.last() else return 0
-  others = total_value(profile, outlook, values, step, look, moves[..moves.size - 1])
+  others = total_value(profile, worth, outlook, values, step, look, moves[..moves.size - 1])
   if step + move.steps > look { return others }
-  others + move.runs * expected_value(profile, outlook, values, step + move.steps, move.level, look)
+  others
+    + move.runs * expected_value(
+      profile,
+      worth,
+      outlook,
+      values,
+      step + move.steps,
+      move.level,
+      look,
+    )
 }
 
 // How much better off a run expects to be by waiting until `look` than by stopping now.
@@ -199,8 +209,15 @@ pub spec fn wait_gain(
   level: Int,
   look: Int,
 ) -> Int {
-  expected_value(profile, outlook, values_at(profile, stakes, outlook, look), step, level, look)
-    - worth_of(stakes, level)
+  expected_value(
+    profile,
+    stakes.worth,
+    outlook,
+    values_at(profile, stakes, outlook, look),
+    step,
+    level,
+    look,
+  ) - worth_of(stakes, level)
 }
 
 // The delay from `step` to `look`, and its checks. Within the longest wait, that's just one.

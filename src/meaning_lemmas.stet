@@ -55,6 +55,7 @@ pub proof fn value_is_at_most(
 
     mean_is_at_most(
       profile,
+      stakes.worth,
       outlook,
       values_at(profile, stakes, outlook, earliest),
       most,
@@ -67,6 +68,7 @@ pub proof fn value_is_at_most(
 
 proof fn mean_is_at_most(
   profile: Profile,
+  worth: [Worth],
   outlook: Outlook,
   values: [Int],
   most: Int,
@@ -78,12 +80,21 @@ proof fn mean_is_at_most(
   require 0 <= step <= look, Size.of(look) is not none, 0 <= level < values.size
   require if outlook is :hopeful(_, best) { best.units <= most } else { true }
   decreases (look - step, 2, 0)
-  claim expected_value(profile, outlook, values, step, level, look) <= most
+  claim expected_value(profile, worth, outlook, values, step, level, look) <= most
 
   if step < look {
-    mean_is_at_most(profile, outlook, values, most, step + 1, level, look)
-    total_is_at_most(profile, outlook, values, most, step, look, profile.moves_from(step, level))
-    followed_mean_is_at_most(profile, outlook, values, most, step, level, look, look - step)
+    mean_is_at_most(profile, worth, outlook, values, most, step + 1, level, look)
+    total_is_at_most(
+      profile,
+      worth,
+      outlook,
+      values,
+      most,
+      step,
+      look,
+      profile.moves_from(step, level),
+    )
+    followed_mean_is_at_most(profile, worth, outlook, values, most, step, level, look, look - step)
     moves_have_weight(profile, step, level, look)
   }
 }
@@ -112,6 +123,7 @@ proof fn moves_have_weight(profile: Profile, step: Size, level: Size, look: Size
 
 proof fn followed_mean_is_at_most(
   profile: Profile,
+  worth: [Worth],
   outlook: Outlook,
   values: [Int],
   most: Int,
@@ -125,18 +137,18 @@ proof fn followed_mean_is_at_most(
   require if outlook is :hopeful(_, best) { best.units <= most } else { true }
   decreases (look - step, 1, longest)
   claim if weight_up_to(profile, step, level, look, longest) > 0 {
-    value_as_followed(profile, outlook, values, step, level, look, longest) <= most
+    value_as_followed(profile, worth, outlook, values, step, level, look, longest) <= most
   }
 
   if longest > 0 {
-    followed_mean_is_at_most(profile, outlook, values, most, step, level, look, longest - 1)
+    followed_mean_is_at_most(profile, worth, outlook, values, most, step, level, look, longest - 1)
     spec alike = profile.moves_from(step, level).filter(move => move.steps == longest)
-    total_is_at_most(profile, outlook, values, most, step, look, alike)
+    total_is_at_most(profile, worth, outlook, values, most, step, look, alike)
     spec runs = alike.sum(move => move.runs)
     spec weight = weight_of(profile, step, level, look, longest)
     if weight > 0 {
       prove runs > 0
-      spec mean = total_value(profile, outlook, values, step, look, alike).floor_div(runs)
+      spec mean = total_value(profile, worth, outlook, values, step, look, alike).floor_div(runs)
       prove mean <= most
     }
   }
@@ -210,6 +222,7 @@ proof fn move_is_followed(profile: Profile, step: Int, look: Int, move: Move, mo
 // No move is longer than `seen` and yet within `longest`.
 pub proof fn longer_moves_add_nothing(
   profile: Profile,
+  worth: [Worth],
   outlook: Outlook,
   values: [Int],
   step: Size,
@@ -224,16 +237,17 @@ pub proof fn longer_moves_add_nothing(
   }
 
   decreases longest
-  claim value_as_followed(profile, outlook, values, step, level, look, longest)
-    == value_as_followed(profile, outlook, values, step, level, look, seen)
+  claim value_as_followed(profile, worth, outlook, values, step, level, look, longest)
+    == value_as_followed(profile, worth, outlook, values, step, level, look, seen)
 
   if seen < longest {
-    longer_moves_add_nothing(profile, outlook, values, step, level, look, seen, longest - 1)
+    longer_moves_add_nothing(profile, worth, outlook, values, step, level, look, seen, longest - 1)
   }
 }
 
 proof fn total_is_at_most(
   profile: Profile,
+  worth: [Worth],
   outlook: Outlook,
   values: [Int],
   most: Int,
@@ -247,13 +261,13 @@ proof fn total_is_at_most(
     every move in moves { move.level < values.size }
   require if outlook is :hopeful(_, best) { best.units <= most } else { true }
   decreases (look - step, 0, moves.size)
-  claim total_value(profile, outlook, values, step, look, moves)
+  claim total_value(profile, worth, outlook, values, step, look, moves)
     <= most * moves.sum(move => if step + move.steps <= look { move.runs } else { 0 })
 
   if moves.last() is some(last) {
-    total_is_at_most(profile, outlook, values, most, step, look, moves[..moves.size - 1])
+    total_is_at_most(profile, worth, outlook, values, most, step, look, moves[..moves.size - 1])
     if step + last.steps <= look {
-      mean_is_at_most(profile, outlook, values, most, step + last.steps, last.level, look)
+      mean_is_at_most(profile, worth, outlook, values, most, step + last.steps, last.level, look)
     }
   }
 }
@@ -292,7 +306,7 @@ pub proof fn hope_covers_evidence(
       value_is_at_most(profile, stakes, :cautious, best.units, earliest, each, earliest + 1)
     }
 
-    hope_covers_mean(profile, min_runs, best, known, hoped, step, level, earliest)
+    hope_covers_mean(profile, stakes.worth, min_runs, best, known, hoped, step, level, earliest)
   }
 }
 
@@ -310,6 +324,7 @@ spec fn are_covered(
 
 proof fn hope_covers_mean(
   profile: Profile,
+  worth: [Worth],
   min_runs: Int,
   best: Worth,
   known: [Int],
@@ -320,17 +335,29 @@ proof fn hope_covers_mean(
 ) {
   require are_covered(profile, min_runs, best, known, hoped), step <= look, level < known.size
   decreases (look - step, 2, 0)
-  claim expected_value(profile, :cautious, known, step, level, look)
-    <= expected_value(profile, :hopeful(min_runs, best), hoped, step, level, look)
+  claim expected_value(profile, worth, :cautious, known, step, level, look)
+    <= expected_value(profile, worth, :hopeful(min_runs, best), hoped, step, level, look)
 
   if step < look {
-    mean_is_at_most(profile, :cautious, known, best.units, step, level, look)
-    hope_covers_followed(profile, min_runs, best, known, hoped, step, level, look, look - step)
+    mean_is_at_most(profile, worth, :cautious, known, best.units, step, level, look)
+    hope_covers_followed(
+      profile,
+      worth,
+      min_runs,
+      best,
+      known,
+      hoped,
+      step,
+      level,
+      look,
+      look - step,
+    )
   }
 }
 
 proof fn hope_covers_followed(
   profile: Profile,
+  worth: [Worth],
   min_runs: Int,
   best: Worth,
   known: [Int],
@@ -342,21 +369,51 @@ proof fn hope_covers_followed(
 ) {
   require are_covered(profile, min_runs, best, known, hoped), step < look, longest >= 0
   decreases (look - step, 1, longest)
-  claim value_as_followed(profile, :cautious, known, step, level, look, longest)
-    <= value_as_followed(profile, :hopeful(min_runs, best), hoped, step, level, look, longest)
+  claim value_as_followed(profile, worth, :cautious, known, step, level, look, longest)
+    <= value_as_followed(
+      profile,
+      worth,
+      :hopeful(min_runs, best),
+      hoped,
+      step,
+      level,
+      look,
+      longest,
+    )
 
   if longest > 0 {
-    hope_covers_followed(profile, min_runs, best, known, hoped, step, level, look, longest - 1)
+    hope_covers_followed(
+      profile,
+      worth,
+      min_runs,
+      best,
+      known,
+      hoped,
+      step,
+      level,
+      look,
+      longest - 1,
+    )
     spec alike = profile.moves_from(step, level).filter(move => move.steps == longest)
-    hope_covers_total(profile, min_runs, best, known, hoped, step, look, alike)
+    hope_covers_total(profile, worth, min_runs, best, known, hoped, step, look, alike)
     spec runs = alike.sum(move => move.runs)
     spec weight = weight_of(profile, step, level, look, longest)
     if weight > 0 and runs > 0 {
       blend_rises(
-        value_as_followed(profile, :cautious, known, step, level, look, longest - 1),
-        total_value(profile, :cautious, known, step, look, alike).floor_div(runs),
-        value_as_followed(profile, :hopeful(min_runs, best), hoped, step, level, look, longest - 1),
-        total_value(profile, :hopeful(min_runs, best), hoped, step, look, alike).floor_div(runs),
+        value_as_followed(profile, worth, :cautious, known, step, level, look, longest - 1),
+        total_value(profile, worth, :cautious, known, step, look, alike).floor_div(runs),
+        value_as_followed(
+          profile,
+          worth,
+          :hopeful(min_runs, best),
+          hoped,
+          step,
+          level,
+          look,
+          longest - 1,
+        ),
+        total_value(profile, worth, :hopeful(min_runs, best), hoped, step, look, alike)
+          .floor_div(runs),
         weight,
         weight_up_to(profile, step, level, look, longest),
       )
@@ -373,6 +430,7 @@ proof fn blend_rises(low: Int, other_low: Int, high: Int, other_high: Int, weigh
 
 proof fn hope_covers_total(
   profile: Profile,
+  worth: [Worth],
   min_runs: Int,
   best: Worth,
   known: [Int],
@@ -384,13 +442,33 @@ proof fn hope_covers_total(
   require are_covered(profile, min_runs, best, known, hoped), step < look
   require every move in moves { move.level < known.size }
   decreases (look - step, 0, moves.size)
-  claim total_value(profile, :cautious, known, step, look, moves)
-    <= total_value(profile, :hopeful(min_runs, best), hoped, step, look, moves)
+  claim total_value(profile, worth, :cautious, known, step, look, moves)
+    <= total_value(profile, worth, :hopeful(min_runs, best), hoped, step, look, moves)
 
   if moves.last() is some(last) {
-    hope_covers_total(profile, min_runs, best, known, hoped, step, look, moves[..moves.size - 1])
+    hope_covers_total(
+      profile,
+      worth,
+      min_runs,
+      best,
+      known,
+      hoped,
+      step,
+      look,
+      moves[..moves.size - 1],
+    )
     if step + last.steps <= look {
-      hope_covers_mean(profile, min_runs, best, known, hoped, step + last.steps, last.level, look)
+      hope_covers_mean(
+        profile,
+        worth,
+        min_runs,
+        best,
+        known,
+        hoped,
+        step + last.steps,
+        last.level,
+        look,
+      )
     }
   }
 }
@@ -494,7 +572,8 @@ proof fn hope_bounds_value(
     }
 
     hope_bounds_mean(
-      seen, truth, outlook, min_runs, best, stakes.deadline, real, hoped, step, level, earliest,
+      seen, truth, stakes.worth, outlook, min_runs, best, stakes.deadline, real, hoped, step, level,
+      earliest,
     )
   }
 }
@@ -502,6 +581,7 @@ proof fn hope_bounds_value(
 proof fn hope_bounds_mean(
   seen: Profile,
   truth: Profile,
+  worth: [Worth],
   outlook: Outlook,
   min_runs: Int,
   best: Worth,
@@ -522,28 +602,29 @@ proof fn hope_bounds_mean(
   require 0 <= step <= look <= deadline, 0 <= level < real.size
   require is_under_hope(seen, outlook, min_runs, deadline, step, level)
   decreases (look - step, 1, 0)
-  claim expected_value(truth, outlook, real, step, level, look)
-    <= expected_value(seen, :hopeful(min_runs, best), hoped, step, level, look)
+  claim expected_value(truth, worth, outlook, real, step, level, look)
+    <= expected_value(seen, worth, :hopeful(min_runs, best), hoped, step, level, look)
 
   if step < look {
-    mean_is_at_most(truth, outlook, real, best.units, step, level, look)
+    mean_is_at_most(truth, worth, outlook, real, best.units, step, level, look)
     spec moves = seen.moves_from(step, level)
     spec runs = moves.sum(move => if step + move.steps <= look { move.runs } else { 0 })
     if runs >= min_runs {
       // This place is known, so both means are over the same moves. Elsewhere the hope is `best`.
       prove truth.moves_from(step, level) == moves
       hope_bounds_total(
-        seen, truth, outlook, min_runs, best, deadline, real, hoped, step, look, moves,
+        seen, truth, worth, outlook, min_runs, best, deadline, real, hoped, step, look, moves,
       )
-      spec real_total = total_value(truth, outlook, real, step, look, moves)
+      spec real_total = total_value(truth, worth, outlook, real, step, look, moves)
       if outlook == :cautious {
         spec first = moves.first_where(move => step + move.steps <= look)
         if first is some(move) {
-          one_length_is_pooled(truth, real, step, level, look, move.steps)
+          one_length_is_pooled(truth, worth, real, step, level, look, move.steps)
         }
       }
 
-      prove expected_value(truth, outlook, real, step, level, look) == real_total.floor_div(runs)
+      prove expected_value(truth, worth, outlook, real, step, level, look)
+        == real_total.floor_div(runs)
     }
   }
 }
@@ -551,6 +632,7 @@ proof fn hope_bounds_mean(
 proof fn hope_bounds_total(
   seen: Profile,
   truth: Profile,
+  worth: [Worth],
   outlook: Outlook,
   min_runs: Int,
   best: Worth,
@@ -576,13 +658,14 @@ proof fn hope_bounds_total(
   }
 
   decreases (look - step, 0, moves.size)
-  claim total_value(truth, outlook, real, step, look, moves)
-    <= total_value(seen, :hopeful(min_runs, best), hoped, step, look, moves)
+  claim total_value(truth, worth, outlook, real, step, look, moves)
+    <= total_value(seen, worth, :hopeful(min_runs, best), hoped, step, look, moves)
 
   if moves.last() is some(last) {
     hope_bounds_total(
       seen,
       truth,
+      worth,
       outlook,
       min_runs,
       best,
@@ -597,6 +680,7 @@ proof fn hope_bounds_total(
       hope_bounds_mean(
         seen,
         truth,
+        worth,
         outlook,
         min_runs,
         best,
@@ -614,6 +698,7 @@ proof fn hope_bounds_total(
 // If the moves that fit all have one length, then how far their runs were followed doesn't matter.
 proof fn one_length_is_pooled(
   profile: Profile,
+  worth: [Worth],
   values: [Int],
   step: Size,
   level: Size,
@@ -626,16 +711,17 @@ proof fn one_length_is_pooled(
   require every move in moves { (step + move.steps <= look) == (move.steps == steps) }
   require runs > 0
 
-  claim value_as_followed(profile, :cautious, values, step, level, look, look - step)
-    == total_value(profile, :cautious, values, step, look, moves).floor_div(runs)
+  claim value_as_followed(profile, worth, :cautious, values, step, level, look, look - step)
+    == total_value(profile, worth, :cautious, values, step, look, moves).floor_div(runs)
 
   moves_have_weight(profile, step, level, look)
-  only_one_length_counts(profile, values, step, level, look, steps, look - step)
-  total_of_one_length(profile, values, step, look, steps, moves)
+  only_one_length_counts(profile, worth, values, step, level, look, steps, look - step)
+  total_of_one_length(profile, worth, values, step, look, steps, moves)
 }
 
 proof fn only_one_length_counts(
   profile: Profile,
+  worth: [Worth],
   values: [Int],
   step: Size,
   level: Size,
@@ -656,18 +742,19 @@ proof fn only_one_length_counts(
   claim weight_up_to(profile, step, level, look, longest)
     == if longest < steps { 0 } else { weight }
   claim if longest >= steps and weight > 0 {
-    value_as_followed(profile, :cautious, values, step, level, look, longest)
-      == total_value(profile, :cautious, values, step, look, alike)
+    value_as_followed(profile, worth, :cautious, values, step, level, look, longest)
+      == total_value(profile, worth, :cautious, values, step, look, alike)
         .floor_div(alike.sum(move => move.runs))
   }
 
   if longest > 0 {
-    only_one_length_counts(profile, values, step, level, look, steps, longest - 1)
+    only_one_length_counts(profile, worth, values, step, level, look, steps, longest - 1)
   }
 }
 
 proof fn total_of_one_length(
   profile: Profile,
+  worth: [Worth],
   values: [Int],
   step: Size,
   look: Size,
@@ -679,20 +766,21 @@ proof fn total_of_one_length(
   require every move in moves { (step + move.steps <= look) == (move.steps == steps) }
   decreases moves.size
 
-  claim total_value(profile, :cautious, values, step, look, alike)
-    == total_value(profile, :cautious, values, step, look, moves)
+  claim total_value(profile, worth, :cautious, values, step, look, alike)
+    == total_value(profile, worth, :cautious, values, step, look, moves)
   claim alike.sum(move => move.runs)
     == moves.sum(move => if step + move.steps <= look { move.runs } else { 0 })
 
   if moves.last() is some(last) {
     spec others = moves[..moves.size - 1]
-    total_of_one_length(profile, values, step, look, steps, others)
+    total_of_one_length(profile, worth, values, step, look, steps, others)
   }
 }
 
 // If all runs took one course, a forecast along it is exact until it comes to a thin place.
 pub proof fn known_course_is_exact(
   profile: Profile,
+  worth: [Worth],
   outlook: Outlook,
   min_runs: Int,
   values: [Int],
@@ -702,14 +790,25 @@ pub proof fn known_course_is_exact(
 ) {
   require is_known_course(profile, outlook, min_runs, values, course, step, look)
   decreases (look - step, 2, 0)
-  claim expected_value(profile, outlook, values, step, course[step], look) == values[course[look]]
+  claim expected_value(profile, worth, outlook, values, step, course[step], look)
+    == values[course[look]]
 
   if step < look {
     spec moves = profile.moves_from(step, course[step])
     spec runs = moves.sum(move => if step + move.steps <= look { move.runs } else { 0 })
     prove runs >= min_runs
-    total_is_exact(profile, outlook, min_runs, values, course, step, look, moves)
-    followed_mean_is_exact(profile, outlook, min_runs, values, course, step, look, look - step)
+    total_is_exact(profile, worth, outlook, min_runs, values, course, step, look, moves)
+    followed_mean_is_exact(
+      profile,
+      worth,
+      outlook,
+      min_runs,
+      values,
+      course,
+      step,
+      look,
+      look - step,
+    )
     moves_have_weight(profile, step, course[step], look)
   }
 }
@@ -734,7 +833,7 @@ pub proof fn known_course_can_be_split(
 
   spec next = min(step + (stakes.longest_wait else look), look)
   spec values = values_at(profile, stakes, :cautious, next)
-  known_course_is_exact(profile, :cautious, min_runs, values, course, step, next)
+  known_course_is_exact(profile, stakes.worth, :cautious, min_runs, values, course, step, next)
   no_wait_beats_the_best(profile, stakes, :cautious, step, course[step], step + 1)
   if next < look {
     known_course_can_be_split(profile, stakes, min_runs, course, next, look)
@@ -763,6 +862,7 @@ spec fn is_known_course(
 
 proof fn followed_mean_is_exact(
   profile: Profile,
+  worth: [Worth],
   outlook: Outlook,
   min_runs: Int,
   values: [Int],
@@ -775,18 +875,28 @@ proof fn followed_mean_is_exact(
   require step < look, 0 <= longest <= look - step
   decreases (look - step, 1, longest)
   claim if weight_up_to(profile, step, course[step], look, longest) > 0 {
-    value_as_followed(profile, outlook, values, step, course[step], look, longest)
+    value_as_followed(profile, worth, outlook, values, step, course[step], look, longest)
       == values[course[look]]
   }
 
   if longest > 0 {
-    followed_mean_is_exact(profile, outlook, min_runs, values, course, step, look, longest - 1)
+    followed_mean_is_exact(
+      profile,
+      worth,
+      outlook,
+      min_runs,
+      values,
+      course,
+      step,
+      look,
+      longest - 1,
+    )
     spec alike = profile.moves_from(step, course[step]).filter(move => move.steps == longest)
-    total_is_exact(profile, outlook, min_runs, values, course, step, look, alike)
+    total_is_exact(profile, worth, outlook, min_runs, values, course, step, look, alike)
     spec runs = alike.sum(move => move.runs)
     if weight_of(profile, step, course[step], look, longest) > 0 {
       prove runs > 0
-      prove total_value(profile, outlook, values, step, look, alike).floor_div(runs)
+      prove total_value(profile, worth, outlook, values, step, look, alike).floor_div(runs)
         == values[course[look]]
     }
   }
@@ -794,6 +904,7 @@ proof fn followed_mean_is_exact(
 
 proof fn total_is_exact(
   profile: Profile,
+  worth: [Worth],
   outlook: Outlook,
   min_runs: Int,
   values: [Int],
@@ -808,14 +919,33 @@ proof fn total_is_exact(
   }
 
   decreases (look - step, 0, moves.size)
-  claim total_value(profile, outlook, values, step, look, moves)
+  claim total_value(profile, worth, outlook, values, step, look, moves)
     == values[course[look]]
       * moves.sum(move => if step + move.steps <= look { move.runs } else { 0 })
 
   if moves.last() is some(last) {
-    total_is_exact(profile, outlook, min_runs, values, course, step, look, moves[..moves.size - 1])
+    total_is_exact(
+      profile,
+      worth,
+      outlook,
+      min_runs,
+      values,
+      course,
+      step,
+      look,
+      moves[..moves.size - 1],
+    )
     if step + last.steps <= look {
-      known_course_is_exact(profile, outlook, min_runs, values, course, step + last.steps, look)
+      known_course_is_exact(
+        profile,
+        worth,
+        outlook,
+        min_runs,
+        values,
+        course,
+        step + last.steps,
+        look,
+      )
     }
   }
 }

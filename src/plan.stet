@@ -5,9 +5,9 @@ import unicode
 import ./backward { Wait, Waits, best_waits, is_solved, pays, tables_agree }
 import ./exploring { explores_with_cause, goes_on_until_thin, is_open_at, places_to_explore }
 import ./meaning {
-  agrees_where_known, has_move_within, has_one_length_ahead, hope_covers_evidence, is_never_limited, is_one_course,
-  no_truth_beats_the_hope, no_wait_beats_the_best, runs_needed, single_step_runs, value_is_at_most,
-  wait_cost, wait_gain,
+  agrees_where_known, has_move_within, has_one_length_ahead, hope_covers_evidence, is_never_limited,
+  is_one_course, no_truth_beats_the_hope, no_wait_beats_the_best, runs_needed, single_step_runs,
+  value_is_at_most, wait_cost, wait_gain,
 }
 import ./profile { Profile }
 import ./scale { QualityError, Scale }

@@ -262,7 +262,7 @@ test "a plan prints as its stopping table" {
     Plan.new(profile_of(3, [every_step([0, 1, 2])]), Stakes { ..stakes_until(2), check_cost: 1 })
   expect "{plan}".lines() == [
     "step  L0  L1  L2",
-    "   0   2   2   .",  // Level 1 is supposed to last until step 1, where it has evidence.
+    "   0   2   ?   .",
     "   1   ?   1   .",
     "   2   .   .   .",
   ]
