@@ -1,5 +1,7 @@
 // Planning takes about as long on logs with long gaps as on as many logs with short ones.
 
+import random
+
 import ponder { Checkpoint, Plan, Profile, Scale, Stakes, Wait }
 
 const stakes = Stakes { worth: [0, 100_000], delay: :per_step(1), deadline: 4_000, check_cost: 2 }
@@ -40,5 +42,14 @@ fn main() -> u8 {
   advice = Plan.new(halfway, stakes, min_runs: 10).advise(0, 0.0, :off)
   Console.print("{advice}")
   if advice != :keep_going(Wait { steps: 2_000, gain: 100_000, cost: 2_002 }) { return 1 }
-  if is_quick("gaps of 2,000", halfway) { 0 } else { 1 }
+
+  var rng = random.new(1)
+  are_quick = [
+    is_quick("gaps of 2,000", halfway),
+    is_quick("gaps of 500", learned(_ => 500)),
+    is_quick("gaps that all end at step 2,000", learned(step => 2_000 - step)),
+    is_quick("random gaps", learned(_ => rng.between(1, 2_000))),
+  ]
+
+  if are_quick.has(false) { 1 } else { 0 }
 }
