@@ -46,7 +46,8 @@ pub fn Profile.new(take scale: Scale) -> Profile {
   Profile { scale, moves: Map(), arrivals: Map() }
 }
 
-// Everything that runs were seen to do next from this step and level. It's empty if none went on.
+// Everything that runs were seen to do next from this step and level, with the longest moves first.
+// It's empty if none went on.
 pub fn Profile.moves_from(self, step: Size, level: Level) -> [Move] {
   claim every move in result { move.level < @scale.level_count() }
 
@@ -159,7 +160,7 @@ fn Profile.add(edit self, start: Position, seen: Move) {
   edit moves = @moves.get_or_insert(start, [])
   match moves.find_where(move => move.steps == seen.steps and move.level == seen.level) {
     some(at) => moves[at] = Move { ..seen, runs: moves[at].runs + seen.runs }
-    none => moves.push(seen)
+    none => moves.insert(moves.find_where(move => move.steps < seen.steps) else moves.size, seen)
   }
 
   end = Position { step: start.step + seen.steps, level: seen.level }

@@ -18,6 +18,18 @@ test "a long wait is one move, with no guess at the steps inside it" {
   expect profile.moves.size == 1
 }
 
+test "the longest moves come first, in whatever order they were learned" (gaps: List<u8>) {
+  var profile = blank_profile(1)
+  for gap in gaps {
+    profile.learn([
+      Checkpoint { step: 0, quality: 0.0 },
+      Checkpoint { step: Int(gap) + 1, quality: 0.0 },
+    ])
+  }
+
+  expect profile.moves_from(0, 0).map(move => -move.steps).is_sorted()
+}
+
 test "nothing is recorded from where a run stopped" {
   var profile = blank_profile(3)
   profile.learn(every_step([0, 1]))
