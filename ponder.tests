@@ -64,7 +64,7 @@ fn Model.mean(edit self, is_hopeful: Bool, step: Int, level: Int, look: Int) -> 
   } else {
     (until, _) = @furthest(step, level, look)
     var total = 0, so_far: i128 = 0, all_followed: i128 = 0
-    for end in step + 1..=look {
+    for end in reverse step + 1..look + 1 {
       var values = List<Int>(), followed: i128 = 0
       for next in sequels.filter(next => next.step == end) {
         values.push(@mean(is_hopeful, end, level_of(next), look))

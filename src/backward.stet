@@ -1,5 +1,6 @@
 // Works backward from the deadline, to find the best wait from every step and level.
 
+import ./estimate { Forecast }
 import ./forecast { Outlook, forecasts }
 import ./meaning {
   best_value, delay_cost, is_choice, is_never_limited, values_agree, values_at, wait_cost,
@@ -78,10 +79,10 @@ fn value(worth: Worth, wait: Wait?) -> Worth {
 
 // Takes this wait at each level where it pays, and is as good as the best so far. Shorter waits are
 // offered later, so they win ties: they cost no more, and teach more.
-fn offer(edit row: List<Wait?>, worth: [Worth], expected: [Worth], steps: Size, cost: i128) {
+fn offer(edit row: List<Wait?>, worth: [Worth], expected: [Forecast], steps: Size, cost: i128) {
   claim row.size == old row.size
   claim every level, wait in row {
-    gain = expected[level].units - worth[level].units
+    gain = expected[level].value.units - worth[level].units
     if gain > cost and gain - cost >= profit((old row)[level]) {
       wait is some(taken)
         and taken.steps == steps
@@ -93,8 +94,9 @@ fn offer(edit row: List<Wait?>, worth: [Worth], expected: [Worth], steps: Size, 
   }
 
   for level in 0..row.size {
-    gain = expected[level] - worth[level]
-    if gain.units > cost and expected[level].units - cost >= value(worth[level], row[level]).units {
+    gain = expected[level].value - worth[level]
+    if gain.units > cost
+        and expected[level].value.units - cost >= value(worth[level], row[level]).units {
       row[level] = Wait { steps, gain, cost: Amount.units(Int(cost)) }
     }
   }

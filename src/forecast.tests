@@ -1,5 +1,6 @@
 import random
 
+import ./estimate { whole }
 import ./helpers { blank_profile, every_step, profile_of }
 import ./profile { Checkpoint }
 
@@ -10,7 +11,7 @@ fn plain_forecasts(
   look: Size,
   worth: [Worth],
 ) -> List<List<Worth>> {
-  forecasts(profile, worth, outlook, look, worth)
+  forecasts(profile, worth, outlook, look, worth).map(row => row.map(each => each.value))
 }
 
 test "single steps are joined into a longer wait" {
@@ -22,7 +23,7 @@ test "single steps are joined into a longer wait" {
 
 test "a run that nobody saw go on keeps its level's worth, and gains nothing after the wait" {
   profile = profile_of(2, [every_step([0, 0])])
-  expect forecasts(profile, [0, 10], :cautious, 2, [7, 10]) == [[7, 10], [0, 10], [0, 10]]
+  expect forecasts(profile, [0, 10], :cautious, 2, [7, 10]).map(row => row[0].value) == [7, 0, 0]
 }
 
 test "a long move only counts for waits that it fits in" {
@@ -55,8 +56,8 @@ test "a wait that some run saw through is forecast exactly, however the rest wer
   course: [Digit; 8],
   looks: List<u8>,
 ) {
-  whole = every_step(course.map(level => Int(level)))
-  runs = looks.map(bits => whole.filter(seen => (Int(bits) >> seen.step) & 1 == 1))
+  full = every_step(course.map(level => Int(level)))
+  runs = looks.map(bits => full.filter(seen => (Int(bits) >> seen.step) & 1 == 1))
   profile = profile_of(10, runs)
   values = List.filled_by(10, level => Worth(level))
   for run in runs {
@@ -119,4 +120,34 @@ test "a hopeful forecast supposes the best until enough runs have gone on" {
   expect plain_forecasts(profile, :hopeful(4, 10), 1, [0, 10])[1][0] == 10
   expect plain_forecasts(profile, :hopeful(3, 10), 1, [0, 10])[1][0] == 0
   expect plain_forecasts(profile, :hopeful(3, 10), 2, [0, 10])[2][0] == 10
+}
+
+// The last step that runs were followed to, and the share that was, by wait and level.
+fn follow_ups(profile: Profile, look: Size) -> List<List<(Int, Int)>> {
+  worth = List.filled(profile.scale.level_count(), Worth(0))
+  forecasts(profile, worth, :cautious, look, worth)
+    .map(row => row.map(each => (Int(each.until), each.share)))
+}
+
+test "a forecast says how far runs went on, and what share of them did" {
+  runs = [every_step([0, 0, 0]), every_step([0, 0]), every_step([0, 1]), every_step([0, 1])]
+  rows = follow_ups(profile_of(2, runs), 3)
+  expect rows[3][0] == (2, whole / 4)
+  expect rows[2] == [(2, whole / 2), (1, whole)]
+}
+
+test "runs that start late don't make a share more than whole" {
+  late = every_step([0, 0, 0]).filter(seen => seen.step > 0)
+  rows = follow_ups(profile_of(1, [every_step([0, 0]), late, late]), 2)
+  expect rows[2][0] == (2, whole)
+}
+
+test "a share that's too small to count is still more than none" {
+  // At each step, two runs go to a dead end for each one that goes on.
+  dead_ends = List.filled_by(90, at => {
+    every_step(List.filled(at / 2 + 1, 0) + [1]).filter(seen => seen.step >= at / 2)
+  })
+
+  profile = profile_of(2, dead_ends + [every_step(List.filled(47, 0))])
+  expect follow_ups(profile, 46)[46][0] == (46, 1)
 }
