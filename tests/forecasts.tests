@@ -1,10 +1,13 @@
 // What a caller is promised when runs are stopped, end by themselves, overshoot or skip steps.
 
+import json
 import random
 
-import ponder { Advice, Amount, Checkpoint, Cost, Plan, Profile, Stakes, Wait, Worth }
+import ponder {
+  Advice, Amount, Budget, Checkpoint, Cost, Exploration, Plan, Profile, Run, Stakes, Wait, Worth,
+}
 
-import ../src/helpers { every_step, profile_of }
+import ../src/helpers { blank_profile, every_step, profile_of }
 
 fn stakes_with(check_cost: Cost = 2, worth: [Worth] = [0, 100]) -> Stakes {
   Stakes { worth, delay: :per_step(1), deadline: 10, check_cost }
@@ -52,4 +55,100 @@ test "every wait starts and ends at a step where runs were checked" (seed: u32) 
       }
     }
   }
+}
+
+// A computation, and how its caller treats it.
+data Job {
+  // Its level at each step. If that's over before the deadline, it then ends by itself.
+  course: List<Int>,
+  // The caller has it report at this step, whatever the advice was, and then stops it.
+  canceled_at: Size? = none,
+}
+
+const late = Job { course: [0, 0, 0, 0, 0, 0, 1, 1, 1, 1, 1] }
+const empty = Job { course: [0, 0] }
+const canceled = Job { ..late, canceled_at: 3 }
+
+fn follow(plan: Plan, job: Job, exploration: Exploration = :where_unsure) -> List<Checkpoint> {
+  var run = Run.new(plan, exploration)
+  end = job.course.size - 1
+  while run.next_check is some(due) {
+    step = min(due, job.canceled_at else due)
+    if step >= end and end < 10 {
+      run.finish(end, F64(job.course[end]))
+    } else {
+      _ = run.report(step, F64(job.course[step]))
+      if step == job.canceled_at { break }
+    }
+  }
+
+  run.checkpoints
+}
+
+fn follow_on_budget(edit budget: Budget, plan: Plan, is_empty: Bool) -> List<Checkpoint> {
+  var run = budget.start(plan)
+  for step in 0..if is_empty { 1 } else { 4 } { expect run.report(step, 0.0) == :explore }
+  if is_empty { run.finish(1, 0.0) }
+  budget.close(run)
+}
+
+test "canceled runs don't count as having ended like the others" {
+  first = plan_for(blank_profile(2), stakes_with())
+  var budget = Budget.new(3_000, 0)
+  runs = match each(some(Exploration.where_unsure), some(Exploration.throughout), none) {
+    some(exploration) =>
+      List.filled_by(100, at => follow(first, if at < 50 { empty } else { canceled }, exploration))
+    none => List.filled_by(100, at => follow_on_budget(edit budget, first, at < 50))
+  }
+
+  plan = plan_for(profile_of(2, runs), stakes_with())
+  step = each(0, 3)
+  expect plan.advise(step, 0.0, :off) == :stop(:too_little_evidence)
+  expect plan.advise(step, 0.0, :where_unsure) == :explore
+}
+
+test "however many runs are canceled, those that went on give the same gain" {
+  stakes = stakes_with(20)
+  first = plan_for(blank_profile(2), stakes)
+  count = each(0, 500, 950)
+  jobs = List.filled(1000, empty) + List.filled(count, canceled) + List.filled(1000 - count, late)
+  profile = profile_of(2, jobs.map(job => follow(first, job, :throughout)))
+  expect plan_for(profile, stakes).advise(0, 0.0, :off) == go(6, 50, 26)
+
+  read_back = json.decode<Profile>(json.encode(profile))
+  expect plan_for(read_back, stakes).advise(0, 0.0, :off) == go(6, 50, 26)
+}
+
+// What was saved of those runs, with none canceled, before a profile knew which runs had ended.
+const saved_without_endings = """
+  \{"boundaries":[1],"run_count":2000,"moves":[
+  \{"step":0,"from":0,"steps":1,"to":0,"runs":2000},
+  \{"step":1,"from":0,"steps":1,"to":0,"runs":2000},
+  \{"step":2,"from":0,"steps":1,"to":0,"runs":2000},
+  \{"step":3,"from":0,"steps":1,"to":0,"runs":2000},
+  \{"step":4,"from":0,"steps":1,"to":0,"runs":2000},
+  \{"step":5,"from":0,"steps":1,"to":0,"runs":1000},
+  \{"step":5,"from":0,"steps":1,"to":1,"runs":1000},
+  \{"step":6,"from":0,"steps":1,"to":0,"runs":1000},
+  \{"step":7,"from":0,"steps":1,"to":0,"runs":1000},
+  \{"step":8,"from":0,"steps":1,"to":0,"runs":1000},
+  \{"step":9,"from":0,"steps":1,"to":0,"runs":1000},
+  \{"step":6,"from":1,"steps":1,"to":1,"runs":1000},
+  \{"step":7,"from":1,"steps":1,"to":1,"runs":1000},
+  \{"step":8,"from":1,"steps":1,"to":1,"runs":1000},
+  \{"step":9,"from":1,"steps":1,"to":1,"runs":1000}]}
+  """
+
+test "an old saved profile still opens, and can learn more" {
+  stakes = stakes_with(20)
+  var profile = json.decode<Profile>(saved_without_endings)
+  plan = plan_for(profile, stakes)
+  expect plan.advise(0, 0.0, :off) == go(6, 50, 26)
+
+  for _ in 0..1000 {
+    for job in [empty, late] { profile.learn(follow(plan, job)) }
+  }
+
+  :keep_going(wait) = plan_for(profile, stakes).advise(0, 0.0, :off) else panic("it stopped")
+  expect wait.steps == 6 and 49.999998 <= wait.gain <= 50
 }
