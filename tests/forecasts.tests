@@ -152,3 +152,63 @@ test "an old saved profile still opens, and can learn more" {
   :keep_going(wait) = plan_for(profile, stakes).advise(0, 0.0, :off) else panic("it stopped")
   expect wait.steps == 6 and 49.999998 <= wait.gain <= 50
 }
+
+// Runs of one computation. Some end by themselves with little, by the step `ended_by`. The rest all
+// rise to the best level at the step `rise`, so that's the wait to take.
+data Batch { ended: List<Job>, working: List<Job>, ended_by: Size, rise: Size }
+
+// Delay is so cheap that no check inside that wait would pay.
+const batch_stakes = Stakes {
+  worth: [0, 1, 1000],
+  delay: :per_step(0.01),
+  deadline: 10,
+  check_cost: 2,
+}
+
+fn random_batch(edit rng: random.Rng) -> Batch {
+  rise = rng.between(2, 7)
+  ended_by = rng.between(1, rise - 1)
+  ended = List.filled_by(rng.below(20), _ => {
+    Job { course: List.filled(rng.between(1, ended_by), 0) + [rng.below(2)] }
+  })
+
+  rising = Job { course: List.filled(rise, 0) + List.filled(11 - rise, 2) }
+  Batch { ended, working: List.filled(rng.between(1, 20), rising), ended_by, rise }
+}
+
+// A plan that has learned what the working runs do.
+fn Batch.trained_plan(self, longest_wait: Int? = none) -> Plan {
+  profile = profile_of(3, List.filled(10, every_step(@working[0].course)))
+  plan_for(profile, Stakes { ..batch_stakes, longest_wait })
+}
+
+// What's advised at step 0 once the runs have followed this plan, and have been learned.
+fn Batch.advice_after(self, plan: Plan, exploration: Exploration) -> Advice {
+  runs = (@ended + @working).map(job => follow(plan, job, exploration))
+  Plan.new(profile_of(3, runs), batch_stakes, min_runs: 1).advise(0, 0.0, :off)
+}
+
+// A forecast may round down by a millionth or two at each step.
+fn Batch.is_true(self, advice: Advice) -> Bool {
+  gained = 1000 * @working.size + @ended.sum(job => job.course[job.course.size - 1])
+  mean = F64(gained) / F64(@ended.size + @working.size)
+  advice is :keep_going(wait) and wait.steps == @rise and -1e-9 <= mean - F64(wait.gain) <= 2e-5
+}
+
+// The runs are checked at every step, or take one wait or several. So they may be canceled, or end,
+// inside a wait.
+test "canceling any of the working runs changes no gain, and canceling all rules none out" (
+  seed: u32,
+) {
+  var rng = random.new(seed), batch = random_batch(edit rng)
+  plan = batch.trained_plan(each(none, 2, 3))
+  exploration = each(Exploration.off, :throughout)
+  for at in 1..batch.working.size {
+    if rng.chance(0.7) { batch.working[at].canceled_at = batch.ended_by }
+  }
+
+  expect batch.is_true(batch.advice_after(plan, exploration))
+
+  for edit job in batch.working { job.canceled_at = batch.ended_by }
+  expect batch.advice_after(plan, exploration) != :stop(:not_worth_it)
+}
