@@ -63,6 +63,8 @@ data Job {
   course: List<Int>,
   // The caller has it report at this step, whatever the advice was, and then stops it.
   canceled_at: Size? = none,
+  // How many steps too many it works in its first wait.
+  overshoot: Size = 0,
 }
 
 const late = Job { course: [0, 0, 0, 0, 0, 0, 1, 1, 1, 1, 1] }
@@ -73,7 +75,8 @@ fn follow(plan: Plan, job: Job, exploration: Exploration = :where_unsure) -> Lis
   var run = Run.new(plan, exploration)
   end = job.course.size - 1
   while run.next_check is some(due) {
-    step = min(due, job.canceled_at else due)
+    reached = if run.checkpoints.size == 1 { due + job.overshoot } else { due }
+    step = min(reached, job.canceled_at else reached)
     if step >= end and end < 10 {
       run.finish(end, F64(job.course[end]))
     } else {
@@ -211,4 +214,24 @@ test "canceling any of the working runs changes no gain, and canceling all rules
 
   for edit job in batch.working { job.canceled_at = batch.ended_by }
   expect batch.advice_after(plan, exploration) != :stop(:not_worth_it)
+}
+
+test "an occasional overshoot invents no gain" {
+  stakes = Stakes { ..stakes_with(16), delay: :per_step(5) }
+  in_vain = Job { course: List.filled(6, 0) }
+  var profile = blank_profile(2)
+  first = plan_for(profile, stakes)
+  for _ in 0..15 {
+    for job in [late, in_vain] { profile.learn(follow(first, job)) }
+  }
+
+  second = plan_for(profile, stakes)
+  expect second.advise(0, 0.0, :off) == go(6, 50, 46)
+
+  for at in 0..1000 {
+    overshoot = if at % 20 == 0 { 1 } else { 0 }
+    for job in [Job { ..late, overshoot }, in_vain] { profile.learn(follow(second, job)) }
+  }
+
+  expect plan_for(profile, stakes).advise(0, 0.0, :off) == go(6, 50, 46)
 }
