@@ -235,3 +235,13 @@ test "an occasional overshoot invents no gain" {
 
   expect plan_for(profile, stakes).advise(0, 0.0, :off) == go(6, 50, 46)
 }
+
+test "however many of the working runs overshoot, the wait and its gain are the same" (seed: u32) {
+  var rng = random.new(seed), batch = random_batch(edit rng)
+  chance = rng.float()
+  for at in 1..batch.working.size {
+    if rng.chance(chance) { batch.working[at].overshoot = rng.between(1, 3) }
+  }
+
+  expect batch.is_true(batch.advice_after(batch.trained_plan(), :off))
+}
