@@ -7,7 +7,12 @@ import json { Json }
 import ./scale { Level, QualityError, Scale }
 
 // The quality that a run had after some number of steps.
-pub data Checkpoint { step: Size, quality: F64 }
+pub data Checkpoint {
+  step: Size,
+  quality: F64,
+  // If the computation had ended by itself by then, the step at which it did.
+  ended_at: Size? = none,
+}
 
 pub data Position { step: Size, level: Level }
 

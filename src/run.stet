@@ -42,19 +42,16 @@ pub fn Run.report(edit self, step: Size, quality: F64) -> Advice fails OutOfOrde
   claim if succeeds and @next_check is some(next) { step < next <= @plan.stakes.deadline }
   claim if succeeds and @next_check is some(next) { @plan.stakes.allows(next - step) }
 
-  check_order(@checkpoints.last()?.step, step)
-  advice = @plan.advise(step, quality, @exploration)
-  @checkpoints.push(Checkpoint { step, quality })
-  @next_check = advice.wait().map(steps => step + steps)
-  advice
+  @record(Checkpoint { step, quality })
 }
 
 // Call this in place of `report` if the computation ends by itself, as a search does when it has
 // tried everything. Unlike being stopped, that does show that improvement ended.
 //
-// It records just the checks that the plan would have made. With any more, finished runs would
-// outnumber the unfinished ones that were stopped, and with any fewer they would go missing. A run
-// that was told to stop is recorded only if it worked on regardless.
+// It records just the checks that the plan would have made, and marks them with this step. A
+// profile only learns from the first of them. The rest are for a caller whose own logs drop the
+// mark, where finished runs would otherwise pass for stopped ones. A run that was told to stop is
+// recorded only if it worked on regardless.
 pub fn Run.finish(edit self, step: Size, quality: F64) fails OutOfOrder | QualityError {
   spec reported = old @checkpoints.size
   spec is_stopped =
@@ -67,6 +64,7 @@ pub fn Run.finish(edit self, step: Size, quality: F64) fails OutOfOrder | Qualit
   claim identical(@plan, old @plan) and @exploration == old @exploration
   claim reported <= @checkpoints.size and identical(@checkpoints[..reported], old @checkpoints)
   claim if succeeds { @holds_work(old @checkpoints, step, quality) }
+  claim every added in @checkpoints[reported..] { added.ended_at == step }
 
   // It starts at `step`, or at a check that was due later, and goes on until it's told to stop.
   claim if succeeds and not is_stopped {
@@ -77,12 +75,20 @@ pub fn Run.finish(edit self, step: Size, quality: F64) fails OutOfOrder | Qualit
 
   if @next_check is none and @checkpoints.last() is some(latest) and step <= latest.step { return }
 
-  _ = @report(max(@next_check else step, step), quality)
+  _ = @record(Checkpoint { step: max(@next_check else step, step), quality, ended_at: step })
   while @next_check is some(due) {
     decreases if @next_check is some(next) { max(@plan.stakes.deadline - next, 0) + 1 } else { 0 }
 
-    _ = @report(due, quality)
+    _ = @record(Checkpoint { step: due, quality, ended_at: step })
   }
+}
+
+fn Run.record(edit self, seen: Checkpoint) -> Advice fails OutOfOrder | QualityError {
+  check_order(@checkpoints.last()?.step, seen.step)
+  advice = @plan.advise(seen.step, seen.quality, @exploration)
+  @checkpoints.push(seen)
+  @next_check = advice.wait().map(steps => seen.step + steps)
+  advice
 }
 
 // No work is lost, whatever the advice was. If the run has worked since the checkpoints `before`,

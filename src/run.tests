@@ -52,7 +52,7 @@ test "a report that's refused isn't recorded" {
   expect run.checkpoints.size == 1 and run.next_check == 3
 }
 
-test "a run that finishes is recorded like one that stayed at that quality" {
+test "a run that finishes is recorded like one that stayed at that quality, but is marked" {
   runs = List.filled(each(0, 10), every_step([0, 0, 0, 1, 1, 2]))
   plan = Plan.new(profile_of(3, runs), six_steps)
   exploration = each(Exploration.all)
@@ -60,7 +60,10 @@ test "a run that finishes is recorded like one that stayed at that quality" {
   may_work = finished.report(0, 0.0).wait() is not none
   finished.finish(if may_work { 1 } else { 0 }, 1.0)
   follow(edit stayed, [0, 1, 1, 1, 1, 1, 1])
-  expect finished.checkpoints == stayed.checkpoints
+  expect finished.checkpoints == stayed.checkpoints.map(seen => Checkpoint {
+    ..seen,
+    ended_at: if seen.step > 0 { 1 } else { none },
+  })
 }
 
 test "a run that finishes late isn't credited with finishing sooner" {
@@ -87,7 +90,7 @@ test "a run that works on after a stop and finishes is recorded from where it fi
   step = each(1, 9)
   expect run.finish(step, 0.0 / 0.0) fails QualityError.not_a_number
   run.finish(step, 1.0)
-  expect run.checkpoints == every_step([1]) + [Checkpoint { step, quality: 1.0 }]
+  expect run.checkpoints == every_step([1]) + [Checkpoint { step, quality: 1.0, ended_at: step }]
   expect run.next_check is none
 }
 
