@@ -10,7 +10,8 @@
 2. My next check is always a whole number of steps ahead, and at least one.
 3. Unless the advice is marked as exploration, I'm told to continue only when the expected gain is
    more than the cost. Both count every check that my longest wait adds.
-4. A run that I stopped never counts as evidence that improvement had ended.
+4. A run that I stopped never counts as evidence that improvement had ended, whether or not other
+   runs end by themselves.
 5. I'm not told that continuing isn't worth it when the evidence shows a wait that would pay. That
    includes one above my longest wait, if it would still pay with the checks that this adds.
 6. A report or a saved profile that's refused changes nothing that was learned.

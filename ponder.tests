@@ -12,10 +12,8 @@ data Model {
   check: Int,
   min_runs: Int,
   longest_wait: Int? = none,
-  // The means that have been worked out, by (is_hopeful, step, level, look).
-  means: Map<(Bool, Int, Int, Int), Int> = Map(),
-  // The same for `furthest`, by (step, level, look).
-  furthest_found: Map<(Int, Int, Int), (Int, i128)> = Map(),
+  // The forecasts that have been worked out, by (is_hopeful, step, level, look).
+  forecasts: Map<(Bool, Int, Int, Int), Seen> = Map(),
   // The same for `need` and `explores`, by (step, level).
   needs: Map<(Int, Int), (Int, Int)> = Map(),
   explored: Map<(Int, Int), Bool> = Map(),
@@ -23,68 +21,95 @@ data Model {
 
 fn level_of(seen: Checkpoint) -> Int { seen.quality.to_int_clamped(0, levels - 1) }
 
-// The checkpoints that came next after this step and level, if they came by the step `look`.
-fn Model.sequels(self, step: Int, level: Int, look: Int) -> List<Checkpoint> {
-  @runs.filter_map(run => {
-    next = try run.get(try run.find(Checkpoint { step, quality: F64(level) }) + 1)
-    if next.step <= look { next } else { none }
-  })
+// The checkpoint that each run had next after this step and level, if it was still working here.
+fn Model.sequels(self, step: Int, level: Int) -> List<Checkpoint> {
+  @runs.filter_map(run => run.get(try run.find(Checkpoint { step, quality: F64(level) }) + 1))
 }
 
-// The last step that runs were followed to from here, and the share that was, in parts of 10^18.
-fn Model.furthest(edit self, step: Int, level: Int, look: Int) -> (Int, i128) {
-  if @furthest_found.get((step, level, look)) is some(known) { return known }
+const whole = 1_000_000_000_000_000_000
 
-  onward = @sequels(step, level, look).map(next => @furthest(next.step, level_of(next), look))
-  until = onward.map(each => each.0).max() else return (step, 1_000_000_000_000_000_000)
-  here = Checkpoint { step, quality: F64(level) }
-  arrived = @runs.count(run => run.has(here) and run.first() != here)
-  left = @runs.count(run => run.has(here) and run.last() != here)
-  var followed: i128 = 0
-  for (end, share) in onward {
-    if end == until { followed += share }
+// The mean for some runs, the last step that any was followed to, and how many were, in parts of
+// 10^18.
+data Seen { mean: Int, until: Int, followed: i128 }
+
+fn together(runs: [Seen]) -> Seen {
+  until = runs.map(run => run.until).max() else panic("there are runs")
+  followed = runs.sum(run => if run.until == until { run.followed } else { 0 })
+  Seen { mean: runs.sum(run => run.mean).floor_div(runs.size), until, followed }
+}
+
+fn blend(one: Seen, other: Seen) -> Seen {
+  until = max(one.until, other.until)
+  furthest = [one, other].filter(each => each.until == until)
+  followed = furthest.sum(each => each.followed)
+  total = furthest.sum(each => each.followed * each.mean)
+  Seen { mean: Int(total.floor_div(followed)), until, followed }
+}
+
+// What one run can expect, once it has come to this checkpoint.
+fn Model.after(edit self, is_hopeful: Bool, next: Checkpoint, look: Int) -> Seen {
+  if next.ended_at is none {
+    return @forecast(is_hopeful, next.step, level_of(next), look)
   }
 
-  found = (until, max(followed / max(arrived, left), 1))
-  @furthest_found[(step, level, look)] = found
-  found
+  Seen { mean: @worth[level_of(next)], until: look, followed: whole }
 }
 
-fn Model.mean(edit self, is_hopeful: Bool, step: Int, level: Int, look: Int) -> Int {
-  key = (is_hopeful, step, level, look)
-  if @means.get(key) is some(known) { return known }
-
-  sequels = @sequels(step, level, look)
-  mean = if step == look {
-    @worth[level] + (@profits(is_hopeful, step, level).max() else 0)
-  } else if is_hopeful and sequels.size < @min_runs {
-    @worth.max() else panic("there are levels")
-  } else if sequels.is_empty() {
-    @worth[level]
-  } else {
-    (until, _) = @furthest(step, level, look)
-    var total = 0, so_far: i128 = 0, all_followed: i128 = 0
-    for end in reverse step + 1..look + 1 {
-      var values = List<Int>(), followed: i128 = 0
-      for next in sequels.filter(next => next.step == end) {
-        values.push(@mean(is_hopeful, end, level_of(next), look))
-        (reached, share) = @furthest(end, level_of(next), look)
-        if reached == until { followed += share }
-      }
-
-      total += values.sum()
-      if followed == 0 { continue }
-      so_far = (so_far * all_followed + followed * values.sum().floor_div(values.size)).floor_div(
-        all_followed + followed
-      )
-      all_followed += followed
+// Goes back from the end of the wait, to find what a run that's still working can expect.
+fn Model.as_followed(edit self, is_hopeful: Bool, step: Int, level: Int, look: Int) -> Seen {
+  sequels = @sequels(step, level)
+  var seen = Seen { mean: @unknown(is_hopeful, level), until: step, followed: 0 }
+  for end in reverse step + 1..look + 1 {
+    checked = sequels.filter(next => next.step == end and next.ended_at is none)
+    if not checked.is_empty() {
+      seen = blend(seen, together(checked.map(next => @after(is_hopeful, next, look))))
     }
 
-    if is_hopeful { max(Int(so_far), total.floor_div(sequels.size)) } else { Int(so_far) }
+    ended = sequels.filter(next => next.ended_at == end).map(next => @after(is_hopeful, next, look))
+    if ended.is_empty() { continue }
+    all = sequels.count(next => (next.ended_at else next.step) >= end)
+    others = all - ended.size
+    seen = if others == 0 {
+      together(ended)
+    } else {
+      mean = (others * seen.mean + ended.sum(run => run.mean)).floor_div(all)
+      Seen { ..seen, mean, followed: seen.followed * all / others }
+    }
   }
 
-  @means[key] = mean
-  mean
+  seen
+}
+
+fn Model.unknown(self, is_hopeful: Bool, level: Int) -> Int {
+  if is_hopeful { @worth.max() else panic("there are levels") } else { @worth[level] }
+}
+
+fn Model.forecast(edit self, is_hopeful: Bool, step: Int, level: Int, look: Int) -> Seen {
+  key = (is_hopeful, step, level, look)
+  if @forecasts.get(key) is some(known) { return known }
+
+  var seen = Seen { mean: @unknown(is_hopeful, level), until: step, followed: whole }
+  within = @sequels(step, level).filter(next => next.step <= look)
+  if step == look {
+    seen.mean = @worth[level] + (@profits(is_hopeful, step, level).max() else 0)
+  } else if not within.is_empty() {
+    found = @as_followed(is_hopeful, step, level, look)
+    if not is_hopeful {
+      seen.mean = found.mean
+    } else if within.size >= @min_runs {
+      seen.mean = max(found.mean, together(within.map(next => @after(true, next, look))).mean)
+    }
+
+    here = Checkpoint { step, quality: F64(level) }
+    arrived = @runs.count(run => run.has(here) and run.first() != here)
+    seen.until = found.until
+    if found.until > step {
+      seen.followed = max(found.followed / max(arrived, @sequels(step, level).size), 1)
+    }
+  }
+
+  @forecasts[key] = seen
+  seen
 }
 
 // A check is made at the end, and on the way whenever the longest wait is up.
@@ -102,7 +127,8 @@ fn Model.profits(edit self, is_hopeful: Bool, step: Int, level: Int) -> List<Int
   var profits: List<Int> = [0]
   for look in step + 1..=@delay.size {
     if not is_hopeful and @longest_wait is some(longest) and look - step > longest { break }
-    profits.push(@mean(is_hopeful, step, level, look) - @worth[level] - @cost(step, look))
+    gain = @forecast(is_hopeful, step, level, look).mean - @worth[level]
+    profits.push(gain - @cost(step, look))
   }
 
   profits
@@ -119,9 +145,9 @@ fn Model.best_wait(edit self, is_hopeful: Bool, step: Int, level: Int) -> Int {
   steps
 }
 
-// The level that each run was at one step after this place, if it was checked then.
-fn Model.singles(self, step: Int, level: Int) -> List<Int> {
-  @sequels(step, level, step + 1).map(level_of)
+// The checkpoint of each run that was checked one step after this place.
+fn Model.singles(self, step: Int, level: Int) -> List<Checkpoint> {
+  @sequels(step, level).filter(next => next.step == step + 1)
 }
 
 fn Model.is_open(edit self, step: Int, level: Int) -> Bool {
@@ -139,7 +165,8 @@ fn Model.need(edit self, step: Int, level: Int) -> (Int, Int) {
   for before in 0..if step > 0 { levels } else { 0 } {
     singles = @singles(step - 1, before)
     (end, wanted) = @need(step - 1, before)
-    if singles.has(level) and singles.size >= @min_runs and end >= step {
+    has_come = singles.has(Checkpoint { step, quality: F64(level) })
+    if has_come and singles.size >= @min_runs and end >= step {
       until = max(until, end)
       runs = max(runs, wanted)
     }
@@ -156,7 +183,9 @@ fn Model.explores(edit self, step: Int, level: Int) -> Bool {
   (until, runs) = @need(step, level)
   singles = @singles(step, level)
   explores = @is_open(step, level)
-    or (step < until and (singles.size < runs or singles.any(next => @explores(step + 1, next))))
+    or (step < until
+      and (singles.size < runs
+        or singles.any(next => next.ended_at is none and @explores(step + 1, level_of(next)))))
   @explored[(step, level)] = explores
   explores
 }
@@ -176,15 +205,21 @@ fn Model.advise(edit self, step: Int, level: Int, exploration: Exploration) -> A
   :stop(if @best_wait(true, step, level) == 0 { :not_worth_it } else { :too_little_evidence })
 }
 
-// Runs start and stop anywhere, skip steps, and may outlast the deadline.
+// Runs start and stop anywhere, skip steps, and may outlast the deadline or end by themselves.
 fn random_run(edit rng: random.Rng, deadline: Int, volatility: F64) -> List<Checkpoint> {
   var run = List<Checkpoint>(), level = rng.below(levels)
   var step = if rng.chance(0.8) { 0 } else { rng.below(deadline + 1) }
   end = if rng.chance(0.6) { deadline + 2 } else { rng.below(deadline + 2) }
+  finish = if rng.chance(0.3) { rng.between(step + 1, deadline + 2) } else { end }
   while step < end {
-    run.push(Checkpoint { step, quality: F64(level) })
+    run.push(Checkpoint {
+      step,
+      quality: F64(level),
+      ended_at: if step >= finish { finish } else { none },
+    })
+
+    if step < finish and rng.chance(volatility) { level = rng.below(levels) }
     step += if rng.chance(0.85) { 1 } else { rng.between(2, 4) }
-    if rng.chance(volatility) { level = rng.below(levels) }
   }
 
   run

@@ -60,7 +60,8 @@ pub fn places_to_explore(
 fn helps(profile: Profile, step: Size, level: Size, need: Need, explores_next: [Bool]) -> Bool {
   step < need.until
     and (single_steps(profile, step, level) < need.runs
-      or profile.moves_from(step, level).any(move => move.steps == 1 and explores_next[move.level]))
+      or profile.moves_from(step, level)
+        .any(move => move.is_working_step() and explores_next[move.level]))
 }
 
 // A wait that rests on thin evidence is explored too. Otherwise the first lucky run would set a
@@ -166,7 +167,7 @@ fn passed_on(profile: Profile, step: Size, row: [Need?], min_runs: Int) -> List<
           done.steps > 1 or covers(need_of(next, done.level), need)
         }
 
-        if move.steps == 1 { next[move.level] = both(next[move.level], need) }
+        if move.is_working_step() { next[move.level] = both(next[move.level], need) }
       }
     }
   }

@@ -52,16 +52,28 @@ fn forecast(
   step = look - wait
   moves = profile.moves_from(step, level)
   unknown = if outlook is :hopeful(_, best) { best } else { worth[level] }
-  var estimate = Estimate { mean: unknown.units, until: step }, pooled = Tally {}, alike = Tally {}
+  var estimate = Estimate { mean: unknown.units, until: step }
+  var pooled = Tally {}, working = Tally {}, ended = Tally {}
   for at, move in moves {
-    if move.steps > wait { continue }
+    if move.length() > wait {
+      estimate.runs += move.runs
+      continue
+    }
 
-    next = rows[wait - move.steps][move.level]
-    pooled.add(move.runs, next)
-    alike.add(move.runs, next)
-    if moves.get(at + 1)?.steps != move.steps {
-      estimate = estimate.with_length(alike)
-      alike = Tally {}
+    // A run that has ended keeps its worth for good, and can gain nothing more.
+    has_ended = move.ended_after is not none
+    next = if has_ended {
+      Forecast { value: worth[move.level], until: look }
+    } else {
+      rows[wait - move.steps][move.level]
+    }
+
+    if move.steps <= wait { pooled.add(move.runs, next) }
+    if has_ended { ended.add(move.runs, next) } else { working.add(move.runs, next) }
+    if moves.get(at + 1)?.length() != move.length() {
+      estimate = estimate.with_working(working).with_ended(ended)
+      working = Tally {}
+      ended = Tally {}
     }
   }
 
@@ -76,6 +88,8 @@ fn forecast(
       max(estimate.mean, pooled.mean())
     }
   }
+
+  if estimate.followed == 0 { return Forecast { value: Worth.units(mean), until: step } }
 
   // However few were followed, they mustn't round to none.
   share = max(Int(estimate.followed / profile.runs_at(step, level)), 1)

@@ -17,7 +17,19 @@ pub data Checkpoint {
 pub data Position { step: Size, level: Level }
 
 // This many runs were next looked at `steps` later, and were then at `level`.
-pub data Move { steps: Size, level: Level, runs: Int } where steps >= 1 and runs >= 1
+pub data Move {
+  steps: Size,
+  level: Level,
+  runs: Int,
+  // If they had ended by themselves by then, after how many of those steps they did.
+  ended_after: Size? = none,
+} where steps >= 1 and runs >= 1 and 1 <= (ended_after else steps) <= steps
+
+// How many steps the runs are known to have worked.
+internal fn Move.length(self) -> Size { @ended_after else @steps }
+
+// The runs were looked at one step later, and were still working.
+internal fn Move.is_working_step(self) -> Bool { @steps == 1 and @ended_after is none }
 
 // Moves are kept by the step that they start from, since a run that's still at a level late is
 // seldom as promising as one that got there early.
@@ -26,7 +38,7 @@ pub type Profile {
   // How many runs have been learned from, including those that stopped at once.
   pub readonly run_count: Int = 0,
   moves: Map<Position, List<Move>>,
-  // How many runs those moves brought to each place.
+  // How many runs those moves brought to each place, still working.
   arrivals: Map<Position, Int>,
 }
   claim every _, seen in @moves {
@@ -51,8 +63,8 @@ pub fn Profile.new(take scale: Scale) -> Profile {
   Profile { scale, moves: Map(), arrivals: Map() }
 }
 
-// Everything that runs were seen to do next from this step and level, with the longest moves first.
-// It's empty if none went on.
+// Everything that runs were seen to do next from this step and level, starting with those that
+// worked longest. It's empty if none went on.
 pub fn Profile.moves_from(self, step: Size, level: Level) -> [Move] {
   claim every move in result { move.level < @scale.level_count() }
 
@@ -68,7 +80,8 @@ internal fn Profile.runs_at(self, step: Size, level: Level) -> Int {
 }
 
 // Learns from one run, however it ended. Nobody saw what would have followed its last checkpoint,
-// so nothing is recorded from there.
+// so nothing is recorded from there. Nor is anything from where it had ended by itself, since that
+// says nothing of a run that's still working there.
 //
 // Only neighboring checkpoints make a move. Pairing distant ones would be biased, since the runs
 // that lasted long enough to have such a pair are those that weren't good enough to stop.
@@ -116,9 +129,14 @@ pub fn Profile.learn(edit self, checkpoints: [Checkpoint]) fails OutOfOrder | Qu
       }
     }
 
+    if checkpoints[at - 1].ended_at is not none { continue }
+
     start = path[at - 1]
-    end = path[at]
-    @add(start, Move { steps: end.step - start.step, level: end.level, runs: 1 })
+    steps = path[at].step - start.step
+
+    // An end that was noticed late counts from the first step after the last report.
+    ended_after = checkpoints[at].ended_at.map(step => Size((step - start.step).clamp(1, steps)))
+    @add(start, Move { steps, level: path[at].level, runs: 1, ended_after })
   }
 }
 
@@ -163,13 +181,16 @@ fn Profile.add(edit self, start: Position, seen: Move) {
   }
 
   edit moves = @moves.get_or_insert(start, [])
-  match moves.find_where(move => move.steps == seen.steps and move.level == seen.level) {
+  match moves.find_where(move => Move { ..move, runs: seen.runs } == seen) {
     some(at) => moves[at] = Move { ..seen, runs: moves[at].runs + seen.runs }
-    none => moves.insert(moves.find_where(move => move.steps < seen.steps) else moves.size, seen)
+    none =>
+      moves.insert(moves.find_where(move => move.length() < seen.length()) else moves.size, seen)
   }
 
-  end = Position { step: start.step + seen.steps, level: seen.level }
-  @arrivals.get_or_insert(end, 0) += seen.runs
+  if seen.ended_after is none {
+    end = Position { step: start.step + seen.steps, level: seen.level }
+    @arrivals.get_or_insert(end, 0) += seen.runs
+  }
 }
 
 pub spec fn Profile.checked(self, step: Size, level: Level) -> Int {

@@ -36,6 +36,28 @@ test "nothing is recorded from where a run stopped" {
   expect profile.moves_from(each(1..5), 1).is_empty()
 }
 
+// A run that was at level 0 on step 2, was checked again on steps 8 and 9, and had ended by then.
+fn ended_at(step: Size) -> List<Checkpoint> {
+  filled: List<Checkpoint> =
+    [8, 9].map(due => Checkpoint { step: due, quality: 1.0, ended_at: step })
+  [Checkpoint { step: 2, quality: 0.0 }] + filled
+}
+
+test "a run that ended by itself makes one move, which says when it ended" {
+  (step, ended_after) = each((0, 1), (2, 1), (3, 1), (5, 3), (8, 6), (20, 6))
+  profile = profile_of(2, [ended_at(step)])
+  expect profile.moves_from(2, 0) == [Move { steps: 6, level: 1, runs: 1, ended_after }]
+  expect profile.moves.size == 1 and profile.runs_at(8, 1) == 0
+}
+
+test "runs that ended are saved, and counted apart from those that worked on" {
+  working = ended_at(0).map(seen => Checkpoint { ..seen, ended_at: none })
+  profile = profile_of(2, [ended_at(3), working, ended_at(8), ended_at(3)])
+  expect profile.moves_from(2, 0).map(move => (move.length(), move.runs))
+    == [(6, 1), (6, 1), (1, 2)]
+  expect json.decode<Profile>(json.encode(profile)) == profile
+}
+
 test "a run with fewer than two checkpoints makes no move" {
   var profile = blank_profile(3)
   profile.learn([])
@@ -114,6 +136,9 @@ test "a saved profile that makes no sense is refused" {
     (`"to":2`, `"to":3`),
     (`"steps":1`, `"steps":0`),
     (`"runs":2`, `"runs":0`),
+    (`"runs":2`, `"runs":2,"ended_after":0`),
+    (`"runs":2`, `"runs":2,"ended_after":2`),
+    (`"runs":2`, `"runs":2,"ended_after":1},{"step":1,"from":2,"steps":1,"to":1,"runs":1`),
     (`"runs":2`, `"runs":9223372036854775807`),
     (`"runs":2`, `"runs":72057594037927936},{"step":0,"from":0,"steps":1,"to":1,"runs":1`),
   )

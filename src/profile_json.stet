@@ -3,7 +3,15 @@
 part of profile
 
 pub data SavedProfile { boundaries: List<F64>, run_count: Int, moves: List<SavedMove> }
-pub data SavedMove { step: Size, from: Level, steps: Size, to: Level, runs: Int }
+
+pub data SavedMove {
+  step: Size,
+  from: Level,
+  steps: Size,
+  to: Level,
+  runs: Int,
+  ended_after: Size? = none,
+}
 
 pub SavedProfile is Json { is_saved = true }
 
@@ -18,6 +26,7 @@ pub Profile is StandIn {
           steps: move.steps,
           to: move.level,
           runs: move.runs,
+          ended_after: move.ended_after,
         })
       }
     }
@@ -36,13 +45,19 @@ pub Profile is StandIn {
     for move in saved.moves {
       total = try Size.of(total + try Size.of(move.runs))
       if move.steps < 1 or move.runs < 1 { return none }
+      if move.ended_after is some(worked) and not (1 <= worked <= move.steps) { return none }
       if Size.of(move.step + move.steps) is none { return none }
       if not profile.scale.can_reach(move.from) or not profile.scale.can_reach(move.to) {
         return none
       }
 
       start = Position { step: move.step, level: move.from }
-      profile.add(start, Move { steps: move.steps, level: move.to, runs: move.runs })
+      profile.add(start, Move {
+        steps: move.steps,
+        level: move.to,
+        runs: move.runs,
+        ended_after: move.ended_after,
+      })
     }
 
     // A count that's too low would also lower the evidence that a plan asks for.
@@ -56,7 +71,12 @@ fn fewest_runs(moves: [SavedMove]) -> Int {
   var started = Map<Position, Int>()
   for move in moves {
     started.get_or_insert(Position { step: move.step, level: move.from }, 0) += move.runs
-    started.get_or_insert(Position { step: move.step + move.steps, level: move.to }, 0) -= move.runs
+    if move.ended_after is none {
+      started.get_or_insert(
+        Position { step: move.step + move.steps, level: move.to },
+        0,
+      ) -= move.runs
+    }
   }
 
   started.values().sum(runs => max(runs, 0))

@@ -125,7 +125,8 @@ test "exploration finds a payoff that old runs always stopped short of, and then
   expect learn_by_doing(edit profile, course).map(checkpoint => checkpoint.step) == [0, 5]
 }
 
-// Follows the default advice, learns the run, and returns what it was told at each check.
+// Follows the default advice, learns the run, and returns what it was told at each check. If the
+// course is over before the deadline, the run ends by itself there.
 fn take_advice(
   edit profile: Profile,
   stakes: Stakes,
@@ -134,7 +135,15 @@ fn take_advice(
 ) -> List<Advice> {
   plan = Plan.new(profile, stakes, min_runs)
   var run = Run.new(plan), told = List<Advice>()
-  while run.next_check is some(step) { told.push(run.report(step, F64(course[step]))) }
+  end = course.size - 1
+  while run.next_check is some(step) {
+    if step >= end and end < stakes.deadline {
+      run.finish(end, F64(course[end]))
+    } else {
+      told.push(run.report(step, F64(course[step])))
+    }
+  }
+
   profile.learn(run.checkpoints)
   told
 }
@@ -211,9 +220,11 @@ test "if all runs take one course, at most min_runs times the deadline of them e
 ) {
   var rng = random.new(seed)
   longest_wait: Int? = each(none, 1, 2)
+  may_end = each(false, true)
   for _ in 0..10 {
     stakes = random_stakes(edit rng, longest_wait)
-    course = random_course(edit rng, stakes)
+    var course = random_course(edit rng, stakes)
+    if may_end { course.truncate(rng.between(2, course.size)) }
     min_runs = rng.between(1, 3)
     most = min_runs * stakes.deadline
     var profile = blank_profile(4)
