@@ -245,3 +245,39 @@ test "however many of the working runs overshoot, the wait and its gain are the 
 
   expect batch.is_true(batch.advice_after(batch.trained_plan(), :off))
 }
+
+test "runs that are stopped while they're good don't make a longer wait look good" {
+  set_time_limit(120s)
+  stakes = stakes_with(50)
+  brief = Job { course: [0, 0, 0, 1, 0, 0, 0, 0, 0, 0, 0] }
+  var profile = blank_profile(2), earned = 0
+  for number in 0..2000 {
+    plan = plan_for(profile, stakes)
+    run = follow(plan, if number % 2 == 0 { late } else { brief })
+    profile.learn(run)
+    if number >= 1000 {
+      expect plan.advise(0, 0.0, :where_unsure) is :keep_going(wait) and wait.steps == 3
+      last = run.last() else panic("every run reports")
+      earned += 100 * last.quality.to_int_clamped(0, 1) - last.step - 50 * (run.size - 1)
+    }
+  }
+
+  expect earned == 20_500
+}
+
+test "stopped runs don't outvote those that took a wait in vain" {
+  count = each(500, 1)
+  runs = logs(count, [(0, 0), (6, 0)])
+    + logs(count, [(0, 0), (6, 1)])
+    + logs(5000, [(0, 0), (3, 1)])
+    + logs(5000, [(0, 0), (3, 0), (6, 1)])
+  expect plan_for(profile_of(2, runs), stakes_with(50)).advise(0, 0.0, :off) == go(3, 73.5, 53)
+}
+
+test "stopped runs don't outvote those that took a wait and gained" {
+  runs = logs(each(1000, 1), [(0, 0), (6, 2)])
+    + logs(5000, [(0, 0), (3, 0), (6, 2)])
+    + logs(each(0, 5000), [(0, 0), (3, 1)])
+  plan = plan_for(profile_of(3, runs), stakes_with(60, [0, 10, 100]))
+  expect plan.advise(0, 0.0, :off) == go(6, 100, 66)
+}
