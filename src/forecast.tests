@@ -91,6 +91,35 @@ test "copies of the runs that are stopped at any step change no forecast" (seed:
   }
 }
 
+// Each of some courses is run once with a single wait. Copies of them all are checked inside it
+// too, and are stopped by their step and level, as a plan would stop them. Nobody saw a step after
+// the wait, so a longer one is forecast the same.
+test "a wait is forecast as the runs that took it show, wherever others like them were stopped" (
+  seed: u32,
+) {
+  var rng = random.new(seed)
+  wait = rng.between(2, 7)
+  worth = List.filled_by(3, _ => Worth(rng.below(200) - 50))
+  courses = List.filled_by(rng.between(1, 8), _ => {
+    every_step([0] + List.filled_by(wait, _ => rng.below(3)))
+  })
+
+  var runs = courses.map(course => course.filter(seen => seen.step % wait == 0))
+  is_checked = List.filled_by(wait + 1, step => step % wait == 0 or rng.chance(0.5))
+  stops = courses.flat_map(course => course.filter(seen => seen.step > 0 and rng.chance(0.2)))
+  copies = rng.between(1, 30)
+  for course in courses {
+    checked = course.filter(seen => is_checked[seen.step])
+    last = checked.find_where(seen => stops.has(seen)) else checked.size
+    runs.append(List.filled(copies, copy checked.first_items(last + 1)))
+  }
+
+  total = courses.sum(course => F64(worth[course[wait].quality.to_int_clamped(0, 2)]))
+  look = wait + each(0, 1, 3)
+  found = plain_forecasts(profile_of(3, runs), :cautious, look, worth)[look][0]
+  expect -1e-9 <= total / F64(courses.size) - F64(found) <= 1e-5
+}
+
 test "each length of move counts for the runs that were followed furthest" {
   // The single steps lead to 50 on average, but just one of those four runs was followed.
   leap = [Checkpoint { step: 0, quality: 0.0 }, Checkpoint { step: 2, quality: 0.0 }]
