@@ -28,22 +28,44 @@ fn Model.sequels(self, step: Int, level: Int) -> List<Checkpoint> {
 
 const whole = 1_000_000_000_000_000_000
 
-// The mean for some runs, the last step that any was followed to, and how many were, in parts of
-// 10^18.
-data Seen { mean: Int, until: Int, followed: i128 }
+const step_parts = 1_000_000_000_000
+
+// The mean for some runs, the last step that any was followed to, how many were, in parts of 10^18,
+// and how many steps of each run nobody saw, in parts of 10^12.
+data Seen { mean: Int, until: Int, followed: i128, unseen: Int }
 
 fn together(runs: [Seen]) -> Seen {
   until = runs.map(run => run.until).max() else panic("there are runs")
-  followed = runs.sum(run => if run.until == until { run.followed } else { 0 })
-  Seen { mean: runs.sum(run => run.mean).floor_div(runs.size), until, followed }
+  Seen {
+    mean: runs.sum(run => run.mean).floor_div(runs.size),
+    until,
+    followed: runs.sum(run => if run.until == until { run.followed } else { 0 }),
+    unseen: runs.sum(run => run.unseen) / runs.size,
+  }
 }
 
-fn blend(one: Seen, other: Seen) -> Seen {
+// Each comes with the number of runs behind it.
+fn Model.blend(self, one: Seen, runs: Int, other: Seen, other_runs: Int) -> Seen {
+  if one.followed == 0 { return other }
+
+  (more_seen, witnesses, less_seen) = if one.unseen <= other.unseen {
+    (one, runs, other)
+  } else {
+    (other, other_runs, one)
+  }
+
+  worth = @worth.sorted()
+  explained = i128(less_seen.unseen - more_seen.unseen) * (worth[levels - 1] - worth[0])
+  var gap = more_seen.mean - less_seen.mean
+  if witnesses < @min_runs { gap = max(gap, 0) }
+  moved = gap.sign() * min(gap.abs(), Int(-(-explained).floor_div(step_parts)))
+
   until = max(one.until, other.until)
-  furthest = [one, other].filter(each => each.until == until)
+  both = [more_seen, Seen { ..less_seen, mean: less_seen.mean + moved }]
+  furthest = both.filter(each => each.until == until)
   followed = furthest.sum(each => each.followed)
   total = furthest.sum(each => each.followed * each.mean)
-  Seen { mean: Int(total.floor_div(followed)), until, followed }
+  Seen { mean: Int(total.floor_div(followed)), until, followed, unseen: more_seen.unseen }
 }
 
 // What one run can expect, once it has come to this checkpoint.
@@ -52,17 +74,25 @@ fn Model.after(edit self, is_hopeful: Bool, next: Checkpoint, look: Int) -> Seen
     return @forecast(is_hopeful, next.step, level_of(next), look)
   }
 
-  Seen { mean: @worth[level_of(next)], until: look, followed: whole }
+  Seen { mean: @worth[level_of(next)], until: look, followed: whole, unseen: 0 }
 }
 
 // Goes back from the end of the wait, to find what a run that's still working can expect.
 fn Model.as_followed(edit self, is_hopeful: Bool, step: Int, level: Int, look: Int) -> Seen {
   sequels = @sequels(step, level)
-  var seen = Seen { mean: @unknown(is_hopeful, level), until: step, followed: 0 }
+  var seen = Seen {
+    mean: @unknown(is_hopeful, level),
+    until: step,
+    followed: 0,
+    unseen: (look - step) * step_parts,
+  }
+
   for end in reverse step + 1..look + 1 {
     checked = sequels.filter(next => next.step == end and next.ended_at is none)
     if not checked.is_empty() {
-      seen = blend(seen, together(checked.map(next => @after(is_hopeful, next, look))))
+      longer = sequels.count(next => end < (next.ended_at else next.step) <= look)
+      alike = together(checked.map(next => @after(is_hopeful, next, look)))
+      seen = @blend(seen, longer, alike, checked.size)
     }
 
     ended = sequels.filter(next => next.ended_at == end).map(next => @after(is_hopeful, next, look))
@@ -73,7 +103,8 @@ fn Model.as_followed(edit self, is_hopeful: Bool, step: Int, level: Int, look: I
       together(ended)
     } else {
       mean = (others * seen.mean + ended.sum(run => run.mean)).floor_div(all)
-      Seen { ..seen, mean, followed: seen.followed * all / others }
+      unseen = others * seen.unseen / all
+      Seen { ..seen, mean, followed: seen.followed * all / others, unseen }
     }
   }
 
@@ -88,7 +119,13 @@ fn Model.forecast(edit self, is_hopeful: Bool, step: Int, level: Int, look: Int)
   key = (is_hopeful, step, level, look)
   if @forecasts.get(key) is some(known) { return known }
 
-  var seen = Seen { mean: @unknown(is_hopeful, level), until: step, followed: whole }
+  var seen = Seen {
+    mean: @unknown(is_hopeful, level),
+    until: step,
+    followed: whole,
+    unseen: (look - step) * step_parts,
+  }
+
   within = @sequels(step, level).filter(next => next.step <= look)
   if step == look {
     seen.mean = @worth[level] + (@profits(is_hopeful, step, level).max() else 0)
@@ -102,8 +139,9 @@ fn Model.forecast(edit self, is_hopeful: Bool, step: Int, level: Int, look: Int)
 
     here = Checkpoint { step, quality: F64(level) }
     arrived = @runs.count(run => run.has(here) and run.first() != here)
-    seen.until = found.until
     if found.until > step {
+      seen.until = found.until
+      seen.unseen = found.unseen
       seen.followed = max(found.followed / max(arrived, @sequels(step, level).size), 1)
     }
   }

@@ -6,7 +6,7 @@ test "following the table beats every fixed number of steps" {
   code = with Console = edit stdout, Log = FakeLog.new() { main() }
   expect code == 0
   expect stdout.out.utf8_lossy().lines().last_items(3) == [
-    "  67.6 by following the table",
+    "  67.3 by following the table",
     "  65.8 by always taking 10 steps, the best fixed number",
     "  52.9 by running to the deadline",
   ]

@@ -5,6 +5,9 @@ import ./stakes { Worth }
 // A share of 1.
 pub const whole = 1_000_000_000_000_000_000
 
+// Steps that nobody saw are counted in these parts.
+pub const step_parts = 1_000_000_000_000
+
 // What a run at some place can expect from a wait, and how much of the wait the moves show.
 pub data Forecast {
   value: Worth,
@@ -12,16 +15,25 @@ pub data Forecast {
   until: Size,
   // The share of the runs that was checked then.
   share: Int = whole,
+  // How many steps of the wait nobody saw, on average, by the moves that show most.
+  unseen: Int = 0,
 } where share >= 1
 
 // What the moves of one length add up to. `followed` counts the runs that were followed to the step
 // `until`, in shares of a run.
-pub data Tally { runs: Int = 0, total: i128 = 0, until: Size = 0, followed: i128 = 0 }
+pub data Tally {
+  runs: Int = 0,
+  total: i128 = 0,
+  until: Size = 0,
+  followed: i128 = 0,
+  unseen: i128 = 0,
+}
 
 // Adds runs whose move brought them to a place with this forecast.
 pub fn Tally.add(edit self, runs: Int, next: Forecast) {
   @runs += runs
   @total += i128(runs) * next.value.units
+  @unseen += i128(runs) * next.unseen
   if next.until > @until {
     @until = next.until
     @followed = 0
@@ -34,30 +46,67 @@ pub fn Tally.add(edit self, runs: Int, next: Forecast) {
 pub fn Tally.mean(self) -> Int { Int(@total.floor_div(@runs)) }
 
 fn Tally.estimate(self) -> Estimate {
-  Estimate { runs: @runs, mean: @mean(), until: @until, followed: @followed }
+  unseen = Int(@unseen / @runs)
+  Estimate {
+    runs: @runs,
+    counted: @runs,
+    mean: @mean(),
+    until: @until,
+    followed: @followed,
+    unseen,
+  }
 }
 
-// What a wait brings to the runs whose moves have some length or more. If none of those ends within
-// the wait, no run was followed.
-pub data Estimate { runs: Int = 0, mean: Int, until: Size, followed: i128 = 0 }
+// What a wait brings to the runs whose moves have some length or more. Only those that end within
+// the wait are `counted`.
+pub data Estimate {
+  runs: Int = 0,
+  counted: Int = 0,
+  mean: Int,
+  until: Size,
+  followed: i128 = 0,
+  unseen: Int,
+}
+
+// The most that one step could change a run's worth by, and how many runs it takes to lower a mean.
+pub data Doubt { spread: Int, min_runs: Int }
 
 // Takes in the next shorter moves, of runs that were still working at their check.
 //
 // Each length gives a mean of its own, which counts for the runs that were followed furthest. If it
 // counted for all its runs, those that were stopped would outvote those that went on. Weighing each
 // move by itself would be biased, since it's often the best runs that are stopped.
-pub fn Estimate.with_working(self, tally: Tally) -> Estimate {
+pub fn Estimate.with_working(self, tally: Tally, doubt: Doubt) -> Estimate {
   if tally.runs == 0 { return self }
 
   runs = @runs + tally.runs
+  counted = @counted + tally.runs
   alike = tally.estimate()
-  if @until < alike.until { return Estimate { ..alike, runs } }
-  if @until > alike.until { return Estimate { ..self, runs } }
+  if @followed == 0 { return Estimate { ..alike, runs, counted } }
 
-  followed = @followed + alike.followed
-  gap = i128(alike.mean) - @mean
-  part = gap.mul_div(alike.followed, followed, :floor) else panic("a part of a gap fits")
-  Estimate { runs, mean: Int(@mean + part), until: @until, followed }
+  until = max(@until, alike.until)
+  weight = if alike.until == until { alike.followed } else { 0 }
+  followed = weight + if @until == until { @followed } else { 0 }
+  mean = @mean_beside(alike, doubt)
+  gap = alike.mean_beside(self, doubt) - mean
+  part = gap.mul_div(weight, followed, :floor) else panic("a part of a gap fits")
+  unseen = min(@unseen, alike.unseen)
+  Estimate { runs, counted, mean: Int(mean + part), until, followed, unseen }
+}
+
+// A mean that leaves more of the wait unseen is partly a guess. So it moves toward the other, as
+// far as those steps could explain. Dropping it instead would let one stopped run silence all those
+// that went on beside it.
+//
+// A few runs may raise it, but not lower it. Runs take a wait that looks too good, and so correct
+// it, while one that looks too poor is never taken again.
+fn Estimate.mean_beside(self, other: Estimate, doubt: Doubt) -> i128 {
+  if @unseen <= other.unseen { return @mean }
+
+  // This is rounded up, so that a mean which can be met is met exactly.
+  rise = (i128(@unseen - other.unseen) * doubt.spread + step_parts - 1) / step_parts
+  fall = if other.counted >= doubt.min_runs { rise } else { 0 }
+  i128(other.mean).clamp(@mean - fall, @mean + rise)
 }
 
 // Takes in the runs that ended by themselves, after as many steps as the shortest move so far.
@@ -72,5 +121,6 @@ pub fn Estimate.with_ended(self, tally: Tally) -> Estimate {
   runs = @runs + tally.runs
   mean = Int((i128(@runs) * @mean + tally.total).floor_div(runs))
   followed = @followed.mul_div(runs, @runs, :floor) else panic("no more are followed than ran")
-  Estimate { runs, mean, until: @until, followed }
+  unseen = Int(i128(@runs) * @unseen / runs)
+  Estimate { runs, counted: @counted + tally.runs, mean, until: @until, followed, unseen }
 }

@@ -16,7 +16,7 @@ spec fn are_tables(
     and stakes.worth.size == profile.scale.level_count()
     and stakes.delay_fits()
     and stakes.wait_fits()
-    and is_solved(profile, stakes, :cautious, waits)
+    and is_solved(profile, stakes, :cautious(min_runs), waits)
     and is_solved(profile, stakes, :hopeful(min_runs, best), hopes)
 }
 
@@ -301,7 +301,7 @@ proof fn hope_is_known(
     need_is_carried(profile, stakes, min_runs, best, waits, hopes, needs, course, step, look)
     hope_is_known(profile, stakes, min_runs, best, waits, hopes, needs, course, look)
     spec hoped = values_at(profile, stakes, :hopeful(min_runs, best), look)
-    spec known = values_at(profile, stakes, :cautious, look)
+    spec known = values_at(profile, stakes, :cautious(min_runs), look)
     prove hoped[course[look]] <= known[course[look]]
     known_course_is_exact(
       profile,

@@ -1,6 +1,6 @@
 // Predicts what a run can expect from a wait, by joining the moves that were seen end to end.
 
-import ./estimate { Estimate, Forecast, Tally }
+import ./estimate { Doubt, Estimate, Forecast, Tally, step_parts }
 import ./meaning { expected_value }
 import ./profile { Profile }
 import ./stakes { Worth }
@@ -8,7 +8,7 @@ import ./stakes { Worth }
 // What to suppose where evidence is missing.
 pub type Outlook =
   // Any evidence is used. Where there's none, the run keeps its level's worth, and gains no more.
-  | cautious
+  | cautious(min_runs: Int)
   // Wherever fewer than `min_runs` runs went on, the run might reach the best level.
   | hopeful(min_runs: Int, best: Worth)
   // Like `cautious`, but a move counts for all its runs, however soon they were stopped. No plan
@@ -30,9 +30,18 @@ pub fn forecasts(
   claim result.size == look + 1
   claim every wait, row in result { is_forecast(profile, worth, outlook, ends, look, wait, row) }
 
+  spread = (worth.max()?.units else 0) - (worth.min()?.units else 0)
+  doubt = match outlook {
+    :cautious(min_runs) | :hopeful(min_runs, _) => Doubt { spread, min_runs }
+    :pooled => Doubt { spread, min_runs: 1 }
+  }
+
   var rows: List<List<Forecast>> = [values.map(value => Forecast { value, until: look })]
   for _ in 0..look {
-    row = List.filled_by(values.size, level => forecast(profile, worth, outlook, look, rows, level))
+    row = List.filled_by(
+      values.size,
+      level => forecast(profile, worth, doubt, outlook, look, rows, level),
+    )
     rows.push(row)
   }
 
@@ -43,6 +52,7 @@ pub fn forecasts(
 fn forecast(
   profile: Profile,
   worth: [Worth],
+  doubt: Doubt,
   outlook: Outlook,
   look: Size,
   rows: [List<Forecast>],
@@ -52,7 +62,8 @@ fn forecast(
   step = look - wait
   moves = profile.moves_from(step, level)
   unknown = if outlook is :hopeful(_, best) { best } else { worth[level] }
-  var estimate = Estimate { mean: unknown.units, until: step }
+  unseen = wait * step_parts
+  var estimate = Estimate { mean: unknown.units, until: step, unseen }
   var pooled = Tally {}, working = Tally {}, ended = Tally {}
   for at, move in moves {
     if move.length() > wait {
@@ -71,16 +82,16 @@ fn forecast(
     if move.steps <= wait { pooled.add(move.runs, next) }
     if has_ended { ended.add(move.runs, next) } else { working.add(move.runs, next) }
     if moves.get(at + 1)?.length() != move.length() {
-      estimate = estimate.with_working(working).with_ended(ended)
+      estimate = estimate.with_working(working, doubt).with_ended(ended)
       working = Tally {}
       ended = Tally {}
     }
   }
 
-  if pooled.runs == 0 { return Forecast { value: unknown, until: step } }
+  if pooled.runs == 0 { return Forecast { value: unknown, until: step, unseen } }
 
   mean = match outlook {
-    :cautious => estimate.mean
+    :cautious(_) => estimate.mean
     :pooled => pooled.mean()
     :hopeful(min_runs, best) => if pooled.runs < min_runs {
       best.units
@@ -89,11 +100,13 @@ fn forecast(
     }
   }
 
-  if estimate.followed == 0 { return Forecast { value: Worth.units(mean), until: step } }
+  if estimate.followed == 0 {
+    return Forecast { value: Worth.units(mean), until: step, unseen }
+  }
 
   // However few were followed, they mustn't round to none.
   share = max(Int(estimate.followed / profile.runs_at(step, level)), 1)
-  Forecast { value: Worth.units(mean), until: estimate.until, share }
+  Forecast { value: Worth.units(mean), until: estimate.until, share, unseen: estimate.unseen }
 }
 
 pub spec fn is_forecast(

@@ -68,7 +68,7 @@ pub spec fn expected_value(
   pooled = total_value(profile, worth, outlook, values, step, look, moves).floor_div(runs)
   as_followed = value_as_followed(profile, worth, outlook, values, step, level, look, look - step)
   match outlook {
-    :cautious => as_followed
+    :cautious(_) => as_followed
     :pooled => pooled
     :hopeful(_, _) => max(as_followed, pooled)
   }

@@ -289,21 +289,29 @@ pub proof fn hope_covers_evidence(
     every worth in stakes.worth { worth <= best }
   decreases max(stakes.deadline + 1 - earliest, 0)
 
-  claim best_value(profile, stakes, :cautious, step, level, earliest) <= hope
+  claim best_value(profile, stakes, :cautious(min_runs), step, level, earliest) <= hope
   claim every look in earliest..=stakes.deadline {
     worth_of(stakes, level)
-        + wait_gain(profile, stakes, :cautious, step, level, look)
+        + wait_gain(profile, stakes, :cautious(min_runs), step, level, look)
         - wait_cost(stakes, step, look)
       <= hope
   }
 
   if earliest <= stakes.deadline {
     hope_covers_evidence(profile, stakes, min_runs, best, step, level, earliest + 1)
-    spec known = values_at(profile, stakes, :cautious, earliest)
+    spec known = values_at(profile, stakes, :cautious(min_runs), earliest)
     spec hoped = values_at(profile, stakes, :hopeful(min_runs, best), earliest)
     prove every each in 0..stakes.worth.size { known[each] <= min(hoped[each], best.units) } by {
       hope_covers_evidence(profile, stakes, min_runs, best, earliest, each, earliest + 1)
-      value_is_at_most(profile, stakes, :cautious, best.units, earliest, each, earliest + 1)
+      value_is_at_most(
+        profile,
+        stakes,
+        :cautious(min_runs),
+        best.units,
+        earliest,
+        each,
+        earliest + 1,
+      )
     }
 
     hope_covers_mean(profile, stakes.worth, min_runs, best, known, hoped, step, level, earliest)
@@ -335,11 +343,11 @@ proof fn hope_covers_mean(
 ) {
   require are_covered(profile, min_runs, best, known, hoped), step <= look, level < known.size
   decreases (look - step, 2, 0)
-  claim expected_value(profile, worth, :cautious, known, step, level, look)
+  claim expected_value(profile, worth, :cautious(min_runs), known, step, level, look)
     <= expected_value(profile, worth, :hopeful(min_runs, best), hoped, step, level, look)
 
   if step < look {
-    mean_is_at_most(profile, worth, :cautious, known, best.units, step, level, look)
+    mean_is_at_most(profile, worth, :cautious(min_runs), known, best.units, step, level, look)
     hope_covers_followed(
       profile,
       worth,
@@ -369,7 +377,7 @@ proof fn hope_covers_followed(
 ) {
   require are_covered(profile, min_runs, best, known, hoped), step < look, longest >= 0
   decreases (look - step, 1, longest)
-  claim value_as_followed(profile, worth, :cautious, known, step, level, look, longest)
+  claim value_as_followed(profile, worth, :cautious(min_runs), known, step, level, look, longest)
     <= value_as_followed(
       profile,
       worth,
@@ -400,8 +408,17 @@ proof fn hope_covers_followed(
     spec weight = weight_of(profile, step, level, look, longest)
     if weight > 0 and runs > 0 {
       blend_rises(
-        value_as_followed(profile, worth, :cautious, known, step, level, look, longest - 1),
-        total_value(profile, worth, :cautious, known, step, look, alike).floor_div(runs),
+        value_as_followed(
+          profile,
+          worth,
+          :cautious(min_runs),
+          known,
+          step,
+          level,
+          look,
+          longest - 1,
+        ),
+        total_value(profile, worth, :cautious(min_runs), known, step, look, alike).floor_div(runs),
         value_as_followed(
           profile,
           worth,
@@ -442,7 +459,7 @@ proof fn hope_covers_total(
   require are_covered(profile, min_runs, best, known, hoped), step < look
   require every move in moves { move.level < known.size }
   decreases (look - step, 0, moves.size)
-  claim total_value(profile, worth, :cautious, known, step, look, moves)
+  claim total_value(profile, worth, :cautious(min_runs), known, step, look, moves)
     <= total_value(profile, worth, :hopeful(min_runs, best), hoped, step, look, moves)
 
   if moves.last() is some(last) {
@@ -483,7 +500,8 @@ spec fn is_under_hope(
   level: Int,
 ) -> Bool {
   outlook == :pooled
-    or (outlook == :cautious and has_one_length_ahead(seen, min_runs, deadline, step, level))
+    or (outlook == :cautious(min_runs)
+      and has_one_length_ahead(seen, min_runs, deadline, step, level))
 }
 
 // Supposing the best is never too modest, whatever the truth is where the evidence is thin.
@@ -616,7 +634,7 @@ proof fn hope_bounds_mean(
         seen, truth, worth, outlook, min_runs, best, deadline, real, hoped, step, look, moves,
       )
       spec real_total = total_value(truth, worth, outlook, real, step, look, moves)
-      if outlook == :cautious {
+      if outlook == :cautious(min_runs) {
         spec first = moves.first_where(move => step + move.steps <= look)
         if first is some(move) {
           one_length_is_pooled(truth, worth, real, step, level, look, move.steps)
@@ -711,8 +729,8 @@ proof fn one_length_is_pooled(
   require every move in moves { (step + move.steps <= look) == (move.steps == steps) }
   require runs > 0
 
-  claim value_as_followed(profile, worth, :cautious, values, step, level, look, look - step)
-    == total_value(profile, worth, :cautious, values, step, look, moves).floor_div(runs)
+  claim value_as_followed(profile, worth, :cautious(1), values, step, level, look, look - step)
+    == total_value(profile, worth, :cautious(1), values, step, look, moves).floor_div(runs)
 
   moves_have_weight(profile, step, level, look)
   only_one_length_counts(profile, worth, values, step, level, look, steps, look - step)
@@ -742,8 +760,8 @@ proof fn only_one_length_counts(
   claim weight_up_to(profile, step, level, look, longest)
     == if longest < steps { 0 } else { weight }
   claim if longest >= steps and weight > 0 {
-    value_as_followed(profile, worth, :cautious, values, step, level, look, longest)
-      == total_value(profile, worth, :cautious, values, step, look, alike)
+    value_as_followed(profile, worth, :cautious(1), values, step, level, look, longest)
+      == total_value(profile, worth, :cautious(1), values, step, look, alike)
         .floor_div(alike.sum(move => move.runs))
   }
 
@@ -766,8 +784,8 @@ proof fn total_of_one_length(
   require every move in moves { (step + move.steps <= look) == (move.steps == steps) }
   decreases moves.size
 
-  claim total_value(profile, worth, :cautious, values, step, look, alike)
-    == total_value(profile, worth, :cautious, values, step, look, moves)
+  claim total_value(profile, worth, :cautious(1), values, step, look, alike)
+    == total_value(profile, worth, :cautious(1), values, step, look, moves)
   claim alike.sum(move => move.runs)
     == moves.sum(move => if step + move.steps <= look { move.runs } else { 0 })
 
@@ -822,19 +840,28 @@ pub proof fn known_course_can_be_split(
   step: Size,
   look: Size,
 ) {
-  spec ends = values_at(profile, stakes, :cautious, look)
+  spec ends = values_at(profile, stakes, :cautious(min_runs), look)
 
   require step < look <= stakes.deadline, stakes.wait_fits(), stakes.delay_fits()
-  require is_known_course(profile, :cautious, min_runs, ends, course, step, look)
+  require is_known_course(profile, :cautious(min_runs), min_runs, ends, course, step, look)
   decreases look - step
 
   claim ends[course[look]] - wait_cost(stakes, step, look)
-    <= best_value(profile, stakes, :cautious, step, course[step], step + 1)
+    <= best_value(profile, stakes, :cautious(min_runs), step, course[step], step + 1)
 
   spec next = min(step + (stakes.longest_wait else look), look)
-  spec values = values_at(profile, stakes, :cautious, next)
-  known_course_is_exact(profile, stakes.worth, :cautious, min_runs, values, course, step, next)
-  no_wait_beats_the_best(profile, stakes, :cautious, step, course[step], step + 1)
+  spec values = values_at(profile, stakes, :cautious(min_runs), next)
+  known_course_is_exact(
+    profile,
+    stakes.worth,
+    :cautious(min_runs),
+    min_runs,
+    values,
+    course,
+    step,
+    next,
+  )
+  no_wait_beats_the_best(profile, stakes, :cautious(min_runs), step, course[step], step + 1)
   if next < look {
     known_course_can_be_split(profile, stakes, min_runs, course, next, look)
     prove stakes.checks(look - step) == 1 + stakes.checks(look - next)

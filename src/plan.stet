@@ -63,7 +63,7 @@ pub type Plan {
   pub readonly min_runs: ProofOnly<MinRuns>,
   best: ProofOnly<Worth>,
 }
-  claim is_solved(@evidence, @stakes, :cautious, @waits)
+  claim is_solved(@evidence, @stakes, :cautious(@min_runs), @waits)
   claim is_solved(@evidence, @stakes, :hopeful(@min_runs, @best), @hopes)
   claim explores_with_cause(@evidence, @waits, @hopes, @min_runs, @explores)
   claim goes_on_until_thin(@evidence, @min_runs, @explores)
@@ -98,7 +98,7 @@ pub fn Plan.new(profile: Profile, stakes: Stakes, min_runs: MinRuns? = none) -> 
   if stakes.misfit(profile.scale.level_count()) is some(problem) { fail problem }
   best = stakes.worth.max() else panic("a scale has at least one level")
   enough = min_runs else default_min_runs(profile.run_count)
-  waits = best_waits(profile, stakes, :cautious)
+  waits = best_waits(profile, stakes, :cautious(enough))
   hopes = best_waits(profile, stakes, :hopeful(enough, best))
   explores = places_to_explore(profile, waits, hopes, enough)
 
@@ -153,7 +153,7 @@ pub fn Plan.advise(self, step: Size, quality: F64, exploration: Exploration) -> 
 
   // The gain and the cost that come with a wait are the true ones.
   claim if succeeds and result is :keep_going(wait) {
-    pays(@evidence, @stakes, :cautious, step, level, wait)
+    pays(@evidence, @stakes, :cautious(@min_runs), step, level, wait)
   }
 
   // Whatever the evidence, it isn't told to pay for a wait that no answer at all could repay.
@@ -203,7 +203,8 @@ pub fn Plan.advise(self, step: Size, quality: F64, exploration: Exploration) -> 
     every truth: Profile {
       if agrees_where_known(@evidence, truth, @min_runs) {
         every look in step + 1..=@stakes.deadline {
-          wait_gain(truth, @stakes, :cautious, step, level, look) <= wait_cost(@stakes, step, look)
+          wait_gain(truth, @stakes, :cautious(@min_runs), step, level, look)
+            <= wait_cost(@stakes, step, look)
         }
       }
     }
@@ -238,7 +239,7 @@ pub fn Plan.advise(self, step: Size, quality: F64, exploration: Exploration) -> 
   // A run that may explore is never stopped for lack of evidence.
   claim if succeeds and exploration != :off { result != :stop(:too_little_evidence) }
 
-  proof no_wait_beats_the_best(@evidence, @stakes, :cautious, step, level, step + 1)
+  proof no_wait_beats_the_best(@evidence, @stakes, :cautious(@min_runs), step, level, step + 1)
   proof no_wait_beats_the_best(
     @evidence,
     @stakes,
@@ -250,8 +251,24 @@ pub fn Plan.advise(self, step: Size, quality: F64, exploration: Exploration) -> 
   proof hope_covers_evidence(@evidence, @stakes, @min_runs, @best, step, level, step + 1)
   proof explores_for_an_open_place(self, step, level)
   proof no_truth_beats_the_hope(@evidence, @stakes, :pooled, @min_runs, @best, step, level)
-  proof no_truth_beats_the_hope(@evidence, @stakes, :cautious, @min_runs, @best, step, level)
-  proof value_is_at_most(@evidence, @stakes, :cautious, @best.units, step, level, step + 1)
+  proof no_truth_beats_the_hope(
+    @evidence,
+    @stakes,
+    :cautious(@min_runs),
+    @min_runs,
+    @best,
+    step,
+    level,
+  )
+  proof value_is_at_most(
+    @evidence,
+    @stakes,
+    :cautious(@min_runs),
+    @best.units,
+    step,
+    level,
+    step + 1,
+  )
   proof value_is_at_most(
     @evidence,
     @stakes,
@@ -294,7 +311,14 @@ pub proof fn a_distant_limit_changes_nothing(
   require is_never_limited(plain.stakes, limited.stakes), not quality.is_nan()
   claim limited.advise(step, quality, exploration) == plain.advise(step, quality, exploration)
 
-  tables_agree(plain.evidence, plain.stakes, limited.stakes, :cautious, plain.waits, limited.waits)
+  tables_agree(
+    plain.evidence,
+    plain.stakes,
+    limited.stakes,
+    :cautious(plain.min_runs),
+    plain.waits,
+    limited.waits,
+  )
   tables_agree(
     plain.evidence,
     plain.stakes,
@@ -350,7 +374,8 @@ pub spec fn Plan.latest_check(self, step: Int) -> Int {
 
 // The expected gain of waiting until `look`, less its cost.
 pub spec fn Plan.profit(self, step: Int, level: Int, look: Int) -> Int {
-  wait_gain(@evidence, @stakes, :cautious, step, level, look) - wait_cost(@stakes, step, look)
+  wait_gain(@evidence, @stakes, :cautious(@min_runs), step, level, look)
+    - wait_cost(@stakes, step, look)
 }
 
 // Some level is worth enough more than this one to repay waiting until `look`.
@@ -416,7 +441,7 @@ proof fn explores_for_an_open_place(plan: Plan, step: Int, level: Int) {
         == is_open_at(plan.evidence, plan.waits, plan.hopes, plan.min_runs, at, each)
     }
   } by {
-    no_wait_beats_the_best(plan.evidence, plan.stakes, :cautious, at, each, at + 1)
+    no_wait_beats_the_best(plan.evidence, plan.stakes, :cautious(plan.min_runs), at, each, at + 1)
     no_wait_beats_the_best(
       plan.evidence,
       plan.stakes,

@@ -266,7 +266,7 @@ test "runs that are stopped while they're good don't make a longer wait look goo
 }
 
 test "stopped runs don't outvote those that took a wait in vain" {
-  count = each(500, 1)
+  count = each(500, 5)
   runs = logs(count, [(0, 0), (6, 0)])
     + logs(count, [(0, 0), (6, 1)])
     + logs(5000, [(0, 0), (3, 1)])
