@@ -44,6 +44,7 @@ pub type Profile {
   claim every _, seen in @moves {
     every move in seen { move.level < @scale.level_count() }
   }
+  claim every _, seen in @moves { is_longest_first(seen) }
   claim every end: Position {
     (@arrivals.get(end) else 0) == runs_that_arrived(@moves, end)
   }
@@ -67,6 +68,7 @@ pub fn Profile.new(take scale: Scale) -> Profile {
 // worked longest. It's empty if none went on.
 pub fn Profile.moves_from(self, step: Size, level: Level) -> [Move] {
   claim every move in result { move.level < @scale.level_count() }
+  claim is_longest_first(result)
 
   @moves.get(Position { step, level }) else []
 }
@@ -93,13 +95,15 @@ pub fn Profile.learn(edit self, checkpoints: [Checkpoint]) fails OutOfOrder | Qu
     @run_count == old @run_count + if checkpoints.is_empty() { 0 } else { 1 }
   }
 
-  // Each pair of neighboring checkpoints is counted once, and nothing else is.
+  // Each pair of neighboring checkpoints is counted once, unless the run had ended by the first.
+  // Nothing else is.
   claim if succeeds {
-    every start: Position, steps: Size, level: Level {
-      runs_that_moved(@moves_from(start.step, start.level), steps, level)
-        == runs_that_moved((old self).moves_from(start.step, start.level), steps, level)
-          + range_list(1, checkpoints.size)
-            .count(at => is_move(@scale, checkpoints[at - 1], checkpoints[at], start, steps, level))
+    every start: Position, steps: Size, level: Level, ended: Size? {
+      runs_that_moved(@moves_from(start.step, start.level), steps, level, ended)
+        == runs_that_moved((old self).moves_from(start.step, start.level), steps, level, ended)
+          + range_list(1, checkpoints.size).count(
+            at => is_move(@scale, checkpoints[at - 1], checkpoints[at], start, steps, level, ended)
+          )
     }
   }
 
@@ -116,11 +120,12 @@ pub fn Profile.learn(edit self, checkpoints: [Checkpoint]) fails OutOfOrder | Qu
   if not path.is_empty() { @run_count += 1 }
   for at in 1..path.size {
     invariant identical(@scale, old @scale)
-    invariant every from: Position, steps: Size, level: Level {
-      runs_that_moved(@moves_from(from.step, from.level), steps, level)
-        == runs_that_moved((old self).moves_from(from.step, from.level), steps, level)
-          + range_list(1, min(at, path.size))
-            .count(i => is_move(@scale, checkpoints[i - 1], checkpoints[i], from, steps, level))
+    invariant every from: Position, steps: Size, level: Level, ended: Size? {
+      runs_that_moved(@moves_from(from.step, from.level), steps, level, ended)
+        == runs_that_moved((old self).moves_from(from.step, from.level), steps, level, ended)
+          + range_list(1, min(at, path.size)).count(
+            i => is_move(@scale, checkpoints[i - 1], checkpoints[i], from, steps, level, ended)
+          )
     }
 
     invariant every step: Size, level: Level {
@@ -174,10 +179,14 @@ fn Profile.add(edit self, start: Position, seen: Move) {
       or @moves_from(other.step, other.level) == (old self).moves_from(other.step, other.level)
   }
 
-  claim every steps: Size, level: Level {
-    runs_that_moved(@moves_from(start.step, start.level), steps, level)
-      == runs_that_moved((old self).moves_from(start.step, start.level), steps, level)
-        + if steps == seen.steps and level == seen.level { seen.runs } else { 0 }
+  claim every steps: Size, level: Level, ended: Size? {
+    runs_that_moved(@moves_from(start.step, start.level), steps, level, ended)
+      == runs_that_moved((old self).moves_from(start.step, start.level), steps, level, ended)
+        + if steps == seen.steps and level == seen.level and ended == seen.ended_after {
+          seen.runs
+        } else {
+          0
+        }
   }
 
   edit moves = @moves.get_or_insert(start, [])
@@ -200,7 +209,13 @@ pub spec fn Profile.checked(self, step: Size, level: Level) -> Int {
 
 spec fn runs_that_arrived(moves: Map<Position, List<Move>>, end: Position) -> Int {
   moves.entry_list()
-    .sum(entry => runs_that_moved(entry.value, end.step - entry.key.step, end.level))
+    .sum(entry => runs_that_moved(entry.value, end.step - entry.key.step, end.level, none))
+}
+
+pub spec fn is_longest_first(moves: [Move]) -> Bool {
+  every later in 0..moves.size {
+    every at in 0..later { moves[at].length() >= moves[later].length() }
+  }
 }
 
 pub spec fn is_well_formed(checkpoints: [Checkpoint]) -> Bool {
@@ -209,8 +224,12 @@ pub spec fn is_well_formed(checkpoints: [Checkpoint]) -> Bool {
   }
 }
 
-pub spec fn runs_that_moved(moves: [Move], steps: Int, level: Int) -> Int {
-  moves.sum(move => if move.steps == steps and move.level == level { move.runs } else { 0 })
+pub spec fn runs_that_moved(moves: [Move], steps: Int, level: Int, ended: Size?) -> Int {
+  moves.sum(move => if move.steps == steps and move.level == level and move.ended_after == ended {
+    move.runs
+  } else {
+    0
+  })
 }
 
 pub spec fn is_move(
@@ -220,10 +239,17 @@ pub spec fn is_move(
   start: Position,
   steps: Int,
   level: Int,
+  ended: Size?,
 ) -> Bool {
   is_at(scale, first, start)
+    and first.ended_at is none
     and second.step - first.step == steps
     and scale.level(second.quality) == level
+    and if second.ended_at is some(end) {
+      ended == max(min(end, second.step) - first.step, 1)
+    } else {
+      ended is none
+    }
 }
 
 spec fn is_at(scale: Scale, checkpoint: Checkpoint, position: Position) -> Bool {
