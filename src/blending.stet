@@ -1,0 +1,154 @@
+// Defines how the moves from one place make its forecast, for the claims. It's the part of
+// meaning.stet that needs no profile. Nothing here is compiled.
+
+part blending_lemmas
+
+import ./profile { Move }
+
+// What a run at some place can expect from a wait. The share of the runs that was followed to the
+// step `until` is in parts of 10^18, and the steps that nobody saw are in parts of 10^12.
+pub spec data Expected { mean: Int, until: Int, share: Int, unseen: Int }
+
+// A move, and what its runs can expect after it.
+pub spec data Sequel { move: Move, next: Expected }
+
+// A wait from some place. `unknown` is what to suppose of a run that nobody saw in it.
+pub spec data Question { step: Int, wait: Int, unknown: Int, spread: Int, min_runs: Int }
+
+pub spec data Sums { runs: Int, total: Int, until: Int, followed: Int, unseen: Int }
+
+pub spec data Blend { runs: Int, counted: Int, mean: Int, until: Int, followed: Int, unseen: Int }
+
+// What the wait brings to the runs that worked for `length` steps or more before their next check.
+pub spec fn blend(sequels: [Sequel], question: Question, length: Int) -> Blend {
+  decreases max(question.wait + 1 - length, 0)
+
+  if length > question.wait {
+    return Blend {
+      runs: sequels.sum(each => if each.move.length() > question.wait {
+        each.move.runs
+      } else {
+        0
+      }),
+      counted: 0,
+      mean: question.unknown,
+      until: question.step,
+      followed: 0,
+      unseen: question.wait * 1_000_000_000_000,
+    }
+  }
+
+  longer = blend(sequels, question, length + 1)
+  working = and_working(longer, sums(sequels, length, false), question.spread, question.min_runs)
+  and_ended(working, sums(sequels, length, true))
+}
+
+// Adds up the moves of this length whose runs had ended, or else those whose runs hadn't.
+pub spec fn sums(sequels: [Sequel], length: Int, have_ended: Bool) -> Sums {
+  decreases sequels.size
+
+  last = sequels.last() else return Sums { runs: 0, total: 0, until: 0, followed: 0, unseen: 0 }
+  others = sums(sequels[..sequels.size - 1], length, have_ended)
+  if is_alike(last.move, length, have_ended) {
+    plus(others, last.move.runs, last.next)
+  } else {
+    others
+  }
+}
+
+pub spec fn is_alike(move: Move, length: Int, have_ended: Bool) -> Bool {
+  move.length() == length and (move.ended_after is not none) == have_ended
+}
+
+pub spec fn plus(others: Sums, runs: Int, next: Expected) -> Sums {
+  until = max(others.until, next.until)
+  Sums {
+    runs: others.runs + runs,
+    total: others.total + runs * next.mean,
+    until,
+    followed: (if others.until == until { others.followed } else { 0 })
+      + if next.until == until { runs * next.share } else { 0 },
+    unseen: others.unseen + runs * next.unseen,
+  }
+}
+
+pub spec fn by_itself(alike: Sums) -> Blend {
+  Blend {
+    runs: alike.runs,
+    counted: alike.runs,
+    mean: if alike.runs > 0 { alike.total.floor_div(alike.runs) } else { 0 },
+    until: alike.until,
+    followed: alike.followed,
+    unseen: if alike.runs > 0 { alike.unseen / alike.runs } else { 0 },
+  }
+}
+
+// Each of the two means counts for its runs that were followed furthest.
+pub spec fn and_working(longer: Blend, working: Sums, spread: Int, min_runs: Int) -> Blend {
+  if working.runs <= 0 { return longer }
+
+  alike = by_itself(working)
+  runs = longer.runs + alike.runs
+  counted = longer.counted + alike.runs
+  if longer.followed == 0 { return Blend { ..alike, runs, counted } }
+
+  until = max(longer.until, alike.until)
+  weight = if alike.until == until { alike.followed } else { 0 }
+  followed = weight + if longer.until == until { longer.followed } else { 0 }
+  mean = weighted(
+    in_line(longer, alike, spread, min_runs),
+    in_line(alike, longer, spread, min_runs),
+    weight,
+    followed,
+  )
+  Blend { runs, counted, mean, until, followed, unseen: min(longer.unseen, alike.unseen) }
+}
+
+// The first mean, moved toward the second by no more than the `spread` for each step that only the
+// second shows. It's only lowered by `min_runs` runs or more.
+pub spec fn in_line(guess: Blend, other: Blend, spread: Int, min_runs: Int) -> Int {
+  if guess.unseen <= other.unseen { return guess.mean }
+
+  explained = ((guess.unseen - other.unseen) * spread).ceil_div(1_000_000_000_000)
+  if other.mean >= guess.mean { return min(other.mean, guess.mean + explained) }
+  if other.counted >= min_runs { max(other.mean, guess.mean - explained) } else { guess.mean }
+}
+
+// The runs that ended count as their share of all those that worked that long.
+pub spec fn and_ended(working: Blend, ended: Sums) -> Blend {
+  if ended.runs <= 0 { return working }
+  if working.runs <= 0 { return by_itself(ended) }
+
+  runs = working.runs + ended.runs
+  Blend {
+    runs,
+    counted: working.counted + ended.runs,
+    mean: (working.runs * working.mean + ended.total).floor_div(runs),
+    until: working.until,
+    followed: (working.followed * runs).floor_div(working.runs),
+    unseen: working.runs * working.unseen / runs,
+  }
+}
+
+// The mean of two numbers, rounded down, in which the second has `weight` out of `all`.
+pub spec fn weighted(first: Int, second: Int, weight: Int, all: Int) -> Int {
+  if all <= 0 { first } else { first + ((second - first) * weight).floor_div(all) }
+}
+
+// How many runs were checked again within the wait.
+pub spec fn runs_within(sequels: [Sequel], wait: Int) -> Int {
+  decreases sequels.size
+
+  last = sequels.last() else return 0
+  runs_within(sequels[..sequels.size - 1], wait)
+    + if last.move.steps <= wait { last.move.runs } else { 0 }
+}
+
+// Adds up what each of those can expect.
+pub spec fn total_within(sequels: [Sequel], wait: Int) -> Int {
+  decreases sequels.size
+
+  last = sequels.last() else return 0
+  total_within(sequels[..sequels.size - 1], wait)
+    + if last.move.steps <= wait { last.move.runs * last.next.mean } else { 0 }
+}
