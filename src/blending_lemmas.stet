@@ -33,10 +33,11 @@ pub proof fn missing_lengths_add_nothing(
   length: Int,
   shortest: Int,
 ) {
-  require length <= shortest <= question.wait + 1,
-    every each in sequels { each.move.length() >= shortest }
-  decreases shortest - length
-  claim blend(sequels, question, length) == blend(sequels, question, shortest)
+  require shortest <= question.wait + 1, every each in sequels { each.move.length() >= shortest }
+  decreases max(shortest - length, 0)
+  claim if length <= shortest {
+    blend(sequels, question, length) == blend(sequels, question, shortest)
+  }
 
   if length < shortest {
     missing_lengths_add_nothing(sequels, question, length + 1, shortest)

@@ -1,5 +1,9 @@
 // Works out what a wait brings from the moves that leave one place, a length of move at a time.
 
+import ./blending {
+  Blend, Expected, Sums, and_ended, and_working, by_itself, in_line, is_rounded_down, plus,
+  weighted,
+}
 import ./stakes { Worth }
 
 // A share of 1.
@@ -27,10 +31,12 @@ pub data Tally {
   until: Size = 0,
   followed: i128 = 0,
   unseen: i128 = 0,
-}
+} where runs >= 0 and followed >= 0
 
 // Adds runs whose move brought them to a place with this forecast.
 pub fn Tally.add(edit self, runs: Int, next: Forecast) {
+  claim @sums() == plus((old self).sums(), runs, next.expected())
+
   @runs += runs
   @total += i128(runs) * next.value.units
   @unseen += i128(runs) * next.unseen
@@ -46,6 +52,8 @@ pub fn Tally.add(edit self, runs: Int, next: Forecast) {
 pub fn Tally.mean(self) -> Int { Int(@total.floor_div(@runs)) }
 
 fn Tally.estimate(self) -> Estimate {
+  claim result.blend() == by_itself(@sums())
+
   unseen = Int(@unseen / @runs)
   Estimate {
     runs: @runs,
@@ -66,10 +74,10 @@ pub data Estimate {
   until: Size,
   followed: i128 = 0,
   unseen: Int,
-}
+} where runs >= 0 and followed >= 0
 
 // The most that one step could change a run's worth by, and how many runs it takes to lower a mean.
-pub data Doubt { spread: Int, min_runs: Int }
+pub data Doubt { spread: Int, min_runs: Int } where spread >= 0
 
 // Takes in the next shorter moves, of runs that were still working at their check.
 //
@@ -77,6 +85,8 @@ pub data Doubt { spread: Int, min_runs: Int }
 // counted for all its runs, those that were stopped would outvote those that went on. Weighing each
 // move by itself would be biased, since it's often the best runs that are stopped.
 pub fn Estimate.with_working(self, tally: Tally, doubt: Doubt) -> Estimate {
+  claim result.blend() == and_working(@blend(), tally.sums(), doubt.spread, doubt.min_runs)
+
   if tally.runs == 0 { return self }
 
   runs = @runs + tally.runs
@@ -90,6 +100,7 @@ pub fn Estimate.with_working(self, tally: Tally, doubt: Doubt) -> Estimate {
   mean = @mean_beside(alike, doubt)
   gap = alike.mean_beside(self, doubt) - mean
   part = gap.mul_div(weight, followed, :floor) else panic("a part of a gap fits")
+  proof is_rounded_down(part, gap * weight, followed)
   unseen = min(@unseen, alike.unseen)
   Estimate { runs, counted, mean: Int(mean + part), until, followed, unseen }
 }
@@ -101,6 +112,8 @@ pub fn Estimate.with_working(self, tally: Tally, doubt: Doubt) -> Estimate {
 // A few runs may raise it, but not lower it. Runs take a wait that looks too good, and so correct
 // it, while one that looks too poor is never taken again.
 fn Estimate.mean_beside(self, other: Estimate, doubt: Doubt) -> i128 {
+  claim result == in_line(@blend(), other.blend(), doubt.spread, doubt.min_runs)
+
   if @unseen <= other.unseen { return @mean }
 
   // This is rounded up, so that a mean which can be met is met exactly.
@@ -115,12 +128,34 @@ fn Estimate.mean_beside(self, other: Estimate, doubt: Doubt) -> i128 {
 // run that's still working may be stopped, or overshoot. So if they only counted beside the working
 // runs of one length, they would be too many there, and missing from the others.
 pub fn Estimate.with_ended(self, tally: Tally) -> Estimate {
+  claim result.blend() == and_ended(@blend(), tally.sums())
+
   if tally.runs == 0 { return self }
   if @runs == 0 { return tally.estimate() }
 
   runs = @runs + tally.runs
   mean = Int((i128(@runs) * @mean + tally.total).floor_div(runs))
   followed = @followed.mul_div(runs, @runs, :floor) else panic("no more are followed than ran")
+  proof is_rounded_down(followed, @followed * runs, @runs)
   unseen = Int(i128(@runs) * @unseen / runs)
   Estimate { runs, counted: @counted + tally.runs, mean, until: @until, followed, unseen }
+}
+
+pub spec fn Forecast.expected(self) -> Expected {
+  Expected { mean: @value.units, until: @until, share: @share, unseen: @unseen }
+}
+
+pub spec fn Tally.sums(self) -> Sums {
+  Sums { runs: @runs, total: @total, until: @until, followed: @followed, unseen: @unseen }
+}
+
+pub spec fn Estimate.blend(self) -> Blend {
+  Blend {
+    runs: @runs,
+    counted: @counted,
+    mean: @mean,
+    until: @until,
+    followed: @followed,
+    unseen: @unseen,
+  }
 }

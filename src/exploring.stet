@@ -8,7 +8,8 @@ part exploring_lemmas
 
 import ./backward { Wait, Waits, is_solved, profit }
 import ./meaning {
-  is_one_course, known_course_can_be_split, known_course_is_exact, single_step_runs, values_at,
+  is_one_course, known_course_can_be_split, known_course_is_exact, single_step_runs, value_along,
+  values_at,
 }
 import ./profile { Profile }
 import ./stakes { Stakes, Worth }
@@ -164,7 +165,7 @@ fn passed_on(profile: Profile, step: Size, row: [Need?], min_runs: Int) -> List<
       for at, move in moves {
         invariant is_passed_on(profile, min_runs, step, row, level, next)
         invariant every done in moves[..at] {
-          done.steps > 1 or covers(need_of(next, done.level), need)
+          not done.is_working_step() or covers(need_of(next, done.level), need)
         }
 
         if move.is_working_step() { next[move.level] = both(next[move.level], need) }
@@ -257,13 +258,21 @@ spec fn is_table(profile: Profile, waits: Waits) -> Bool {
 // step from a thin place.
 pub spec fn goes_on_until_thin(profile: Profile, min_runs: Int, explores: [List<Bool>]) -> Bool {
   every course: [Int] {
-    if is_one_course(profile, course) and course.size >= explores.size {
-      every step in 0..explores.size {
-        if is_explored(explores, step, course[step])
-            and single_step_runs(profile, step, course[step]) >= min_runs {
-          step + 2 < explores.size and is_explored(explores, step + 1, course[step + 1])
-        }
-      }
+    if is_one_course(profile, course) { follows_until_thin(profile, min_runs, explores, course) }
+  }
+}
+
+spec fn follows_until_thin(
+  profile: Profile,
+  min_runs: Int,
+  explores: [List<Bool>],
+  course: [Int],
+) -> Bool {
+  every step in 0..min(explores.size, course.size - 1) {
+    if is_explored(explores, step, course[step])
+        and single_step_runs(profile, step, course[step]) >= min_runs {
+      step + 2 < min(explores.size, course.size)
+        and is_explored(explores, step + 1, course[step + 1])
     }
   }
 }

@@ -36,7 +36,7 @@ spec fn passes(
   need_of(row, from) is some(need)
     and step < need.until
     and single_step_runs(profile, step, from) >= min_runs
-    and any move in profile.moves_from(step, from) { move.steps == 1 and move.level == to }
+    and any move in profile.moves_from(step, from) { move.is_working_step() and move.level == to }
 }
 
 spec fn covers(need: Need?, other: Need?) -> Bool {
@@ -131,7 +131,7 @@ spec fn meets_needs(
       if step < need.until
           and (single_step_runs(profile, step, level) < min_runs
             or any move in profile.moves_from(step, level) {
-              move.steps == 1 and move.level < next.size and next[move.level]
+              move.is_working_step() and move.level < next.size and next[move.level]
             }) {
         row[level]
       }
@@ -151,7 +151,7 @@ spec fn lasts(
 ) -> Bool {
   decreases max(needs.size - step, 0)
 
-  0 <= step < min(needs.size - 1, course.size)
+  0 <= step < min(needs.size, course.size) - 1
     and need_of(needs[step], course[step]) is some(need)
     and step < need.until
     and (single_step_runs(profile, step, course[step]) < min_runs
@@ -172,7 +172,6 @@ spec fn is_setting(
     and needs.size == stakes.deadline + 1
     and are_needs(profile, waits, hopes, min_runs, needs)
     and is_one_course(profile, course)
-    and course.size >= needs.size
 }
 
 proof fn needs_lead_to_thin(
@@ -200,17 +199,12 @@ proof fn needs_lead_to_thin(
   } by {
     if are_tables(profile, stakes, min_runs, best, waits, hopes) {
       prove every course: [Int] {
-        if is_one_course(profile, course) and course.size >= explores.size {
-          every step in 0..explores.size {
-            if is_explored(explores, step, course[step])
-                and single_step_runs(profile, step, course[step]) >= min_runs {
-              step + 2 < explores.size and is_explored(explores, step + 1, course[step + 1])
-            }
-          }
+        if is_one_course(profile, course) {
+          follows_until_thin(profile, min_runs, explores, course)
         }
       } by {
-        if is_one_course(profile, course) and course.size >= explores.size {
-          prove every step in 0..explores.size {
+        if is_one_course(profile, course) {
+          prove every step in 0..min(explores.size, course.size - 1) {
             is_explored(explores, step, course[step])
               == lasts(profile, min_runs, needs, course, step)
           } by {
@@ -261,7 +255,7 @@ proof fn every_need_lasts(
   step: Size,
 ) {
   require is_setting(profile, stakes, min_runs, best, waits, hopes, needs, course),
-    step < needs.size
+    step < min(needs.size, course.size - 1)
   decreases step
   claim if need_of(needs[step], course[step]) is not none {
     lasts(profile, min_runs, needs, course, step)
@@ -289,7 +283,7 @@ proof fn hope_is_known(
   step: Size,
 ) {
   require is_setting(profile, stakes, min_runs, best, waits, hopes, needs, course),
-    step < needs.size
+    step < min(needs.size, course.size - 1)
   require need_of(needs[step], course[step]) is not none
   decreases needs.size - step
   claim lasts(profile, min_runs, needs, course, step)
@@ -299,10 +293,14 @@ proof fn hope_is_known(
       and wait_at(hopes, step, course[step]) is some(hope) {
     spec look = step + hope.steps
     need_is_carried(profile, stakes, min_runs, best, waits, hopes, needs, course, step, look)
-    hope_is_known(profile, stakes, min_runs, best, waits, hopes, needs, course, look)
+    if look < course.size - 1 {
+      hope_is_known(profile, stakes, min_runs, best, waits, hopes, needs, course, look)
+    }
+
     spec hoped = values_at(profile, stakes, :hopeful(min_runs, best), look)
     spec known = values_at(profile, stakes, :cautious(min_runs), look)
-    prove hoped[course[look]] <= known[course[look]]
+    prove value_along(course, stakes.worth, hoped, look)
+      <= value_along(course, stakes.worth, known, look)
     known_course_is_exact(
       profile,
       stakes.worth,
@@ -330,15 +328,21 @@ proof fn need_is_carried(
   look: Size,
 ) {
   require is_setting(profile, stakes, min_runs, best, waits, hopes, needs, course),
-    step <= look < needs.size
+    step <= look < needs.size,
+    step < course.size - 1
   require need_of(needs[step], course[step]) is some(need) and look <= need.until
   require not lasts(profile, min_runs, needs, course, step)
   decreases look - step
-  claim every at in step..look { single_step_runs(profile, at, course[at]) >= min_runs }
-  claim need_of(needs[look], course[look]) is not none
-    and not lasts(profile, min_runs, needs, course, look)
+  claim every at in step..min(look, course.size - 1) {
+    single_step_runs(profile, at, course[at]) >= min_runs
+  }
 
-  if step < look {
+  claim if look < course.size - 1 {
+    need_of(needs[look], course[look]) is not none
+      and not lasts(profile, min_runs, needs, course, look)
+  }
+
+  if step < look and step + 1 < course.size - 1 {
     prove passes(profile, min_runs, step, needs[step], course[step], course[step + 1])
     need_is_carried(profile, stakes, min_runs, best, waits, hopes, needs, course, step + 1, look)
   }

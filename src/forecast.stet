@@ -1,8 +1,12 @@
 // Predicts what a run can expect from a wait, by joining the moves that were seen end to end.
 
+import ./blending {
+  Question, Sequel, blend, missing_lengths_add_nothing, no_move_adds_nothing, runs_within,
+  shorter_move_changes_nothing, sums, total_within,
+}
 import ./estimate { Doubt, Estimate, Forecast, Tally, step_parts }
-import ./meaning { expected_value }
-import ./profile { Profile }
+import ./meaning { expected, min_runs_of, question, sequels, spread_of }
+import ./profile { Move, Profile }
 import ./stakes { Worth }
 
 // What to suppose where evidence is missing.
@@ -30,14 +34,19 @@ pub fn forecasts(
   claim result.size == look + 1
   claim every wait, row in result { is_forecast(profile, worth, outlook, ends, look, wait, row) }
 
-  spread = (worth.max()?.units else 0) - (worth.min()?.units else 0)
+  spread = spread_between(worth)
   doubt = match outlook {
     :cautious(min_runs) | :hopeful(min_runs, _) => Doubt { spread, min_runs }
     :pooled => Doubt { spread, min_runs: 1 }
   }
 
   var rows: List<List<Forecast>> = [values.map(value => Forecast { value, until: look })]
-  for _ in 0..look {
+  for done in 0..look {
+    invariant rows.size == done + 1 and rows[0].map(each => each.value.units) == ends
+    invariant every wait, row in rows {
+      is_forecast(profile, worth, outlook, ends, look, wait, row)
+    }
+
     row = List.filled_by(
       values.size,
       level => forecast(profile, worth, doubt, outlook, look, rows, level),
@@ -46,6 +55,14 @@ pub fn forecasts(
   }
 
   rows
+}
+
+fn spread_between(worth: [Worth]) -> Int {
+  claim result == spread_of(worth)
+
+  best = worth.max() else panic("a scale has at least one level")
+  worst = worth.min() else panic("a scale has at least one level")
+  (best - worst).units
 }
 
 // The forecast for a wait that's one step longer than the longest in `rows`.
@@ -58,6 +75,18 @@ fn forecast(
   rows: [List<Forecast>],
   level: Size,
 ) -> Forecast {
+  proved require 1 <= rows.size <= look
+  proved require doubt.spread == spread_of(worth) and doubt.min_runs == min_runs_of(outlook)
+  proved require every earlier, row in rows {
+    is_forecast(profile, worth, outlook, rows[0].map(each => each.value.units), look, earlier, row)
+  }
+
+  spec ends = rows[0].map(each => each.value.units)
+  spec onward = sequels(profile, worth, outlook, ends, look - rows.size, level, look)
+  spec asked = question(worth, outlook, look - rows.size, level, look)
+
+  claim result.expected() == expected(profile, worth, outlook, ends, look - rows.size, level, look)
+
   wait = rows.size
   step = look - wait
   moves = profile.moves_from(step, level)
@@ -66,6 +95,23 @@ fn forecast(
   var estimate = Estimate { mean: unknown.units, until: step, unseen }
   var pooled = Tally {}, working = Tally {}, ended = Tally {}
   for at, move in moves {
+    invariant pooled.runs == runs_within(onward[..at], wait)
+      and pooled.total == total_within(onward[..at], wait)
+    invariant is_blended(
+      onward[..at],
+      asked,
+      next_length(moves, at, wait),
+      estimate,
+      working,
+      ended,
+    )
+
+    spec done = onward[..at + 1]
+    spec length = next_length(moves, at + 1, wait)
+    prove done[..at] == onward[..at] and done[at].move == move
+    proof no_move_adds_nothing(done, length, false)
+    proof no_move_adds_nothing(done, length, true)
+    proof missing_lengths_add_nothing(done, asked, length + 1, min(move.length(), wait + 1))
     if move.length() > wait {
       estimate.runs += move.runs
       continue
@@ -79,6 +125,8 @@ fn forecast(
       rows[wait - move.steps][move.level]
     }
 
+    prove next.expected() == done[at].next
+    proof shorter_move_changes_nothing(done, asked, move.length() + 1)
     if move.steps <= wait { pooled.add(move.runs, next) }
     if has_ended { ended.add(move.runs, next) } else { working.add(move.runs, next) }
     if moves.get(at + 1)?.length() != move.length() {
@@ -119,6 +167,25 @@ pub spec fn is_forecast(
   row: [Forecast],
 ) -> Bool {
   row.size == ends.size and every level, each in row {
-    each.value.units == expected_value(profile, worth, outlook, ends, look - wait, level, look)
+    each.expected() == expected(profile, worth, outlook, ends, look - wait, level, look)
   }
+}
+
+// The length that's being added up once this many moves are done, or 0 when they all are.
+spec fn next_length(moves: [Move], done: Int, wait: Int) -> Int {
+  if 0 <= done < moves.size { min(moves[done].length(), wait) } else { 0 }
+}
+
+// The estimate is of the moves that are longer than `length`, and the tallies are of the rest.
+spec fn is_blended(
+  done: [Sequel],
+  asked: Question,
+  length: Int,
+  estimate: Estimate,
+  working: Tally,
+  ended: Tally,
+) -> Bool {
+  estimate.blend() == blend(done, asked, length + 1)
+    and working.sums() == sums(done, length, false)
+    and ended.sums() == sums(done, length, true)
 }

@@ -3,6 +3,11 @@
 
 part meaning_lemmas
 
+import ./blending {
+  Expected, Question, Sequel, are_below, are_between, are_followed, are_followed_alike, blend,
+  blend_is_between, blend_is_sound, blend_rises, is_followed_alike, one_length_rises,
+  pool_is_between, pool_rises, runs_within, total_within,
+}
 import ./forecast { Outlook }
 import ./profile { Move, Profile }
 import ./stakes { Stakes, Worth }
@@ -55,149 +60,135 @@ pub spec fn expected_value(
   level: Int,
   look: Int,
 ) -> Int {
-  decreases (max(look - step, 0), 2, 0)
+  expected(profile, worth, outlook, values, step, level, look).mean
+}
 
-  if Size.of(step) is none or Size.of(level) is none { return 0 }
-  if step >= look { return values.get(level) else 0 }
+pub spec fn expected(
+  profile: Profile,
+  worth: [Worth],
+  outlook: Outlook,
+  values: [Int],
+  step: Int,
+  level: Int,
+  look: Int,
+) -> Expected {
+  decreases (max(look - step, 0), 2)
+  claim result.share >= 1 and result.until >= 0
 
-  moves = profile.moves_from(step, level)
-  runs = moves.sum(move => if step + move.steps <= look { move.runs } else { 0 })
-  if outlook is :hopeful(min_runs, best) and runs < min_runs { return best.units }
-  if runs == 0 { return worth.get(level)?.units else 0 }
+  if Size.of(step) is none or Size.of(level) is none { return seen_at(0, 0) }
+  if step >= look { return seen_at(step, values.get(level) else 0) }
 
-  pooled = total_value(profile, worth, outlook, values, step, look, moves).floor_div(runs)
-  as_followed = value_as_followed(profile, worth, outlook, values, step, level, look, look - step)
+  onward = sequels(profile, worth, outlook, values, step, level, look)
+  asked = question(worth, outlook, step, level, look)
+  found = blend(onward, asked, 1)
+  runs = runs_within(onward, look - step)
+  mean = if runs <= 0 {
+    asked.unknown
+  } else {
+    pooled = total_within(onward, look - step).floor_div(runs)
+    match outlook {
+      :cautious(_) => found.mean
+      :pooled => pooled
+      :hopeful(min_runs, best) => if runs < min_runs { best.units } else { max(found.mean, pooled) }
+    }
+  }
+
+  if runs <= 0 or found.followed == 0 {
+    return Expected { ..seen_at(step, mean), unseen: (look - step) * 1_000_000_000_000 }
+  }
+
+  share = max(found.followed / max(profile.checked(step, level), 1), 1)
+  Expected { mean, until: max(found.until, 0), share, unseen: found.unseen }
+}
+
+// Every run was seen at this step.
+pub spec fn seen_at(step: Int, mean: Int) -> Expected {
+  Expected { mean, until: max(step, 0), share: 1_000_000_000_000_000_000, unseen: 0 }
+}
+
+// Each move from this place, and what its runs can expect.
+pub spec fn sequels(
+  profile: Profile,
+  worth: [Worth],
+  outlook: Outlook,
+  values: [Int],
+  step: Size,
+  level: Size,
+  look: Int,
+) -> [Sequel] {
+  decreases (max(look - step, 0), 1)
+
+  profile.moves_from(step, level)
+    .map(move => Sequel { move, next: after(profile, worth, outlook, values, step, move, look) })
+}
+
+// A run that has ended has just its worth.
+pub spec fn after(
+  profile: Profile,
+  worth: [Worth],
+  outlook: Outlook,
+  values: [Int],
+  step: Size,
+  move: Move,
+  look: Int,
+) -> Expected {
+  decreases (max(look - step, 0), 0)
+
+  if move.ended_after is not none or step + move.steps > look {
+    return seen_at(look, worth.get(move.level)?.units else 0)
+  }
+
+  expected(profile, worth, outlook, values, step + move.steps, move.level, look)
+}
+
+// A run that nobody saw keeps its level's worth, or is hoped to reach the best.
+pub spec fn question(
+  worth: [Worth],
+  outlook: Outlook,
+  step: Int,
+  level: Int,
+  look: Int,
+) -> Question {
+  Question {
+    step,
+    wait: look - step,
+    unknown: if outlook is :hopeful(_, best) { best.units } else { worth.get(level)?.units else 0 },
+    spread: spread_of(worth),
+    min_runs: min_runs_of(outlook),
+  }
+}
+
+pub spec fn spread_of(worth: [Worth]) -> Int { highest(worth) - lowest(worth) }
+
+spec fn highest(worth: [Worth]) -> Int {
+  claim every each in worth { each.units <= result }
+  claim if worth.is_empty() {
+    result == 0
+  } else {
+    any each in worth { each.units == result }
+  }
+
+  last = worth.last() else return 0
+  if worth.size == 1 { last.units } else { max(highest(worth[..worth.size - 1]), last.units) }
+}
+
+spec fn lowest(worth: [Worth]) -> Int {
+  claim every each in worth { each.units >= result }
+  claim if worth.is_empty() {
+    result == 0
+  } else {
+    any each in worth { each.units == result }
+  }
+
+  last = worth.last() else return 0
+  if worth.size == 1 { last.units } else { min(lowest(worth[..worth.size - 1]), last.units) }
+}
+
+pub spec fn min_runs_of(outlook: Outlook) -> Int {
   match outlook {
-    :cautious(_) => as_followed
-    :pooled => pooled
-    :hopeful(_, _) => max(as_followed, pooled)
+    :cautious(min_runs) | :hopeful(min_runs, _) => min_runs
+    :pooled => 1
   }
-}
-
-// The moves of each length up to `longest` give a mean. This is the mean of those, in which each
-// counts for its runs that were followed furthest.
-pub spec fn value_as_followed(
-  profile: Profile,
-  worth: [Worth],
-  outlook: Outlook,
-  values: [Int],
-  step: Size,
-  level: Size,
-  look: Int,
-  longest: Int,
-) -> Int {
-  decreases (max(look - step, 0), 1, max(longest, 0))
-
-  if longest <= 0 { return 0 }
-  shorter = value_as_followed(profile, worth, outlook, values, step, level, look, longest - 1)
-  moves = profile.moves_from(step, level).filter(move => move.steps == longest)
-  runs = moves.sum(move => move.runs)
-  weight = weight_of(profile, step, level, look, longest)
-  if weight <= 0 or runs <= 0 { return shorter }
-
-  mean = total_value(profile, worth, outlook, values, step, look, moves).floor_div(runs)
-  shorter + ((mean - shorter) * weight).floor_div(weight_up_to(profile, step, level, look, longest))
-}
-
-// How many runs made a move of this length and were then followed furthest, in shares of a run.
-pub spec fn weight_of(profile: Profile, step: Size, level: Size, look: Int, steps: Int) -> Int {
-  claim result >= 0
-
-  moves = profile.moves_from(step, level).filter(move => move.steps == steps)
-  followed_runs(profile, step, look, furthest_check(profile, step, level, look), moves)
-}
-
-pub spec fn weight_up_to(
-  profile: Profile,
-  step: Size,
-  level: Size,
-  look: Int,
-  longest: Int,
-) -> Int {
-  decreases max(longest, 0)
-  claim result >= 0
-
-  if longest <= 0 { return 0 }
-  weight_up_to(profile, step, level, look, longest - 1)
-    + weight_of(profile, step, level, look, longest)
-}
-
-// The last step, up to `look`, that the moves from this place lead to when they're joined.
-pub spec fn furthest_check(profile: Profile, step: Int, level: Int, look: Int) -> Int {
-  decreases (max(look - step, 0), 1, 0)
-  claim result >= step
-
-  if Size.of(step) is none or Size.of(level) is none { return step }
-  furthest_step(profile, step, look, profile.moves_from(step, level))
-}
-
-pub spec fn furthest_step(profile: Profile, step: Int, look: Int, moves: [Move]) -> Int {
-  decreases (max(look - step, 0), 0, moves.size)
-  claim result >= step
-
-  move = moves.last() else return step
-  others = furthest_step(profile, step, look, moves[..moves.size - 1])
-  if step + move.steps > look { return others }
-  max(others, furthest_check(profile, step + move.steps, move.level, look))
-}
-
-// The share of the runs at this place that was followed to that step, in parts of 10^18.
-pub spec fn share_followed(profile: Profile, step: Int, level: Int, look: Int) -> Int {
-  decreases (max(look - step, 0), 1, 0)
-  claim result >= 1
-
-  until = furthest_check(profile, step, level, look)
-  if until == step or Size.of(step) is none or Size.of(level) is none {
-    return 1_000_000_000_000_000_000
-  }
-
-  followed = followed_runs(profile, step, look, until, profile.moves_from(step, level))
-  max(followed.floor_div(max(profile.checked(step, level), 1)), 1)
-}
-
-// How many of the runs that made these moves were followed to the step `until`, in those parts.
-pub spec fn followed_runs(
-  profile: Profile,
-  step: Int,
-  look: Int,
-  until: Int,
-  moves: [Move],
-) -> Int {
-  decreases (max(look - step, 0), 0, moves.size)
-  claim result >= 0
-
-  move = moves.last() else return 0
-  others = followed_runs(profile, step, look, until, moves[..moves.size - 1])
-  end = step + move.steps
-  if end > look or furthest_check(profile, end, move.level, look) != until { return others }
-  others + move.runs * share_followed(profile, end, move.level, look)
-}
-
-// Adds up what each run can expect after its move, for the moves that end by the step `look`.
-pub spec fn total_value(
-  profile: Profile,
-  worth: [Worth],
-  outlook: Outlook,
-  values: [Int],
-  step: Int,
-  look: Int,
-  moves: [Move],
-) -> Int {
-  decreases (max(look - step, 0), 0, moves.size)
-
-  move = moves.last() else return 0
-  others = total_value(profile, worth, outlook, values, step, look, moves[..moves.size - 1])
-  if step + move.steps > look { return others }
-  others
-    + move.runs * expected_value(
-      profile,
-      worth,
-      outlook,
-      values,
-      step + move.steps,
-      move.level,
-      look,
-    )
 }
 
 // How much better off a run expects to be by waiting until `look` than by stopping now.
@@ -259,9 +250,9 @@ pub spec fn agrees_where_known(seen: Profile, truth: Profile, min_runs: Int) -> 
   }
 }
 
-// Of the moves that end by the deadline, those that leave this place all have one length, and so on
-// from wherever they lead. A place that fewer than `min_runs` runs left that way doesn't count, and
-// nor does what follows it.
+// The runs from this place that were checked or had ended by the deadline all took waits of one
+// length, and so on from wherever they lead. A place that fewer than `min_runs` runs left that way
+// doesn't count, and nor does what follows it.
 pub spec fn has_one_length_ahead(
   profile: Profile,
   min_runs: Int,
@@ -276,22 +267,33 @@ pub spec fn has_one_length_ahead(
   moves.sum(move => if step + move.steps <= deadline { move.runs } else { 0 }) < min_runs
     or every move in moves {
       if step + move.steps <= deadline {
-        (every other in moves { other.steps == move.steps or step + other.steps > deadline })
-          and has_one_length_ahead(profile, min_runs, deadline, step + move.steps, move.level)
+        (every other in moves {
+          other.steps == move.steps or step + other.length() > deadline
+        })
+          and (move.ended_after is not none
+            or has_one_length_ahead(profile, min_runs, deadline, step + move.steps, move.level))
       }
     }
 }
 
-// Every move that was seen is part of this course, which gives the level at each step.
+// Every move that was seen is part of this course, which gives the level at each step. A run that
+// comes to its last step ends by itself there.
 pub spec fn is_one_course(profile: Profile, course: [Int]) -> Bool {
   (every level in course { 0 <= level < profile.scale.level_count() })
     and every step: Size, level: Size {
       every move in profile.moves_from(step, level) {
-        step + move.steps < course.size
+        step + move.length() < course.size
           and level == course[step]
-          and move.level == course[step + move.steps]
+          and move.level == course[step + move.length()]
+          and (move.ended_after is not none) == (step + move.length() == course.size - 1)
       }
     }
+}
+
+// What a run on that course has at the step `look`.
+pub spec fn value_along(course: [Int], worth: [Worth], values: [Int], look: Int) -> Int {
+  if 0 <= look < course.size - 1 { return values.get(course[look]) else 0 }
+  worth.get(course.last() else 0)?.units else 0
 }
 
 // How many runs are enough by default: 10, and 2 more each time that the profile's runs double,

@@ -72,203 +72,97 @@ proof fn mean_is_at_most(
   outlook: Outlook,
   values: [Int],
   most: Int,
-  step: Int,
-  level: Int,
-  look: Int,
+  step: Size,
+  level: Size,
+  look: Size,
 ) {
   require values.size == profile.scale.level_count(), every value in values { value <= most }
-  require 0 <= step <= look, Size.of(look) is not none, 0 <= level < values.size
+  require worth.size == values.size, every each in worth { each.units <= most }
+  require step <= look, level < values.size
   require if outlook is :hopeful(_, best) { best.units <= most } else { true }
-  decreases (look - step, 2, 0)
+  decreases look - step
   claim expected_value(profile, worth, outlook, values, step, level, look) <= most
 
   if step < look {
-    mean_is_at_most(profile, worth, outlook, values, most, step + 1, level, look)
-    total_is_at_most(
-      profile,
-      worth,
-      outlook,
-      values,
-      most,
-      step,
-      look,
-      profile.moves_from(step, level),
-    )
-    followed_mean_is_at_most(profile, worth, outlook, values, most, step, level, look, look - step)
-    moves_have_weight(profile, step, level, look)
+    spec moves = profile.moves_from(step, level)
+    spec onward = sequels(profile, worth, outlook, values, step, level, look)
+    prove every at, move in moves {
+      move.length() > look - step or onward[at].next.mean <= most
+    } by {
+      if move.ended_after is none and step + move.steps <= look {
+        mean_is_at_most(profile, worth, outlook, values, most, step + move.steps, move.level, look)
+      }
+    }
+
+    pool_is_between(onward, look - step, none, most)
+    blend_is_between(onward, question(worth, outlook, step, level, look), 1, none, most)
   }
 }
 
-proof fn moves_have_weight(profile: Profile, step: Size, level: Size, look: Size) {
-  claim if any move in profile.moves_from(step, level) { step + move.steps <= look } {
-    weight_up_to(profile, step, level, look, look - step) > 0
-  }
-
-  spec moves = profile.moves_from(step, level)
-  some_move_leads_furthest(profile, step, look, moves)
-  prove every move in moves {
-    if step + move.steps <= look
-        and furthest_check(profile, step + move.steps, move.level, look)
-          == furthest_check(profile, step, level, look) {
-      weight_up_to(profile, step, level, look, look - step) > 0
-    }
+// A wait in which no run was checked again gains nothing.
+pub proof fn unseen_waits_gain_nothing(
+  profile: Profile,
+  stakes: Stakes,
+  min_runs: Int,
+  step: Size,
+  level: Size,
+) {
+  require 1 <= min_runs <= Int.max_value()
+  claim every look in step + 1..=stakes.deadline {
+    has_move_within(profile, step, level, look - step)
+      or wait_gain(profile, stakes, :cautious(min_runs), step, level, look) == 0
   } by {
-    if step + move.steps <= look
-        and furthest_check(profile, step + move.steps, move.level, look)
-          == furthest_check(profile, step, level, look) {
-      furthest_move_has_weight(profile, step, level, look, move, look - step)
-    }
+    spec values = values_at(profile, stakes, :cautious(min_runs), look)
+    runs_are_counted(profile, stakes.worth, :cautious(min_runs), values, step, level, look)
   }
 }
 
-proof fn followed_mean_is_at_most(
+// A step from a thin place is hoped to reach the best level.
+pub proof fn thin_step_is_hoped_for(
+  profile: Profile,
+  stakes: Stakes,
+  min_runs: Int,
+  best: Worth,
+  step: Size,
+  level: Size,
+) {
+  require 1 <= min_runs <= Int.max_value()
+  claim if single_step_runs(profile, step, level) < min_runs {
+    worth_of(stakes, level)
+        + wait_gain(profile, stakes, :hopeful(min_runs, best), step, level, step + 1)
+      == best.units
+  }
+
+  spec values = values_at(profile, stakes, :hopeful(min_runs, best), step + 1)
+  runs_are_counted(profile, stakes.worth, :hopeful(min_runs, best), values, step, level, step + 1)
+}
+
+proof fn runs_are_counted(
   profile: Profile,
   worth: [Worth],
   outlook: Outlook,
   values: [Int],
-  most: Int,
   step: Size,
   level: Size,
   look: Int,
-  longest: Int,
 ) {
-  require values.size == profile.scale.level_count(), every value in values { value <= most }
-  require step < look, Size.of(look) is not none, 0 <= longest <= look - step
-  require if outlook is :hopeful(_, best) { best.units <= most } else { true }
-  decreases (look - step, 1, longest)
-  claim if weight_up_to(profile, step, level, look, longest) > 0 {
-    value_as_followed(profile, worth, outlook, values, step, level, look, longest) <= most
-  }
+  spec moves = profile.moves_from(step, level)
+  spec onward = sequels(profile, worth, outlook, values, step, level, look)
 
-  if longest > 0 {
-    followed_mean_is_at_most(profile, worth, outlook, values, most, step, level, look, longest - 1)
-    spec alike = profile.moves_from(step, level).filter(move => move.steps == longest)
-    total_is_at_most(profile, worth, outlook, values, most, step, look, alike)
-    spec runs = alike.sum(move => move.runs)
-    spec weight = weight_of(profile, step, level, look, longest)
-    if weight > 0 {
-      prove runs > 0
-      spec mean = total_value(profile, worth, outlook, values, step, look, alike).floor_div(runs)
-      prove mean <= most
-    }
-  }
+  claim runs_within(onward, look - step)
+    == moves.sum(move => if step + move.steps <= look { move.runs } else { 0 })
+
+  runs_of_moves(onward, moves, step, look)
 }
 
-pub proof fn is_rounded_down(part: Int, gap: Int, weight: Int, all: Int) {
-  require all > 0, part * all <= gap * weight < (part + 1) * all
-  claim part == (gap * weight).floor_div(all)
-}
-
-proof fn some_move_leads_furthest(profile: Profile, step: Int, look: Int, moves: [Move]) {
+proof fn runs_of_moves(onward: [Sequel], moves: [Move], step: Int, look: Int) {
+  require onward.size == moves.size, every at, move in moves { onward[at].move == move }
   decreases moves.size
-  claim if every move in moves { step + move.steps > look } {
-    furthest_step(profile, step, look, moves) == step
-  } else {
-    any move in moves {
-      step + move.steps <= look
-        and furthest_check(profile, step + move.steps, move.level, look)
-          == furthest_step(profile, step, look, moves)
-    }
-  }
+  claim runs_within(onward, look - step)
+    == moves.sum(move => if step + move.steps <= look { move.runs } else { 0 })
 
   if not moves.is_empty() {
-    some_move_leads_furthest(profile, step, look, moves[..moves.size - 1])
-  }
-}
-
-proof fn furthest_move_has_weight(
-  profile: Profile,
-  step: Size,
-  level: Size,
-  look: Int,
-  move: Move,
-  longest: Int,
-) {
-  require profile.moves_from(step, level).has(move), move.steps <= longest <= look - step
-  require furthest_check(profile, step + move.steps, move.level, look)
-    == furthest_check(profile, step, level, look)
-  decreases longest
-  claim weight_up_to(profile, step, level, look, longest) > 0
-
-  if move.steps < longest {
-    furthest_move_has_weight(profile, step, level, look, move, longest - 1)
-  } else {
-    move_is_followed(
-      profile,
-      step,
-      look,
-      move,
-      profile.moves_from(step, level).filter(each => each.steps == longest),
-    )
-  }
-}
-
-proof fn move_is_followed(profile: Profile, step: Int, look: Int, move: Move, moves: [Move]) {
-  require moves.has(move), step + move.steps <= look
-  decreases moves.size
-  claim followed_runs(
-    profile,
-    step,
-    look,
-    furthest_check(profile, step + move.steps, move.level, look),
-    moves,
-  ) > 0
-
-  if moves.last() != move {
-    move_is_followed(profile, step, look, move, moves[..moves.size - 1])
-  }
-}
-
-// No move is longer than `seen` and yet within `longest`.
-pub proof fn longer_moves_add_nothing(
-  profile: Profile,
-  worth: [Worth],
-  outlook: Outlook,
-  values: [Int],
-  step: Size,
-  level: Size,
-  look: Int,
-  seen: Int,
-  longest: Int,
-) {
-  require 0 <= seen <= longest
-  require every move in profile.moves_from(step, level) {
-    move.steps > longest or move.steps <= seen
-  }
-
-  decreases longest
-  claim value_as_followed(profile, worth, outlook, values, step, level, look, longest)
-    == value_as_followed(profile, worth, outlook, values, step, level, look, seen)
-
-  if seen < longest {
-    longer_moves_add_nothing(profile, worth, outlook, values, step, level, look, seen, longest - 1)
-  }
-}
-
-proof fn total_is_at_most(
-  profile: Profile,
-  worth: [Worth],
-  outlook: Outlook,
-  values: [Int],
-  most: Int,
-  step: Int,
-  look: Int,
-  moves: [Move],
-) {
-  require values.size == profile.scale.level_count(), every value in values { value <= most }
-  require 0 <= step < look,
-    Size.of(look) is not none,
-    every move in moves { move.level < values.size }
-  require if outlook is :hopeful(_, best) { best.units <= most } else { true }
-  decreases (look - step, 0, moves.size)
-  claim total_value(profile, worth, outlook, values, step, look, moves)
-    <= most * moves.sum(move => if step + move.steps <= look { move.runs } else { 0 })
-
-  if moves.last() is some(last) {
-    total_is_at_most(profile, worth, outlook, values, most, step, look, moves[..moves.size - 1])
-    if step + last.steps <= look {
-      mean_is_at_most(profile, worth, outlook, values, most, step + last.steps, last.level, look)
-    }
+    runs_of_moves(onward[..moves.size - 1], moves[..moves.size - 1], step, look)
   }
 }
 
@@ -318,18 +212,6 @@ pub proof fn hope_covers_evidence(
   }
 }
 
-spec fn are_covered(
-  profile: Profile,
-  min_runs: Int,
-  best: Worth,
-  known: [Int],
-  hoped: [Int],
-) -> Bool {
-  1 <= min_runs <= Int.max_value()
-    and known.size == hoped.size == profile.scale.level_count()
-    and every level, value in known { value <= hoped[level] and value <= best.units }
-}
-
 proof fn hope_covers_mean(
   profile: Profile,
   worth: [Worth],
@@ -341,156 +223,53 @@ proof fn hope_covers_mean(
   level: Size,
   look: Size,
 ) {
-  require are_covered(profile, min_runs, best, known, hoped), step <= look, level < known.size
-  decreases (look - step, 2, 0)
-  claim expected_value(profile, worth, :cautious(min_runs), known, step, level, look)
-    <= expected_value(profile, worth, :hopeful(min_runs, best), hoped, step, level, look)
+  require 1 <= min_runs <= Int.max_value(), step <= look, level < known.size
+  require known.size == hoped.size == worth.size == profile.scale.level_count()
+  require every each, value in known { value <= hoped[each] and value <= best.units }
+  require every each in worth { each <= best }
+
+  spec low = expected(profile, worth, :cautious(min_runs), known, step, level, look)
+  spec high = expected(profile, worth, :hopeful(min_runs, best), hoped, step, level, look)
+
+  decreases look - step
+
+  claim low.mean <= high.mean and is_followed_alike(low, high)
 
   if step < look {
-    mean_is_at_most(profile, worth, :cautious(min_runs), known, best.units, step, level, look)
-    hope_covers_followed(
-      profile,
-      worth,
-      min_runs,
-      best,
-      known,
-      hoped,
-      step,
-      level,
-      look,
-      look - step,
-    )
-  }
-}
-
-proof fn hope_covers_followed(
-  profile: Profile,
-  worth: [Worth],
-  min_runs: Int,
-  best: Worth,
-  known: [Int],
-  hoped: [Int],
-  step: Size,
-  level: Size,
-  look: Size,
-  longest: Int,
-) {
-  require are_covered(profile, min_runs, best, known, hoped), step < look, longest >= 0
-  decreases (look - step, 1, longest)
-  claim value_as_followed(profile, worth, :cautious(min_runs), known, step, level, look, longest)
-    <= value_as_followed(
-      profile,
-      worth,
-      :hopeful(min_runs, best),
-      hoped,
-      step,
-      level,
-      look,
-      longest,
-    )
-
-  if longest > 0 {
-    hope_covers_followed(
-      profile,
-      worth,
-      min_runs,
-      best,
-      known,
-      hoped,
-      step,
-      level,
-      look,
-      longest - 1,
-    )
-    spec alike = profile.moves_from(step, level).filter(move => move.steps == longest)
-    hope_covers_total(profile, worth, min_runs, best, known, hoped, step, look, alike)
-    spec runs = alike.sum(move => move.runs)
-    spec weight = weight_of(profile, step, level, look, longest)
-    if weight > 0 and runs > 0 {
-      blend_rises(
-        value_as_followed(
+    spec lower = sequels(profile, worth, :cautious(min_runs), known, step, level, look)
+    spec higher = sequels(profile, worth, :hopeful(min_runs, best), hoped, step, level, look)
+    prove every at, move in profile.moves_from(step, level) {
+      (move.length() > look - step or lower[at].next.mean <= higher[at].next.mean)
+        and is_followed_alike(lower[at].next, higher[at].next)
+    } by {
+      if move.ended_after is none and step + move.steps <= look {
+        hope_covers_mean(
           profile,
           worth,
-          :cautious(min_runs),
+          min_runs,
+          best,
           known,
-          step,
-          level,
-          look,
-          longest - 1,
-        ),
-        total_value(profile, worth, :cautious(min_runs), known, step, look, alike).floor_div(runs),
-        value_as_followed(
-          profile,
-          worth,
-          :hopeful(min_runs, best),
           hoped,
-          step,
-          level,
+          step + move.steps,
+          move.level,
           look,
-          longest - 1,
-        ),
-        total_value(profile, worth, :hopeful(min_runs, best), hoped, step, look, alike)
-          .floor_div(runs),
-        weight,
-        weight_up_to(profile, step, level, look, longest),
-      )
+        )
+      }
     }
-  }
-}
 
-// A weighted mean of two numbers doesn't fall when they rise.
-proof fn blend_rises(low: Int, other_low: Int, high: Int, other_high: Int, weight: Int, all: Int) {
-  require low <= high, other_low <= other_high, 0 < weight <= all
-  claim low + ((other_low - low) * weight).floor_div(all)
-    <= high + ((other_high - high) * weight).floor_div(all)
-}
-
-proof fn hope_covers_total(
-  profile: Profile,
-  worth: [Worth],
-  min_runs: Int,
-  best: Worth,
-  known: [Int],
-  hoped: [Int],
-  step: Size,
-  look: Size,
-  moves: [Move],
-) {
-  require are_covered(profile, min_runs, best, known, hoped), step < look
-  require every move in moves { move.level < known.size }
-  decreases (look - step, 0, moves.size)
-  claim total_value(profile, worth, :cautious(min_runs), known, step, look, moves)
-    <= total_value(profile, worth, :hopeful(min_runs, best), hoped, step, look, moves)
-
-  if moves.last() is some(last) {
-    hope_covers_total(
-      profile,
-      worth,
-      min_runs,
-      best,
-      known,
-      hoped,
-      step,
-      look,
-      moves[..moves.size - 1],
+    mean_is_at_most(profile, worth, :cautious(min_runs), known, best.units, step, level, look)
+    pool_rises(lower, higher, look - step)
+    blend_rises(
+      lower,
+      higher,
+      question(worth, :cautious(min_runs), step, level, look),
+      question(worth, :hopeful(min_runs, best), step, level, look),
+      1,
     )
-    if step + last.steps <= look {
-      hope_covers_mean(
-        profile,
-        worth,
-        min_runs,
-        best,
-        known,
-        hoped,
-        step + last.steps,
-        last.level,
-        look,
-      )
-    }
   }
 }
 
-// A hope is never below the pooled mean. That's also the cautious one where moves have one length.
+// A hope is never below the pooled mean, or the cautious one where moves have one length.
 spec fn is_under_hope(
   seen: Profile,
   outlook: Outlook,
@@ -611,187 +390,62 @@ proof fn hope_bounds_mean(
   look: Int,
 ) {
   require agrees_where_known(seen, truth, min_runs), 1 <= min_runs <= Int.max_value()
-  require real.size == hoped.size == seen.scale.level_count(),
-    every value in real { value <= best.units }
+  require real.size == hoped.size == worth.size == seen.scale.level_count()
+  require every value in real { value <= best.units }, every each in worth { each <= best }
   require every each, value in real {
     if is_under_hope(seen, outlook, min_runs, deadline, look, each) { value <= hoped[each] }
   }
 
   require 0 <= step <= look <= deadline, 0 <= level < real.size
   require is_under_hope(seen, outlook, min_runs, deadline, step, level)
-  decreases (look - step, 1, 0)
+  decreases look - step
   claim expected_value(truth, worth, outlook, real, step, level, look)
     <= expected_value(seen, worth, :hopeful(min_runs, best), hoped, step, level, look)
 
   if step < look {
     mean_is_at_most(truth, worth, outlook, real, best.units, step, level, look)
+    runs_are_counted(seen, worth, :hopeful(min_runs, best), hoped, step, level, look)
     spec moves = seen.moves_from(step, level)
     spec runs = moves.sum(move => if step + move.steps <= look { move.runs } else { 0 })
     if runs >= min_runs {
       // This place is known, so both means are over the same moves. Elsewhere the hope is `best`.
       prove truth.moves_from(step, level) == moves
-      hope_bounds_total(
-        seen, truth, worth, outlook, min_runs, best, deadline, real, hoped, step, look, moves,
-      )
-      spec real_total = total_value(truth, worth, outlook, real, step, look, moves)
-      if outlook == :cautious(min_runs) {
-        spec first = moves.first_where(move => step + move.steps <= look)
-        if first is some(move) {
-          one_length_is_pooled(truth, worth, real, step, level, look, move.steps)
+      spec lower = sequels(truth, worth, outlook, real, step, level, look)
+      spec higher = sequels(seen, worth, :hopeful(min_runs, best), hoped, step, level, look)
+      prove every at, move in moves {
+        move.length() > look - step or lower[at].next.mean <= higher[at].next.mean
+      } by {
+        if move.ended_after is none and step + move.steps <= look {
+          hope_bounds_mean(
+            seen,
+            truth,
+            worth,
+            outlook,
+            min_runs,
+            best,
+            deadline,
+            real,
+            hoped,
+            step + move.steps,
+            move.level,
+            look,
+          )
         }
       }
 
-      prove expected_value(truth, worth, outlook, real, step, level, look)
-        == real_total.floor_div(runs)
+      pool_rises(lower, higher, look - step)
+      if outlook != :pooled
+          and moves.first_where(move => step + move.steps <= look) is some(first) {
+        one_length_rises(
+          lower,
+          higher,
+          question(worth, outlook, step, level, look),
+          question(worth, :hopeful(min_runs, best), step, level, look),
+          first.steps,
+          1,
+        )
+      }
     }
-  }
-}
-
-proof fn hope_bounds_total(
-  seen: Profile,
-  truth: Profile,
-  worth: [Worth],
-  outlook: Outlook,
-  min_runs: Int,
-  best: Worth,
-  deadline: Size,
-  real: [Int],
-  hoped: [Int],
-  step: Int,
-  look: Int,
-  moves: [Move],
-) {
-  require agrees_where_known(seen, truth, min_runs), 1 <= min_runs <= Int.max_value()
-  require real.size == hoped.size == seen.scale.level_count(),
-    every value in real { value <= best.units }
-  require every each, value in real {
-    if is_under_hope(seen, outlook, min_runs, deadline, look, each) { value <= hoped[each] }
-  }
-
-  require 0 <= step < look <= deadline, every move in moves { move.level < real.size }
-  require every move in moves {
-    if step + move.steps <= look {
-      is_under_hope(seen, outlook, min_runs, deadline, step + move.steps, move.level)
-    }
-  }
-
-  decreases (look - step, 0, moves.size)
-  claim total_value(truth, worth, outlook, real, step, look, moves)
-    <= total_value(seen, worth, :hopeful(min_runs, best), hoped, step, look, moves)
-
-  if moves.last() is some(last) {
-    hope_bounds_total(
-      seen,
-      truth,
-      worth,
-      outlook,
-      min_runs,
-      best,
-      deadline,
-      real,
-      hoped,
-      step,
-      look,
-      moves[..moves.size - 1],
-    )
-    if step + last.steps <= look {
-      hope_bounds_mean(
-        seen,
-        truth,
-        worth,
-        outlook,
-        min_runs,
-        best,
-        deadline,
-        real,
-        hoped,
-        step + last.steps,
-        last.level,
-        look,
-      )
-    }
-  }
-}
-
-// If the moves that fit all have one length, then how far their runs were followed doesn't matter.
-proof fn one_length_is_pooled(
-  profile: Profile,
-  worth: [Worth],
-  values: [Int],
-  step: Size,
-  level: Size,
-  look: Size,
-  steps: Int,
-) {
-  spec moves = profile.moves_from(step, level)
-  spec runs = moves.sum(move => if step + move.steps <= look { move.runs } else { 0 })
-
-  require every move in moves { (step + move.steps <= look) == (move.steps == steps) }
-  require runs > 0
-
-  claim value_as_followed(profile, worth, :cautious(1), values, step, level, look, look - step)
-    == total_value(profile, worth, :cautious(1), values, step, look, moves).floor_div(runs)
-
-  moves_have_weight(profile, step, level, look)
-  only_one_length_counts(profile, worth, values, step, level, look, steps, look - step)
-  total_of_one_length(profile, worth, values, step, look, steps, moves)
-}
-
-proof fn only_one_length_counts(
-  profile: Profile,
-  worth: [Worth],
-  values: [Int],
-  step: Size,
-  level: Size,
-  look: Size,
-  steps: Int,
-  longest: Int,
-) {
-  spec alike = profile.moves_from(step, level).filter(move => move.steps == steps)
-  spec weight = weight_of(profile, step, level, look, steps)
-
-  require every move in profile.moves_from(step, level) {
-    (step + move.steps <= look) == (move.steps == steps)
-  }
-
-  require 0 <= longest <= look - step, steps >= 1, alike.sum(move => move.runs) > 0
-  decreases longest
-
-  claim weight_up_to(profile, step, level, look, longest)
-    == if longest < steps { 0 } else { weight }
-  claim if longest >= steps and weight > 0 {
-    value_as_followed(profile, worth, :cautious(1), values, step, level, look, longest)
-      == total_value(profile, worth, :cautious(1), values, step, look, alike)
-        .floor_div(alike.sum(move => move.runs))
-  }
-
-  if longest > 0 {
-    only_one_length_counts(profile, worth, values, step, level, look, steps, longest - 1)
-  }
-}
-
-proof fn total_of_one_length(
-  profile: Profile,
-  worth: [Worth],
-  values: [Int],
-  step: Size,
-  look: Size,
-  steps: Int,
-  moves: [Move],
-) {
-  spec alike = moves.filter(move => move.steps == steps)
-
-  require every move in moves { (step + move.steps <= look) == (move.steps == steps) }
-  decreases moves.size
-
-  claim total_value(profile, worth, :cautious(1), values, step, look, alike)
-    == total_value(profile, worth, :cautious(1), values, step, look, moves)
-  claim alike.sum(move => move.runs)
-    == moves.sum(move => if step + move.steps <= look { move.runs } else { 0 })
-
-  if moves.last() is some(last) {
-    spec others = moves[..moves.size - 1]
-    total_of_one_length(profile, worth, values, step, look, steps, others)
   }
 }
 
@@ -806,28 +460,41 @@ pub proof fn known_course_is_exact(
   step: Size,
   look: Size,
 ) {
-  require is_known_course(profile, outlook, min_runs, values, course, step, look)
-  decreases (look - step, 2, 0)
-  claim expected_value(profile, worth, outlook, values, step, course[step], look)
-    == values[course[look]]
+  spec value = value_along(course, worth, values, look)
+
+  require is_known_course(profile, outlook, min_runs, course, step, look)
+  decreases look - step
+
+  claim expected_value(profile, worth, outlook, values, step, course[step], look) == value
 
   if step < look {
     spec moves = profile.moves_from(step, course[step])
-    spec runs = moves.sum(move => if step + move.steps <= look { move.runs } else { 0 })
-    prove runs >= min_runs
-    total_is_exact(profile, worth, outlook, min_runs, values, course, step, look, moves)
-    followed_mean_is_exact(
-      profile,
-      worth,
-      outlook,
-      min_runs,
-      values,
-      course,
-      step,
-      look,
-      look - step,
-    )
-    moves_have_weight(profile, step, course[step], look)
+    spec onward = sequels(profile, worth, outlook, values, step, course[step], look)
+    spec asked = question(worth, outlook, step, course[step], look)
+    prove every at, move in moves {
+      move.length() > look - step or onward[at].next.mean == value
+    } by {
+      if move.ended_after is none and step + move.steps <= look {
+        known_course_is_exact(
+          profile,
+          worth,
+          outlook,
+          min_runs,
+          values,
+          course,
+          step + move.steps,
+          look,
+        )
+      }
+    }
+
+    runs_are_counted(profile, worth, outlook, values, step, course[step], look)
+    prove runs_within(onward, look - step) >= min_runs
+    prove any move in moves { move.steps == 1 }
+    pool_is_between(onward, look - step, value, value)
+    blend_is_sound(onward, asked, 1)
+    prove blend(onward, asked, 1).followed > 0
+    blend_is_between(onward, asked, 1, value, value)
   }
 }
 
@@ -840,13 +507,15 @@ pub proof fn known_course_can_be_split(
   step: Size,
   look: Size,
 ) {
+  require step < look <= stakes.deadline, stakes.wait_fits(), stakes.delay_fits()
+  require stakes.worth.size == profile.scale.level_count(), 1 <= min_runs <= Int.max_value()
+  require is_known_course(profile, :cautious(min_runs), min_runs, course, step, look)
+
   spec ends = values_at(profile, stakes, :cautious(min_runs), look)
 
-  require step < look <= stakes.deadline, stakes.wait_fits(), stakes.delay_fits()
-  require is_known_course(profile, :cautious(min_runs), min_runs, ends, course, step, look)
   decreases look - step
 
-  claim ends[course[look]] - wait_cost(stakes, step, look)
+  claim value_along(course, stakes.worth, ends, look) - wait_cost(stakes, step, look)
     <= best_value(profile, stakes, :cautious(min_runs), step, course[step], step + 1)
 
   spec next = min(step + (stakes.longest_wait else look), look)
@@ -863,7 +532,10 @@ pub proof fn known_course_can_be_split(
   )
   no_wait_beats_the_best(profile, stakes, :cautious(min_runs), step, course[step], step + 1)
   if next < look {
-    known_course_can_be_split(profile, stakes, min_runs, course, next, look)
+    if next < course.size - 1 {
+      known_course_can_be_split(profile, stakes, min_runs, course, next, look)
+    }
+
     prove stakes.checks(look - step) == 1 + stakes.checks(look - next)
     prove wait_cost(stakes, step, look)
       == wait_cost(stakes, step, next) + wait_cost(stakes, next, look)
@@ -874,107 +546,18 @@ spec fn is_known_course(
   profile: Profile,
   outlook: Outlook,
   min_runs: Int,
-  values: [Int],
   course: [Int],
   step: Int,
   look: Int,
 ) -> Bool {
   is_one_course(profile, course)
-    and 0 <= step <= look < course.size
-    and values.size == profile.scale.level_count()
+    and 0 <= step <= look
+    and step < course.size - 1
     and min_runs >= 1
     and (if outlook is :hopeful(enough, _) { enough == min_runs } else { true })
-    and every at in step..look { single_step_runs(profile, at, course[at]) >= min_runs }
-}
-
-proof fn followed_mean_is_exact(
-  profile: Profile,
-  worth: [Worth],
-  outlook: Outlook,
-  min_runs: Int,
-  values: [Int],
-  course: [Int],
-  step: Size,
-  look: Size,
-  longest: Int,
-) {
-  require is_known_course(profile, outlook, min_runs, values, course, step, look)
-  require step < look, 0 <= longest <= look - step
-  decreases (look - step, 1, longest)
-  claim if weight_up_to(profile, step, course[step], look, longest) > 0 {
-    value_as_followed(profile, worth, outlook, values, step, course[step], look, longest)
-      == values[course[look]]
-  }
-
-  if longest > 0 {
-    followed_mean_is_exact(
-      profile,
-      worth,
-      outlook,
-      min_runs,
-      values,
-      course,
-      step,
-      look,
-      longest - 1,
-    )
-    spec alike = profile.moves_from(step, course[step]).filter(move => move.steps == longest)
-    total_is_exact(profile, worth, outlook, min_runs, values, course, step, look, alike)
-    spec runs = alike.sum(move => move.runs)
-    if weight_of(profile, step, course[step], look, longest) > 0 {
-      prove runs > 0
-      prove total_value(profile, worth, outlook, values, step, look, alike).floor_div(runs)
-        == values[course[look]]
+    and every at in step..min(look, course.size - 1) {
+      single_step_runs(profile, at, course[at]) >= min_runs
     }
-  }
-}
-
-proof fn total_is_exact(
-  profile: Profile,
-  worth: [Worth],
-  outlook: Outlook,
-  min_runs: Int,
-  values: [Int],
-  course: [Int],
-  step: Size,
-  look: Size,
-  moves: [Move],
-) {
-  require is_known_course(profile, outlook, min_runs, values, course, step, look), step < look
-  require every move in moves {
-    step + move.steps > look or move.level == course[step + move.steps]
-  }
-
-  decreases (look - step, 0, moves.size)
-  claim total_value(profile, worth, outlook, values, step, look, moves)
-    == values[course[look]]
-      * moves.sum(move => if step + move.steps <= look { move.runs } else { 0 })
-
-  if moves.last() is some(last) {
-    total_is_exact(
-      profile,
-      worth,
-      outlook,
-      min_runs,
-      values,
-      course,
-      step,
-      look,
-      moves[..moves.size - 1],
-    )
-    if step + last.steps <= look {
-      known_course_is_exact(
-        profile,
-        worth,
-        outlook,
-        min_runs,
-        values,
-        course,
-        step + last.steps,
-        look,
-      )
-    }
-  }
 }
 
 // The second stakes only add a longest wait to the first, and it's at least the deadline.

@@ -7,7 +7,7 @@ import ./exploring { explores_with_cause, goes_on_until_thin, is_open_at, places
 import ./meaning {
   agrees_where_known, has_move_within, has_one_length_ahead, hope_covers_evidence, is_never_limited,
   is_one_course, no_truth_beats_the_hope, no_wait_beats_the_best, runs_needed, single_step_runs,
-  value_is_at_most, wait_cost, wait_gain,
+  thin_step_is_hoped_for, unseen_waits_gain_nothing, value_is_at_most, wait_cost, wait_gain,
 }
 import ./profile { Profile }
 import ./scale { QualityError, Scale }
@@ -250,6 +250,8 @@ pub fn Plan.advise(self, step: Size, quality: F64, exploration: Exploration) -> 
   )
   proof hope_covers_evidence(@evidence, @stakes, @min_runs, @best, step, level, step + 1)
   proof explores_for_an_open_place(self, step, level)
+  proof thin_step_is_hoped_for(@evidence, @stakes, @min_runs, @best, step, level)
+  proof unseen_waits_gain_nothing(@evidence, @stakes, @min_runs, step, level)
   proof no_truth_beats_the_hope(@evidence, @stakes, :pooled, @min_runs, @best, step, level)
   proof no_truth_beats_the_hope(
     @evidence,
@@ -282,7 +284,8 @@ pub fn Plan.advise(self, step: Size, quality: F64, exploration: Exploration) -> 
 }
 
 // Say that all runs took one course. Then a run on it that's told to explore is at a thin place, or
-// is told to explore at the next step too. So each such run takes a step from a thin place.
+// is still working at the next step, and is told to explore there too. So each such run takes a
+// step from a thin place.
 pub proof fn exploring_is_never_in_vain(
   plan: Plan,
   course: [Int],
@@ -290,12 +293,12 @@ pub proof fn exploring_is_never_in_vain(
   quality: F64,
   next_quality: F64,
 ) {
-  require is_one_course(plan.evidence, course), step < plan.stakes.deadline < course.size
+  require is_one_course(plan.evidence, course), step < plan.stakes.deadline, step + 1 < course.size
   require not quality.is_nan(), plan.evidence.scale.level(quality) == course[step]
   require not next_quality.is_nan(), plan.evidence.scale.level(next_quality) == course[step + 1]
   claim if plan.advise(step, quality, :where_unsure) == :explore {
     plan.is_thin(step, course[step])
-      or plan.advise(step + 1, next_quality, :where_unsure) == :explore
+      or (step + 2 < course.size and plan.advise(step + 1, next_quality, :where_unsure) == :explore)
   }
 }
 
