@@ -179,8 +179,6 @@ pub proof fn tables_agree(
   }
 
   prove every step in 0..=plain.deadline { first[step] == second[step] } by {
-    prove every level in 0..plain.worth.size { first[step][level] == second[step][level] } by {
-      prove profit(first[step][level]) == profit(second[step][level])
-    }
+    prove every level in 0..plain.worth.size { first[step][level] == second[step][level] }
   }
 }

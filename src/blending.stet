@@ -47,7 +47,7 @@ pub spec fn blend(sequels: [Sequel], question: Question, length: Int) -> Blend {
 pub spec fn sums(sequels: [Sequel], length: Int, have_ended: Bool) -> Sums {
   decreases sequels.size
 
-  last = sequels.last() else return Sums { runs: 0, total: 0, until: 0, followed: 0, unseen: 0 }
+  last = sequels.last() else return no_sums()
   others = sums(sequels[..sequels.size - 1], length, have_ended)
   if is_alike(last.move, length, have_ended) {
     plus(others, last.move.runs, last.next)
@@ -55,6 +55,8 @@ pub spec fn sums(sequels: [Sequel], length: Int, have_ended: Bool) -> Sums {
     others
   }
 }
+
+pub spec fn no_sums() -> Sums { Sums { runs: 0, total: 0, until: 0, followed: 0, unseen: 0 } }
 
 pub spec fn is_alike(move: Move, length: Int, have_ended: Bool) -> Bool {
   move.length() == length and (move.ended_after is not none) == have_ended

@@ -7,7 +7,33 @@ pub proof fn is_rounded_down(part: Int, product: Int, all: Int) {
   claim part == product.floor_div(all)
 }
 
-pub proof fn shorter_move_changes_nothing(sequels: [Sequel], question: Question, length: Int) {
+// What a loop needs to know as it takes the moves longest first, and has just taken the last of
+// these. The next move has the length `next`.
+pub proof fn one_more_move(done: [Sequel], question: Question, next: Int) {
+  require done.size >= 1
+
+  spec length = done[done.size - 1].move.length()
+  spec shortest = min(length, question.wait + 1)
+
+  require every each in done { each.move.length() >= length }
+
+  claim if length <= question.wait {
+    blend(done, question, length + 1) == blend(done[..done.size - 1], question, length + 1)
+  }
+
+  claim if next < shortest {
+    blend(done, question, next + 1) == blend(done, question, shortest)
+      and sums(done, next, false) == no_sums()
+      and sums(done, next, true) == no_sums()
+  }
+
+  if length <= question.wait { shorter_move_changes_nothing(done, question, length + 1) }
+  missing_lengths_add_nothing(done, question, next + 1, shortest)
+  no_move_adds_nothing(done, next, false)
+  no_move_adds_nothing(done, next, true)
+}
+
+proof fn shorter_move_changes_nothing(sequels: [Sequel], question: Question, length: Int) {
   require sequels.last() is some(last) and last.move.length() < length <= question.wait + 1
   decreases question.wait + 1 - length
   claim blend(sequels, question, length) == blend(sequels[..sequels.size - 1], question, length)
@@ -15,11 +41,10 @@ pub proof fn shorter_move_changes_nothing(sequels: [Sequel], question: Question,
   if length <= question.wait { shorter_move_changes_nothing(sequels, question, length + 1) }
 }
 
-pub proof fn no_move_adds_nothing(sequels: [Sequel], length: Int, have_ended: Bool) {
+proof fn no_move_adds_nothing(sequels: [Sequel], length: Int, have_ended: Bool) {
   decreases sequels.size
   claim if every each in sequels { not is_alike(each.move, length, have_ended) } {
-    sums(sequels, length, have_ended)
-      == Sums { runs: 0, total: 0, until: 0, followed: 0, unseen: 0 }
+    sums(sequels, length, have_ended) == no_sums()
   }
 
   if not sequels.is_empty() {
@@ -27,7 +52,7 @@ pub proof fn no_move_adds_nothing(sequels: [Sequel], length: Int, have_ended: Bo
   }
 }
 
-pub proof fn missing_lengths_add_nothing(
+proof fn missing_lengths_add_nothing(
   sequels: [Sequel],
   question: Question,
   length: Int,
@@ -42,7 +67,6 @@ pub proof fn missing_lengths_add_nothing(
   if length < shortest {
     missing_lengths_add_nothing(sequels, question, length + 1, shortest)
     no_move_adds_nothing(sequels, length, false)
-    no_move_adds_nothing(sequels, length, true)
   }
 }
 
@@ -152,13 +176,6 @@ pub proof fn pool_is_between(sequels: [Sequel], wait: Int, low: Int?, high: Int)
   if not sequels.is_empty() {
     pool_is_between(sequels[..sequels.size - 1], wait, low, high)
   }
-
-  mean_is_between(total_within(sequels, wait), runs, low, high)
-}
-
-proof fn weighted_is_between(first: Int, second: Int, weight: Int, all: Int) {
-  require 0 <= weight <= all
-  claim min(first, second) <= weighted(first, second, weight, all) <= max(first, second)
 }
 
 proof fn working_is_between(
@@ -180,15 +197,6 @@ proof fn working_is_between(
   claim if working.runs > 0 { is_between(found.mean, 1, low, high) }
 
   mean_is_between(working.total, working.runs, low, high)
-  spec alike = by_itself(working)
-  spec weight = if alike.until >= longer.until { alike.followed } else { 0 }
-  spec followed = weight + if longer.until >= alike.until { longer.followed } else { 0 }
-  weighted_is_between(
-    in_line(longer, alike, spread, min_runs),
-    in_line(alike, longer, spread, min_runs),
-    weight,
-    followed,
-  )
 }
 
 proof fn ended_is_between(working: Blend, ended: Sums, low: Int?, high: Int) {
@@ -197,7 +205,6 @@ proof fn ended_is_between(working: Blend, ended: Sums, low: Int?, high: Int) {
     is_between(and_ended(working, ended).mean, 1, low, high)
   }
 
-  mean_is_between(ended.total, ended.runs, low, high)
   if is_between(working.mean, 1, low, high) and working.runs > 0 {
     mean_is_between(working.runs * working.mean + ended.total, working.runs + ended.runs, low, high)
   }
@@ -288,8 +295,6 @@ pub proof fn pool_rises(lower: [Sequel], higher: [Sequel], wait: Int) {
   if not lower.is_empty() {
     pool_rises(lower[..lower.size - 1], higher[..lower.size - 1], wait)
   }
-
-  mean_rises(total_within(lower, wait), total_within(higher, wait), runs)
 }
 
 proof fn mean_rises(low: Int, high: Int, runs: Int) {
@@ -307,35 +312,11 @@ proof fn weighted_rises(
 ) {
   require low <= high, other_low <= other_high, 0 <= weight <= all
   claim weighted(low, other_low, weight, all) <= weighted(high, other_high, weight, all)
-
-  if all > 0 {
-    prove weighted(low, other_low, weight, all)
-      == (low * (all - weight) + other_low * weight).floor_div(all)
-    prove weighted(high, other_high, weight, all)
-      == (high * (all - weight) + other_high * weight).floor_div(all)
-    mean_rises(
-      low * (all - weight) + other_low * weight,
-      high * (all - weight) + other_high * weight,
-      all,
-    )
-  }
 }
 
 // The two differ only in that the first has the lower mean.
 pub spec fn is_below(low: Blend, high: Blend) -> Bool {
   low.mean <= high.mean and low == Blend { ..high, mean: low.mean }
-}
-
-proof fn in_line_rises(
-  low: Blend,
-  other_low: Blend,
-  high: Blend,
-  other_high: Blend,
-  spread: Int,
-  min_runs: Int,
-) {
-  require is_below(low, high), is_below(other_low, other_high), spread >= 0
-  claim in_line(low, other_low, spread, min_runs) <= in_line(high, other_high, spread, min_runs)
 }
 
 proof fn working_rises(
@@ -359,8 +340,6 @@ proof fn working_rises(
   spec alike_high = by_itself(higher)
   spec weight = if lower.until >= low.until { lower.followed } else { 0 }
   mean_rises(lower.total, higher.total, lower.runs)
-  in_line_rises(low, alike_low, high, alike_high, spread, min_runs)
-  in_line_rises(alike_low, low, alike_high, high, spread, min_runs)
   weighted_rises(
     in_line(low, alike_low, spread, min_runs),
     in_line(alike_low, low, spread, min_runs),
@@ -388,17 +367,6 @@ proof fn ended_rises(low: Blend, high: Blend, lower: Sums, higher: Sums) {
   }
 }
 
-proof fn same_runs_are_beyond(lower: [Sequel], higher: [Sequel], wait: Int) {
-  require are_below(lower, higher, wait)
-  decreases lower.size
-  claim lower.sum(each => if each.move.length() > wait { each.move.runs } else { 0 })
-    == higher.sum(each => if each.move.length() > wait { each.move.runs } else { 0 })
-
-  if not lower.is_empty() {
-    same_runs_are_beyond(lower[..lower.size - 1], higher[..lower.size - 1], wait)
-  }
-}
-
 // A blend doesn't fall when its means rise.
 pub proof fn blend_rises(
   lower: [Sequel],
@@ -413,9 +381,7 @@ pub proof fn blend_rises(
   decreases max(low.wait + 1 - length, 0)
   claim is_below(blend(lower, low, length), blend(higher, high, length))
 
-  if length > low.wait {
-    same_runs_are_beyond(lower, higher, low.wait)
-  } else {
+  if length <= low.wait {
     spec longer_low = blend(lower, low, length + 1)
     spec longer_high = blend(higher, high, length + 1)
     blend_rises(lower, higher, low, high, length + 1)
@@ -459,9 +425,7 @@ pub proof fn one_length_rises(
   claim found_low.runs == found_high.runs and found_low.mean <= found_high.mean
   claim if length > steps { found_low.followed == 0 and found_high.followed == 0 }
 
-  if length > low.wait {
-    same_runs_are_beyond(lower, higher, low.wait)
-  } else {
+  if length <= low.wait {
     spec working_low = sums(lower, length, false)
     spec working_high = sums(higher, length, false)
     one_length_rises(lower, higher, low, high, steps, length + 1)

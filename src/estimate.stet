@@ -136,7 +136,6 @@ pub fn Estimate.with_ended(self, tally: Tally) -> Estimate {
   runs = @runs + tally.runs
   mean = Int((i128(@runs) * @mean + tally.total).floor_div(runs))
   followed = @followed.mul_div(runs, @runs, :floor) else panic("no more are followed than ran")
-  proof is_rounded_down(followed, @followed * runs, @runs)
   unseen = Int(i128(@runs) * @unseen / runs)
   Estimate { runs, counted: @counted + tally.runs, mean, until: @until, followed, unseen }
 }

@@ -1,9 +1,6 @@
 // Predicts what a run can expect from a wait, by joining the moves that were seen end to end.
 
-import ./blending {
-  Question, Sequel, blend, missing_lengths_add_nothing, no_move_adds_nothing, runs_within,
-  shorter_move_changes_nothing, sums, total_within,
-}
+import ./blending { Question, Sequel, blend, one_more_move, runs_within, sums, total_within }
 import ./estimate { Doubt, Estimate, Forecast, Tally, step_parts }
 import ./meaning { expected, min_runs_of, question, sequels, spread_of }
 import ./profile { Move, Profile }
@@ -12,6 +9,7 @@ import ./stakes { Worth }
 // What to suppose where evidence is missing.
 pub type Outlook =
   // Any evidence is used. Where there's none, the run keeps its level's worth, and gains no more.
+  // It takes `min_runs` runs to show that it would have lost some.
   | cautious(min_runs: Int)
   // Wherever fewer than `min_runs` runs went on, the run might reach the best level.
   | hopeful(min_runs: Int, best: Worth)
@@ -43,9 +41,6 @@ pub fn forecasts(
   var rows: List<List<Forecast>> = [values.map(value => Forecast { value, until: look })]
   for done in 0..look {
     invariant rows.size == done + 1 and rows[0].map(each => each.value.units) == ends
-    invariant every wait, row in rows {
-      is_forecast(profile, worth, outlook, ends, look, wait, row)
-    }
 
     row = List.filled_by(
       values.size,
@@ -107,11 +102,8 @@ fn forecast(
     )
 
     spec done = onward[..at + 1]
-    spec length = next_length(moves, at + 1, wait)
     prove done[..at] == onward[..at] and done[at].move == move
-    proof no_move_adds_nothing(done, length, false)
-    proof no_move_adds_nothing(done, length, true)
-    proof missing_lengths_add_nothing(done, asked, length + 1, min(move.length(), wait + 1))
+    proof one_more_move(done, asked, next_length(moves, at + 1, wait))
     if move.length() > wait {
       estimate.runs += move.runs
       continue
@@ -126,7 +118,6 @@ fn forecast(
     }
 
     prove next.expected() == done[at].next
-    proof shorter_move_changes_nothing(done, asked, move.length() + 1)
     if move.steps <= wait { pooled.add(move.runs, next) }
     if has_ended { ended.add(move.runs, next) } else { working.add(move.runs, next) }
     if moves.get(at + 1)?.length() != move.length() {

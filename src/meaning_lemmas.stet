@@ -111,9 +111,6 @@ pub proof fn unseen_waits_gain_nothing(
   claim every look in step + 1..=stakes.deadline {
     has_move_within(profile, step, level, look - step)
       or wait_gain(profile, stakes, :cautious(min_runs), step, level, look) == 0
-  } by {
-    spec values = values_at(profile, stakes, :cautious(min_runs), look)
-    runs_are_counted(profile, stakes.worth, :cautious(min_runs), values, step, level, look)
   }
 }
 
@@ -151,19 +148,6 @@ proof fn runs_are_counted(
 
   claim runs_within(onward, look - step)
     == moves.sum(move => if step + move.steps <= look { move.runs } else { 0 })
-
-  runs_of_moves(onward, moves, step, look)
-}
-
-proof fn runs_of_moves(onward: [Sequel], moves: [Move], step: Int, look: Int) {
-  require onward.size == moves.size, every at, move in moves { onward[at].move == move }
-  decreases moves.size
-  claim runs_within(onward, look - step)
-    == moves.sum(move => if step + move.steps <= look { move.runs } else { 0 })
-
-  if not moves.is_empty() {
-    runs_of_moves(onward[..moves.size - 1], moves[..moves.size - 1], step, look)
-  }
 }
 
 // Supposing the best never gives less than the evidence as it stands, for work of any length.
@@ -404,7 +388,6 @@ proof fn hope_bounds_mean(
 
   if step < look {
     mean_is_at_most(truth, worth, outlook, real, best.units, step, level, look)
-    runs_are_counted(seen, worth, :hopeful(min_runs, best), hoped, step, level, look)
     spec moves = seen.moves_from(step, level)
     spec runs = moves.sum(move => if step + move.steps <= look { move.runs } else { 0 })
     if runs >= min_runs {
@@ -490,10 +473,8 @@ pub proof fn known_course_is_exact(
 
     runs_are_counted(profile, worth, outlook, values, step, course[step], look)
     prove runs_within(onward, look - step) >= min_runs
-    prove any move in moves { move.steps == 1 }
     pool_is_between(onward, look - step, value, value)
     blend_is_sound(onward, asked, 1)
-    prove blend(onward, asked, 1).followed > 0
     blend_is_between(onward, asked, 1, value, value)
   }
 }

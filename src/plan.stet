@@ -3,7 +3,10 @@
 import unicode
 
 import ./backward { Wait, Waits, best_waits, is_solved, pays, tables_agree }
-import ./exploring { explores_with_cause, goes_on_until_thin, is_open_at, places_to_explore }
+import ./exploring {
+  explores_with_cause, goes_on_until_thin, is_hoped_for, is_open_at, is_open_before,
+  places_to_explore,
+}
 import ./meaning {
   agrees_where_known, has_move_within, has_one_length_ahead, hope_covers_evidence, is_never_limited,
   is_one_course, no_truth_beats_the_hope, no_wait_beats_the_best, runs_needed, single_step_runs,
@@ -454,4 +457,11 @@ proof fn explores_for_an_open_place(plan: Plan, step: Int, level: Int) {
       at + 1,
     )
   }
+
+  prove if step < plan.stakes.deadline
+      and is_open_before(plan.evidence, plan.waits, plan.hopes, plan.min_runs, step) {
+    plan.is_open_before(step)
+  }
+
+  prove if is_hoped_for(plan.hopes, step + 1, step + 1) { plan.might_pay_past(step) }
 }
