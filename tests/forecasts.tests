@@ -281,3 +281,27 @@ test "stopped runs don't outvote those that took a wait and gained" {
   plan = plan_for(profile_of(3, runs), stakes_with(60, [0, 10, 100]))
   expect plan.advise(0, 0.0, :off) == go(6, 100, 66)
 }
+
+// One run in 50 would rise at step 6, and the rest end at once. All are told to stop at step 0.
+test "runs that work on after a stop show a true gain, if they all report or finish" {
+  stakes = Stakes { ..stakes_with(1), delay: :per_step(0.1) }
+  first = plan_for(blank_profile(2), stakes)
+  runs = List.filled_by(1000, number => {
+    var run = Run.new(first, :off)
+    expect run.report(0, 0.0).wait() is none
+    if number % 50 == 0 { _ = run.report(6, 1.0) } else { run.finish(1, 0.0) }
+    run.checkpoints
+  })
+
+  expect plan_for(profile_of(2, runs), stakes).advise(0, 0.0, :off) == go(6, 2, 1.6)
+}
+
+test "in logs that keep only the step and the quality, finished runs don't pass for stopped ones" {
+  stakes = stakes_with(20)
+  first = plan_for(blank_profile(2), stakes)
+  runs = (List.filled(10, empty) + List.filled(10, late)).map(job => {
+    follow(first, job).map(seen => Checkpoint { step: seen.step, quality: seen.quality })
+  })
+
+  expect plan_for(profile_of(2, runs), stakes).advise(0, 0.0, :off) == go(6, 50, 26)
+}
