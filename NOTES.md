@@ -1,9 +1,12 @@
 # Notes
 
 ## Open questions about the spec
-- Should a gain that only gaps above the longest wait show keep a run going? For now it doesn't. The
-  run is advised afresh at checks inside the gap, where nothing shows that it would be told to go
-  on, so rule 3 couldn't be kept. It explores, or with exploring off stops for too little evidence.
+- Should fewer than `min_runs` runs be able to show that stopped runs would have lost what they had?
+  For now they can't, so until then a wait can look too good where quality falls. If they could, one
+  unlucky run would end a good wait for good. On drawn chancy runs, that cost about 2% of earnings.
+- Is it all right that a pattern which lists every field of a `Checkpoint` or a `Move` now needs a
+  `..`? Other code compiles as it did. A profile only gets a run's checkpoints, so they have to say
+  that it ended. The other way was a made-up last step, which would break programs as they run.
 
 ## Rules that must always hold
 1. My run is never told to continue past its deadline, even to explore.
@@ -37,10 +40,15 @@
 - The caller defines a step: an iteration, a batch, or a slice of time.
 - The expected gain includes what the run can still gain after the wait, less the cost of that. So a
   run will cross a plateau to reach a payoff.
-- Runs that went on are trusted over those that were stopped, however few they are. One long move
-  can decide a wait, so a lucky one overstates the gain until more are learned.
+- Runs that went on are trusted over those that were stopped, however few they are, except that it
+  takes `min_runs` of them to lower a guess about stopped runs. One long move can decide a wait, so
+  a lucky one overstates the gain until more are learned.
 - No gain is counted on from a place that no run has gone on from, even if long moves over it show
-  one.
+  one. Those moves only count for a wait that starts where they do, or earlier.
+- A gain that only gaps above the longest wait show doesn't keep a run going. It explores, or with
+  exploring off stops for too little evidence.
+- A run that reports is taken to be still working, so runs that had ended by then don't lower its
+  gain. Those that end inside a wait are still charged for all of it.
 - By default, a run explores where it's unsure: where missing evidence could change the answer, at
   this place or an earlier one. README.md says how far. `:explore` is always one step.
 - A trusted wait isn't looked inside now and then, so one that's chosen early can hide a better plan.

@@ -1,5 +1,7 @@
 # Reviews
 
+Each review describes the code as it was then. Bugs 1 to 5 have since been mended.
+
 ## 2027-01-09, at 1355dca
 
 Two bugs were found, through a caller that imports the package. Unless it says otherwise, an example
