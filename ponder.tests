@@ -58,7 +58,8 @@ fn Model.blend(self, one: Seen, runs: Int, other: Seen, other_runs: Int) -> Seen
   explained = i128(less_seen.unseen - more_seen.unseen) * (worth[levels - 1] - worth[0])
   var gap = more_seen.mean - less_seen.mean
   if witnesses < @min_runs { gap = max(gap, 0) }
-  moved = gap.sign() * min(gap.abs(), Int(-(-explained).floor_div(step_parts)))
+  limit = Int((explained * gap.sign()).floor_div(step_parts))
+  moved = if gap.abs() < limit.abs() { gap } else { limit }
 
   until = max(one.until, other.until)
   both = [more_seen, Seen { ..less_seen, mean: less_seen.mean + moved }]

@@ -111,9 +111,13 @@ pub spec fn and_working(longer: Blend, working: Sums, spread: Int, min_runs: Int
 pub spec fn in_line(guess: Blend, other: Blend, spread: Int, min_runs: Int) -> Int {
   if guess.unseen <= other.unseen { return guess.mean }
 
-  explained = ((guess.unseen - other.unseen) * spread).ceil_div(1_000_000_000_000)
-  if other.mean >= guess.mean { return min(other.mean, guess.mean + explained) }
-  if other.counted >= min_runs { max(other.mean, guess.mean - explained) } else { guess.mean }
+  explained = (guess.unseen - other.unseen) * spread
+  if other.mean >= guess.mean {
+    return min(other.mean, guess.mean + explained.floor_div(1_000_000_000_000))
+  }
+
+  if other.counted < min_runs { return guess.mean }
+  max(other.mean, guess.mean - explained.ceil_div(1_000_000_000_000))
 }
 
 // The runs that ended count as their share of all those that worked that long.

@@ -116,10 +116,11 @@ fn Estimate.mean_beside(self, other: Estimate, doubt: Doubt) -> i128 {
 
   if @unseen <= other.unseen { return @mean }
 
-  // This is rounded up, so that a mean which can be met is met exactly.
-  rise = (i128(@unseen - other.unseen) * doubt.spread + step_parts - 1) / step_parts
-  fall = if other.counted >= doubt.min_runs { rise } else { 0 }
-  i128(other.mean).clamp(@mean - fall, @mean + rise)
+  // Both limits are rounded down, like every mean.
+  explained = i128(@unseen - other.unseen) * doubt.spread
+  rise = explained.floor_div(step_parts)
+  fall = if other.counted >= doubt.min_runs { (-explained).floor_div(step_parts) } else { 0 }
+  i128(other.mean).clamp(@mean + fall, @mean + rise)
 }
 
 // Takes in the runs that ended by themselves, after as many steps as the shortest move so far.

@@ -149,6 +149,14 @@ test "it takes min_runs runs to show that stopped ones would have lost what they
   expect plain_forecasts(profile, :cautious(min_runs), 2, [0, 100])[2][0] == mean
 }
 
+test "a guess that's raised as far as it can go is still rounded down" {
+  // The single steps could come to 66.666666 at most, and all the runs together to 77.777777.
+  leap = [Checkpoint { step: 0, quality: 0.0 }, Checkpoint { step: 2, quality: 1.0 }]
+  stepped = [every_step([0, 1, 0]), every_step([0, 0]), every_step([0, 0])]
+  profile = profile_of(2, stepped[..] + stepped + [leap])
+  expect plain_forecasts(profile, :cautious(1), 2, [0, 100])[2][0] == 77.777777
+}
+
 test "one stopped run doesn't silence the many that went on beside it" {
   leap = [Checkpoint { step: 0, quality: 0.0 }, Checkpoint { step: 2, quality: 0.0 }]
   stepped = List.filled(99, every_step([0, 0, 1])) + [every_step([0, 1])]
