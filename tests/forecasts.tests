@@ -7,7 +7,7 @@ import ponder {
   Advice, Amount, Budget, Checkpoint, Cost, Exploration, Plan, Profile, Run, Stakes, Wait, Worth,
 }
 
-import ../src/helpers { blank_profile, every_step, profile_of }
+import ../src/helpers { blank_profile, every_step, logs, profile_of }
 
 fn stakes_with(check_cost: Cost = 2, worth: [Worth] = [0, 100]) -> Stakes {
   Stakes { worth, delay: :per_step(1), deadline: 10, check_cost }
@@ -16,11 +16,6 @@ fn stakes_with(check_cost: Cost = 2, worth: [Worth] = [0, 100]) -> Stakes {
 fn plan_for(profile: Profile, stakes: Stakes) -> Plan { Plan.new(profile, stakes, min_runs: 10) }
 
 fn go(steps: Size, gain: Amount, cost: Amount) -> Advice { :keep_going(Wait { steps, gain, cost }) }
-
-// This many copies of one log, which is given as steps and levels.
-fn logs(count: Size, seen: [(Size, Int)]) -> List<List<Checkpoint>> {
-  List.filled(count, seen.map(((step, level)) => Checkpoint { step, quality: F64(level) }))
-}
 
 test "logs that skip steps promise no gain that they rule out" {
   runs = logs(9900, [(0, 0), (5, 1), (10, 1)]) + logs(100, [(0, 0), (5, 0), (10, 2)])

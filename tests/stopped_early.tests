@@ -1,0 +1,73 @@
+// Which runs can lower a guess about runs that were stopped while they were good.
+
+import json
+
+import ponder { Advice, Amount, Checkpoint, Cost, Plan, Profile, Run, Stakes, Wait }
+
+import ../src/helpers { logs, profile_of }
+
+fn stakes_with(check_cost: Cost = 60) -> Stakes {
+  Stakes { worth: [0, 100], delay: :per_step(1), deadline: 10, check_cost }
+}
+
+// Half of these were good at step 3 and were stopped there, and the rest were good at step 6.
+fn usual_and(others: [List<Checkpoint>]) -> Profile {
+  profile_of(2, logs(1000, [(0, 0), (3, 1)]) + logs(1000, [(0, 0), (3, 0), (6, 1)]) + others)
+}
+
+fn unlucky(count: Size) -> List<List<Checkpoint>> { logs(count, [(0, 0), (1, 0), (6, 0)]) }
+
+fn short(count: Size) -> List<List<Checkpoint>> { logs(count, [(0, 0), (1, 0)]) }
+
+fn advice_for(profile: Profile, check_cost: Cost = 60) -> Advice {
+  Plan.new(profile, stakes_with(check_cost), min_runs: 10).advise(0, 0.0, :off)
+}
+
+fn is_wait(advice: Advice, steps: Size, gain: Amount, cost: Amount) -> Bool {
+  advice is :keep_going(wait)
+    and wait.steps == steps
+    and wait.cost == cost
+    and -0.000002 <= wait.gain - gain <= 0.000002
+}
+
+test "runs that were stopped early don't let one unlucky run decide a wait" {
+  profile = usual_and(unlucky(1) + short(each(0, 8, 9, 1000)))
+  expect is_wait(advice_for(profile), 6, 99.900099, 66)
+}
+
+test "canceling nine runs at step 1 doesn't stop every run at step 0" {
+  var profile = usual_and(unlucky(1))
+  expect is_wait(advice_for(profile, 70), 6, 99.900099, 76)
+
+  plan = Plan.new(profile, stakes_with(70), min_runs: 10)
+  for _ in 0..9 {
+    var run = Run.new(plan, :throughout)
+    for step in 0..=1 { _ = run.report(step, 0.0) }
+    profile.learn(run.checkpoints)
+  }
+
+  expect is_wait(advice_for(profile, 70), 6, 99.900099, 76)
+  expect is_wait(advice_for(json.decode<Profile>(json.encode(profile)), 70), 6, 99.900099, 76)
+}
+
+test "runs that were stopped early don't make up the default min_runs" {
+  plan = Plan.new(usual_and(unlucky(1) + short(each(0, 20, 21, 1000))), stakes_with())
+  expect is_wait(plan.advise(0, 0.0, :off), 6, 99.900099, 66)
+}
+
+test "nine unlucky runs are too few to lower a guess, however many were stopped beside them" {
+  profile = usual_and(unlucky(9) + short(each(0, 1, 1000)))
+  expect is_wait(advice_for(profile), 6, 99.108027, 66)
+}
+
+test "ten unlucky runs lower a guess, however many were stopped beside them" {
+  profile = usual_and(unlucky(10) + short(each(0, 20, 1000)))
+  expect is_wait(advice_for(profile), 3, 68.5, 63)
+}
+
+test "runs that were stopped at a later check don't make up the number either" {
+  (at_two, at_one) = each((0, 0), (9, 0), (4, 5), (500, 500))
+  stopped = logs(at_two, [(0, 0), (1, 0), (2, 0)]) + short(at_one)
+  profile = usual_and(logs(1, [(0, 0), (1, 0), (2, 0), (6, 0)]) + stopped)
+  expect is_wait(advice_for(profile), 6, 99.900099, 66)
+}
