@@ -1,7 +1,7 @@
 import random
 
 import ./estimate { whole }
-import ./helpers { blank_profile, every_step, profile_of }
+import ./helpers { blank_profile, every_step, logs, profile_of }
 import ./profile { Checkpoint }
 
 // The forecasts for a run that can gain nothing more after the step `look`.
@@ -90,6 +90,72 @@ test "copies of the runs that are stopped at any step change no forecast" (seed:
     for wait, row in plain_forecasts(after, outlook, look, [0, 10, 100]) {
       for level, value in row { expect -0.0001 <= value - expected[wait][level] <= 0.0001 }
     }
+  }
+}
+
+// Every run went on past the stop, so no copy saw the wait through, or got as far as a run that's
+// guessed about. The last `min_runs` is above the number of runs.
+test "with any min_runs, copies that were stopped inside a wait don't change its forecast" (
+  seed: u32,
+) {
+  var rng = random.new(seed)
+  for _ in 0..10 {
+    look = rng.between(2, 8)
+    stop = rng.below(look)
+    runs = List.filled_by(rng.between(1, 12), _ => {
+      again = rng.between(stop + 1, look)
+      every_step([0] + List.filled_by(rng.between(again, look + 1), _ => rng.below(3)))
+        .filter(seen => seen.step == 0 or seen.step == again or rng.chance(0.4))
+    })
+
+    stopped = runs.map(run => run.filter(seen => seen.step <= stop))
+    before = profile_of(3, runs)
+    after = profile_of(3, runs + List.filled(rng.between(1, 8), stopped).flat_map(each => each))
+    for min_runs in 1..=after.run_count + 1 {
+      change = from_start(after, min_runs, look, [0, 10, 100])
+        - from_start(before, min_runs, look, [0, 10, 100])
+      expect -0.00001 <= change <= 0.00001
+    }
+  }
+}
+
+// The forecast for one wait from level 0 at step 0.
+fn from_start(profile: Profile, min_runs: Int, look: Size, worth: [Worth]) -> Worth {
+  plain_forecasts(profile, :cautious(min_runs), look, worth)[look][0]
+}
+
+// Half of these runs are stopped at level 1 at the step `stop`, and the rest get there by `end`.
+fn stopped_while_good(stop: Size, end: Size) -> List<List<Checkpoint>> {
+  logs(200, [(0, 0), (stop, 1)]) + logs(200, [(0, 0), (stop, 0), (end, 1)])
+}
+
+// A run from level 0 that's checked at these steps, and is never at a place of the runs above.
+fn other_run(edit rng: random.Rng, steps: [Size]) -> List<Checkpoint> {
+  every_step([0]) + steps.map(step => Checkpoint { step, quality: F64(rng.between(2, 3)) })
+}
+
+// A few runs go on or end by themselves. Others are canceled at any level, no later than the good
+// ones were stopped. So no `min_runs` above those few may lower the guess more than 200 does.
+test "runs that were stopped no later than those guessed about never make up min_runs" (seed: u32) {
+  var rng = random.new(seed)
+  stop = rng.between(2, 5)
+  canceled_at = rng.between(1, stop)
+  early = List<Size>
+    .filled_by(canceled_at, at => at + 1)
+    .filter(step => step == canceled_at or rng.chance(0.5))
+  went_on = List.filled_by(rng.between(1, 9), _ => {
+    later = List<Size>.filled_by(8 - stop, at => stop + 1 + at).filter(_ => rng.chance(0.5))
+    var run = other_run(edit rng, early + later)
+    if rng.chance(0.2) { run[run.size - 1].ended_at = run[run.size - 1].step }
+    run
+  })
+
+  canceled = List.filled_by(rng.between(1, 100), _ => other_run(edit rng, early))
+  profile = profile_of(4, stopped_while_good(stop, rng.between(stop + 1, 8)) + went_on + canceled)
+  worth: List<Worth> = [0, 100, Worth(rng.below(101)), Worth(rng.below(101))]
+  for look in 1..10 {
+    expect from_start(profile, went_on.size + 1, look, worth)
+      == from_start(profile, 200, look, worth)
   }
 }
 
