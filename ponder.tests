@@ -44,20 +44,22 @@ fn together(runs: [Seen]) -> Seen {
   }
 }
 
-// Each comes with the number of runs behind it.
-fn Model.blend(self, one: Seen, runs: Int, other: Seen, other_runs: Int) -> Seen {
+// Any part of a run counts as one.
+fn Model.is_enough(self, shares: i128) -> Bool { (shares + whole - 1) / whole >= @min_runs }
+
+fn Model.blend(self, one: Seen, other: Seen, look: Int) -> Seen {
   if one.followed == 0 { return other }
 
-  (more_seen, witnesses, less_seen) = if one.unseen <= other.unseen {
-    (one, runs, other)
-  } else {
-    (other, other_runs, one)
+  (more_seen, less_seen) = if one.unseen <= other.unseen { (one, other) } else { (other, one) }
+  gap = more_seen.mean - less_seen.mean
+  var steps = less_seen.unseen - more_seen.unseen
+  if gap < 0 {
+    trusted_to = if @is_enough(more_seen.followed) { more_seen.until } else { 0 }
+    steps = (less_seen.unseen - (look - trusted_to) * step_parts).clamp(0, steps)
   }
 
   worth = @worth.sorted()
-  explained = i128(less_seen.unseen - more_seen.unseen) * (worth[levels - 1] - worth[0])
-  var gap = more_seen.mean - less_seen.mean
-  if witnesses < @min_runs { gap = max(gap, 0) }
+  explained = i128(steps) * (worth[levels - 1] - worth[0])
   limit = Int((explained * gap.sign()).floor_div(step_parts))
   moved = if gap.abs() < limit.abs() { gap } else { limit }
 
@@ -91,9 +93,8 @@ fn Model.as_followed(edit self, is_hopeful: Bool, step: Int, level: Int, look: I
   for end in reverse step + 1..look + 1 {
     checked = sequels.filter(next => next.step == end and next.ended_at is none)
     if not checked.is_empty() {
-      longer = sequels.count(next => end < (next.ended_at else next.step) <= look)
       alike = together(checked.map(next => @after(is_hopeful, next, look)))
-      seen = @blend(seen, longer, alike, checked.size)
+      seen = @blend(seen, alike, look)
     }
 
     ended = sequels.filter(next => next.ended_at == end).map(next => @after(is_hopeful, next, look))

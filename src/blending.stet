@@ -13,11 +13,14 @@ pub spec data Expected { mean: Int, until: Int, share: Int, unseen: Int }
 pub spec data Sequel { move: Move, next: Expected }
 
 // A wait from some place. `unknown` is what to suppose of a run that nobody saw in it.
-pub spec data Question { step: Int, wait: Int, unknown: Int, spread: Int, min_runs: Int }
+pub spec data Question { step: Int, wait: Int, unknown: Int, rule: Rule }
+
+// What limits how far a guess is moved, in a wait that ends at the step `look`.
+pub spec data Rule { spread: Int, min_runs: Int, look: Int }
 
 pub spec data Sums { runs: Int, total: Int, until: Int, followed: Int, unseen: Int }
 
-pub spec data Blend { runs: Int, counted: Int, mean: Int, until: Int, followed: Int, unseen: Int }
+pub spec data Blend { runs: Int, mean: Int, until: Int, followed: Int, unseen: Int }
 
 // What the wait brings to the runs that worked for `length` steps or more before their next check.
 pub spec fn blend(sequels: [Sequel], question: Question, length: Int) -> Blend {
@@ -30,7 +33,6 @@ pub spec fn blend(sequels: [Sequel], question: Question, length: Int) -> Blend {
       } else {
         0
       }),
-      counted: 0,
       mean: question.unknown,
       until: question.step,
       followed: 0,
@@ -39,7 +41,7 @@ pub spec fn blend(sequels: [Sequel], question: Question, length: Int) -> Blend {
   }
 
   longer = blend(sequels, question, length + 1)
-  working = and_working(longer, sums(sequels, length, false), question.spread, question.min_runs)
+  working = and_working(longer, sums(sequels, length, false), question.rule)
   and_ended(working, sums(sequels, length, true))
 }
 
@@ -77,7 +79,6 @@ pub spec fn plus(others: Sums, runs: Int, next: Expected) -> Sums {
 pub spec fn by_itself(alike: Sums) -> Blend {
   Blend {
     runs: alike.runs,
-    counted: alike.runs,
     mean: if alike.runs > 0 { alike.total.floor_div(alike.runs) } else { 0 },
     until: alike.until,
     followed: alike.followed,
@@ -86,38 +87,47 @@ pub spec fn by_itself(alike: Sums) -> Blend {
 }
 
 // Each of the two means counts for its runs that were followed furthest.
-pub spec fn and_working(longer: Blend, working: Sums, spread: Int, min_runs: Int) -> Blend {
+pub spec fn and_working(longer: Blend, working: Sums, rule: Rule) -> Blend {
   if working.runs <= 0 { return longer }
 
   alike = by_itself(working)
   runs = longer.runs + alike.runs
-  counted = longer.counted + alike.runs
-  if longer.followed == 0 { return Blend { ..alike, runs, counted } }
+  if longer.followed == 0 { return Blend { ..alike, runs } }
 
   until = max(longer.until, alike.until)
   weight = if alike.until == until { alike.followed } else { 0 }
   followed = weight + if longer.until == until { longer.followed } else { 0 }
-  mean = weighted(
-    in_line(longer, alike, spread, min_runs),
-    in_line(alike, longer, spread, min_runs),
-    weight,
-    followed,
-  )
-  Blend { runs, counted, mean, until, followed, unseen: min(longer.unseen, alike.unseen) }
+  mean = weighted(in_line(longer, alike, rule), in_line(alike, longer, rule), weight, followed)
+  Blend { runs, mean, until, followed, unseen: min(longer.unseen, alike.unseen) }
 }
 
 // The first mean, moved toward the second by no more than the `spread` for each step that only the
-// second shows. It's only lowered by `min_runs` runs or more.
-pub spec fn in_line(guess: Blend, other: Blend, spread: Int, min_runs: Int) -> Int {
+// second shows. It's only lowered for the steps that `min_runs` runs show.
+pub spec fn in_line(guess: Blend, other: Blend, rule: Rule) -> Int {
   if guess.unseen <= other.unseen { return guess.mean }
 
-  explained = (guess.unseen - other.unseen) * spread
   if other.mean >= guess.mean {
+    explained = (guess.unseen - other.unseen) * rule.spread
     return min(other.mean, guess.mean + explained.floor_div(1_000_000_000_000))
   }
 
-  if other.counted < min_runs { return guess.mean }
-  max(other.mean, guess.mean - explained.ceil_div(1_000_000_000_000))
+  max(
+    other.mean,
+    guess.mean - (shown(guess, other, rule) * rule.spread).ceil_div(1_000_000_000_000),
+  )
+}
+
+// The guess's unseen steps that enough of the other's runs show.
+pub spec fn shown(guess: Blend, other: Blend, rule: Rule) -> Int {
+  if not is_enough(other.followed, rule.min_runs) { return 0 }
+
+  left = (rule.look - other.until) * 1_000_000_000_000
+  max(min(guess.unseen - other.unseen, guess.unseen - left), 0)
+}
+
+// These shares of a run, rounded up to whole runs, come to `min_runs`.
+pub spec fn is_enough(shares: Int, min_runs: Int) -> Bool {
+  shares.ceil_div(1_000_000_000_000_000_000) >= min_runs
 }
 
 // The runs that ended count as their share of all those that worked that long.
@@ -128,7 +138,6 @@ pub spec fn and_ended(working: Blend, ended: Sums) -> Blend {
   runs = working.runs + ended.runs
   Blend {
     runs,
-    counted: working.counted + ended.runs,
     mean: (working.runs * working.mean + ended.total).floor_div(runs),
     until: working.until,
     followed: (working.followed * runs).floor_div(working.runs),

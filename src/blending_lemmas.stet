@@ -178,17 +178,10 @@ pub proof fn pool_is_between(sequels: [Sequel], wait: Int, low: Int?, high: Int)
   }
 }
 
-proof fn working_is_between(
-  longer: Blend,
-  working: Sums,
-  spread: Int,
-  min_runs: Int,
-  low: Int?,
-  high: Int,
-) {
-  spec found = and_working(longer, working, spread, min_runs)
+proof fn working_is_between(longer: Blend, working: Sums, rule: Rule, low: Int?, high: Int) {
+  spec found = and_working(longer, working, rule)
 
-  require spread >= 0,
+  require rule.spread >= 0,
     longer.followed >= 0,
     are_sound(working),
     is_between(working.total, working.runs, low, high)
@@ -222,7 +215,7 @@ pub proof fn blend_is_between(
   spec found = blend(sequels, question, length)
 
   require are_followed(sequels), are_between(sequels, question.wait, low, high)
-  require question.step >= 0, question.spread >= 0
+  require question.step >= 0, question.rule.spread >= 0
   decreases max(question.wait + 1 - length, 0)
 
   claim if found.followed > 0 or is_between(question.unknown, 1, low, high) {
@@ -237,9 +230,9 @@ pub proof fn blend_is_between(
     sums_are_sound(sequels, length, false)
     sums_are_between(sequels, question.wait, length, false, low, high)
     sums_are_between(sequels, question.wait, length, true, low, high)
-    working_is_between(longer, working, question.spread, question.min_runs, low, high)
+    working_is_between(longer, working, question.rule, low, high)
     ended_is_between(
-      and_working(longer, working, question.spread, question.min_runs),
+      and_working(longer, working, question.rule),
       sums(sequels, length, true),
       low,
       high,
@@ -319,32 +312,22 @@ pub spec fn is_below(low: Blend, high: Blend) -> Bool {
   low.mean <= high.mean and low == Blend { ..high, mean: low.mean }
 }
 
-proof fn working_rises(
-  low: Blend,
-  high: Blend,
-  lower: Sums,
-  higher: Sums,
-  spread: Int,
-  min_runs: Int,
-) {
-  require is_below(low, high), low.followed >= 0, spread >= 0
+proof fn working_rises(low: Blend, high: Blend, lower: Sums, higher: Sums, rule: Rule) {
+  require is_below(low, high), low.followed >= 0, rule.spread >= 0
   require are_sound(lower),
     lower.total <= higher.total,
     lower == Sums { ..higher, total: lower.total }
-  claim is_below(
-    and_working(low, lower, spread, min_runs),
-    and_working(high, higher, spread, min_runs),
-  )
+  claim is_below(and_working(low, lower, rule), and_working(high, higher, rule))
 
   spec alike_low = by_itself(lower)
   spec alike_high = by_itself(higher)
   spec weight = if lower.until >= low.until { lower.followed } else { 0 }
   mean_rises(lower.total, higher.total, lower.runs)
   weighted_rises(
-    in_line(low, alike_low, spread, min_runs),
-    in_line(alike_low, low, spread, min_runs),
-    in_line(high, alike_high, spread, min_runs),
-    in_line(alike_high, high, spread, min_runs),
+    in_line(low, alike_low, rule),
+    in_line(alike_low, low, rule),
+    in_line(high, alike_high, rule),
+    in_line(alike_high, high, rule),
     weight,
     weight + if low.until >= lower.until { low.followed } else { 0 },
   )
@@ -377,7 +360,7 @@ pub proof fn blend_rises(
 ) {
   require are_below(lower, higher, low.wait), are_followed_alike(lower, higher), are_followed(lower)
   require low.unknown <= high.unknown, low == Question { ..high, unknown: low.unknown }
-  require low.step >= 0, low.spread >= 0
+  require low.step >= 0, low.rule.spread >= 0
   decreases max(low.wait + 1 - length, 0)
   claim is_below(blend(lower, low, length), blend(higher, high, length))
 
@@ -394,12 +377,11 @@ pub proof fn blend_rises(
       longer_high,
       sums(lower, length, false),
       sums(higher, length, false),
-      low.spread,
-      low.min_runs,
+      low.rule,
     )
     ended_rises(
-      and_working(longer_low, sums(lower, length, false), low.spread, low.min_runs),
-      and_working(longer_high, sums(higher, length, false), low.spread, low.min_runs),
+      and_working(longer_low, sums(lower, length, false), low.rule),
+      and_working(longer_high, sums(higher, length, false), low.rule),
       sums(lower, length, true),
       sums(higher, length, true),
     )
@@ -435,8 +417,8 @@ pub proof fn one_length_rises(
     no_move_adds_nothing(lower, length, true)
     mean_rises(working_low.total, working_high.total, working_low.runs)
     ended_rises(
-      and_working(blend(lower, low, length + 1), working_low, low.spread, low.min_runs),
-      and_working(blend(higher, high, length + 1), working_high, high.spread, high.min_runs),
+      and_working(blend(lower, low, length + 1), working_low, low.rule),
+      and_working(blend(higher, high, length + 1), working_high, high.rule),
       sums(lower, length, true),
       sums(higher, length, true),
     )

@@ -1,8 +1,8 @@
 // Works out what a wait brings from the moves that leave one place, a length of move at a time.
 
 import ./blending {
-  Blend, Expected, Sums, and_ended, and_working, by_itself, in_line, is_rounded_down, plus,
-  weighted,
+  Blend, Expected, Rule, Sums, and_ended, and_working, by_itself, in_line, is_rounded_down, plus,
+  shown, weighted,
 }
 import ./stakes { Worth }
 
@@ -55,29 +55,22 @@ fn Tally.estimate(self) -> Estimate {
   claim result.blend() == by_itself(@sums())
 
   unseen = Int(@unseen / @runs)
-  Estimate {
-    runs: @runs,
-    counted: @runs,
-    mean: @mean(),
-    until: @until,
-    followed: @followed,
-    unseen,
-  }
+  Estimate { runs: @runs, mean: @mean(), until: @until, followed: @followed, unseen }
 }
 
-// What a wait brings to the runs whose moves have some length or more. Only those that end within
-// the wait are `counted`.
-pub data Estimate {
-  runs: Int = 0,
-  counted: Int = 0,
-  mean: Int,
-  until: Size,
-  followed: i128 = 0,
-  unseen: Int,
-} where runs >= 0 and followed >= 0
+// What a wait brings to the runs whose moves have some length or more.
+pub data Estimate { runs: Int = 0, mean: Int, until: Size, followed: i128 = 0, unseen: Int }
+  where runs >= 0 and followed >= 0
 
-// The most that one step could change a run's worth by, and how many runs it takes to lower a mean.
-pub data Doubt { spread: Int, min_runs: Int } where spread >= 0
+// The most that one step could change a run's worth by, how many runs it takes to lower a mean, and
+// the step at which the wait ends.
+pub data Doubt { spread: Int, min_runs: Int, look: Size } where spread >= 0
+
+// At least this many runs, in shares of a run, were seen at this step or later, or had ended.
+pub data Witnesses { step: Size, runs: i128 } where runs >= 0
+
+// Shares are rounded down, and any part of a run stands for a real one. So a part counts as a run.
+pub fn Witnesses.are_enough(self, min_runs: Int) -> Bool { @runs > (i128(min_runs) - 1) * whole }
 
 // Takes in the next shorter moves, of runs that were still working at their check.
 //
@@ -85,14 +78,13 @@ pub data Doubt { spread: Int, min_runs: Int } where spread >= 0
 // counted for all its runs, those that were stopped would outvote those that went on. Weighing each
 // move by itself would be biased, since it's often the best runs that are stopped.
 pub fn Estimate.with_working(self, tally: Tally, doubt: Doubt) -> Estimate {
-  claim result.blend() == and_working(@blend(), tally.sums(), doubt.spread, doubt.min_runs)
+  claim result.blend() == and_working(@blend(), tally.sums(), doubt.rule())
 
   if tally.runs == 0 { return self }
 
   runs = @runs + tally.runs
-  counted = @counted + tally.runs
   alike = tally.estimate()
-  if @followed == 0 { return Estimate { ..alike, runs, counted } }
+  if @followed == 0 { return Estimate { ..alike, runs } }
 
   until = max(@until, alike.until)
   weight = if alike.until == until { alike.followed } else { 0 }
@@ -102,7 +94,7 @@ pub fn Estimate.with_working(self, tally: Tally, doubt: Doubt) -> Estimate {
   part = gap.mul_div(weight, followed, :floor) else panic("a part of a gap fits")
   proof is_rounded_down(part, gap * weight, followed)
   unseen = min(@unseen, alike.unseen)
-  Estimate { runs, counted, mean: Int(mean + part), until, followed, unseen }
+  Estimate { runs, mean: Int(mean + part), until, followed, unseen }
 }
 
 // A mean that leaves more of the wait unseen is partly a guess. So it moves toward the other, as
@@ -112,15 +104,25 @@ pub fn Estimate.with_working(self, tally: Tally, doubt: Doubt) -> Estimate {
 // A few runs may raise it, but not lower it. Runs take a wait that looks too good, and so correct
 // it, while one that looks too poor is never taken again.
 fn Estimate.mean_beside(self, other: Estimate, doubt: Doubt) -> i128 {
-  claim result == in_line(@blend(), other.blend(), doubt.spread, doubt.min_runs)
+  claim result == in_line(@blend(), other.blend(), doubt.rule())
 
   if @unseen <= other.unseen { return @mean }
 
   // Both limits are rounded down, like every mean.
-  explained = i128(@unseen - other.unseen) * doubt.spread
-  rise = explained.floor_div(step_parts)
-  fall = if other.counted >= doubt.min_runs { (-explained).floor_div(step_parts) } else { 0 }
+  rise = (i128(@unseen - other.unseen) * doubt.spread).floor_div(step_parts)
+  fall = (-i128(@shown_by_enough(other, doubt)) * doubt.spread).floor_div(step_parts)
   i128(other.mean).clamp(@mean + fall, @mean + rise)
+}
+
+// How many of this guess's unseen steps `min_runs` of the other's runs show. They show none after
+// the step that they got to, so runs that were stopped as early as the guessed ones show nothing.
+fn Estimate.shown_by_enough(self, other: Estimate, doubt: Doubt) -> Int {
+  claim result == shown(@blend(), other.blend(), doubt.rule())
+
+  witnesses = Witnesses { step: other.until, runs: other.followed }
+  if not witnesses.are_enough(doubt.min_runs) { return 0 }
+
+  max(@unseen - max(other.unseen, (doubt.look - witnesses.step) * step_parts), 0)
 }
 
 // Takes in the runs that ended by themselves, after as many steps as the shortest move so far.
@@ -138,24 +140,19 @@ pub fn Estimate.with_ended(self, tally: Tally) -> Estimate {
   mean = Int((i128(@runs) * @mean + tally.total).floor_div(runs))
   followed = @followed.mul_div(runs, @runs, :floor) else panic("no more are followed than ran")
   unseen = Int(i128(@runs) * @unseen / runs)
-  Estimate { runs, counted: @counted + tally.runs, mean, until: @until, followed, unseen }
+  Estimate { runs, mean, until: @until, followed, unseen }
 }
 
 pub spec fn Forecast.expected(self) -> Expected {
   Expected { mean: @value.units, until: @until, share: @share, unseen: @unseen }
 }
 
+pub spec fn Doubt.rule(self) -> Rule { Rule { spread: @spread, min_runs: @min_runs, look: @look } }
+
 pub spec fn Tally.sums(self) -> Sums {
   Sums { runs: @runs, total: @total, until: @until, followed: @followed, unseen: @unseen }
 }
 
 pub spec fn Estimate.blend(self) -> Blend {
-  Blend {
-    runs: @runs,
-    counted: @counted,
-    mean: @mean,
-    until: @until,
-    followed: @followed,
-    unseen: @unseen,
-  }
+  Blend { runs: @runs, mean: @mean, until: @until, followed: @followed, unseen: @unseen }
 }

@@ -2,7 +2,7 @@
 
 import ./blending { Question, Sequel, blend, one_more_move, runs_within, sums, total_within }
 import ./estimate { Doubt, Estimate, Forecast, Tally, step_parts }
-import ./meaning { expected, min_runs_of, question, sequels, spread_of }
+import ./meaning { expected, question, rule_of, sequels, spread_of }
 import ./profile { Move, Profile }
 import ./stakes { Worth }
 
@@ -34,8 +34,8 @@ pub fn forecasts(
 
   spread = spread_between(worth)
   doubt = match outlook {
-    :cautious(min_runs) | :hopeful(min_runs, _) => Doubt { spread, min_runs }
-    :pooled => Doubt { spread, min_runs: 1 }
+    :cautious(min_runs) | :hopeful(min_runs, _) => Doubt { spread, min_runs, look }
+    :pooled => Doubt { spread, min_runs: 1, look }
   }
 
   var rows: List<List<Forecast>> = [values.map(value => Forecast { value, until: look })]
@@ -71,7 +71,7 @@ fn forecast(
   level: Size,
 ) -> Forecast {
   proved require 1 <= rows.size <= look
-  proved require doubt.spread == spread_of(worth) and doubt.min_runs == min_runs_of(outlook)
+  proved require doubt.rule() == rule_of(worth, outlook, look)
   proved require every earlier, row in rows {
     is_forecast(profile, worth, outlook, rows[0].map(each => each.value.units), look, earlier, row)
   }

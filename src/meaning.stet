@@ -4,7 +4,7 @@
 part meaning_lemmas
 
 import ./blending {
-  Expected, Question, Sequel, are_below, are_between, are_followed, are_followed_alike, blend,
+  Expected, Question, Rule, Sequel, are_below, are_between, are_followed, are_followed_alike, blend,
   blend_is_between, blend_is_sound, blend_rises, is_followed_alike, one_length_rises,
   pool_is_between, pool_rises, runs_within, total_within,
 }
@@ -153,9 +153,12 @@ pub spec fn question(
     step,
     wait: look - step,
     unknown: if outlook is :hopeful(_, best) { best.units } else { worth.get(level)?.units else 0 },
-    spread: spread_of(worth),
-    min_runs: min_runs_of(outlook),
+    rule: rule_of(worth, outlook, look),
   }
+}
+
+pub spec fn rule_of(worth: [Worth], outlook: Outlook, look: Int) -> Rule {
+  Rule { spread: spread_of(worth), min_runs: min_runs_of(outlook), look }
 }
 
 pub spec fn spread_of(worth: [Worth]) -> Int { highest(worth) - lowest(worth) }
@@ -184,7 +187,7 @@ spec fn lowest(worth: [Worth]) -> Int {
   if worth.size == 1 { last.units } else { min(lowest(worth[..worth.size - 1]), last.units) }
 }
 
-pub spec fn min_runs_of(outlook: Outlook) -> Int {
+spec fn min_runs_of(outlook: Outlook) -> Int {
   match outlook {
     :cautious(min_runs) | :hopeful(min_runs, _) => min_runs
     :pooled => 1
