@@ -32,29 +32,48 @@ const step_parts = 1_000_000_000_000
 
 // The mean for some runs, the last step that any was followed to, how many were, in parts of 10^18,
 // and how many steps of each run nobody saw, in parts of 10^12.
-data Seen { mean: Int, until: Int, followed: i128, unseen: Int }
+data Seen { mean: Int, until: Int, followed: i128, unseen: Int, got: Got }
+
+// This many of the runs, in parts of 10^18, got to this step or further.
+data Got { step: Int, parts: i128 }
 
 fn together(runs: [Seen]) -> Seen {
   until = runs.map(run => run.until).max() else panic("there are runs")
+  step = runs.map(run => run.got.step).max() else panic("there are runs")
   Seen {
     mean: runs.sum(run => run.mean).floor_div(runs.size),
     until,
     followed: runs.sum(run => if run.until == until { run.followed } else { 0 }),
     unseen: runs.sum(run => run.unseen) / runs.size,
+    got: Got { step, parts: runs.sum(run => if run.got.step == step { run.got.parts } else { 0 }) },
   }
 }
 
 // Any part of a run counts as one.
 fn Model.is_enough(self, shares: i128) -> Bool { (shares + whole - 1) / whole >= @min_runs }
 
+// The latest of these counts of the same runs that's enough, or else the first.
+fn Model.best_count(self, counts: [Got]) -> Got {
+  counts.sorted_by(got => got.step).last_where(got => @is_enough(got.parts)) else counts[0]
+}
+
+// The latest step that enough runs of two kinds got to, or else the one that both did.
+fn Model.joint_count(self, one: Got, other: Got) -> Got {
+  @best_count([one.step, other.step].sorted().map(step => Got {
+    step,
+    parts: [one, other].sum(got => if got.step >= step { got.parts } else { 0 }),
+  }))
+}
+
 fn Model.blend(self, one: Seen, other: Seen, look: Int) -> Seen {
-  if one.followed == 0 { return other }
+  joint = @joint_count(one.got, other.got)
+  if one.followed == 0 { return Seen { ..other, got: joint } }
 
   (more_seen, less_seen) = if one.unseen <= other.unseen { (one, other) } else { (other, one) }
   gap = more_seen.mean - less_seen.mean
   var steps = less_seen.unseen - more_seen.unseen
   if gap < 0 {
-    trusted_to = if @is_enough(more_seen.followed) { more_seen.until } else { 0 }
+    trusted_to = if @is_enough(more_seen.got.parts) { more_seen.got.step } else { 0 }
     steps = (less_seen.unseen - (look - trusted_to) * step_parts).clamp(0, steps)
   }
 
@@ -68,7 +87,8 @@ fn Model.blend(self, one: Seen, other: Seen, look: Int) -> Seen {
   furthest = both.filter(each => each.until == until)
   followed = furthest.sum(each => each.followed)
   total = furthest.sum(each => each.followed * each.mean)
-  Seen { mean: Int(total.floor_div(followed)), until, followed, unseen: more_seen.unseen }
+  got = @best_count([joint, Got { step: until, parts: followed }])
+  Seen { mean: Int(total.floor_div(followed)), until, followed, unseen: more_seen.unseen, got }
 }
 
 // What one run can expect, once it has come to this checkpoint.
@@ -77,7 +97,13 @@ fn Model.after(edit self, is_hopeful: Bool, next: Checkpoint, look: Int) -> Seen
     return @forecast(is_hopeful, next.step, level_of(next), look)
   }
 
-  Seen { mean: @worth[level_of(next)], until: look, followed: whole, unseen: 0 }
+  Seen {
+    mean: @worth[level_of(next)],
+    until: look,
+    followed: whole,
+    unseen: 0,
+    got: Got { step: look, parts: whole },
+  }
 }
 
 // Goes back from the end of the wait, to find what a run that's still working can expect.
@@ -88,12 +114,18 @@ fn Model.as_followed(edit self, is_hopeful: Bool, step: Int, level: Int, look: I
     until: step,
     followed: 0,
     unseen: (look - step) * step_parts,
+    got: Got { step: look, parts: 0 },
   }
 
   for end in reverse step + 1..look + 1 {
     checked = sequels.filter(next => next.step == end and next.ended_at is none)
     if not checked.is_empty() {
-      alike = together(checked.map(next => @after(is_hopeful, next, look)))
+      var alike = together(checked.map(next => @after(is_hopeful, next, look)))
+      alike.got = @best_count([
+        Got { step: end, parts: i128(checked.size) * whole },
+        alike.got,
+        Got { step: alike.until, parts: alike.followed },
+      ])
       seen = @blend(seen, alike, look)
     }
 
@@ -106,7 +138,8 @@ fn Model.as_followed(edit self, is_hopeful: Bool, step: Int, level: Int, look: I
     } else {
       mean = (others * seen.mean + ended.sum(run => run.mean)).floor_div(all)
       unseen = others * seen.unseen / all
-      Seen { ..seen, mean, followed: seen.followed * all / others, unseen }
+      got = @joint_count(seen.got, together(ended).got)
+      Seen { ..seen, mean, followed: seen.followed * all / others, unseen, got }
     }
   }
 
@@ -126,6 +159,7 @@ fn Model.forecast(edit self, is_hopeful: Bool, step: Int, level: Int, look: Int)
     until: step,
     followed: whole,
     unseen: (look - step) * step_parts,
+    got: Got { step, parts: whole },
   }
 
   within = @sequels(step, level).filter(next => next.step <= look)
@@ -144,7 +178,11 @@ fn Model.forecast(edit self, is_hopeful: Bool, step: Int, level: Int, look: Int)
     if found.until > step {
       seen.until = found.until
       seen.unseen = found.unseen
-      seen.followed = max(found.followed / max(arrived, @sequels(step, level).size), 1)
+      checked = max(arrived, @sequels(step, level).size)
+      seen.followed = max(found.followed / checked, 1)
+      if @is_enough(found.got.parts) {
+        seen.got = Got { ..found.got, parts: found.got.parts / checked }
+      }
     }
   }
 

@@ -7,7 +7,10 @@ import ./profile { Move }
 
 // What a run at some place can expect from a wait. The share of the runs that was followed to the
 // step `until` is in parts of 10^18, and the steps that nobody saw are in parts of 10^12.
-pub spec data Expected { mean: Int, until: Int, share: Int, unseen: Int }
+pub spec data Expected { mean: Int, until: Int, share: Int, unseen: Int, reach: Count }
+
+// At least this many runs, in parts of 10^18, were seen at this step or later, or had ended.
+pub spec data Count { step: Int, shares: Int }
 
 // A move, and what its runs can expect after it.
 pub spec data Sequel { move: Move, next: Expected }
@@ -18,9 +21,16 @@ pub spec data Question { step: Int, wait: Int, unknown: Int, rule: Rule }
 // What limits how far a guess is moved, in a wait that ends at the step `look`.
 pub spec data Rule { spread: Int, min_runs: Int, look: Int }
 
-pub spec data Sums { runs: Int, total: Int, until: Int, followed: Int, unseen: Int }
+pub spec data Sums { runs: Int, total: Int, until: Int, followed: Int, unseen: Int, reached: Count }
 
-pub spec data Blend { runs: Int, mean: Int, until: Int, followed: Int, unseen: Int }
+pub spec data Blend {
+  runs: Int,
+  mean: Int,
+  until: Int,
+  followed: Int,
+  unseen: Int,
+  witnesses: Count,
+}
 
 // What the wait brings to the runs that worked for `length` steps or more before their next check.
 pub spec fn blend(sequels: [Sequel], question: Question, length: Int) -> Blend {
@@ -37,12 +47,13 @@ pub spec fn blend(sequels: [Sequel], question: Question, length: Int) -> Blend {
       until: question.step,
       followed: 0,
       unseen: question.wait * 1_000_000_000_000,
+      witnesses: Count { step: question.rule.look, shares: 0 },
     }
   }
 
   longer = blend(sequels, question, length + 1)
-  working = and_working(longer, sums(sequels, length, false), question.rule)
-  and_ended(working, sums(sequels, length, true))
+  working = and_working(longer, sums(sequels, length, false), question.step + length, question.rule)
+  and_ended(working, sums(sequels, length, true), question.rule)
 }
 
 // Adds up the moves of this length whose runs had ended, or else those whose runs hadn't.
@@ -58,7 +69,16 @@ pub spec fn sums(sequels: [Sequel], length: Int, have_ended: Bool) -> Sums {
   }
 }
 
-pub spec fn no_sums() -> Sums { Sums { runs: 0, total: 0, until: 0, followed: 0, unseen: 0 } }
+pub spec fn no_sums() -> Sums {
+  Sums {
+    runs: 0,
+    total: 0,
+    until: 0,
+    followed: 0,
+    unseen: 0,
+    reached: Count { step: 0, shares: 0 },
+  }
+}
 
 pub spec fn is_alike(move: Move, length: Int, have_ended: Bool) -> Bool {
   move.length() == length and (move.ended_after is not none) == have_ended
@@ -66,6 +86,7 @@ pub spec fn is_alike(move: Move, length: Int, have_ended: Bool) -> Bool {
 
 pub spec fn plus(others: Sums, runs: Int, next: Expected) -> Sums {
   until = max(others.until, next.until)
+  reach = max(others.reached.step, next.reach.step)
   Sums {
     runs: others.runs + runs,
     total: others.total + runs * next.mean,
@@ -73,32 +94,42 @@ pub spec fn plus(others: Sums, runs: Int, next: Expected) -> Sums {
     followed: (if others.until == until { others.followed } else { 0 })
       + if next.until == until { runs * next.share } else { 0 },
     unseen: others.unseen + runs * next.unseen,
+    reached: Count {
+      step: reach,
+      shares: (if others.reached.step == reach { others.reached.shares } else { 0 })
+        + if next.reach.step == reach { runs * next.reach.shares } else { 0 },
+    },
   }
 }
 
-pub spec fn by_itself(alike: Sums) -> Blend {
+pub spec fn by_itself(alike: Sums, end: Int, min_runs: Int) -> Blend {
+  all = Count { step: end, shares: alike.runs * 1_000_000_000_000_000_000 }
+  furthest = Count { step: alike.until, shares: alike.followed }
   Blend {
     runs: alike.runs,
     mean: if alike.runs > 0 { alike.total.floor_div(alike.runs) } else { 0 },
     until: alike.until,
     followed: alike.followed,
     unseen: if alike.runs > 0 { alike.unseen / alike.runs } else { 0 },
+    witnesses: further(further(all, alike.reached, min_runs), furthest, min_runs),
   }
 }
 
 // Each of the two means counts for its runs that were followed furthest.
-pub spec fn and_working(longer: Blend, working: Sums, rule: Rule) -> Blend {
+pub spec fn and_working(longer: Blend, working: Sums, end: Int, rule: Rule) -> Blend {
   if working.runs <= 0 { return longer }
 
-  alike = by_itself(working)
+  alike = by_itself(working, end, rule.min_runs)
   runs = longer.runs + alike.runs
-  if longer.followed == 0 { return Blend { ..alike, runs } }
+  both = joined(longer.witnesses, alike.witnesses, rule.min_runs)
+  if longer.followed == 0 { return Blend { ..alike, runs, witnesses: both } }
 
   until = max(longer.until, alike.until)
   weight = if alike.until == until { alike.followed } else { 0 }
   followed = weight + if longer.until == until { longer.followed } else { 0 }
   mean = weighted(in_line(longer, alike, rule), in_line(alike, longer, rule), weight, followed)
-  Blend { runs, mean, until, followed, unseen: min(longer.unseen, alike.unseen) }
+  witnesses = further(both, Count { step: until, shares: followed }, rule.min_runs)
+  Blend { runs, mean, until, followed, unseen: min(longer.unseen, alike.unseen), witnesses }
 }
 
 // The first mean, moved toward the second by no more than the `spread` for each step that only the
@@ -119,9 +150,9 @@ pub spec fn in_line(guess: Blend, other: Blend, rule: Rule) -> Int {
 
 // The guess's unseen steps that enough of the other's runs show.
 pub spec fn shown(guess: Blend, other: Blend, rule: Rule) -> Int {
-  if not is_enough(other.followed, rule.min_runs) { return 0 }
+  if not is_enough(other.witnesses.shares, rule.min_runs) { return 0 }
 
-  left = (rule.look - other.until) * 1_000_000_000_000
+  left = (rule.look - other.witnesses.step) * 1_000_000_000_000
   max(min(guess.unseen - other.unseen, guess.unseen - left), 0)
 }
 
@@ -130,10 +161,22 @@ pub spec fn is_enough(shares: Int, min_runs: Int) -> Bool {
   shares.ceil_div(1_000_000_000_000_000_000) >= min_runs
 }
 
+// Of two counts of the same runs, the second if it's enough and no earlier.
+pub spec fn further(first: Count, second: Count, min_runs: Int) -> Count {
+  if first.step > second.step or not is_enough(second.shares, min_runs) { first } else { second }
+}
+
+// Of two counts of different runs, the later if it's enough alone, or else both together.
+pub spec fn joined(one: Count, other: Count, min_runs: Int) -> Count {
+  (earlier, later) = if one.step < other.step { (one, other) } else { (other, one) }
+  if earlier.step < later.step and is_enough(later.shares, min_runs) { return later }
+  Count { ..earlier, shares: earlier.shares + later.shares }
+}
+
 // The runs that ended count as their share of all those that worked that long.
-pub spec fn and_ended(working: Blend, ended: Sums) -> Blend {
+pub spec fn and_ended(working: Blend, ended: Sums, rule: Rule) -> Blend {
   if ended.runs <= 0 { return working }
-  if working.runs <= 0 { return by_itself(ended) }
+  if working.runs <= 0 { return by_itself(ended, rule.look, rule.min_runs) }
 
   runs = working.runs + ended.runs
   Blend {
@@ -142,6 +185,7 @@ pub spec fn and_ended(working: Blend, ended: Sums) -> Blend {
     until: working.until,
     followed: (working.followed * runs).floor_div(working.runs),
     unseen: working.runs * working.unseen / runs,
+    witnesses: joined(working.witnesses, ended.reached, rule.min_runs),
   }
 }
 

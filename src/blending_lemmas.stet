@@ -178,8 +178,15 @@ pub proof fn pool_is_between(sequels: [Sequel], wait: Int, low: Int?, high: Int)
   }
 }
 
-proof fn working_is_between(longer: Blend, working: Sums, rule: Rule, low: Int?, high: Int) {
-  spec found = and_working(longer, working, rule)
+proof fn working_is_between(
+  longer: Blend,
+  working: Sums,
+  end: Int,
+  rule: Rule,
+  low: Int?,
+  high: Int,
+) {
+  spec found = and_working(longer, working, end, rule)
 
   require rule.spread >= 0,
     longer.followed >= 0,
@@ -192,10 +199,10 @@ proof fn working_is_between(longer: Blend, working: Sums, rule: Rule, low: Int?,
   mean_is_between(working.total, working.runs, low, high)
 }
 
-proof fn ended_is_between(working: Blend, ended: Sums, low: Int?, high: Int) {
+proof fn ended_is_between(working: Blend, ended: Sums, rule: Rule, low: Int?, high: Int) {
   require is_between(ended.total, ended.runs, low, high)
   claim if is_between(working.mean, 1, low, high) or (working.runs <= 0 and ended.runs > 0) {
-    is_between(and_ended(working, ended).mean, 1, low, high)
+    is_between(and_ended(working, ended, rule).mean, 1, low, high)
   }
 
   if is_between(working.mean, 1, low, high) and working.runs > 0 {
@@ -230,10 +237,11 @@ pub proof fn blend_is_between(
     sums_are_sound(sequels, length, false)
     sums_are_between(sequels, question.wait, length, false, low, high)
     sums_are_between(sequels, question.wait, length, true, low, high)
-    working_is_between(longer, working, question.rule, low, high)
+    working_is_between(longer, working, question.step + length, question.rule, low, high)
     ended_is_between(
-      and_working(longer, working, question.rule),
+      and_working(longer, working, question.step + length, question.rule),
       sums(sequels, length, true),
+      question.rule,
       low,
       high,
     )
@@ -255,7 +263,10 @@ pub spec fn are_followed_alike(lower: [Sequel], higher: [Sequel]) -> Bool {
 }
 
 pub spec fn is_followed_alike(one: Expected, other: Expected) -> Bool {
-  one.until == other.until and one.share == other.share and one.unseen == other.unseen
+  one.until == other.until
+    and one.share == other.share
+    and one.unseen == other.unseen
+    and one.reach == other.reach
 }
 
 proof fn sums_rise(lower: [Sequel], higher: [Sequel], wait: Int, length: Int, have_ended: Bool) {
@@ -312,15 +323,15 @@ pub spec fn is_below(low: Blend, high: Blend) -> Bool {
   low.mean <= high.mean and low == Blend { ..high, mean: low.mean }
 }
 
-proof fn working_rises(low: Blend, high: Blend, lower: Sums, higher: Sums, rule: Rule) {
+proof fn working_rises(low: Blend, high: Blend, lower: Sums, higher: Sums, end: Int, rule: Rule) {
   require is_below(low, high), low.followed >= 0, rule.spread >= 0
   require are_sound(lower),
     lower.total <= higher.total,
     lower == Sums { ..higher, total: lower.total }
-  claim is_below(and_working(low, lower, rule), and_working(high, higher, rule))
+  claim is_below(and_working(low, lower, end, rule), and_working(high, higher, end, rule))
 
-  spec alike_low = by_itself(lower)
-  spec alike_high = by_itself(higher)
+  spec alike_low = by_itself(lower, end, rule.min_runs)
+  spec alike_high = by_itself(higher, end, rule.min_runs)
   spec weight = if lower.until >= low.until { lower.followed } else { 0 }
   mean_rises(lower.total, higher.total, lower.runs)
   weighted_rises(
@@ -333,12 +344,19 @@ proof fn working_rises(low: Blend, high: Blend, lower: Sums, higher: Sums, rule:
   )
 }
 
-proof fn ended_rises(low: Blend, high: Blend, lower: Sums, higher: Sums) {
+proof fn ended_rises(
+  low: Blend,
+  high: Blend,
+  lower: Sums,
+  higher: Sums,
+  low_rule: Rule,
+  high_rule: Rule,
+) {
   require low.runs == high.runs,
     low.mean <= high.mean,
     lower.runs == higher.runs,
     lower.total <= higher.total
-  claim and_ended(low, lower).mean <= and_ended(high, higher).mean
+  claim and_ended(low, lower, low_rule).mean <= and_ended(high, higher, high_rule).mean
 
   mean_rises(lower.total, higher.total, lower.runs)
   if low.runs > 0 {
@@ -377,13 +395,16 @@ pub proof fn blend_rises(
       longer_high,
       sums(lower, length, false),
       sums(higher, length, false),
+      low.step + length,
       low.rule,
     )
     ended_rises(
-      and_working(longer_low, sums(lower, length, false), low.rule),
-      and_working(longer_high, sums(higher, length, false), low.rule),
+      and_working(longer_low, sums(lower, length, false), low.step + length, low.rule),
+      and_working(longer_high, sums(higher, length, false), low.step + length, low.rule),
       sums(lower, length, true),
       sums(higher, length, true),
+      low.rule,
+      high.rule,
     )
   }
 }
@@ -417,10 +438,12 @@ pub proof fn one_length_rises(
     no_move_adds_nothing(lower, length, true)
     mean_rises(working_low.total, working_high.total, working_low.runs)
     ended_rises(
-      and_working(blend(lower, low, length + 1), working_low, low.rule),
-      and_working(blend(higher, high, length + 1), working_high, high.rule),
+      and_working(blend(lower, low, length + 1), working_low, low.step + length, low.rule),
+      and_working(blend(higher, high, length + 1), working_high, high.step + length, high.rule),
       sums(lower, length, true),
       sums(higher, length, true),
+      low.rule,
+      high.rule,
     )
   }
 }

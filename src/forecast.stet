@@ -1,7 +1,7 @@
 // Predicts what a run can expect from a wait, by joining the moves that were seen end to end.
 
 import ./blending { Question, Sequel, blend, one_more_move, runs_within, sums, total_within }
-import ./estimate { Doubt, Estimate, Forecast, Tally, step_parts }
+import ./estimate { Doubt, Estimate, Forecast, Tally, Witnesses, step_parts, whole }
 import ./meaning { expected, question, rule_of, sequels, spread_of }
 import ./profile { Move, Profile }
 import ./stakes { Worth }
@@ -38,7 +38,9 @@ pub fn forecasts(
     :pooled => Doubt { spread, min_runs: 1, look }
   }
 
-  var rows: List<List<Forecast>> = [values.map(value => Forecast { value, until: look })]
+  var rows: List<List<Forecast>> = [
+    values.map(value => Forecast { value, until: look, reach: look }),
+  ]
   for done in 0..look {
     invariant rows.size == done + 1 and rows[0].map(each => each.value.units) == ends
 
@@ -87,7 +89,13 @@ fn forecast(
   moves = profile.moves_from(step, level)
   unknown = if outlook is :hopeful(_, best) { best } else { worth[level] }
   unseen = wait * step_parts
-  var estimate = Estimate { mean: unknown.units, until: step, unseen }
+  var estimate = Estimate {
+    mean: unknown.units,
+    until: step,
+    unseen,
+    witnesses: Witnesses { step: look },
+  }
+
   var pooled = Tally {}, working = Tally {}, ended = Tally {}
   for at, move in moves {
     invariant pooled.runs == runs_within(onward[..at], wait)
@@ -112,7 +120,7 @@ fn forecast(
     // A run that has ended keeps its worth for good, and can gain nothing more.
     has_ended = move.ended_after is not none
     next = if has_ended {
-      Forecast { value: worth[move.level], until: look }
+      Forecast { value: worth[move.level], until: look, reach: look }
     } else {
       rows[wait - move.steps][move.level]
     }
@@ -121,13 +129,16 @@ fn forecast(
     if move.steps <= wait { pooled.add(move.runs, next) }
     if has_ended { ended.add(move.runs, next) } else { working.add(move.runs, next) }
     if moves.get(at + 1)?.length() != move.length() {
-      estimate = estimate.with_working(working, doubt).with_ended(ended)
+      estimate =
+        estimate.with_working(working, step + move.length(), doubt).with_ended(ended, doubt)
       working = Tally {}
       ended = Tally {}
     }
   }
 
-  if pooled.runs == 0 { return Forecast { value: unknown, until: step, unseen } }
+  if pooled.runs == 0 {
+    return Forecast { value: unknown, until: step, unseen, reach: step }
+  }
 
   mean = match outlook {
     :cautious(_) => estimate.mean
@@ -140,12 +151,21 @@ fn forecast(
   }
 
   if estimate.followed == 0 {
-    return Forecast { value: Worth.units(mean), until: step, unseen }
+    return Forecast { value: Worth.units(mean), until: step, unseen, reach: step }
   }
 
-  // However few were followed, they mustn't round to none.
-  share = max(Int(estimate.followed / profile.runs_at(step, level)), 1)
-  Forecast { value: Worth.units(mean), until: estimate.until, share, unseen: estimate.unseen }
+  checked = profile.runs_at(step, level)
+  witnesses = estimate.witnesses
+  are_enough = witnesses.are_enough(doubt.min_runs)
+  Forecast {
+    value: Worth.units(mean),
+    until: estimate.until,
+    // However few were followed, they mustn't round to none.
+    share: max(Int(estimate.followed / checked), 1),
+    unseen: estimate.unseen,
+    reach: if are_enough { witnesses.step } else { step },
+    reach_share: if are_enough { Int(witnesses.runs / checked) } else { whole },
+  }
 }
 
 pub spec fn is_forecast(

@@ -4,9 +4,9 @@
 part meaning_lemmas
 
 import ./blending {
-  Expected, Question, Rule, Sequel, are_below, are_between, are_followed, are_followed_alike, blend,
-  blend_is_between, blend_is_sound, blend_rises, is_followed_alike, one_length_rises,
-  pool_is_between, pool_rises, runs_within, total_within,
+  Count, Expected, Question, Rule, Sequel, are_below, are_between, are_followed, are_followed_alike,
+  blend, blend_is_between, blend_is_sound, blend_rises, is_enough, is_followed_alike,
+  one_length_rises, pool_is_between, pool_rises, runs_within, total_within,
 }
 import ./forecast { Outlook }
 import ./profile { Move, Profile }
@@ -97,13 +97,24 @@ pub spec fn expected(
     return Expected { ..seen_at(step, mean), unseen: (look - step) * 1_000_000_000_000 }
   }
 
-  share = max(found.followed / max(profile.checked(step, level), 1), 1)
-  Expected { mean, until: max(found.until, 0), share, unseen: found.unseen }
+  checked = max(profile.checked(step, level), 1)
+  Expected {
+    mean,
+    until: max(found.until, 0),
+    share: max(found.followed / checked, 1),
+    unseen: found.unseen,
+    reach: if is_enough(found.witnesses.shares, asked.rule.min_runs) {
+      Count { ..found.witnesses, shares: found.witnesses.shares / checked }
+    } else {
+      seen_at(step, mean).reach
+    },
+  }
 }
 
 // Every run was seen at this step.
 pub spec fn seen_at(step: Int, mean: Int) -> Expected {
-  Expected { mean, until: max(step, 0), share: 1_000_000_000_000_000_000, unseen: 0 }
+  all = Count { step: max(step, 0), shares: 1_000_000_000_000_000_000 }
+  Expected { mean, until: all.step, share: all.shares, unseen: 0, reach: all }
 }
 
 // Each move from this place, and what its runs can expect.

@@ -4,7 +4,7 @@ import json
 
 import ponder { Advice, Amount, Checkpoint, Cost, Plan, Profile, Run, Stakes, Wait }
 
-import ../src/helpers { logs, profile_of }
+import ../src/helpers { every_step, logs, profile_of }
 
 fn stakes_with(check_cost: Cost = 60) -> Stakes {
   Stakes { worth: [0, 100], delay: :per_step(1), deadline: 10, check_cost }
@@ -70,4 +70,22 @@ test "runs that were stopped at a later check don't make up the number either" {
   stopped = logs(at_two, [(0, 0), (1, 0), (2, 0)]) + short(at_one)
   profile = usual_and(logs(1, [(0, 0), (1, 0), (2, 0), (6, 0)]) + stopped)
   expect is_wait(advice_for(profile), 6, 99.900099, 66)
+}
+
+test "ten runs that went on lower a guess, though they were last seen at different steps" {
+  profile = usual_and(unlucky(5) + logs(5, [(0, 0), (1, 0), (5, 0)]) + short(each(0, 1000)))
+  expect is_wait(advice_for(profile), 3, 68.5, 63)
+}
+
+test "ten runs that went on still lower a guess when one of them goes further" {
+  further = logs(1, [(0, 0), (1, 0), (6, 0), (7, 0)]) + logs(99, [(0, 0), (3, 0), (6, 1), (7, 1)])
+  profile = usual_and(unlucky(9) + further + short(each(0, 1000)))
+  expect advice_for(profile).wait() == 3
+}
+
+test "runs that ended by themselves count beside those that went on" {
+  empty = every_step([0, 0]) + [Checkpoint { step: 2, quality: 0.0, ended_at: 2 }]
+  (ended, steps) = each((8, 6), (9, 3))
+  profile = usual_and(unlucky(1) + List.filled(ended, empty) + short(each(0, 1000)))
+  expect advice_for(profile).wait() == steps
 }
