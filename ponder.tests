@@ -31,8 +31,9 @@ const whole = 1_000_000_000_000_000_000
 const step_parts = 1_000_000_000_000
 
 // The mean for some runs, the last step that any was followed to, how many were, in parts of 10^18,
-// and how many steps of each run nobody saw, in parts of 10^12.
-data Seen { mean: Int, until: Int, followed: i128, unseen: Int, got: Got }
+// and how many steps of each run nobody saw, in parts of 10^12. For some of them, the evidence
+// ends at each of the `dead_ends`.
+data Seen { mean: Int, until: Int, followed: i128, unseen: Int, dead_ends: Set<Int>, got: Got }
 
 // This many of the runs, in parts of 10^18, got to this step or further.
 data Got { step: Int, parts: i128 }
@@ -45,6 +46,7 @@ fn together(runs: [Seen]) -> Seen {
     until,
     followed: runs.sum(run => if run.until == until { run.followed } else { 0 }),
     unseen: runs.sum(run => run.unseen) / runs.size,
+    dead_ends: Set.of(runs.flat_map(run => run.dead_ends.keys() + [run.until])),
     got: Got { step, parts: runs.sum(run => if run.got.step == step { run.got.parts } else { 0 }) },
   }
 }
@@ -73,7 +75,11 @@ fn Model.blend(self, one: Seen, other: Seen, look: Int) -> Seen {
   gap = more_seen.mean - less_seen.mean
   var steps = less_seen.unseen - more_seen.unseen
   if gap < 0 {
-    trusted_to = if @is_enough(more_seen.got.parts) { more_seen.got.step } else { 0 }
+    var trusted_to = if @is_enough(more_seen.got.parts) { more_seen.got.step } else { 0 }
+    if less_seen.dead_ends.all(step => step < trusted_to or step >= less_seen.until) {
+      trusted_to = max(trusted_to, less_seen.until)
+    }
+
     steps = (less_seen.unseen - (look - trusted_to) * step_parts).clamp(0, steps)
   }
 
@@ -87,8 +93,16 @@ fn Model.blend(self, one: Seen, other: Seen, look: Int) -> Seen {
   furthest = both.filter(each => each.until == until)
   followed = furthest.sum(each => each.followed)
   total = furthest.sum(each => each.followed * each.mean)
+  dead_ends = more_seen.dead_ends.union(Set.of([more_seen.until]))
   got = @best_count([joint, Got { step: until, parts: followed }])
-  Seen { mean: Int(total.floor_div(followed)), until, followed, unseen: more_seen.unseen, got }
+  Seen {
+    mean: Int(total.floor_div(followed)),
+    until,
+    followed,
+    unseen: more_seen.unseen,
+    dead_ends,
+    got,
+  }
 }
 
 // What one run can expect, once it has come to this checkpoint.
@@ -102,6 +116,7 @@ fn Model.after(edit self, is_hopeful: Bool, next: Checkpoint, look: Int) -> Seen
     until: look,
     followed: whole,
     unseen: 0,
+    dead_ends: Set(),
     got: Got { step: look, parts: whole },
   }
 }
@@ -114,6 +129,7 @@ fn Model.as_followed(edit self, is_hopeful: Bool, step: Int, level: Int, look: I
     until: step,
     followed: 0,
     unseen: (look - step) * step_parts,
+    dead_ends: Set(),
     got: Got { step: look, parts: 0 },
   }
 
@@ -159,6 +175,7 @@ fn Model.forecast(edit self, is_hopeful: Bool, step: Int, level: Int, look: Int)
     until: step,
     followed: whole,
     unseen: (look - step) * step_parts,
+    dead_ends: Set(),
     got: Got { step, parts: whole },
   }
 
@@ -178,6 +195,7 @@ fn Model.forecast(edit self, is_hopeful: Bool, step: Int, level: Int, look: Int)
     if found.until > step {
       seen.until = found.until
       seen.unseen = found.unseen
+      seen.dead_ends = found.dead_ends
       checked = max(arrived, @sequels(step, level).size)
       seen.followed = max(found.followed / checked, 1)
       if @is_enough(found.got.parts) {

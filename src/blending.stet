@@ -6,8 +6,16 @@ part blending_lemmas
 import ./profile { Move }
 
 // What a run at some place can expect from a wait. The share of the runs that was followed to the
-// step `until` is in parts of 10^18, and the steps that nobody saw are in parts of 10^12.
-pub spec data Expected { mean: Int, until: Int, share: Int, unseen: Int, reach: Count }
+// step `until` is in parts of 10^18, and the steps that nobody saw are in parts of 10^12. The
+// last step before `until` where the evidence for some of the runs ends is `dead_end`, or that's 0.
+pub spec data Expected {
+  mean: Int,
+  until: Int,
+  share: Int,
+  unseen: Int,
+  dead_end: Int,
+  reach: Count,
+}
 
 // At least this many runs, in parts of 10^18, were seen at this step or later, or had ended.
 pub spec data Count { step: Int, shares: Int }
@@ -21,7 +29,15 @@ pub spec data Question { step: Int, wait: Int, unknown: Int, rule: Rule }
 // What limits how far a guess is moved, in a wait that ends at the step `look`.
 pub spec data Rule { spread: Int, min_runs: Int, look: Int }
 
-pub spec data Sums { runs: Int, total: Int, until: Int, followed: Int, unseen: Int, reached: Count }
+pub spec data Sums {
+  runs: Int,
+  total: Int,
+  until: Int,
+  followed: Int,
+  unseen: Int,
+  dead_end: Int,
+  reached: Count,
+}
 
 pub spec data Blend {
   runs: Int,
@@ -29,6 +45,7 @@ pub spec data Blend {
   until: Int,
   followed: Int,
   unseen: Int,
+  dead_end: Int,
   witnesses: Count,
 }
 
@@ -47,6 +64,7 @@ pub spec fn blend(sequels: [Sequel], question: Question, length: Int) -> Blend {
       until: question.step,
       followed: 0,
       unseen: question.wait * 1_000_000_000_000,
+      dead_end: 0,
       witnesses: Count { step: question.rule.look, shares: 0 },
     }
   }
@@ -76,6 +94,7 @@ pub spec fn no_sums() -> Sums {
     until: 0,
     followed: 0,
     unseen: 0,
+    dead_end: 0,
     reached: Count { step: 0, shares: 0 },
   }
 }
@@ -94,6 +113,10 @@ pub spec fn plus(others: Sums, runs: Int, next: Expected) -> Sums {
     followed: (if others.until == until { others.followed } else { 0 })
       + if next.until == until { runs * next.share } else { 0 },
     unseen: others.unseen + runs * next.unseen,
+    dead_end: max(
+      max(others.dead_end, next.dead_end),
+      if others.until == next.until { 0 } else { min(others.until, next.until) },
+    ),
     reached: Count {
       step: reach,
       shares: (if others.reached.step == reach { others.reached.shares } else { 0 })
@@ -111,6 +134,7 @@ pub spec fn by_itself(alike: Sums, end: Int, min_runs: Int) -> Blend {
     until: alike.until,
     followed: alike.followed,
     unseen: if alike.runs > 0 { alike.unseen / alike.runs } else { 0 },
+    dead_end: alike.dead_end,
     witnesses: further(further(all, alike.reached, min_runs), furthest, min_runs),
   }
 }
@@ -129,7 +153,9 @@ pub spec fn and_working(longer: Blend, working: Sums, end: Int, rule: Rule) -> B
   followed = weight + if longer.until == until { longer.followed } else { 0 }
   mean = weighted(in_line(longer, alike, rule), in_line(alike, longer, rule), weight, followed)
   witnesses = further(both, Count { step: until, shares: followed }, rule.min_runs)
-  Blend { runs, mean, until, followed, unseen: min(longer.unseen, alike.unseen), witnesses }
+  fuller = if alike.unseen < longer.unseen { alike } else { longer }
+  dead_end = if fuller.until == until { fuller.dead_end } else { fuller.until }
+  Blend { runs, mean, until, followed, unseen: fuller.unseen, dead_end, witnesses }
 }
 
 // The first mean, moved toward the second by no more than the `spread` for each step that only the
@@ -152,7 +178,9 @@ pub spec fn in_line(guess: Blend, other: Blend, rule: Rule) -> Int {
 pub spec fn shown(guess: Blend, other: Blend, rule: Rule) -> Int {
   if not is_enough(other.witnesses.shares, rule.min_runs) { return 0 }
 
-  left = (rule.look - other.witnesses.step) * 1_000_000_000_000
+  reach = other.witnesses.step
+  left = (rule.look - if guess.dead_end < reach < guess.until { guess.until } else { reach })
+    * 1_000_000_000_000
   max(min(guess.unseen - other.unseen, guess.unseen - left), 0)
 }
 
@@ -185,6 +213,7 @@ pub spec fn and_ended(working: Blend, ended: Sums, rule: Rule) -> Blend {
     until: working.until,
     followed: (working.followed * runs).floor_div(working.runs),
     unseen: working.runs * working.unseen / runs,
+    dead_end: working.dead_end,
     witnesses: joined(working.witnesses, ended.reached, rule.min_runs),
   }
 }

@@ -266,6 +266,7 @@ pub spec fn is_followed_alike(one: Expected, other: Expected) -> Bool {
   one.until == other.until
     and one.share == other.share
     and one.unseen == other.unseen
+    and one.dead_end == other.dead_end
     and one.reach == other.reach
 }
 

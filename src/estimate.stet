@@ -21,6 +21,9 @@ pub data Forecast {
   share: Int = whole,
   // How many steps of the wait nobody saw, on average, by the moves that show most.
   unseen: Int = 0,
+  // By those moves, the last step before `until` at which runs came to a place that none went on
+  // from, or 0 if there's none.
+  dead_end: Size = 0,
   // A step that `min_runs` runs from here got to, or else this place's own, and the share that did.
   reach: Size,
   reach_share: Int = whole,
@@ -61,6 +64,7 @@ pub data Tally {
   until: Size = 0,
   followed: i128 = 0,
   unseen: i128 = 0,
+  dead_end: Size = 0,
   // The runs that got to the latest `reach` of the places that the moves lead to.
   reached: Witnesses = Witnesses {},
 } where runs >= 0 and followed >= 0
@@ -72,6 +76,8 @@ pub fn Tally.add(edit self, runs: Int, next: Forecast) {
   @runs += runs
   @total += i128(runs) * next.value.units
   @unseen += i128(runs) * next.unseen
+  @dead_end = max(@dead_end, next.dead_end)
+  if next.until != @until { @dead_end = max(@dead_end, min(@until, next.until)) }
   if next.until > @until {
     @until = next.until
     @followed = 0
@@ -93,7 +99,15 @@ fn Tally.estimate(self, end: Size, min_runs: Int) -> Estimate {
   witnesses = Witnesses { step: end, runs: i128(@runs) * whole }
     .or_further(@reached, min_runs)
     .or_further(Witnesses { step: @until, runs: @followed }, min_runs)
-  Estimate { runs: @runs, mean: @mean(), until: @until, followed: @followed, unseen, witnesses }
+  Estimate {
+    runs: @runs,
+    mean: @mean(),
+    until: @until,
+    followed: @followed,
+    unseen,
+    dead_end: @dead_end,
+    witnesses,
+  }
 }
 
 // What a wait brings to the runs whose moves have some length or more.
@@ -103,6 +117,7 @@ pub data Estimate {
   until: Size,
   followed: i128 = 0,
   unseen: Int,
+  dead_end: Size = 0,
   witnesses: Witnesses,
 } where runs >= 0 and followed >= 0
 
@@ -132,9 +147,18 @@ pub fn Estimate.with_working(self, tally: Tally, end: Size, doubt: Doubt) -> Est
   gap = alike.mean_beside(self, doubt) - mean
   part = gap.mul_div(weight, followed, :floor) else panic("a part of a gap fits")
   proof is_rounded_down(part, gap * weight, followed)
-  unseen = min(@unseen, alike.unseen)
+  fuller = if @unseen <= alike.unseen { self } else { alike }
+  dead_end = if fuller.until < until { fuller.until } else { fuller.dead_end }
   witnesses = together.or_further(Witnesses { step: until, runs: followed }, doubt.min_runs)
-  Estimate { runs, mean: Int(mean + part), until, followed, unseen, witnesses }
+  Estimate {
+    runs,
+    mean: Int(mean + part),
+    until,
+    followed,
+    unseen: fuller.unseen,
+    dead_end,
+    witnesses,
+  }
 }
 
 // A mean that leaves more of the wait unseen is partly a guess. So it moves toward the other, as
@@ -154,14 +178,17 @@ fn Estimate.mean_beside(self, other: Estimate, doubt: Doubt) -> i128 {
   i128(other.mean).clamp(@mean + fall, @mean + rise)
 }
 
-// How many of this guess's unseen steps `min_runs` of the other's runs show. They show none after
-// the step that they got to, so runs that were stopped as early as the guessed ones show nothing.
+// How many of this guess's unseen steps `min_runs` of the other's runs show. Runs that were
+// stopped as early as all the guessed ones show none.
 fn Estimate.shown_by_enough(self, other: Estimate, doubt: Doubt) -> Int {
   claim result == shown(@blend(), other.blend(), doubt.rule())
 
   if not other.witnesses.are_enough(doubt.min_runs) { return 0 }
 
-  max(@unseen - max(other.unseen, (doubt.look - other.witnesses.step) * step_parts), 0)
+  // If they passed its last dead end, they can speak for as far as its own runs were followed.
+  reach = other.witnesses.step
+  trusted_to = if reach > @dead_end { max(reach, @until) } else { reach }
+  max(@unseen - max(other.unseen, (doubt.look - trusted_to) * step_parts), 0)
 }
 
 // Takes in the runs that ended by themselves, after as many steps as the shortest move so far.
@@ -180,7 +207,7 @@ pub fn Estimate.with_ended(self, tally: Tally, doubt: Doubt) -> Estimate {
   followed = @followed.mul_div(runs, @runs, :floor) else panic("no more are followed than ran")
   unseen = Int(i128(@runs) * @unseen / runs)
   witnesses = @witnesses.plus(tally.reached, doubt.min_runs)
-  Estimate { runs, mean, until: @until, followed, unseen, witnesses }
+  Estimate { ..self, runs, mean, followed, unseen, witnesses }
 }
 
 pub spec fn Forecast.expected(self) -> Expected {
@@ -189,6 +216,7 @@ pub spec fn Forecast.expected(self) -> Expected {
     until: @until,
     share: @share,
     unseen: @unseen,
+    dead_end: @dead_end,
     reach: Count { step: @reach, shares: @reach_share },
   }
 }
@@ -204,6 +232,7 @@ pub spec fn Tally.sums(self) -> Sums {
     until: @until,
     followed: @followed,
     unseen: @unseen,
+    dead_end: @dead_end,
     reached: @reached.count(),
   }
 }
@@ -215,6 +244,7 @@ pub spec fn Estimate.blend(self) -> Blend {
     until: @until,
     followed: @followed,
     unseen: @unseen,
+    dead_end: @dead_end,
     witnesses: @witnesses.count(),
   }
 }

@@ -163,6 +163,7 @@ fn forecast(
     // However few were followed, they mustn't round to none.
     share: max(Int(estimate.followed / checked), 1),
     unseen: estimate.unseen,
+    dead_end: estimate.dead_end,
     reach: if are_enough { witnesses.step } else { step },
     reach_share: if are_enough { Int(witnesses.runs / checked) } else { whole },
   }

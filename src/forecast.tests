@@ -159,6 +159,27 @@ test "runs that were stopped no later than those guessed about never make up min
   }
 }
 
+// These runs have nothing, and are last seen anywhere after the good ones were stopped. Runs of
+// either kind may then go further, and others are canceled at step 1.
+test "min_runs runs that were seen after those guessed about lower the guess in full" (seed: u32) {
+  var rng = random.new(seed)
+  stop = rng.between(2, 4)
+  end = rng.between(stop + 1, 7)
+  went_on = List.filled_by(rng.between(1, 12), _ => {
+    seen = rng.between(stop + 1, end)
+    again: List<(Size, Int)> = if rng.chance(0.2) { [(rng.between(seen + 1, 10), 2)] } else { [] }
+    logs(1, [(0, 0), (1, 2), (seen, 2)] + again)[0]
+  })
+
+  further = logs(rng.below(30), [(0, 0), (stop, 0), (end, 1), (rng.between(end + 1, 10), 1)])
+  canceled = logs(rng.below(100), [(0, 0), (1, 2)])
+  profile = profile_of(3, stopped_while_good(stop, end) + further + went_on + canceled)
+  for look in end..=10 {
+    expect from_start(profile, went_on.size, look, [0, 100, 0])
+      == from_start(profile, 1, look, [0, 100, 0])
+  }
+}
+
 // Each of some courses is run once with a single wait. Copies of them all are checked inside it
 // too, and are stopped by their step and level, as a plan would stop them. Nobody saw a step after
 // the wait, so a longer one is forecast the same.

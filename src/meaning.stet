@@ -103,6 +103,7 @@ pub spec fn expected(
     until: max(found.until, 0),
     share: max(found.followed / checked, 1),
     unseen: found.unseen,
+    dead_end: found.dead_end,
     reach: if is_enough(found.witnesses.shares, asked.rule.min_runs) {
       Count { ..found.witnesses, shares: found.witnesses.shares / checked }
     } else {
@@ -114,7 +115,7 @@ pub spec fn expected(
 // Every run was seen at this step.
 pub spec fn seen_at(step: Int, mean: Int) -> Expected {
   all = Count { step: max(step, 0), shares: 1_000_000_000_000_000_000 }
-  Expected { mean, until: all.step, share: all.shares, unseen: 0, reach: all }
+  Expected { mean, until: all.step, share: all.shares, unseen: 0, dead_end: 0, reach: all }
 }
 
 // Each move from this place, and what its runs can expect.

@@ -89,3 +89,17 @@ test "runs that ended by themselves count beside those that went on" {
   profile = usual_and(unlucky(1) + List.filled(ended, empty) + short(each(0, 1000)))
   expect advice_for(profile).wait() == steps
 }
+
+test "one run that goes on to the deadline doesn't silence the many that took a wait in vain" {
+  last = each(7, 8, 10)
+  took = logs(500, [(0, 0), (6, 0)]) + logs(500, [(0, 0), (6, 1)])
+  profile = usual_and(took + logs(1, [(0, 0), (3, 0), (6, 1), (last, 1)]))
+  expect is_wait(advice_for(profile), 3, 68.484257, 63)
+}
+
+test "canceled runs do count if they were seen after the guessed ones were stopped" {
+  (canceled_at, steps) = each((2, 6), (4, 3), (5, 3))
+  seen: List<(Size, Int)> = [(0, 0), (1, 0), (canceled_at, 0)]
+  runs = logs(1, seen + [(6, 0)]) + logs(9, seen)
+  expect advice_for(usual_and(runs)).wait() == steps
+}
