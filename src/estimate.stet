@@ -89,7 +89,7 @@ pub fn Tally.add(edit self, runs: Int, next: Forecast) {
 }
 
 // It's in millionths, and is rounded down so that rounding never invents a gain.
-pub fn Tally.mean(self) -> Int { Int(@total.floor_div(@runs)) }
+pub fn mean_of(total: i128, runs: Int) -> Int { Int(total.floor_div(runs)) }
 
 // The moves end at the step `end`, so all their runs got that far.
 fn Tally.estimate(self, end: Size, min_runs: Int) -> Estimate {
@@ -101,7 +101,7 @@ fn Tally.estimate(self, end: Size, min_runs: Int) -> Estimate {
     .or_further(Witnesses { step: @until, runs: @followed }, min_runs)
   Estimate {
     runs: @runs,
-    mean: @mean(),
+    mean: mean_of(@total, @runs),
     until: @until,
     followed: @followed,
     unseen,
@@ -203,7 +203,7 @@ pub fn Estimate.with_ended(self, tally: Tally, doubt: Doubt) -> Estimate {
   if @runs == 0 { return tally.estimate(doubt.look, doubt.min_runs) }
 
   runs = @runs + tally.runs
-  mean = Int((i128(@runs) * @mean + tally.total).floor_div(runs))
+  mean = mean_of(i128(@runs) * @mean + tally.total, runs)
   followed = @followed.mul_div(runs, @runs, :floor) else panic("no more are followed than ran")
   unseen = Int(i128(@runs) * @unseen / runs)
   witnesses = @witnesses.plus(tally.reached, doubt.min_runs)

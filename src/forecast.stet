@@ -1,7 +1,7 @@
 // Predicts what a run can expect from a wait, by joining the moves that were seen end to end.
 
 import ./blending { Question, Sequel, blend, one_more_move, runs_within, sums, total_within }
-import ./estimate { Doubt, Estimate, Forecast, Tally, Witnesses, step_parts, whole }
+import ./estimate { Doubt, Estimate, Forecast, Tally, Witnesses, mean_of, step_parts, whole }
 import ./meaning { expected, question, rule_of, sequels, spread_of }
 import ./profile { Move, Profile }
 import ./stakes { Worth }
@@ -89,6 +89,9 @@ fn forecast(
   moves = profile.moves_from(step, level)
   unknown = if outlook is :hopeful(_, best) { best } else { worth[level] }
   unseen = wait * step_parts
+  nothing_seen = Forecast { value: unknown, until: step, unseen, reach: step }
+  if moves.is_empty() { return nothing_seen }
+
   var estimate = Estimate {
     mean: unknown.units,
     until: step,
@@ -96,10 +99,10 @@ fn forecast(
     witnesses: Witnesses { step: look },
   }
 
-  var pooled = Tally {}, working = Tally {}, ended = Tally {}
+  var pooled_runs = 0, pooled_total: i128 = 0, working = Tally {}, ended = Tally {}
   for at, move in moves {
-    invariant pooled.runs == runs_within(onward[..at], wait)
-      and pooled.total == total_within(onward[..at], wait)
+    invariant pooled_runs == runs_within(onward[..at], wait)
+      and pooled_total == total_within(onward[..at], wait)
     invariant is_blended(
       onward[..at],
       asked,
@@ -126,46 +129,55 @@ fn forecast(
     }
 
     prove next.expected() == done[at].next
-    if move.steps <= wait { pooled.add(move.runs, next) }
+    if move.steps <= wait {
+      pooled_runs += move.runs
+      pooled_total += i128(move.runs) * next.value.units
+    }
+
     if has_ended { ended.add(move.runs, next) } else { working.add(move.runs, next) }
     if moves.get(at + 1)?.length() != move.length() {
-      estimate =
-        estimate.with_working(working, step + move.length(), doubt).with_ended(ended, doubt)
+      end = step + move.length()
+      estimate = estimate.with_working(working, end, doubt).with_ended(ended, doubt)
       working = Tally {}
       ended = Tally {}
     }
   }
 
-  if pooled.runs == 0 {
-    return Forecast { value: unknown, until: step, unseen, reach: step }
-  }
+  if pooled_runs == 0 { return nothing_seen }
 
   mean = match outlook {
     :cautious(_) => estimate.mean
-    :pooled => pooled.mean()
-    :hopeful(min_runs, best) => if pooled.runs < min_runs {
+    :pooled => mean_of(pooled_total, pooled_runs)
+    :hopeful(min_runs, best) => if pooled_runs < min_runs {
       best.units
     } else {
-      max(estimate.mean, pooled.mean())
+      max(estimate.mean, mean_of(pooled_total, pooled_runs))
     }
   }
 
-  if estimate.followed == 0 {
-    return Forecast { value: Worth.units(mean), until: step, unseen, reach: step }
-  }
+  if estimate.followed == 0 { return Forecast { ..nothing_seen, value: Worth.units(mean) } }
 
-  checked = profile.runs_at(step, level)
+  // More runs may have left this place than arrived, since a log can start here.
+  checked = max(profile.arrivals_at(step, level), moves.sum(move => move.runs))
+  share = Int(estimate.followed / checked)
   witnesses = estimate.witnesses
   are_enough = witnesses.are_enough(doubt.min_runs)
   Forecast {
     value: Worth.units(mean),
     until: estimate.until,
     // However few were followed, they mustn't round to none.
-    share: max(Int(estimate.followed / checked), 1),
+    share: max(share, 1),
     unseen: estimate.unseen,
     dead_end: estimate.dead_end,
     reach: if are_enough { witnesses.step } else { step },
-    reach_share: if are_enough { Int(witnesses.runs / checked) } else { whole },
+    // These are usually the same runs, and dividing is slow.
+    reach_share: if not are_enough {
+      whole
+    } else if witnesses.runs == estimate.followed {
+      share
+    } else {
+      Int(witnesses.runs / checked)
+    },
   }
 }
 

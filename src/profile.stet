@@ -73,12 +73,11 @@ pub fn Profile.moves_from(self, step: Size, level: Level) -> [Move] {
   @moves.get(Position { step, level }) else []
 }
 
-// How many runs were checked at this step and level: those that arrived, or if more left, those.
-internal fn Profile.runs_at(self, step: Size, level: Level) -> Int {
-  claim result == @checked(step, level)
+// How many runs came to this step and level, and were still working.
+internal fn Profile.arrivals_at(self, step: Size, level: Level) -> Int {
+  claim result == runs_that_arrived(@moves, Position { step, level })
 
-  arrived = @arrivals.get(Position { step, level }) else 0
-  max(arrived, @moves_from(step, level).sum(move => move.runs))
+  @arrivals.get(Position { step, level }) else 0
 }
 
 // Learns from one run, however it ended. Nobody saw what would have followed its last checkpoint,

@@ -47,7 +47,7 @@ test "a run that ended by itself makes one move, which says when it ended" {
   (step, ended_after) = each((0, 1), (2, 1), (3, 1), (5, 3), (8, 6), (20, 6))
   profile = profile_of(2, [ended_at(step)])
   expect profile.moves_from(2, 0) == [Move { steps: 6, level: 1, runs: 1, ended_after }]
-  expect profile.moves.size == 1 and profile.runs_at(8, 1) == 0
+  expect profile.moves.size == 1 and profile.arrivals_at(8, 1) == 0
 }
 
 test "runs that ended are saved, and counted apart from those that worked on" {
