@@ -1,12 +1,10 @@
 # Notes
 
 ## Open questions about the spec
-- Should fewer than `min_runs` runs be able to show that stopped runs would have lost what they had?
-  For now they can't, so until then a wait can look too good where quality falls. If they could, one
-  unlucky run would end a good wait for good. On drawn chancy runs, that cost about 2% of earnings.
-- Is it all right that a pattern which lists every field of a `Checkpoint` or a `Move` now needs a
-  `..`? Other code compiles as it did. A profile only gets a run's checkpoints, so they have to say
-  that it ended. The other way was a made-up last step, which would break programs as they run.
+- Should a run that's canceled inside a wait count toward `min_runs`, if it got further than the runs
+  that are guessed about? For now it does. So if those were stopped at step 3, nine runs canceled at
+  step 4 and one that fails at step 6 lower the guess. If only runs that saw the wait through counted,
+  one run that went on to step 7 would silence 1,000 that had taken a wait of 6 in vain.
 
 ## Rules that must always hold
 1. My run is never told to continue past its deadline, even to explore.
@@ -35,14 +33,18 @@
     such setting.
 15. Unless the advice is marked as exploration, I'm never told to continue from a place that no run
     has gone on from.
+16. Runs that I stopped early, before they got as far as the runs that are guessed about, never make
+    up the number of runs that it takes to lower a guess about what came later.
 
 ## Other rules
 - The caller defines a step: an iteration, a batch, or a slice of time.
 - The expected gain includes what the run can still gain after the wait, less the cost of that. So a
   run will cross a plateau to reach a payoff.
-- Runs that went on are trusted over those that were stopped, however few they are, except that it
-  takes `min_runs` of them to lower a guess about stopped runs. One long move can decide a wait, so
-  a lucky one overstates the gain until more are learned.
+- Fewer than `min_runs` runs can't show that stopped runs would have lost what they had. One run can
+  still raise such a guess. README.md says which runs count.
+- Otherwise, runs that went on are trusted over those that were stopped, however few they are. One
+  long move can decide a wait, so a lucky one overstates the gain until more are learned.
+- A pattern that lists every field of a `Checkpoint` or a `Move` needs a `..`.
 - No gain is counted on from a place that no run has gone on from, even if long moves over it show
   one. Those moves only count for a wait that starts where they do, or earlier.
 - A gain that only gaps above the longest wait show doesn't keep a run going. It explores, or with
