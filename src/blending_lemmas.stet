@@ -30,7 +30,7 @@ pub proof fn one_more_move(done: [Sequel], question: Question, next: Int) {
   if length <= question.wait { shorter_move_changes_nothing(done, question, length + 1) }
   missing_lengths_add_nothing(done, question, next + 1, shortest)
   no_move_adds_nothing(done, next, false)
-  no_move_adds_nothing(done, next, true)
+  no_move_adds_nothing(done, next, true)  // The same goes for runs that had ended.
 }
 
 proof fn shorter_move_changes_nothing(sequels: [Sequel], question: Question, length: Int) {
