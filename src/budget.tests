@@ -2,15 +2,12 @@ import json
 import random
 
 import ./backward { Wait }
-import ./helpers { blank_profile, every_step, profile_of }
+import ./helpers { blank_profile, costly_checks, every_step, profile_of }
 import ./plan { Advice }
 import ./profile { OutOfOrder }
 import ./run { Run }
 import ./scale { QualityError }
 import ./stakes { Amount, Stakes }
-
-// A step's price is 5, and the hold is 20.
-const costly_checks = Stakes { worth: [0, 5, 10], delay: :per_step(1), deadline: 4, check_cost: 4 }
 
 fn first_plan(stakes: Stakes = costly_checks) -> Plan {
   Plan.new(blank_profile(3), stakes, min_runs: 10)

@@ -1,7 +1,7 @@
 import random
 
 import ./estimate { whole }
-import ./helpers { blank_profile, every_step, logs, profile_of }
+import ./helpers { Digit, blank_profile, every_step, log, logs, profile_of }
 import ./profile { Checkpoint }
 
 // The forecasts for a run that can gain nothing more after the step `look`.
@@ -29,7 +29,7 @@ test "a run that nobody saw go on keeps its level's worth, and gains nothing aft
 test "a long move only counts for waits that it fits in" {
   var profile = blank_profile(2)
   profile.learn(every_step([0, 0, 0]))
-  profile.learn([Checkpoint { step: 0, quality: 0.0 }, Checkpoint { step: 2, quality: 1.0 }])
+  profile.learn(log([(0, 0), (2, 1)]))
   expect plain_forecasts(profile, :cautious(1), 1, [0, 10])[1][0] == 0
   expect plain_forecasts(profile, :cautious(1), 2, [0, 10])[2][0] == 5
 }
@@ -47,8 +47,6 @@ test "runs that were stopped don't water down the ones that went on" {
   for _ in 0..99 { profile.learn(every_step([0, 1])) }
   expect plain_forecasts(profile, :cautious(1), 2, [0, 10, 100])[2][0] == 100
 }
-
-type Digit = Int where 0 <= it <= 9
 
 // Every run takes the same course. A byte's bits say at which steps one was looked at, so runs
 // start, skip and stop anywhere.
@@ -168,7 +166,7 @@ test "min_runs runs that were seen after those guessed about lower the guess in 
   went_on = List.filled_by(rng.between(1, 12), _ => {
     seen = rng.between(stop + 1, end)
     again: List<(Size, Int)> = if rng.chance(0.2) { [(rng.between(seen + 1, 10), 2)] } else { [] }
-    logs(1, [(0, 0), (1, 2), (seen, 2)] + again)[0]
+    log([(0, 0), (1, 2), (seen, 2)] + again)
   })
 
   further = logs(rng.below(30), [(0, 0), (stop, 0), (end, 1), (rng.between(end + 1, 10), 1)])
@@ -211,48 +209,45 @@ test "a wait is forecast as the runs that took it show, wherever others like the
 
 test "each length of move counts for the runs that were followed furthest" {
   // The single steps lead to 50 on average, but just one of those four runs was followed.
-  leap = [Checkpoint { step: 0, quality: 0.0 }, Checkpoint { step: 2, quality: 0.0 }]
   steps = [every_step([0, 0, 0]), every_step([0, 0]), every_step([0, 2]), every_step([0, 2])]
-  profile = profile_of(3, steps + [leap])
+  profile = profile_of(3, steps + [log([(0, 0), (2, 0)])])
   expect plain_forecasts(profile, :cautious(2), each(2, 3), [0, 10, 100]).last()?.get(0) == 25
   expect plain_forecasts(profile, :pooled, 2, [0, 10, 100])[2][0] == 40
 }
 
 // Half of the single steps lead where no run has gone on.
 test "no gain is counted on from a dead end, but a long move shows what the whole wait gains" {
-  leap = [Checkpoint { step: 0, quality: 0.0 }, Checkpoint { step: 2, quality: 2.0 }]
-  (leaps, mean) = each((0, Worth(50)), (1, Worth(100)))
-  profile = profile_of(3, List.filled(leaps, leap) + [every_step([0, 1, 2]), every_step([0, 0])])
+  (long_moves, mean) = each((0, Worth(50)), (1, Worth(100)))
+  profile =
+    profile_of(3, logs(long_moves, [(0, 0), (2, 2)]) + [every_step([0, 1, 2]), every_step([0, 0])])
   expect plain_forecasts(profile, :cautious(10), 2, [0, 10, 100])[2] == [mean, 10, 100]
   expect plain_forecasts(profile, :cautious(10), 2, [0, 10, 100])[1] == [0, 100, 100]
   expect plain_forecasts(profile, :hopeful(1, 100), 2, [0, 10, 100])[2][0] == 100
 }
 
 test "it takes min_runs runs to show that stopped ones would have lost what they had" {
-  leap = [Checkpoint { step: 0, quality: 0.0 }, Checkpoint { step: 2, quality: 0.0 }]
   stepped = List.filled(10, every_step([0, 1])) + List.filled(10, every_step([0, 0, 0]))
-  profile = profile_of(2, stepped + List.filled(10, leap))
+  profile = profile_of(2, stepped + logs(10, [(0, 0), (2, 0)]))
   (min_runs, mean) = each((10, Worth(0)), (11, Worth(25)))
   expect plain_forecasts(profile, :cautious(min_runs), 2, [0, 100])[2][0] == mean
 }
 
 test "a guess that's raised as far as it can go is still rounded down" {
   // The single steps could come to 66.666666 at most, and all the runs together to 77.777777.
-  leap = [Checkpoint { step: 0, quality: 0.0 }, Checkpoint { step: 2, quality: 1.0 }]
   stepped = [every_step([0, 1, 0]), every_step([0, 0]), every_step([0, 0])]
-  profile = profile_of(2, stepped[..] + stepped + [leap])
+  profile = profile_of(2, stepped[..] + stepped + [log([(0, 0), (2, 1)])])
   expect plain_forecasts(profile, :cautious(1), 2, [0, 100])[2][0] == 77.777777
 }
 
 test "one stopped run doesn't silence the many that went on beside it" {
-  leap = [Checkpoint { step: 0, quality: 0.0 }, Checkpoint { step: 2, quality: 0.0 }]
   stepped = List.filled(99, every_step([0, 0, 1])) + [every_step([0, 1])]
-  expect plain_forecasts(profile_of(2, stepped + [leap]), :cautious(1), 2, [0, 100])[2][0] == 98.01
+  expect plain_forecasts(profile_of(2, stepped + [log([(0, 0), (2, 0)])]), :cautious(1), 2, [
+    0, 100,
+  ])[2][0] == 98.01
 }
 
 test "one long move that showed nothing doesn't end the hope for runs that were stopped" {
-  leap = [Checkpoint { step: 0, quality: 0.0 }, Checkpoint { step: 2, quality: 0.0 }]
-  profile = profile_of(2, List.filled(9, every_step([0, 0])) + [leap])
+  profile = profile_of(2, List.filled(9, every_step([0, 0])) + [log([(0, 0), (2, 0)])])
   expect plain_forecasts(profile, :hopeful(10, 10), 2, [0, 10])[2][0] == 9
 }
 

@@ -1,5 +1,32 @@
+// The stakes, logs and profiles that several test files use.
+
+import ./backward { Wait }
+import ./plan { Advice }
 import ./profile { Checkpoint, Profile }
 import ./scale { Scale }
+import ./stakes { Amount, Stakes }
+
+pub type Digit = Int where 0 <= it <= 9
+
+pub const usual_stakes = Stakes {
+  worth: [0, 100],
+  delay: :per_step(1),
+  deadline: 10,
+  check_cost: 2,
+}
+
+// From level 1, no level could repay another step and its check. A step's price is 5, and a
+// budget's hold is 20.
+pub const costly_checks = Stakes {
+  worth: [0, 5, 10],
+  delay: :per_step(1),
+  deadline: 4,
+  check_cost: 4,
+}
+
+pub fn go(steps: Size, gain: Amount, cost: Amount) -> Advice {
+  :keep_going(Wait { steps, gain, cost })
+}
 
 // A profile in which the qualities 0, 1, 2 and so on are also the levels.
 pub fn blank_profile(levels: Size) -> Profile {
@@ -11,9 +38,13 @@ pub fn every_step(levels: [Int]) -> List<Checkpoint> {
   List.filled_by(levels.size, step => Checkpoint { step, quality: F64(levels[step]) })
 }
 
-// This many copies of one log, which is given as steps and levels.
+// A run that was looked at on these steps, and was at these levels.
+pub fn log(seen: [(Size, Int)]) -> List<Checkpoint> {
+  seen.map(((step, level)) => Checkpoint { step, quality: F64(level) })
+}
+
 pub fn logs(count: Size, seen: [(Size, Int)]) -> List<List<Checkpoint>> {
-  List.filled(count, seen.map(((step, level)) => Checkpoint { step, quality: F64(level) }))
+  List.filled(count, log(seen))
 }
 
 pub fn profile_of(levels: Size, runs: [List<Checkpoint>]) -> Profile {

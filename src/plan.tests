@@ -2,7 +2,7 @@ import json
 import ./stakes { Amount, Cost, Worth }
 
 import ./profile { Checkpoint, SavedMove, SavedProfile }
-import ./helpers { blank_profile, every_step, profile_of }
+import ./helpers { Digit, blank_profile, every_step, log, logs, profile_of }
 
 fn stakes_until(deadline: Size) -> Stakes {
   Stakes { worth: [0, 1, 100], delay: :per_step(2), deadline }
@@ -76,23 +76,18 @@ test "one run that went on outweighs any number that were stopped" {
   expect plan.advise(1, 1.0, :off) == :keep_going(Wait { steps: 1, gain: 99, cost: 2 })
 }
 
-// A run that was looked at only at step 0, at level 0, and then at this step and level.
-fn one_move(step: Size, level: Int) -> List<Checkpoint> {
-  [Checkpoint { step: 0, quality: 0.0 }, Checkpoint { step, quality: F64(level) }]
-}
-
 test "runs that were stopped inside a wait don't water down the ones that took it" {
-  runs = List.filled(50, one_move(5, 2)) + List.filled(each(0, 500), one_move(1, 0))
+  runs = logs(50, [(0, 0), (5, 2)]) + logs(each(0, 500), [(0, 0), (1, 0)])
   expect Plan.new(profile_of(3, runs), stakes_until(5)).advise(0, 0.0, :off)
     == :keep_going(Wait { steps: 5, gain: 100, cost: 10 })
 }
 
 test "runs that were stopped add no weight to a few that went on in vain" {
   // Of the 250 runs that reached step 5, 50 improved.
-  runs = List.filled(50, one_move(5, 2))
-    + List.filled(150, one_move(5, 0))
+  runs = logs(50, [(0, 0), (5, 2)])
+    + logs(150, [(0, 0), (5, 0)])
     + List.filled(50, every_step([0, 0, 0, 0, 0, 0]))
-    + List.filled(each(0, 750), one_move(1, 0))
+    + logs(each(0, 750), [(0, 0), (1, 0)])
   exploration = each(Exploration.off, :where_unsure)
   expect Plan.new(profile_of(3, runs), stakes_until(5)).advise(0, 0.0, exploration)
     == :keep_going(Wait { steps: 5, gain: 20, cost: 10 })
@@ -100,10 +95,10 @@ test "runs that were stopped add no weight to a few that went on in vain" {
 
 test "runs that were stopped don't rule out a wait that might pay" {
   // A quarter of the long moves reached level 1, and nobody knows what follows that.
-  runs = List.filled(50, one_move(3, 1))
-    + List.filled(150, one_move(3, 0))
+  runs = logs(50, [(0, 0), (3, 1)])
+    + logs(150, [(0, 0), (3, 0)])
     + List.filled(50, every_step([0, 0, 0, 0, 0, 0]))
-    + List.filled(each(0, 750), one_move(1, 0))
+    + logs(each(0, 750), [(0, 0), (1, 0)])
   expect Plan.new(profile_of(3, runs), stakes_until(5)).advise(0, 0.0, :off)
     == :stop(:too_little_evidence)
 }
@@ -115,7 +110,7 @@ fn before_and_after_good_news(risers: List<Checkpoint>) -> (Advice, Advice) {
   runs = List.filled(100, risers)
     + List.filled(90, every_step([0, 0, 0]))
     + List.filled(10, every_step([0, 0, 0, 0]))
-  news = List.filled(100, every_step([0, 0, 1, 2]).filter(seen => seen.step >= 2))
+  news = logs(100, [(2, 1), (3, 2)])
   (
     Plan.new(profile_of(3, runs), stakes, min_runs: 10).advise(0, 0.0, :off),
     Plan.new(profile_of(3, runs + news), stakes, min_runs: 10).advise(0, 0.0, :off),
@@ -129,11 +124,10 @@ test "good news from a thin place doesn't overturn :not_worth_it" {
 
 // This is the limit that README.md gives.
 test "good news can overturn :not_worth_it where moves of several lengths leave one place" {
-  expect before_and_after_good_news(one_move(2, 1))
+  expect before_and_after_good_news(log([(0, 0), (2, 1)]))
     == (:stop(:not_worth_it), :keep_going(Wait { steps: 3, gain: 90.90909, cost: 60 }))
 }
 
-type Digit = Int where 0 <= it <= 9
 type Course = List<Digit> where 1 <= it.size <= 8
 
 test "wherever runs are stopped, a wait that really pays is never ruled out" (
@@ -206,14 +200,13 @@ test "a wait is trusted once enough runs have looked inside it" {
 }
 
 test "long moves don't show what happens inside a wait" {
-  leap = [Checkpoint { step: 0, quality: 0.0 }, Checkpoint { step: 2, quality: 2.0 }]
   stakes = Stakes { ..stakes_until(2), check_cost: 1 }
   (stepped, advice) = each(
     (0, Advice.explore),
     (9, :explore),
     (10, :keep_going(Wait { steps: 2, gain: 100, cost: 5 })),
   )
-  profile = profile_of(3, List.filled(20, leap) + List.filled(stepped, every_step([0, 1, 2])))
+  profile = profile_of(3, logs(20, [(0, 0), (2, 2)]) + List.filled(stepped, every_step([0, 1, 2])))
   expect Plan.new(profile, stakes).advise(0, 0.0, :where_unsure) == advice
 }
 

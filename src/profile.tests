@@ -1,6 +1,6 @@
 import json
 
-import ./helpers { blank_profile, every_step, profile_of }
+import ./helpers { blank_profile, every_step, log, profile_of }
 
 test "runs that made the same move are counted together" {
   var profile = blank_profile(3)
@@ -20,12 +20,7 @@ test "a long wait is one move, with no guess at the steps inside it" {
 
 test "the longest moves come first, in whatever order they were learned" (gaps: List<u8>) {
   var profile = blank_profile(1)
-  for gap in gaps {
-    profile.learn([
-      Checkpoint { step: 0, quality: 0.0 },
-      Checkpoint { step: Int(gap) + 1, quality: 0.0 },
-    ])
-  }
+  for gap in gaps { profile.learn(log([(0, 0), (Int(gap) + 1, 0)])) }
 
   expect profile.moves_from(0, 0).map(move => -move.steps).is_sorted()
 }

@@ -1,7 +1,7 @@
 import random
 
 import ./backward { Wait }
-import ./helpers { blank_profile, every_step, profile_of }
+import ./helpers { blank_profile, costly_checks, every_step, logs, profile_of }
 import ./profile { Profile }
 import ./stakes { Amount, Stakes, Worth }
 
@@ -167,9 +167,6 @@ test "with costly checks, runs find out that no wait pays, and then stop at once
   for run in after_exploring(told, 60) { expect run == [:stop(:not_worth_it)] }
 }
 
-// From level 1, no level could repay another step and its check.
-const costly_checks = Stakes { worth: [0, 5, 10], delay: :per_step(1), deadline: 4, check_cost: 4 }
-
 test "with costly checks, runs find a wait that pays, and go no further" {
   told = train(costly_checks, [0, 1, 2, 2, 2])
   expect told.all(run => run.sum(advice => advice.wait() else 0) <= 2)
@@ -239,9 +236,9 @@ test "on one course, every run that explores takes a step that too few runs have
 ) {
   var rng = random.new(seed)
   course = List.filled_by(7, _ => rng.below(4))
-  logs = List.filled_by(rng.below(12), _ => every_step(course).filter(_ => rng.chance(0.5)))
+  logged = List.filled_by(rng.below(12), _ => every_step(course).filter(_ => rng.chance(0.5)))
   min_runs = rng.between(1, 3)
-  var profile = profile_of(4, logs)
+  var profile = profile_of(4, logged)
   has_longest_waits = each(false, true)
   for _ in 0..30 {
     missing = missing_steps(profile, min_runs, course)
@@ -274,8 +271,7 @@ test "exploring ends where runs take several courses, too" {
 
 test "a place that's open with nothing thin ahead is settled by runs that go on" {
   // The long moves showed no gain. The single steps did, but few of them were followed.
-  leap = every_step([0, 0, 0]).filter(seen => seen.step != 1)
-  runs = List.filled(20, leap) + List.filled(10, every_step([0, 1, 2]))
+  runs = logs(20, [(0, 0), (2, 0)]) + List.filled(10, every_step([0, 1, 2]))
   var profile = profile_of(3, runs + List.filled(100, every_step([0, 1])))
   stakes = Stakes { ..costly_checks, deadline: 2 }
   told = List.filled_by(200, _ => take_advice(edit profile, stakes, 10, [0, 1, 2]))

@@ -7,19 +7,13 @@ import ponder {
   Advice, Amount, Budget, Checkpoint, Cost, Exploration, Plan, Profile, Run, Stakes, Wait, Worth,
 }
 
-import ../src/helpers { blank_profile, every_step, logs, profile_of }
-
-fn stakes_with(check_cost: Cost = 2, worth: [Worth] = [0, 100]) -> Stakes {
-  Stakes { worth, delay: :per_step(1), deadline: 10, check_cost }
-}
+import ../src/helpers { blank_profile, every_step, go, logs, profile_of, usual_stakes }
 
 fn plan_for(profile: Profile, stakes: Stakes) -> Plan { Plan.new(profile, stakes, min_runs: 10) }
 
-fn go(steps: Size, gain: Amount, cost: Amount) -> Advice { :keep_going(Wait { steps, gain, cost }) }
-
 test "logs that skip steps promise no gain that they rule out" {
   runs = logs(9900, [(0, 0), (5, 1), (10, 1)]) + logs(100, [(0, 0), (5, 0), (10, 2)])
-  plan = plan_for(profile_of(3, runs), stakes_with(worth: [0, 1, 100]))
+  plan = plan_for(profile_of(3, runs), Stakes { ..usual_stakes, worth: [0, 1, 100] })
   step = each(0, 1)
   expect plan.advise(step, 0.0, :off) == :stop(:too_little_evidence)
   expect plan.advise(step, 0.0, :where_unsure) == :explore
@@ -32,7 +26,8 @@ fn random_run(edit rng: random.Rng) -> List<Checkpoint> {
 }
 
 fn random_stakes(edit rng: random.Rng) -> Stakes {
-  stakes_with(Cost(rng.below(20)), List.filled_by(3, _ => Worth(rng.below(200) - 50)))
+  check_cost = Cost(rng.below(20))
+  Stakes { ..usual_stakes, worth: List.filled_by(3, _ => Worth(rng.below(200) - 50)), check_cost }
 }
 
 test "every wait starts and ends at a step where runs were checked" (seed: u32) {
@@ -91,7 +86,7 @@ fn follow_on_budget(edit budget: Budget, plan: Plan, is_empty: Bool) -> List<Che
 }
 
 test "canceled runs don't count as having ended like the others" {
-  first = plan_for(blank_profile(2), stakes_with())
+  first = plan_for(blank_profile(2), usual_stakes)
   var budget = Budget.new(3_000, 0)
   runs = match each(some(Exploration.where_unsure), some(Exploration.throughout), none) {
     some(exploration) =>
@@ -99,14 +94,14 @@ test "canceled runs don't count as having ended like the others" {
     none => List.filled_by(100, at => follow_on_budget(edit budget, first, at < 50))
   }
 
-  plan = plan_for(profile_of(2, runs), stakes_with())
+  plan = plan_for(profile_of(2, runs), usual_stakes)
   step = each(0, 3)
   expect plan.advise(step, 0.0, :off) == :stop(:too_little_evidence)
   expect plan.advise(step, 0.0, :where_unsure) == :explore
 }
 
 test "however many runs are canceled, those that went on give the same gain" {
-  stakes = stakes_with(20)
+  stakes = Stakes { ..usual_stakes, check_cost: 20 }
   first = plan_for(blank_profile(2), stakes)
   count = each(0, 500, 950)
   jobs = List.filled(1000, empty) + List.filled(count, canceled) + List.filled(1000 - count, late)
@@ -138,7 +133,7 @@ const saved_without_endings = """
   """
 
 test "an old saved profile still opens, and can learn more" {
-  stakes = stakes_with(20)
+  stakes = Stakes { ..usual_stakes, check_cost: 20 }
   var profile = json.decode<Profile>(saved_without_endings)
   plan = plan_for(profile, stakes)
   expect plan.advise(0, 0.0, :off) == go(6, 50, 26)
@@ -212,7 +207,7 @@ test "canceling any of the working runs changes no gain, and canceling all rules
 }
 
 test "an occasional overshoot invents no gain" {
-  stakes = Stakes { ..stakes_with(16), delay: :per_step(5) }
+  stakes = Stakes { ..usual_stakes, delay: :per_step(5), check_cost: 16 }
   in_vain = Job { course: List.filled(6, 0) }
   var profile = blank_profile(2)
   first = plan_for(profile, stakes)
@@ -243,7 +238,7 @@ test "however many of the working runs overshoot, the wait and its gain are the 
 
 test "runs that are stopped while they're good don't make a longer wait look good" {
   set_time_limit(120s)
-  stakes = stakes_with(50)
+  stakes = Stakes { ..usual_stakes, check_cost: 50 }
   brief = Job { course: [0, 0, 0, 1, 0, 0, 0, 0, 0, 0, 0] }
   var profile = blank_profile(2), earned = 0
   for number in 0..2000 {
@@ -266,20 +261,23 @@ test "stopped runs don't outvote those that took a wait in vain" {
     + logs(count, [(0, 0), (6, 1)])
     + logs(5000, [(0, 0), (3, 1)])
     + logs(5000, [(0, 0), (3, 0), (6, 1)])
-  expect plan_for(profile_of(2, runs), stakes_with(50)).advise(0, 0.0, :off) == go(3, 73.5, 53)
+  expect plan_for(profile_of(2, runs), Stakes { ..usual_stakes, check_cost: 50 })
+      .advise(0, 0.0, :off)
+    == go(3, 73.5, 53)
 }
 
 test "stopped runs don't outvote those that took a wait and gained" {
   runs = logs(each(1000, 1), [(0, 0), (6, 2)])
     + logs(5000, [(0, 0), (3, 0), (6, 2)])
     + logs(each(0, 5000), [(0, 0), (3, 1)])
-  plan = plan_for(profile_of(3, runs), stakes_with(60, [0, 10, 100]))
+  plan =
+    plan_for(profile_of(3, runs), Stakes { ..usual_stakes, worth: [0, 10, 100], check_cost: 60 })
   expect plan.advise(0, 0.0, :off) == go(6, 100, 66)
 }
 
 // One run in 50 would rise at step 6, and the rest end at once. All are told to stop at step 0.
 test "runs that work on after a stop show a true gain, if they all report or finish" {
-  stakes = Stakes { ..stakes_with(1), delay: :per_step(0.1) }
+  stakes = Stakes { ..usual_stakes, delay: :per_step(0.1), check_cost: 1 }
   first = plan_for(blank_profile(2), stakes)
   runs = List.filled_by(1000, number => {
     var run = Run.new(first, :off)
@@ -292,7 +290,7 @@ test "runs that work on after a stop show a true gain, if they all report or fin
 }
 
 test "in logs that keep only the step and the quality, finished runs don't pass for stopped ones" {
-  stakes = stakes_with(20)
+  stakes = Stakes { ..usual_stakes, check_cost: 20 }
   first = plan_for(blank_profile(2), stakes)
   runs = (List.filled(10, empty) + List.filled(10, late)).map(job => {
     follow(first, job).map(seen => Checkpoint { step: seen.step, quality: seen.quality })

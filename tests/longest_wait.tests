@@ -6,17 +6,15 @@ import ponder {
   Advice, Amount, Budget, Checkpoint, Cost, Exploration, Plan, Profile, Run, Stakes, Wait,
 }
 
-import ../src/helpers { blank_profile, every_step, profile_of }
+import ../src/helpers { blank_profile, every_step, go, log, logs, profile_of, usual_stakes }
 
 const late_rise: List<Int> = [0, 0, 0, 0, 0, 0, 1, 1, 1, 1, 1]
 
 fn trained() -> Profile { profile_of(2, List.filled(10, every_step(late_rise))) }
 
-fn stakes_with(longest_wait: Int?, check_cost: Cost = 2) -> Stakes {
-  Stakes { worth: [0, 100], delay: :per_step(1), deadline: 10, check_cost, longest_wait }
+fn with_longest(longest_wait: Int?, check_cost: Cost = 2) -> Stakes {
+  Stakes { ..usual_stakes, check_cost, longest_wait }
 }
-
-fn go(steps: Size, gain: Amount, cost: Amount) -> Advice { :keep_going(Wait { steps, gain, cost }) }
 
 // What a run that does as it's told hears at each check.
 fn told(plan: Plan) -> List<Advice> {
@@ -29,11 +27,11 @@ fn steps_of(checkpoints: [Checkpoint]) -> List<Int> { checkpoints.map(seen => In
 
 test "a longest wait that the best wait fits in changes nothing for the run" {
   longest: Int? = each(none, 6, 10, 1_000_000, Int.max_value())
-  expect told(Plan.new(trained(), stakes_with(longest))) == [go(6, 100, 8), :stop(:not_worth_it)]
+  expect told(Plan.new(trained(), with_longest(longest))) == [go(6, 100, 8), :stop(:not_worth_it)]
 }
 
 test "longer work is done in several waits, and the table shows them" {
-  plan = Plan.new(trained(), stakes_with(3))
+  plan = Plan.new(trained(), with_longest(3))
   expect told(plan) == [go(3, 95, 5), go(3, 100, 5), :stop(:not_worth_it)]
 
   rows = "{plan}".lines()[1..].map(line => line.words().list()[1..].join(" "))
@@ -42,18 +40,18 @@ test "longer work is done in several waits, and the table shows them" {
 }
 
 test "with a longest wait of 1, a run is checked at every step without exploring" {
-  expect told(Plan.new(trained(), stakes_with(1)))
+  expect told(Plan.new(trained(), with_longest(1)))
     == List.filled_by(6, step => go(1, Amount(85 + 3 * step), 3)) + [:stop(:not_worth_it)]
 }
 
 test "a longest wait below 1 is an error" {
   longest = each(0, -1)
-  expect Plan.new(trained(), stakes_with(longest)) fails :wait_too_short(longest)
+  expect Plan.new(trained(), with_longest(longest)) fails :wait_too_short(longest)
 }
 
 test "a run may overshoot its longest wait, and is still learned" {
   var profile = trained()
-  plan = Plan.new(profile, stakes_with(3))
+  plan = Plan.new(profile, with_longest(3))
   var run = Run.new(plan)
   _ = run.report(0, 0.0)
   expect run.report(5, 0.0) == go(1, 100, 3)
@@ -64,7 +62,7 @@ test "a run may overshoot its longest wait, and is still learned" {
 
 test "the checks that are filled in when a run ends keep to the longest wait" {
   (longest, steps): (Int?, List<Int>) = each((2, [0, 2, 4, 6]), (none, [0, 6]))
-  plan = Plan.new(trained(), stakes_with(longest))
+  plan = Plan.new(trained(), with_longest(longest))
   var run = Run.new(plan, :off)
   _ = run.report(0, 0.0)
   run.finish(1, 0.0)
@@ -72,7 +70,7 @@ test "the checks that are filled in when a run ends keep to the longest wait" {
 }
 
 test "a budget's runs keep to the longest wait, at the same prices" {
-  plan = Plan.new(trained(), stakes_with(3))
+  plan = Plan.new(trained(), with_longest(3))
   var budget = Budget.new(30, 0), run = budget.start(plan), advice = List<Advice>()
   expect budget.held == 30
   while run.next_check() is some(step) { advice.push(run.report(step, F64(late_rise[step]))) }
@@ -80,7 +78,7 @@ test "a budget's runs keep to the longest wait, at the same prices" {
   _ = budget.close(run)
   expect budget.free == 30
 
-  untrained = Plan.new(blank_profile(2), stakes_with(3))
+  untrained = Plan.new(blank_profile(2), with_longest(3))
   var next = budget.start(untrained)
   expect next.report(0, 0.0) == :explore and next.spent == 3
 }
@@ -88,9 +86,9 @@ test "a budget's runs keep to the longest wait, at the same prices" {
 test "a run doesn't start on work that the added checks would make a loss" {
   // Six steps and two checks of 47 cost just what they gain.
   (stakes, advice) = each(
-    (stakes_with(none, check_cost: 47), go(6, 100, 53)),
-    (stakes_with(3, check_cost: 47), Advice.stop(:not_worth_it)),
-    (stakes_with(3, check_cost: 46.999999), go(3, 50.000001, 49.999999)),
+    (with_longest(none, check_cost: 47), go(6, 100, 53)),
+    (with_longest(3, check_cost: 47), Advice.stop(:not_worth_it)),
+    (with_longest(3, check_cost: 46.999999), go(3, 50.000001, 49.999999)),
   )
   expect Plan.new(trained(), stakes).advise(0, 0.0, each(Exploration.off, :where_unsure)) == advice
 }
@@ -103,40 +101,35 @@ test "a run takes a shorter wait that pays, where the best one no longer would" 
     == go(1, 50, 21)
 }
 
-// A run that was only looked at on step 0, at level 0, and on step 6.
-fn leap(level: Int) -> List<Checkpoint> {
-  [Checkpoint { step: 0, quality: 0.0 }, Checkpoint { step: 6, quality: F64(level) }]
-}
-
 test "logs with only longer gaps are too little evidence, since no check was made inside them" {
-  plan = Plan.new(profile_of(2, List.filled(100, leap(1))), stakes_with(3))
+  plan = Plan.new(profile_of(2, logs(100, [(0, 0), (6, 1)])), with_longest(3))
   expect plan.advise(0, 0.0, :off) == :stop(:too_little_evidence)
   expect plan.advise(0, 0.0, :where_unsure) == :explore
 }
 
 // Of 50 runs, 15 improved by step 6. The ten that were checked at every step were all unlucky.
-fn gain_only_in_leaps() -> Profile {
+fn gain_only_in_long_moves() -> Profile {
   stepped = List.filled(10, every_step(List.filled(11, 0)))
-  profile_of(2, stepped + List.filled(15, leap(1)) + List.filled(25, leap(0)))
+  profile_of(2, stepped + logs(15, [(0, 0), (6, 1)]) + logs(25, [(0, 0), (6, 0)]))
 }
 
 test "a gain that only longer moves show isn't ruled out, unless the added checks use it up" {
   (stakes, advice) = each(
-    (stakes_with(none, check_cost: 12), go(6, 30, 18)),
-    (stakes_with(3, check_cost: 11.999999), Advice.stop(:too_little_evidence)),
-    (stakes_with(3, check_cost: 12), Advice.stop(:not_worth_it)),
-    (stakes_with(5, check_cost: 12), Advice.stop(:not_worth_it)),
-    (stakes_with(2, check_cost: 7.999999), Advice.stop(:too_little_evidence)),
-    (stakes_with(2, check_cost: 8), Advice.stop(:not_worth_it)),
+    (with_longest(none, check_cost: 12), go(6, 30, 18)),
+    (with_longest(3, check_cost: 11.999999), Advice.stop(:too_little_evidence)),
+    (with_longest(3, check_cost: 12), Advice.stop(:not_worth_it)),
+    (with_longest(5, check_cost: 12), Advice.stop(:not_worth_it)),
+    (with_longest(2, check_cost: 7.999999), Advice.stop(:too_little_evidence)),
+    (with_longest(2, check_cost: 8), Advice.stop(:not_worth_it)),
   )
-  plan = Plan.new(gain_only_in_leaps(), Stakes { ..stakes, deadline: 6 }, min_runs: 10)
+  plan = Plan.new(gain_only_in_long_moves(), Stakes { ..stakes, deadline: 6 }, min_runs: 10)
   expect plan.advise(0, 0.0, :off) == advice
 }
 
 test "runs explore until they've found such a gain, or have shown that it's gone" {
-  stakes = Stakes { ..stakes_with(3), deadline: 6 }
+  stakes = Stakes { ..with_longest(3), deadline: 6 }
   (course, waits): (List<Int>, List<Int>) = each((late_rise, [3, 3]), (List.filled(7, 0), []))
-  var profile = gain_only_in_leaps()
+  var profile = gain_only_in_long_moves()
   for _ in 0..250 {
     plan = Plan.new(profile, stakes, min_runs: 10)
     var run = Run.new(plan)
@@ -160,11 +153,11 @@ test "if the runs' mean gain by step 6 repays every step and check, going on isn
     every_step(List.filled_by(7, step => if step > 0 and rng.chance(luck) { 1 } else { 0 }))
   })
 
-  runs = stepped + List.filled_by(rng.below(12), _ => leap(rng.below(2)))
+  runs = stepped + List.filled_by(rng.below(12), _ => log([(0, 0), (6, rng.below(2))]))
   check_cost = rng.below(20)
   gained = 100 * runs.count(run => run.last()?.quality == 1.0)
   paid = runs.size * (6 + check_cost * (1 + 5 / longest))
-  stakes = Stakes { ..stakes_with(longest, Cost(check_cost)), deadline: 6 }
+  stakes = Stakes { ..with_longest(longest, Cost(check_cost)), deadline: 6 }
   advice = Plan.new(profile_of(2, runs), stakes, min_runs: 1).advise(0, 0.0, :off)
   expect gained <= paid or advice != :stop(:not_worth_it)
 }

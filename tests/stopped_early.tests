@@ -4,11 +4,7 @@ import json
 
 import ponder { Advice, Amount, Checkpoint, Cost, Plan, Profile, Run, Stakes, Wait }
 
-import ../src/helpers { every_step, logs, profile_of }
-
-fn stakes_with(check_cost: Cost = 60) -> Stakes {
-  Stakes { worth: [0, 100], delay: :per_step(1), deadline: 10, check_cost }
-}
+import ../src/helpers { every_step, logs, profile_of, usual_stakes }
 
 // Half of these were good at step 3 and were stopped there, and the rest were good at step 6.
 fn usual_and(others: [List<Checkpoint>]) -> Profile {
@@ -20,7 +16,7 @@ fn unlucky(count: Size) -> List<List<Checkpoint>> { logs(count, [(0, 0), (1, 0),
 fn short(count: Size) -> List<List<Checkpoint>> { logs(count, [(0, 0), (1, 0)]) }
 
 fn advice_for(profile: Profile, check_cost: Cost = 60) -> Advice {
-  Plan.new(profile, stakes_with(check_cost), min_runs: 10).advise(0, 0.0, :off)
+  Plan.new(profile, Stakes { ..usual_stakes, check_cost }, min_runs: 10).advise(0, 0.0, :off)
 }
 
 fn is_wait(advice: Advice, steps: Size, gain: Amount, cost: Amount) -> Bool {
@@ -39,7 +35,7 @@ test "canceling nine runs at step 1 doesn't stop every run at step 0" {
   var profile = usual_and(unlucky(1))
   expect is_wait(advice_for(profile, 70), 6, 99.900099, 76)
 
-  plan = Plan.new(profile, stakes_with(70), min_runs: 10)
+  plan = Plan.new(profile, Stakes { ..usual_stakes, check_cost: 70 }, min_runs: 10)
   for _ in 0..9 {
     var run = Run.new(plan, :throughout)
     for step in 0..=1 { _ = run.report(step, 0.0) }
@@ -51,7 +47,11 @@ test "canceling nine runs at step 1 doesn't stop every run at step 0" {
 }
 
 test "runs that were stopped early don't make up the default min_runs" {
-  plan = Plan.new(usual_and(unlucky(1) + short(each(0, 20, 21, 1000))), stakes_with())
+  plan = Plan.new(usual_and(unlucky(1) + short(each(0, 20, 21, 1000))), Stakes {
+    ..usual_stakes,
+    check_cost: 60,
+  })
+
   expect is_wait(plan.advise(0, 0.0, :off), 6, 99.900099, 66)
 }
 
