@@ -2,8 +2,8 @@ import json
 import random
 
 import ./backward { Wait }
+import ./following { Job, follow }
 import ./helpers { blank_profile, costly_checks, every_step, profile_of }
-import ./plan { Advice }
 import ./profile { OutOfOrder }
 import ./run { Run }
 import ./scale { QualityError }
@@ -92,11 +92,10 @@ test "another budget's run frees nothing, unless a run under way has its number 
 
 test "a small budget spreads exploring out, and the runs still find the wait that pays" {
   var profile = blank_profile(3), budget = Budget.new(20, 2), total = Amount(0)
-  course = [0.0, 1.0, 2.0, 2.0, 2.0]
   for number in 1..=200 {
     plan = Plan.new(profile, costly_checks, min_runs: 10)
-    var run = budget.start(plan), told = List<Advice>()
-    while run.next_check() is some(step) { told.push(run.report(step, course[step])) }
+    var run = budget.start(plan)
+    told = follow(edit run, Job { course: [0, 1, 2, 2, 2] })
 
     if number > 31 {
       expect told == [:keep_going(Wait { steps: 2, gain: 10, cost: 6 }), :stop(:not_worth_it)]

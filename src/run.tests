@@ -1,21 +1,17 @@
 import random
 
 import ./backward { Wait }
+import ./following { Job, follow, learn_by_doing }
 import ./helpers { blank_profile, costly_checks, every_step, logs, profile_of }
 import ./profile { Profile }
 import ./stakes { Amount, Stakes, Worth }
 
 const six_steps = Stakes { worth: [0, 10, 100], delay: :per_step(1), deadline: 6, check_cost: 2 }
 
-// Does as it's told, on a computation that has these levels at each step.
-fn follow(edit run: Run, course: [Int]) {
-  while run.next_check is some(step) { _ = run.report(step, F64(course[step])) }
-}
-
 test "an exploring run is recorded up to its deadline" {
   plan = Plan.new(blank_profile(3), six_steps)
   var run = Run.new(plan, :throughout)
-  follow(edit run, [0, 1, 2, 2, 2, 2, 2, 2, 2])
+  _ = follow(edit run, Job { course: [0, 1, 2, 2, 2, 2, 2, 2, 2] })
   expect run.checkpoints == every_step([0, 1, 2, 2, 2, 2, 2])
 }
 
@@ -59,7 +55,7 @@ test "a run that finishes is recorded like one that stayed at that quality, but 
   var finished = Run.new(plan, exploration), stayed = Run.new(plan, exploration)
   may_work = finished.report(0, 0.0).wait() is not none
   finished.finish(if may_work { 1 } else { 0 }, 1.0)
-  follow(edit stayed, [0, 1, 1, 1, 1, 1, 1])
+  _ = follow(edit stayed, Job { course: [0, 1, 1, 1, 1, 1, 1] })
   expect finished.checkpoints == stayed.checkpoints.map(seen => Checkpoint {
     ..seen,
     ended_at: if seen.step > 0 { 1 } else { none },
@@ -110,48 +106,21 @@ test "runs that go on after a stop are learned from, even those that end by them
     == :keep_going(Wait { steps: 3, gain: 50, cost: 5 })
 }
 
-fn learn_by_doing(edit profile: Profile, course: [Int]) -> List<Checkpoint> {
-  plan = Plan.new(profile, six_steps)
-  var run = Run.new(plan)
-  follow(edit run, course)
-  profile.learn(run.checkpoints)
-  run.checkpoints
-}
-
 test "exploration finds a payoff that old runs always stopped short of, and then ends" {
   var profile = profile_of(3, List.filled(500, every_step([0, 0, 0])))
   course = [0, 0, 0, 0, 0, 2, 2]
-  for _ in 0..20 { _ = learn_by_doing(edit profile, course) }  // A profile this big needs 20.
-  expect learn_by_doing(edit profile, course).map(checkpoint => checkpoint.step) == [0, 5]
-}
 
-// Follows the default advice, learns the run, and returns what it was told at each check. If the
-// course is over before the deadline, the run ends by itself there.
-fn take_advice(
-  edit profile: Profile,
-  stakes: Stakes,
-  min_runs: Int,
-  course: [Int],
-) -> List<Advice> {
-  plan = Plan.new(profile, stakes, min_runs)
-  var run = Run.new(plan), told = List<Advice>()
-  end = course.size - 1
-  while run.next_check is some(step) {
-    if step >= end and end < stakes.deadline {
-      run.finish(end, F64(course[end]))
-    } else {
-      told.push(run.report(step, F64(course[step])))
-    }
-  }
-
-  profile.learn(run.checkpoints)
-  told
+  // A profile this big needs 20.
+  for _ in 0..20 { _ = learn_by_doing(edit profile, six_steps, course) }
+  expect learn_by_doing(edit profile, six_steps, course).checkpoints
+      .map(checkpoint => checkpoint.step)
+    == [0, 5]
 }
 
 // What each of 200 runs is told, starting with nothing learned.
 fn train(stakes: Stakes, course: [Int]) -> List<List<Advice>> {
   var profile = blank_profile(stakes.worth.size)
-  List.filled_by(200, _ => take_advice(edit profile, stakes, 10, course))
+  List.filled_by(200, _ => learn_by_doing(edit profile, stakes, course, min_runs: 10).told)
 }
 
 // The runs after the last one that was told to explore, which has to be among the first `most`.
@@ -187,7 +156,7 @@ test "a run explores for the sake of an earlier step, but only by default" {
   plan = Plan.new(profile, costly_checks, min_runs: 10)
   expect plan.advise(0, 0.0, :off) == :stop(:too_little_evidence)
   expect plan.advise(1, 1.0, :off) == :stop(:not_worth_it)
-  expect take_advice(edit profile, costly_checks, 10, [0, 1, 2, 2, 2])
+  expect learn_by_doing(edit profile, costly_checks, [0, 1, 2, 2, 2], min_runs: 10).told
     == [:explore, :explore, :stop(:not_worth_it)]
 }
 
@@ -225,7 +194,8 @@ test "if all runs take one course, at most min_runs times the deadline of them e
     min_runs = rng.between(1, 3)
     most = min_runs * stakes.deadline
     var profile = blank_profile(4)
-    told = List.filled_by(2 * most + 2, _ => take_advice(edit profile, stakes, min_runs, course))
+    told =
+      List.filled_by(2 * most + 2, _ => learn_by_doing(edit profile, stakes, course, min_runs).told)
     expect told.count(run => run.has(:explore)) <= most
   }
 }
@@ -243,7 +213,7 @@ test "on one course, every run that explores takes a step that too few runs have
   for _ in 0..30 {
     missing = missing_steps(profile, min_runs, course)
     stakes = random_stakes(edit rng, if has_longest_waits { rng.between(1, 6) } else { none })
-    if take_advice(edit profile, stakes, min_runs, course).has(:explore) {
+    if learn_by_doing(edit profile, stakes, course, min_runs).told.has(:explore) {
       expect missing_steps(profile, min_runs, course) < missing
     }
   }
@@ -265,7 +235,10 @@ test "exploring ends where runs take several courses, too" {
   var rng = random.new(each(0..150)), profile = blank_profile(4)
   stakes = random_stakes(edit rng, each(none, 1, 2))
   courses = List.filled_by(3, _ => [0] + random_course(edit rng, stakes)[1..])
-  told = List.filled_by(120, _ => take_advice(edit profile, stakes, 2, courses[rng.below(3)]))
+  told = List.filled_by(
+    120,
+    _ => learn_by_doing(edit profile, stakes, courses[rng.below(3)], min_runs: 2).told,
+  )
   expect not told[90..].any(run => run.has(:explore))
 }
 
@@ -274,7 +247,8 @@ test "a place that's open with nothing thin ahead is settled by runs that go on"
   runs = logs(20, [(0, 0), (2, 0)]) + List.filled(10, every_step([0, 1, 2]))
   var profile = profile_of(3, runs + List.filled(100, every_step([0, 1])))
   stakes = Stakes { ..costly_checks, deadline: 2 }
-  told = List.filled_by(200, _ => take_advice(edit profile, stakes, 10, [0, 1, 2]))
+  told =
+    List.filled_by(200, _ => learn_by_doing(edit profile, stakes, [0, 1, 2], min_runs: 10).told)
   for run in after_exploring(told, 21) { expect run[0].wait() == 2 }
 }
 
@@ -298,7 +272,7 @@ fn learned_from_chancy_runs(seed: Int) -> Profile {
       course.push(min(2, course[step] + if rng.chance(0.3) { 1 } else { 0 }))
     }
 
-    _ = learn_by_doing(edit profile, course)
+    _ = learn_by_doing(edit profile, six_steps, course)
   }
 
   profile

@@ -7,6 +7,7 @@ import ponder {
   Advice, Amount, Budget, Checkpoint, Cost, Exploration, Plan, Profile, Run, Stakes, Wait, Worth,
 }
 
+import ../src/following { Job, empty, follow, late }
 import ../src/helpers { blank_profile, every_step, go, logs, profile_of, usual_stakes }
 
 fn plan_for(profile: Profile, stakes: Stakes) -> Plan { Plan.new(profile, stakes, min_runs: 10) }
@@ -47,51 +48,19 @@ test "every wait starts and ends at a step where runs were checked" (seed: u32) 
   }
 }
 
-// A computation, and how its caller treats it.
-data Job {
-  // Its level at each step. If that's over before the deadline, it then ends by itself.
-  course: List<Int>,
-  // The caller has it report at this step, whatever the advice was, and then stops it.
-  canceled_at: Size? = none,
-  // How many steps too many it works in its first wait.
-  overshoot: Size = 0,
-}
-
-const late = Job { course: [0, 0, 0, 0, 0, 0, 1, 1, 1, 1, 1] }
-const empty = Job { course: [0, 0] }
 const canceled = Job { ..late, canceled_at: 3 }
-
-fn follow(plan: Plan, job: Job, exploration: Exploration = :where_unsure) -> List<Checkpoint> {
-  var run = Run.new(plan, exploration)
-  end = job.course.size - 1
-  while run.next_check is some(due) {
-    reached = if run.checkpoints.size == 1 { due + job.overshoot } else { due }
-    step = min(reached, job.canceled_at else reached)
-    if step >= end and end < 10 {
-      run.finish(end, F64(job.course[end]))
-    } else {
-      _ = run.report(step, F64(job.course[step]))
-      if step == job.canceled_at { break }
-    }
-  }
-
-  run.checkpoints
-}
-
-fn follow_on_budget(edit budget: Budget, plan: Plan, is_empty: Bool) -> List<Checkpoint> {
-  var run = budget.start(plan)
-  for step in 0..if is_empty { 1 } else { 4 } { expect run.report(step, 0.0) == :explore }
-  if is_empty { run.finish(1, 0.0) }
-  budget.close(run)
-}
 
 test "canceled runs don't count as having ended like the others" {
   first = plan_for(blank_profile(2), usual_stakes)
   var budget = Budget.new(3_000, 0)
+  jobs = List.filled(50, empty) + List.filled(50, canceled)
   runs = match each(some(Exploration.where_unsure), some(Exploration.throughout), none) {
-    some(exploration) =>
-      List.filled_by(100, at => follow(first, if at < 50 { empty } else { canceled }, exploration))
-    none => List.filled_by(100, at => follow_on_budget(edit budget, first, at < 50))
+    some(exploration) => jobs.map(job => job.run_on(first, exploration).checkpoints)
+    none => jobs.map(job => {
+      var run = budget.start(first)
+      expect follow(edit run, job) == List.filled(if job == empty { 1 } else { 4 }, Advice.explore)
+      budget.close(run)
+    })
   }
 
   plan = plan_for(profile_of(2, runs), usual_stakes)
@@ -105,7 +74,7 @@ test "however many runs are canceled, those that went on give the same gain" {
   first = plan_for(blank_profile(2), stakes)
   count = each(0, 500, 950)
   jobs = List.filled(1000, empty) + List.filled(count, canceled) + List.filled(1000 - count, late)
-  profile = profile_of(2, jobs.map(job => follow(first, job, :throughout)))
+  profile = profile_of(2, jobs.map(job => job.run_on(first, :throughout).checkpoints))
   expect plan_for(profile, stakes).advise(0, 0.0, :off) == go(6, 50, 26)
 
   read_back = json.decode<Profile>(json.encode(profile))
@@ -139,7 +108,7 @@ test "an old saved profile still opens, and can learn more" {
   expect plan.advise(0, 0.0, :off) == go(6, 50, 26)
 
   for _ in 0..1000 {
-    for job in [empty, late] { profile.learn(follow(plan, job)) }
+    for job in [empty, late] { profile.learn(job.run_on(plan).checkpoints) }
   }
 
   :keep_going(wait) = plan_for(profile, stakes).advise(0, 0.0, :off) else panic("it stopped")
@@ -177,7 +146,7 @@ fn Batch.trained_plan(self, longest_wait: Int? = none) -> Plan {
 
 // What's advised at step 0 once the runs have followed this plan, and have been learned.
 fn Batch.advice_after(self, plan: Plan, exploration: Exploration) -> Advice {
-  runs = (@ended + @working).map(job => follow(plan, job, exploration))
+  runs = (@ended + @working).map(job => job.run_on(plan, exploration).checkpoints)
   Plan.new(profile_of(3, runs), batch_stakes, min_runs: 1).advise(0, 0.0, :off)
 }
 
@@ -212,7 +181,7 @@ test "an occasional overshoot invents no gain" {
   var profile = blank_profile(2)
   first = plan_for(profile, stakes)
   for _ in 0..15 {
-    for job in [late, in_vain] { profile.learn(follow(first, job)) }
+    for job in [late, in_vain] { profile.learn(job.run_on(first).checkpoints) }
   }
 
   second = plan_for(profile, stakes)
@@ -220,7 +189,9 @@ test "an occasional overshoot invents no gain" {
 
   for at in 0..1000 {
     overshoot = if at % 20 == 0 { 1 } else { 0 }
-    for job in [Job { ..late, overshoot }, in_vain] { profile.learn(follow(second, job)) }
+    for job in [Job { ..late, overshoot }, in_vain] {
+      profile.learn(job.run_on(second).checkpoints)
+    }
   }
 
   expect plan_for(profile, stakes).advise(0, 0.0, :off) == go(6, 50, 46)
@@ -243,7 +214,8 @@ test "runs that are stopped while they're good don't make a longer wait look goo
   var profile = blank_profile(2), earned = 0
   for number in 0..2000 {
     plan = plan_for(profile, stakes)
-    run = follow(plan, if number % 2 == 0 { late } else { brief })
+    job = if number % 2 == 0 { late } else { brief }
+    run = job.run_on(plan).checkpoints
     profile.learn(run)
     if number >= 1000 {
       expect plan.advise(0, 0.0, :where_unsure) is :keep_going(wait) and wait.steps == 3
@@ -293,7 +265,7 @@ test "in logs that keep only the step and the quality, finished runs don't pass 
   stakes = Stakes { ..usual_stakes, check_cost: 20 }
   first = plan_for(blank_profile(2), stakes)
   runs = (List.filled(10, empty) + List.filled(10, late)).map(job => {
-    follow(first, job).map(seen => Checkpoint { step: seen.step, quality: seen.quality })
+    job.run_on(first).checkpoints.map(seen => Checkpoint { step: seen.step, quality: seen.quality })
   })
 
   expect plan_for(profile_of(2, runs), stakes).advise(0, 0.0, :off) == go(6, 50, 26)

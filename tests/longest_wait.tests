@@ -6,33 +6,26 @@ import ponder {
   Advice, Amount, Budget, Checkpoint, Cost, Exploration, Plan, Profile, Run, Stakes, Wait,
 }
 
+import ../src/following { follow, late, learn_by_doing }
 import ../src/helpers { blank_profile, every_step, go, log, logs, profile_of, usual_stakes }
 
-const late_rise: List<Int> = [0, 0, 0, 0, 0, 0, 1, 1, 1, 1, 1]
-
-fn trained() -> Profile { profile_of(2, List.filled(10, every_step(late_rise))) }
+fn trained() -> Profile { profile_of(2, List.filled(10, every_step(late.course))) }
 
 fn with_longest(longest_wait: Int?, check_cost: Cost = 2) -> Stakes {
   Stakes { ..usual_stakes, check_cost, longest_wait }
-}
-
-// What a run that does as it's told hears at each check.
-fn told(plan: Plan) -> List<Advice> {
-  var run = Run.new(plan), advice = List<Advice>()
-  while run.next_check is some(step) { advice.push(run.report(step, F64(late_rise[step]))) }
-  advice
 }
 
 fn steps_of(checkpoints: [Checkpoint]) -> List<Int> { checkpoints.map(seen => Int(seen.step)) }
 
 test "a longest wait that the best wait fits in changes nothing for the run" {
   longest: Int? = each(none, 6, 10, 1_000_000, Int.max_value())
-  expect told(Plan.new(trained(), with_longest(longest))) == [go(6, 100, 8), :stop(:not_worth_it)]
+  expect late.run_on(Plan.new(trained(), with_longest(longest))).told
+    == [go(6, 100, 8), :stop(:not_worth_it)]
 }
 
 test "longer work is done in several waits, and the table shows them" {
   plan = Plan.new(trained(), with_longest(3))
-  expect told(plan) == [go(3, 95, 5), go(3, 100, 5), :stop(:not_worth_it)]
+  expect late.run_on(plan).told == [go(3, 95, 5), go(3, 100, 5), :stop(:not_worth_it)]
 
   rows = "{plan}".lines()[1..].map(line => line.words().list()[1..].join(" "))
   expect rows[0] == "3 ."
@@ -40,7 +33,7 @@ test "longer work is done in several waits, and the table shows them" {
 }
 
 test "with a longest wait of 1, a run is checked at every step without exploring" {
-  expect told(Plan.new(trained(), with_longest(1)))
+  expect late.run_on(Plan.new(trained(), with_longest(1))).told
     == List.filled_by(6, step => go(1, Amount(85 + 3 * step), 3)) + [:stop(:not_worth_it)]
 }
 
@@ -71,10 +64,9 @@ test "the checks that are filled in when a run ends keep to the longest wait" {
 
 test "a budget's runs keep to the longest wait, at the same prices" {
   plan = Plan.new(trained(), with_longest(3))
-  var budget = Budget.new(30, 0), run = budget.start(plan), advice = List<Advice>()
+  var budget = Budget.new(30, 0), run = budget.start(plan)
   expect budget.held == 30
-  while run.next_check() is some(step) { advice.push(run.report(step, F64(late_rise[step]))) }
-  expect advice == told(plan) and run.spent == 0
+  expect follow(edit run, late) == late.run_on(plan).told and run.spent == 0
   _ = budget.close(run)
   expect budget.free == 30
 
@@ -128,16 +120,13 @@ test "a gain that only longer moves show isn't ruled out, unless the added check
 
 test "runs explore until they've found such a gain, or have shown that it's gone" {
   stakes = Stakes { ..with_longest(3), deadline: 6 }
-  (course, waits): (List<Int>, List<Int>) = each((late_rise, [3, 3]), (List.filled(7, 0), []))
+  (course, waits): (List<Int>, List<Int>) = each((late.course, [3, 3]), (List.filled(7, 0), []))
   var profile = gain_only_in_long_moves()
   for _ in 0..250 {
-    plan = Plan.new(profile, stakes, min_runs: 10)
-    var run = Run.new(plan)
-    while run.next_check is some(step) { _ = run.report(step, F64(course[step])) }
-    profile.learn(run.checkpoints)
+    _ = learn_by_doing(edit profile, stakes, course, min_runs: 10)
   }
 
-  advice = told(Plan.new(profile, stakes, min_runs: 10))
+  advice = late.run_on(Plan.new(profile, stakes, min_runs: 10)).told
   expect not advice.has(:explore) and advice.filter_map(each => each.wait()) == waits
 }
 
