@@ -3,7 +3,7 @@ import random
 
 import ./backward { Wait }
 import ./following { Job, follow }
-import ./helpers { blank_profile, costly_checks, every_step, profile_of }
+import ./helpers { blank_profile, costly_checks, every_step, profile_of, usual_stakes }
 import ./profile { OutOfOrder }
 import ./run { Run }
 import ./scale { QualityError }
@@ -88,6 +88,14 @@ test "another budget's run frees nothing, unless a run under way has its number 
   _ = budget.close(other.start(shorter))
   _ = budget.close(other.start(plan))
   expect budget.has(free: 30, held: 20)
+}
+
+test "another budget's run that does match frees this one's hold, and its own budget keeps its hold" {
+  plan = Plan.new(blank_profile(2), Stakes { ..usual_stakes, check_cost: 1 }, min_runs: 10)
+  var budget = Budget.new(50, 0), other = Budget.new(50, 0)
+  _ = budget.start(plan)
+  _ = budget.close(other.start(plan))
+  expect budget.has(free: 50, held: 0) and other.has(free: 30, held: 20)
 }
 
 test "a small budget spreads exploring out, and the runs still find the wait that pays" {

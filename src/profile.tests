@@ -84,6 +84,15 @@ test "a profile is saved as its boundaries and its moves" {
   expect json.decode<Profile>(saved) == profile
 }
 
+test "a move that's saved twice, around a longer one, is read as one" {
+  start = `{"boundaries":[1],"run_count":4,"moves":[`
+  short = `{"step":0,"from":0,"steps":1,"to":1,"runs":1}`
+  long = `{"step":0,"from":0,"steps":3,"to":0,"runs":2}`
+  merged = `{"step":0,"from":0,"steps":1,"to":1,"runs":2}`
+  expect json.encode(json.decode<Profile>(start + [short, long, short].join(",") + "]}"))
+    == start + [long, merged].join(",") + "]}"
+}
+
 test "any profile reads back as it was" (runs: List<List<(u8, u8)>>) {
   var profile = Profile.new(Scale.new([0.1, 1.0 / 3.0, 2.0, 1e300, F64.infinity()]))
   for run in runs {

@@ -4,7 +4,7 @@ import json
 
 import ponder { Advice, Amount, Checkpoint, Cost, Plan, Profile, Run, Stakes, Wait }
 
-import ../src/helpers { every_step, logs, profile_of, usual_stakes }
+import ../src/helpers { every_step, go, logs, profile_of, usual_stakes }
 
 // Half of these were good at step 3 and were stopped there, and the rest were good at step 6.
 fn usual_and(others: [List<Checkpoint>]) -> Profile {
@@ -102,4 +102,13 @@ test "canceled runs do count if they were seen after the guessed ones were stopp
   seen: List<(Size, Int)> = [(0, 0), (1, 0), (canceled_at, 0)]
   runs = logs(1, seen + [(6, 0)]) + logs(9, seen)
   expect advice_for(usual_and(runs)).wait() == steps
+}
+
+test "runs that were canceled just where the guessed ones were stopped don't count" {
+  (canceled_at, advice) = each((3, go(6, 99.900099, 66)), (4, go(3, 68.5, 63)))
+  seen: List<(Size, Int)> = [(0, 0), (1, 0), (canceled_at, 2)]
+  usual = logs(1000, [(0, 0), (3, 1)]) + logs(1000, [(0, 0), (3, 0), (6, 1)])
+  profile = profile_of(3, usual + logs(1, seen + [(6, 2)]) + logs(9, seen))
+  stakes = Stakes { ..usual_stakes, worth: [0, 100, 0], check_cost: 60 }
+  expect Plan.new(profile, stakes, min_runs: 10).advise(0, 0.0, :off) == advice
 }
