@@ -1,9 +1,9 @@
 // Works backward from the deadline, to find the best wait from every step and level.
 
 import ./estimate { Forecast }
-import ./forecast { Outlook, forecasts }
+import ./forecast { Stance, forecasts }
 import ./meaning {
-  best_value, delay_cost, is_choice, is_never_limited, values_agree, values_at, wait_cost,
+  Outlook, best_value, delay_cost, is_choice, is_never_limited, values_agree, values_at, wait_cost,
   wait_gain,
 }
 import ./profile { Profile }
@@ -23,7 +23,9 @@ pub data Wait {
 // The item [step][level] is the best wait from there, or none if no wait pays.
 pub type Waits = List<List<Wait?>>
 
-pub fn best_waits(profile: Profile, stakes: Stakes, outlook: Outlook) -> Waits {
+pub fn best_waits(profile: Profile, stakes: Stakes, stance: Stance, min_runs: Int) -> Waits {
+  spec outlook = stance.outlook(min_runs)
+
   proved require stakes.delay_fits(), stakes.wait_fits(), stakes.deadline <= max_deadline
   claim is_solved(profile, stakes, outlook, result)
 
@@ -38,7 +40,7 @@ pub fn best_waits(profile: Profile, stakes: Stakes, outlook: Outlook) -> Waits {
     values =
       List.filled_by(stakes.worth.size, level => value(stakes.worth[level], waits[look][level]))
     prove values.map(each => each.units) == values_at(profile, stakes, outlook, look)
-    expected = forecasts(profile, stakes.worth, outlook, look, values)
+    expected = forecasts(profile, stakes.worth, stance, min_runs, look, values)
 
     var delay: i128 = 0
     for step in reverse 0..look {
@@ -59,7 +61,7 @@ pub fn best_waits(profile: Profile, stakes: Stakes, outlook: Outlook) -> Waits {
 
       // No run is given more than its longest wait. But a longer move may show a gain that the
       // shorter ones missed, so a hope may span several waits, and pays for the check after each.
-      if checks == 1 or outlook is :hopeful(_, _) {
+      if checks == 1 or stance is :hopeful(_) {
         cost = delay + i128(stakes.check_cost.units) * checks
         offer(edit waits[step], stakes.worth, expected[look - step], look - step, cost)
       }

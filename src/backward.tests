@@ -6,36 +6,47 @@ import ./profile { Checkpoint }
 test "a run continues only if the gain is more than the cost" {
   profile = profile_of(2, [every_step([0, 0]), every_step([0, 1])])
   stakes = Stakes { worth: [0, 10], delay: :per_step(4), deadline: 1, check_cost: 0.999999 }
-  expect best_waits(profile, stakes, :cautious(1))[0]
+  expect best_waits(profile, stakes, :cautious, min_runs: 1)[0]
     == [Wait { steps: 1, gain: 5, cost: 4.999999 }, none]
-  expect best_waits(profile, Stakes { ..stakes, check_cost: 1 }, :cautious(1))[0] == [none, none]
+  expect best_waits(profile, Stakes { ..stakes, check_cost: 1 }, :cautious, min_runs: 1)[0]
+    == [none, none]
 }
 
 test "a run crosses a plateau, unless the payoff is after the deadline" {
   profile = profile_of(2, [every_step([0, 0, 0, 0, 1])])
   stakes = Stakes { worth: [0, 10], delay: :per_step(1), deadline: 4 }
-  expect best_waits(profile, stakes, :cautious(1))[0][0] == Wait { steps: 1, gain: 7, cost: 1 }
-  expect best_waits(profile, Stakes { ..stakes, deadline: 3 }, :cautious(1))[0][0] is none
+  expect best_waits(profile, stakes, :cautious, min_runs: 1)[0][0]
+    == Wait { steps: 1, gain: 7, cost: 1 }
+  expect best_waits(profile, Stakes { ..stakes, deadline: 3 }, :cautious, min_runs: 1)[0][0] is none
 }
 
 test "costly checks make for longer waits" {
   profile = profile_of(2, [every_step([0, 1, 1, 1, 1]), every_step([0, 0, 0, 0, 1])])
   stakes = Stakes { worth: [0, 100], delay: :per_step(1), deadline: 4, check_cost: 2.9 }
-  expect best_waits(profile, stakes, :cautious(1))[0][0]?.steps == 1
-  expect best_waits(profile, Stakes { ..stakes, check_cost: 3.1 }, :cautious(1))[0][0]?.steps == 4
+  expect best_waits(profile, stakes, :cautious, min_runs: 1)[0][0]?.steps == 1
+  expect best_waits(
+    profile,
+    Stakes { ..stakes, check_cost: 3.1 },
+    :cautious,
+    min_runs: 1,
+  )[0][0]?.steps == 4
 }
 
 test "a run stops where delay becomes costly" {
   profile = profile_of(4, [every_step([0, 1, 2, 3])])
   stakes = Stakes { worth: [0, 10, 20, 30], delay: :by_step([1, 1, 11]), deadline: 3 }
-  waits = best_waits(profile, stakes, :cautious(1))
+  waits = best_waits(profile, stakes, :cautious, min_runs: 1)
   expect waits[1][1] is not none and waits[2][2] is none
 }
 
 test "a run stops before its quality falls" {
   profile = profile_of(3, [every_step([0, 2, 1])])
-  waits =
-    best_waits(profile, Stakes { worth: [0, 5, 9], delay: :per_step(0), deadline: 2 }, :cautious(1))
+  waits = best_waits(
+    profile,
+    Stakes { worth: [0, 5, 9], delay: :per_step(0), deadline: 2 },
+    :cautious,
+    min_runs: 1,
+  )
   expect waits[0][0] == Wait { steps: 1, gain: 9, cost: 0 } and waits[1][2] is none
 }
 
@@ -43,9 +54,9 @@ test "the largest amounts don't overflow" {
   profile = profile_of(2, [every_step([0, 0, 1])])
   worth: List<Worth> = [-1_000_000_000_000, 1_000_000_000_000]
   free = Stakes { worth, delay: :per_step(0), deadline: 3 }
-  expect best_waits(profile, free, :cautious(1))[0][0]?.gain == 2_000_000_000_000
+  expect best_waits(profile, free, :cautious, min_runs: 1)[0][0]?.gain == 2_000_000_000_000
   ruinous = Stakes { ..free, delay: :per_step(9_000_000_000_000), check_cost: 9_000_000_000_000 }
-  expect best_waits(profile, ruinous, :cautious(1))[0][0] is none
+  expect best_waits(profile, ruinous, :cautious, min_runs: 1)[0][0] is none
 }
 
 // A slow model, in floats, that reads the runs themselves and tries every wait from the top down.
@@ -152,7 +163,7 @@ test "the table agrees with a model that tries every wait" (seed: u32) {
     check_cost: Amount(check),
   }
 
-  waits = best_waits(profile_of(3, runs), stakes, :cautious(1))
+  waits = best_waits(profile_of(3, runs), stakes, :cautious, min_runs: 1)
   model = Model {
     runs,
     worth: worth.map(each => F64(each)),

@@ -12,7 +12,7 @@ spec fn are_tables(
   waits: Waits,
   hopes: Waits,
 ) -> Bool {
-  1 <= min_runs <= Int.max_value()
+  min_runs >= 1
     and stakes.worth.size == profile.scale.level_count()
     and stakes.delay_fits()
     and stakes.wait_fits()

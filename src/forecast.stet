@@ -2,20 +2,16 @@
 
 import ./blending { Question, Sequel, blend, one_more_move, runs_within, sums, total_within }
 import ./estimate { Doubt, Estimate, Forecast, Tally, Witnesses, mean_of, step_parts, whole }
-import ./meaning { expected, question, rule_of, sequels, spread_of }
+import ./meaning { Outlook, expected, question, rule_of, sequels, spread_of }
 import ./profile { Move, Profile }
 import ./stakes { Worth }
 
 // What to suppose where evidence is missing.
-pub type Outlook =
+pub type Stance =
   // Any evidence is used. Where there's none, the run keeps its level's worth, and gains no more.
-  // It takes `min_runs` runs to show that it would have lost some.
-  | cautious(min_runs: Int)
+  | cautious
   // Wherever fewer than `min_runs` runs went on, the run might reach the best level.
-  | hopeful(min_runs: Int, best: Worth)
-  // Like `cautious`, but a move counts for all its runs, however soon they were stopped. No plan
-  // uses this, but a hope is never below it.
-  | pooled
+  | hopeful(best: Worth)
 
 // Returns what a run can expect from waiting until the step `look`. Each level has its `worth`, and
 // a value to a run that's checked then, which includes what it can still gain. The result's item
@@ -23,31 +19,25 @@ pub type Outlook =
 pub fn forecasts(
   profile: Profile,
   worth: [Worth],
-  outlook: Outlook,
+  stance: Stance,
+  min_runs: Int,
   look: Size,
   values: [Worth],
 ) -> List<List<Forecast>> {
+  spec outlook = stance.outlook(min_runs)
   spec ends = values.map(value => value.units)
 
   claim result.size == look + 1
   claim every wait, row in result { is_forecast(profile, worth, outlook, ends, look, wait, row) }
 
-  spread = spread_between(worth)
-  doubt = match outlook {
-    :cautious(min_runs) | :hopeful(min_runs, _) => Doubt { spread, min_runs, look }
-    :pooled => Doubt { spread, min_runs: 1, look }
-  }
-
+  doubt = Doubt { spread: spread_between(worth), min_runs, look }
   var rows: List<List<Forecast>> = [
     values.map(value => Forecast { value, until: look, reach: look }),
   ]
   for done in 0..look {
     invariant rows.size == done + 1 and rows[0].map(each => each.value.units) == ends
 
-    row = List.filled_by(
-      values.size,
-      level => forecast(profile, worth, doubt, outlook, look, rows, level),
-    )
+    row = List.filled_by(values.size, level => forecast(profile, worth, stance, doubt, rows, level))
     rows.push(row)
   }
 
@@ -66,12 +56,14 @@ fn spread_between(worth: [Worth]) -> Int {
 fn forecast(
   profile: Profile,
   worth: [Worth],
+  stance: Stance,
   doubt: Doubt,
-  outlook: Outlook,
-  look: Size,
   rows: [List<Forecast>],
   level: Size,
 ) -> Forecast {
+  spec outlook = stance.outlook(doubt.min_runs)
+  spec look = doubt.look
+
   proved require 1 <= rows.size <= look
   proved require doubt.rule() == rule_of(worth, outlook, look)
   proved require every earlier, row in rows {
@@ -85,9 +77,9 @@ fn forecast(
   claim result.expected() == expected(profile, worth, outlook, ends, look - rows.size, level, look)
 
   wait = rows.size
-  step = look - wait
+  step = doubt.look - wait
   moves = profile.moves_from(step, level)
-  unknown = if outlook is :hopeful(_, best) { best } else { worth[level] }
+  unknown = if stance is :hopeful(best) { best } else { worth[level] }
   unseen = wait * step_parts
   nothing_seen = Forecast { value: unknown, until: step, unseen, reach: step }
   if moves.is_empty() { return nothing_seen }
@@ -96,7 +88,7 @@ fn forecast(
     mean: unknown.units,
     until: step,
     unseen,
-    witnesses: Witnesses { step: look },
+    witnesses: Witnesses { step: doubt.look },
   }
 
   var pooled_runs = 0, pooled_total: i128 = 0, working = Tally {}, ended = Tally {}
@@ -123,7 +115,7 @@ fn forecast(
     // A run that has ended keeps its worth for good, and can gain nothing more.
     has_ended = move.ended_after is not none
     next = if has_ended {
-      Forecast { value: worth[move.level], until: look, reach: look }
+      Forecast { value: worth[move.level], until: doubt.look, reach: doubt.look }
     } else {
       rows[wait - move.steps][move.level]
     }
@@ -145,10 +137,9 @@ fn forecast(
 
   if pooled_runs == 0 { return nothing_seen }
 
-  mean = match outlook {
-    :cautious(_) => estimate.mean
-    :pooled => mean_of(pooled_total, pooled_runs)
-    :hopeful(min_runs, best) => if pooled_runs < min_runs {
+  mean = match stance {
+    :cautious => estimate.mean
+    :hopeful(best) => if pooled_runs < doubt.min_runs {
       best.units
     } else {
       max(estimate.mean, mean_of(pooled_total, pooled_runs))
@@ -178,6 +169,13 @@ fn forecast(
     } else {
       Int(witnesses.runs / checked)
     },
+  }
+}
+
+pub spec fn Stance.outlook(self, min_runs: Int) -> Outlook {
+  match self {
+    :cautious => :cautious(min_runs)
+    :hopeful(best) => :hopeful(min_runs, best)
   }
 }
 

@@ -7,45 +7,46 @@ import ./profile { Checkpoint }
 // The forecasts for a run that can gain nothing more after the step `look`.
 fn plain_forecasts(
   profile: Profile,
-  outlook: Outlook,
+  stance: Stance,
+  min_runs: Int,
   look: Size,
   worth: [Worth],
 ) -> List<List<Worth>> {
-  forecasts(profile, worth, outlook, look, worth).map(row => row.map(each => each.value))
+  forecasts(profile, worth, stance, min_runs, look, worth).map(row => row.map(each => each.value))
 }
 
 test "single steps are joined into a longer wait" {
   var profile = blank_profile(3)
   for run in [[0, 0, 0], [0, 0, 1], [0, 1, 2], [0, 1, 2]] { profile.learn(every_step(run)) }
-  expect plain_forecasts(profile, :cautious(1), 2, [0, 10, 100])
+  expect plain_forecasts(profile, :cautious, 1, 2, [0, 10, 100])
     == [[0, 10, 100], [5, 100, 100], [52.5, 10, 100]]
 }
 
 test "a run that nobody saw go on keeps its level's worth, and gains nothing after the wait" {
   profile = profile_of(2, [every_step([0, 0])])
-  expect forecasts(profile, [0, 10], :cautious(1), 2, [7, 10]).map(row => row[0].value) == [7, 0, 0]
+  expect forecasts(profile, [0, 10], :cautious, 1, 2, [7, 10]).map(row => row[0].value) == [7, 0, 0]
 }
 
 test "a long move only counts for waits that it fits in" {
   var profile = blank_profile(2)
   profile.learn(every_step([0, 0, 0]))
   profile.learn(log([(0, 0), (2, 1)]))
-  expect plain_forecasts(profile, :cautious(1), 1, [0, 10])[1][0] == 0
-  expect plain_forecasts(profile, :cautious(1), 2, [0, 10])[2][0] == 5
+  expect plain_forecasts(profile, :cautious, 1, 1, [0, 10])[1][0] == 0
+  expect plain_forecasts(profile, :cautious, 1, 2, [0, 10])[2][0] == 5
 }
 
 test "a mean is rounded down, even below zero" {
   var profile = blank_profile(2)
   for end in [0, 1, 1] { profile.learn(every_step([0, end])) }
-  expect plain_forecasts(profile, :cautious(1), 1, [0, 1])[1][0] == 0.666666
-  expect plain_forecasts(profile, :cautious(1), 1, [-1, 0])[1][0] == -0.333334
+  expect plain_forecasts(profile, :cautious, 1, 1, [0, 1])[1][0] == 0.666666
+  expect plain_forecasts(profile, :cautious, 1, 1, [-1, 0])[1][0] == -0.333334
 }
 
 test "runs that were stopped don't water down the ones that went on" {
   var profile = blank_profile(3)
   profile.learn(every_step([0, 1, 2]))
   for _ in 0..99 { profile.learn(every_step([0, 1])) }
-  expect plain_forecasts(profile, :cautious(1), 2, [0, 10, 100])[2][0] == 100
+  expect plain_forecasts(profile, :cautious, 1, 2, [0, 10, 100])[2][0] == 100
 }
 
 // Every run takes the same course. A byte's bits say at which steps one was looked at, so runs
@@ -60,7 +61,7 @@ test "a wait that some run saw through is forecast exactly, however the rest wer
   values = List.filled_by(10, level => Worth(level))
   for run in runs {
     for at, end in run {
-      rows = plain_forecasts(profile, :cautious(1), end.step, values)
+      rows = plain_forecasts(profile, :cautious, 1, end.step, values)
       for start in run[..at] {
         expect rows[end.step - start.step][course[start.step]] == values[course[end.step]]
       }
@@ -82,10 +83,10 @@ test "copies of the runs that are stopped at any step change no forecast" (seed:
   stopped = runs.map(run => run.filter(seen => seen.step <= stop))
   before = profile_of(3, runs)
   after = profile_of(3, runs + List.filled(rng.between(1, 30), stopped).flat_map(copies => copies))
-  outlook = Outlook.cautious(each(1, 1000))
+  min_runs = each(1, 1000)
   for look in 0..9 {
-    expected = plain_forecasts(before, outlook, look, [0, 10, 100])
-    for wait, row in plain_forecasts(after, outlook, look, [0, 10, 100]) {
+    expected = plain_forecasts(before, :cautious, min_runs, look, [0, 10, 100])
+    for wait, row in plain_forecasts(after, :cautious, min_runs, look, [0, 10, 100]) {
       for level, value in row { expect -0.0001 <= value - expected[wait][level] <= 0.0001 }
     }
   }
@@ -119,7 +120,7 @@ test "with any min_runs, copies that were stopped inside a wait don't change its
 
 // The forecast for one wait from level 0 at step 0.
 fn from_start(profile: Profile, min_runs: Int, look: Size, worth: [Worth]) -> Worth {
-  plain_forecasts(profile, :cautious(min_runs), look, worth)[look][0]
+  plain_forecasts(profile, :cautious, min_runs, look, worth)[look][0]
 }
 
 // Half of these runs are stopped at level 1 at the step `stop`, and the rest get there by `end`.
@@ -203,7 +204,7 @@ test "a wait is forecast as the runs that took it show, wherever others like the
 
   total = courses.sum(course => F64(worth[course[wait].quality.to_int_clamped(0, 2)]))
   look = wait + each(0, 1, 3)
-  found = plain_forecasts(profile_of(3, runs), :cautious(1), look, worth)[look][0]
+  found = plain_forecasts(profile_of(3, runs), :cautious, 1, look, worth)[look][0]
   expect -1e-9 <= total / F64(courses.size) - F64(found) <= 1e-5
 }
 
@@ -211,8 +212,10 @@ test "each length of move counts for the runs that were followed furthest" {
   // The single steps lead to 50 on average, but just one of those four runs was followed.
   steps = [every_step([0, 0, 0]), every_step([0, 0]), every_step([0, 2]), every_step([0, 2])]
   profile = profile_of(3, steps + [log([(0, 0), (2, 0)])])
-  expect plain_forecasts(profile, :cautious(2), each(2, 3), [0, 10, 100]).last()?.get(0) == 25
-  expect plain_forecasts(profile, :pooled, 2, [0, 10, 100])[2][0] == 40
+  expect plain_forecasts(profile, :cautious, 2, each(2, 3), [0, 10, 100]).last()?.get(0) == 25
+
+  // A hope is never below the pooled mean, in which each move counts for all its runs.
+  expect plain_forecasts(profile, :hopeful(100), 1, 2, [0, 10, 100])[2][0] == 40
 }
 
 // Half of the single steps lead where no run has gone on.
@@ -220,49 +223,49 @@ test "no gain is counted on from a dead end, but a long move shows what the whol
   (long_moves, mean) = each((0, Worth(50)), (1, Worth(100)))
   profile =
     profile_of(3, logs(long_moves, [(0, 0), (2, 2)]) + [every_step([0, 1, 2]), every_step([0, 0])])
-  expect plain_forecasts(profile, :cautious(10), 2, [0, 10, 100])[2] == [mean, 10, 100]
-  expect plain_forecasts(profile, :cautious(10), 2, [0, 10, 100])[1] == [0, 100, 100]
-  expect plain_forecasts(profile, :hopeful(1, 100), 2, [0, 10, 100])[2][0] == 100
+  expect plain_forecasts(profile, :cautious, 10, 2, [0, 10, 100])[2] == [mean, 10, 100]
+  expect plain_forecasts(profile, :cautious, 10, 2, [0, 10, 100])[1] == [0, 100, 100]
+  expect plain_forecasts(profile, :hopeful(100), 1, 2, [0, 10, 100])[2][0] == 100
 }
 
 test "it takes min_runs runs to show that stopped ones would have lost what they had" {
   stepped = List.filled(10, every_step([0, 1])) + List.filled(10, every_step([0, 0, 0]))
   profile = profile_of(2, stepped + logs(10, [(0, 0), (2, 0)]))
   (min_runs, mean) = each((10, Worth(0)), (11, Worth(25)))
-  expect plain_forecasts(profile, :cautious(min_runs), 2, [0, 100])[2][0] == mean
+  expect plain_forecasts(profile, :cautious, min_runs, 2, [0, 100])[2][0] == mean
 }
 
 test "a guess that's raised as far as it can go is still rounded down" {
   // The single steps could come to 66.666666 at most, and all the runs together to 77.777777.
   stepped = [every_step([0, 1, 0]), every_step([0, 0]), every_step([0, 0])]
   profile = profile_of(2, stepped[..] + stepped + [log([(0, 0), (2, 1)])])
-  expect plain_forecasts(profile, :cautious(1), 2, [0, 100])[2][0] == 77.777777
+  expect plain_forecasts(profile, :cautious, 1, 2, [0, 100])[2][0] == 77.777777
 }
 
 test "one stopped run doesn't silence the many that went on beside it" {
   stepped = List.filled(99, every_step([0, 0, 1])) + [every_step([0, 1])]
-  expect plain_forecasts(profile_of(2, stepped + [log([(0, 0), (2, 0)])]), :cautious(1), 2, [
+  expect plain_forecasts(profile_of(2, stepped + [log([(0, 0), (2, 0)])]), :cautious, 1, 2, [
     0, 100,
   ])[2][0] == 98.01
 }
 
 test "one long move that showed nothing doesn't end the hope for runs that were stopped" {
   profile = profile_of(2, List.filled(9, every_step([0, 0])) + [log([(0, 0), (2, 0)])])
-  expect plain_forecasts(profile, :hopeful(10, 10), 2, [0, 10])[2][0] == 9
+  expect plain_forecasts(profile, :hopeful(10), 10, 2, [0, 10])[2][0] == 9
 }
 
 test "a hopeful forecast supposes the best until enough runs have gone on" {
   var profile = blank_profile(2)
   for _ in 0..3 { profile.learn(every_step([0, 0])) }
-  expect plain_forecasts(profile, :hopeful(4, 10), 1, [0, 10])[1][0] == 10
-  expect plain_forecasts(profile, :hopeful(3, 10), 1, [0, 10])[1][0] == 0
-  expect plain_forecasts(profile, :hopeful(3, 10), 2, [0, 10])[2][0] == 10
+  expect plain_forecasts(profile, :hopeful(10), 4, 1, [0, 10])[1][0] == 10
+  expect plain_forecasts(profile, :hopeful(10), 3, 1, [0, 10])[1][0] == 0
+  expect plain_forecasts(profile, :hopeful(10), 3, 2, [0, 10])[2][0] == 10
 }
 
 // The last step that runs were followed to, and the share that was, by wait and level.
 fn follow_ups(profile: Profile, look: Size) -> List<List<(Int, Int)>> {
   worth = List.filled(profile.scale.level_count(), Worth(0))
-  forecasts(profile, worth, :cautious(1), look, worth)
+  forecasts(profile, worth, :cautious, 1, look, worth)
     .map(row => row.map(each => (Int(each.until), each.share)))
 }
 

@@ -8,9 +8,19 @@ import ./blending {
   blend, blend_is_between, blend_is_sound, blend_rises, is_enough, is_followed_alike,
   one_length_rises, pool_is_between, pool_rises, runs_within, total_within,
 }
-import ./forecast { Outlook }
 import ./profile { Move, Profile }
 import ./stakes { Stakes, Worth }
+
+// What to suppose where evidence is missing. The first two are forecast.stet's stances.
+pub spec type Outlook =
+  // Any evidence is used. Where there's none, the run keeps its level's worth, and gains no more.
+  // It takes `min_runs` runs to show that it would have lost some.
+  | cautious(min_runs: Int)
+  // Wherever fewer than `min_runs` runs went on, the run might reach the best level.
+  | hopeful(min_runs: Int, best: Worth)
+  // Like `cautious`, but a move counts for all its runs, however soon they were stopped. No plan
+  // uses this, but a hope is proved never to be below it.
+  | pooled
 
 // What a run can expect to end up with, less its costs from here on, if it takes the best choice
 // between stopping now and waiting for a check at the step `earliest` or later.

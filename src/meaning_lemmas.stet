@@ -107,7 +107,7 @@ pub proof fn unseen_waits_gain_nothing(
   step: Size,
   level: Size,
 ) {
-  require 1 <= min_runs <= Int.max_value()
+  require min_runs >= 1
   claim every look in step + 1..=stakes.deadline {
     has_move_within(profile, step, level, look - step)
       or wait_gain(profile, stakes, :cautious(min_runs), step, level, look) == 0
@@ -123,7 +123,7 @@ pub proof fn thin_step_is_hoped_for(
   step: Size,
   level: Size,
 ) {
-  require 1 <= min_runs <= Int.max_value()
+  require min_runs >= 1
   claim if single_step_runs(profile, step, level) < min_runs {
     worth_of(stakes, level)
         + wait_gain(profile, stakes, :hopeful(min_runs, best), step, level, step + 1)
@@ -162,7 +162,7 @@ pub proof fn hope_covers_evidence(
 ) {
   spec hope = best_value(profile, stakes, :hopeful(min_runs, best), step, level, earliest)
 
-  require 1 <= min_runs <= Int.max_value(), 0 <= step < earliest, 0 <= level < stakes.worth.size
+  require min_runs >= 1, 0 <= step < earliest, 0 <= level < stakes.worth.size
   require stakes.worth.size == profile.scale.level_count(),
     every worth in stakes.worth { worth <= best }
   decreases max(stakes.deadline + 1 - earliest, 0)
@@ -207,7 +207,7 @@ proof fn hope_covers_mean(
   level: Size,
   look: Size,
 ) {
-  require 1 <= min_runs <= Int.max_value(), step <= look, level < known.size
+  require min_runs >= 1, step <= look, level < known.size
   require known.size == hoped.size == worth.size == profile.scale.level_count()
   require every each, value in known { value <= hoped[each] and value <= best.units }
   require every each in worth { each <= best }
@@ -277,7 +277,7 @@ pub proof fn no_truth_beats_the_hope(
   step: Int,
   level: Int,
 ) {
-  require 1 <= min_runs <= Int.max_value(), 0 <= step, 0 <= level < stakes.worth.size
+  require min_runs >= 1, 0 <= step, 0 <= level < stakes.worth.size
   require stakes.worth.size == seen.scale.level_count(),
     every worth in stakes.worth { worth <= best }
   claim every truth: Profile {
@@ -309,7 +309,7 @@ proof fn hope_bounds_value(
   level: Int,
   earliest: Int,
 ) {
-  require agrees_where_known(seen, truth, min_runs), 1 <= min_runs <= Int.max_value()
+  require agrees_where_known(seen, truth, min_runs), min_runs >= 1
   require stakes.worth.size == seen.scale.level_count(),
     every worth in stakes.worth { worth <= best }
   require 0 <= step < earliest, 0 <= level < stakes.worth.size
@@ -373,7 +373,7 @@ proof fn hope_bounds_mean(
   level: Int,
   look: Int,
 ) {
-  require agrees_where_known(seen, truth, min_runs), 1 <= min_runs <= Int.max_value()
+  require agrees_where_known(seen, truth, min_runs), min_runs >= 1
   require real.size == hoped.size == worth.size == seen.scale.level_count()
   require every value in real { value <= best.units }, every each in worth { each <= best }
   require every each, value in real {
@@ -489,7 +489,7 @@ pub proof fn known_course_can_be_split(
   look: Size,
 ) {
   require step < look <= stakes.deadline, stakes.wait_fits(), stakes.delay_fits()
-  require stakes.worth.size == profile.scale.level_count(), 1 <= min_runs <= Int.max_value()
+  require stakes.worth.size == profile.scale.level_count(), min_runs >= 1
   require is_known_course(profile, :cautious(min_runs), min_runs, course, step, look)
 
   spec ends = values_at(profile, stakes, :cautious(min_runs), look)

@@ -101,8 +101,8 @@ pub fn Plan.new(profile: Profile, stakes: Stakes, min_runs: MinRuns? = none) -> 
   if stakes.misfit(profile.scale.level_count()) is some(problem) { fail problem }
   best = stakes.worth.max() else panic("a scale has at least one level")
   enough = min_runs else default_min_runs(profile.run_count)
-  waits = best_waits(profile, stakes, :cautious(enough))
-  hopes = best_waits(profile, stakes, :hopeful(enough, best))
+  waits = best_waits(profile, stakes, :cautious, enough)
+  hopes = best_waits(profile, stakes, :hopeful(best), enough)
   explores = places_to_explore(profile, waits, hopes, enough)
 
   Plan {
