@@ -6,38 +6,23 @@ import ./blending {
 }
 import ./stakes { Worth }
 
-// A share of 1.
-pub const whole = 1_000_000_000_000_000_000
+// Runs are counted in shares, since only some of those that come to a place go on from it.
+pub const shares_per_run = 1_000_000_000_000_000_000
 
-// Steps that nobody saw are counted in these parts.
-pub const step_parts = 1_000_000_000_000
+// Steps that nobody saw are counted in parts, since they're a mean over the runs.
+pub const parts_per_step = 1_000_000_000_000
 
-// What a run at some place can expect from a wait, and how much of the wait the moves show.
-pub data Forecast {
-  value: Worth,
-  // Going by the moves that end within the wait, no run from here was checked after this step.
-  until: Size,
-  // The share of the runs that was checked then.
-  share: Int = whole,
-  // How many steps of the wait nobody saw, on average, by the moves that show most.
-  unseen: Int = 0,
-  // By those moves, the last step before `until` at which runs came to a place that none went on
-  // from, or 0 if there's none.
-  dead_end: Size = 0,
-  // A step that `min_runs` runs from here got to, or else this place's own, and the share that did.
-  reach: Size,
-  reach_share: Int = whole,
-} where share >= 1 and reach_share >= 0
+type StepParts = Int
+type Millionths = Int
 
-// At least this many runs, in shares of a run, were seen at this step or later, or had ended. An
-// exact count for each step would make planning cubic, so this is one that's cheap to keep.
-pub data Witnesses { step: Size = 0, runs: i128 = 0 } where runs >= 0
+// This many runs, in shares, were seen at this step or later, or had ended.
+pub data Witnesses { step: Size = 0, shares: i128 = 0 } where shares >= 0
 
 // Shares are rounded down, and any part of a run stands for a real one. So a part counts as a run.
 pub fn Witnesses.are_enough(self, min_runs: Int) -> Bool {
-  claim result == is_enough(@runs, min_runs)
+  claim result == is_enough(@shares, min_runs)
 
-  @runs > (i128(min_runs) - 1) * whole
+  @shares > (i128(min_runs) - 1) * shares_per_run
 }
 
 // Takes another count of the same runs, if it shows that enough of them got as far, or further.
@@ -53,77 +38,113 @@ fn Witnesses.plus(self, other: Witnesses, min_runs: Int) -> Witnesses {
 
   if @step > other.step and @are_enough(min_runs) { return self }
   if other.step > @step and other.are_enough(min_runs) { return other }
-  Witnesses { step: min(@step, other.step), runs: @runs + other.runs }
+  Witnesses { step: min(@step, other.step), shares: @shares + other.shares }
 }
 
-// What the moves of one length add up to. `followed` counts the runs that were followed to the step
-// `until`, in shares of a run.
+// Adds different runs, and keeps just those that got furthest, however few they are.
+fn Witnesses.furthest_with(self, other: Witnesses) -> Witnesses {
+  if @step > other.step { return self }
+  if other.step > @step { return other }
+  Witnesses { step: @step, shares: @shares + other.shares }
+}
+
+// The same for one run: this share of it was seen at this step or later, or had ended. A table of
+// forecasts holds many of these, and is quicker with an Int than with an i128.
+pub data Portion { step: Size, share: Int = shares_per_run } where share >= 0
+
+fn Portion.of(self, runs: Int) -> Witnesses {
+  Witnesses { step: @step, shares: i128(runs) * @share }
+}
+
+pub fn Witnesses.out_of(self, runs: Int) -> Portion {
+  Portion { step: @step, share: Int(@shares / runs) }
+}
+
+// What one run at some place can expect from a wait, and how much of the wait the moves show.
+pub data Forecast {
+  value: Worth,
+  // How many steps of the wait nobody saw, by the moves that show most.
+  mean_unseen: StepParts = 0,
+  // Going by the moves that end within the wait, no run from here was checked after this step.
+  until: Portion,
+  // By the moves that show most, the last step before `until` at which runs came to a place that
+  // none went on from, or 0 if there's none.
+  dead_end: Size = 0,
+  // A step that `min_runs` runs from here got to, or else this place's own. An exact count for each
+  // step would make planning cubic, so this is one that's cheap to keep.
+  reach: Portion,
+} where until.share >= 1
+
+// The forecast for a run that wasn't seen after this step, or that has nothing left to be seen.
+pub fn Forecast.last_seen_at(step: Size, value: Worth, unseen_steps: Int = 0) -> Forecast {
+  Forecast {
+    value,
+    mean_unseen: unseen_steps * parts_per_step,
+    until: Portion { step },
+    reach: Portion { step },
+  }
+}
+
+// What the moves of one length add up to.
 pub data Tally {
   runs: Int = 0,
-  total: i128 = 0,
-  until: Size = 0,
-  followed: i128 = 0,
-  unseen: i128 = 0,
+  // In millionths, and in parts of a step.
+  total_value: i128 = 0,
+  total_unseen: i128 = 0,
+  until: Witnesses = Witnesses {},
   dead_end: Size = 0,
   // The runs that got to the latest `reach` of the places that the moves lead to.
-  reached: Witnesses = Witnesses {},
-} where runs >= 0 and followed >= 0
+  reach: Witnesses = Witnesses {},
+} where runs >= 0
 
 // Adds runs whose move brought them to a place with this forecast.
 pub fn Tally.add(edit self, runs: Int, next: Forecast) {
   claim @sums() == plus((old self).sums(), runs, next.expected())
 
   @runs += runs
-  @total += i128(runs) * next.value.units
-  @unseen += i128(runs) * next.unseen
+  @total_value += i128(runs) * next.value.units
+  @total_unseen += i128(runs) * next.mean_unseen
   @dead_end = max(@dead_end, next.dead_end)
-  if next.until != @until { @dead_end = max(@dead_end, min(@until, next.until)) }
-  if next.until > @until {
-    @until = next.until
-    @followed = 0
+  if next.until.step != @until.step {
+    @dead_end = max(@dead_end, min(@until.step, next.until.step))
   }
 
-  if next.until == @until { @followed += i128(runs) * next.share }
-  if next.reach > @reached.step { @reached = Witnesses { step: next.reach } }
-  if next.reach == @reached.step { @reached.runs += i128(runs) * next.reach_share }
+  @until = @until.furthest_with(next.until.of(runs))
+  @reach = @reach.furthest_with(next.reach.of(runs))
 }
 
-// It's in millionths, and is rounded down so that rounding never invents a gain.
-pub fn mean_of(total: i128, runs: Int) -> Int { Int(total.floor_div(runs)) }
+// It's rounded down, so that rounding never invents a gain.
+pub fn mean_of(total_value: i128, runs: Int) -> Millionths { Int(total_value.floor_div(runs)) }
 
 // The moves end at the step `end`, so all their runs got that far.
 fn Tally.estimate(self, end: Size, min_runs: Int) -> Estimate {
   claim result.blend() == by_itself(@sums(), end, min_runs)
 
-  unseen = Int(@unseen / @runs)
-  witnesses = Witnesses { step: end, runs: i128(@runs) * whole }
-    .or_further(@reached, min_runs)
-    .or_further(Witnesses { step: @until, runs: @followed }, min_runs)
   Estimate {
     runs: @runs,
-    mean: mean_of(@total, @runs),
+    mean_value: mean_of(@total_value, @runs),
+    mean_unseen: Int(@total_unseen / @runs),
     until: @until,
-    followed: @followed,
-    unseen,
     dead_end: @dead_end,
-    witnesses,
+    reach: Portion { step: end }.of(@runs)
+      .or_further(@reach, min_runs)
+      .or_further(@until, min_runs),
   }
 }
 
 // What a wait brings to the runs whose moves have some length or more.
 pub data Estimate {
   runs: Int = 0,
-  mean: Int,
-  until: Size,
-  followed: i128 = 0,
-  unseen: Int,
+  mean_value: Millionths,
+  mean_unseen: StepParts,
+  until: Witnesses,
   dead_end: Size = 0,
-  witnesses: Witnesses,
-} where runs >= 0 and followed >= 0
+  reach: Witnesses,
+} where runs >= 0
 
 // The most that one step could change a run's worth by, how many runs it takes to lower a mean, and
 // the step at which the wait ends.
-pub data Doubt { spread: Int, min_runs: Int, look: Size } where spread >= 0
+pub data Doubt { spread: Millionths, min_runs: Int, look: Size } where spread >= 0
 
 // Takes in the next shorter moves, of runs that were still working at their check at `end`.
 //
@@ -137,27 +158,23 @@ pub fn Estimate.with_working(self, tally: Tally, end: Size, doubt: Doubt) -> Est
 
   runs = @runs + tally.runs
   alike = tally.estimate(end, doubt.min_runs)
-  together = @witnesses.plus(alike.witnesses, doubt.min_runs)
-  if @followed == 0 { return Estimate { ..alike, runs, witnesses: together } }
+  together = @reach.plus(alike.reach, doubt.min_runs)
+  if @until.shares == 0 { return Estimate { ..alike, runs, reach: together } }
 
-  until = max(@until, alike.until)
-  weight = if alike.until == until { alike.followed } else { 0 }
-  followed = weight + if @until == until { @followed } else { 0 }
+  until = @until.furthest_with(alike.until)
+  weight = if alike.until.step == until.step { alike.until.shares } else { 0 }
   mean = @mean_beside(alike, doubt)
   gap = alike.mean_beside(self, doubt) - mean
-  part = gap.mul_div(weight, followed, :floor) else panic("a part of a gap fits")
-  proof is_rounded_down(part, gap * weight, followed)
-  fuller = if @unseen <= alike.unseen { self } else { alike }
-  dead_end = if fuller.until < until { fuller.until } else { fuller.dead_end }
-  witnesses = together.or_further(Witnesses { step: until, runs: followed }, doubt.min_runs)
+  part = gap.mul_div(weight, until.shares, :floor) else panic("a part of a gap fits")
+  proof is_rounded_down(part, gap * weight, until.shares)
+  fuller = if @mean_unseen <= alike.mean_unseen { self } else { alike }
   Estimate {
     runs,
-    mean: Int(mean + part),
+    mean_value: Int(mean + part),
+    mean_unseen: fuller.mean_unseen,
     until,
-    followed,
-    unseen: fuller.unseen,
-    dead_end,
-    witnesses,
+    dead_end: if fuller.until.step < until.step { fuller.until.step } else { fuller.dead_end },
+    reach: together.or_further(until, doubt.min_runs),
   }
 }
 
@@ -170,25 +187,25 @@ pub fn Estimate.with_working(self, tally: Tally, end: Size, doubt: Doubt) -> Est
 fn Estimate.mean_beside(self, other: Estimate, doubt: Doubt) -> i128 {
   claim result == in_line(@blend(), other.blend(), doubt.rule())
 
-  if @unseen <= other.unseen { return @mean }
+  if @mean_unseen <= other.mean_unseen { return @mean_value }
 
   // Both limits are rounded down, like every mean.
-  rise = (i128(@unseen - other.unseen) * doubt.spread).floor_div(step_parts)
-  fall = (-i128(@shown_by_enough(other, doubt)) * doubt.spread).floor_div(step_parts)
-  i128(other.mean).clamp(@mean + fall, @mean + rise)
+  rise = (i128(@mean_unseen - other.mean_unseen) * doubt.spread).floor_div(parts_per_step)
+  fall = (-i128(@shown_by_enough(other, doubt)) * doubt.spread).floor_div(parts_per_step)
+  i128(other.mean_value).clamp(@mean_value + fall, @mean_value + rise)
 }
 
 // How many of this guess's unseen steps `min_runs` of the other's runs show. Runs that were
 // stopped as early as all the guessed ones show none.
-fn Estimate.shown_by_enough(self, other: Estimate, doubt: Doubt) -> Int {
+fn Estimate.shown_by_enough(self, other: Estimate, doubt: Doubt) -> StepParts {
   claim result == shown(@blend(), other.blend(), doubt.rule())
 
-  if not other.witnesses.are_enough(doubt.min_runs) { return 0 }
+  if not other.reach.are_enough(doubt.min_runs) { return 0 }
 
   // If they passed its last dead end, they can speak for as far as its own runs were followed.
-  reach = other.witnesses.step
-  trusted_to = if reach > @dead_end { max(reach, @until) } else { reach }
-  max(@unseen - max(other.unseen, (doubt.look - trusted_to) * step_parts), 0)
+  reach = other.reach.step
+  trusted_to = if reach > @dead_end { max(reach, @until.step) } else { reach }
+  max(@mean_unseen - max(other.mean_unseen, (doubt.look - trusted_to) * parts_per_step), 0)
 }
 
 // Takes in the runs that ended by themselves, after as many steps as the shortest move so far.
@@ -203,48 +220,52 @@ pub fn Estimate.with_ended(self, tally: Tally, doubt: Doubt) -> Estimate {
   if @runs == 0 { return tally.estimate(doubt.look, doubt.min_runs) }
 
   runs = @runs + tally.runs
-  mean = mean_of(i128(@runs) * @mean + tally.total, runs)
-  followed = @followed.mul_div(runs, @runs, :floor) else panic("no more are followed than ran")
-  unseen = Int(i128(@runs) * @unseen / runs)
-  witnesses = @witnesses.plus(tally.reached, doubt.min_runs)
-  Estimate { ..self, runs, mean, followed, unseen, witnesses }
+  shares = @until.shares.mul_div(runs, @runs, :floor) else panic("no more are followed than ran")
+  Estimate {
+    runs,
+    mean_value: mean_of(i128(@runs) * @mean_value + tally.total_value, runs),
+    mean_unseen: Int(i128(@runs) * @mean_unseen / runs),
+    until: Witnesses { ..@until, shares },
+    dead_end: @dead_end,
+    reach: @reach.plus(tally.reach, doubt.min_runs),
+  }
 }
 
 pub spec fn Forecast.expected(self) -> Expected {
   Expected {
     mean: @value.units,
-    until: @until,
-    share: @share,
-    unseen: @unseen,
+    until: @until.step,
+    share: @until.share,
+    unseen: @mean_unseen,
     dead_end: @dead_end,
-    reach: Count { step: @reach, shares: @reach_share },
+    reach: Count { step: @reach.step, shares: @reach.share },
   }
 }
 
 pub spec fn Doubt.rule(self) -> Rule { Rule { spread: @spread, min_runs: @min_runs, look: @look } }
 
-pub spec fn Witnesses.count(self) -> Count { Count { step: @step, shares: @runs } }
+pub spec fn Witnesses.count(self) -> Count { Count { step: @step, shares: @shares } }
 
 pub spec fn Tally.sums(self) -> Sums {
   Sums {
     runs: @runs,
-    total: @total,
-    until: @until,
-    followed: @followed,
-    unseen: @unseen,
+    total: @total_value,
+    until: @until.step,
+    followed: @until.shares,
+    unseen: @total_unseen,
     dead_end: @dead_end,
-    reached: @reached.count(),
+    reached: @reach.count(),
   }
 }
 
 pub spec fn Estimate.blend(self) -> Blend {
   Blend {
     runs: @runs,
-    mean: @mean,
-    until: @until,
-    followed: @followed,
-    unseen: @unseen,
+    mean: @mean_value,
+    until: @until.step,
+    followed: @until.shares,
+    unseen: @mean_unseen,
     dead_end: @dead_end,
-    witnesses: @witnesses.count(),
+    witnesses: @reach.count(),
   }
 }

@@ -1,7 +1,7 @@
 // Predicts what a run can expect from a wait, by joining the moves that were seen end to end.
 
 import ./blending { Question, Sequel, blend, one_more_move, runs_within, sums, total_within }
-import ./estimate { Doubt, Estimate, Forecast, Tally, Witnesses, mean_of, step_parts, whole }
+import ./estimate { Doubt, Estimate, Forecast, Portion, Tally, Witnesses, mean_of, parts_per_step }
 import ./meaning { Outlook, expected, question, rule_of, sequels, spread_of }
 import ./profile { Move, Profile }
 import ./stakes { Worth }
@@ -31,9 +31,7 @@ pub fn forecasts(
   claim every wait, row in result { is_forecast(profile, worth, outlook, ends, look, wait, row) }
 
   doubt = Doubt { spread: spread_between(worth), min_runs, look }
-  var rows: List<List<Forecast>> = [
-    values.map(value => Forecast { value, until: look, reach: look }),
-  ]
+  var rows: List<List<Forecast>> = [values.map(value => Forecast.last_seen_at(look, value))]
   for done in 0..look {
     invariant rows.size == done + 1 and rows[0].map(each => each.value.units) == ends
 
@@ -80,15 +78,14 @@ fn forecast(
   step = doubt.look - wait
   moves = profile.moves_from(step, level)
   unknown = if stance is :hopeful(best) { best } else { worth[level] }
-  unseen = wait * step_parts
-  nothing_seen = Forecast { value: unknown, until: step, unseen, reach: step }
+  nothing_seen = Forecast.last_seen_at(step, unknown, wait)
   if moves.is_empty() { return nothing_seen }
 
   var estimate = Estimate {
-    mean: unknown.units,
-    until: step,
-    unseen,
-    witnesses: Witnesses { step: doubt.look },
+    mean_value: unknown.units,
+    mean_unseen: wait * parts_per_step,
+    until: Witnesses { step },
+    reach: Witnesses { step: doubt.look },
   }
 
   var pooled_runs = 0, pooled_total: i128 = 0, working = Tally {}, ended = Tally {}
@@ -115,7 +112,7 @@ fn forecast(
     // A run that has ended keeps its worth for good, and can gain nothing more.
     has_ended = move.ended_after is not none
     next = if has_ended {
-      Forecast { value: worth[move.level], until: doubt.look, reach: doubt.look }
+      Forecast.last_seen_at(doubt.look, worth[move.level])
     } else {
       rows[wait - move.steps][move.level]
     }
@@ -138,36 +135,30 @@ fn forecast(
   if pooled_runs == 0 { return nothing_seen }
 
   mean = match stance {
-    :cautious => estimate.mean
+    :cautious => estimate.mean_value
     :hopeful(best) => if pooled_runs < doubt.min_runs {
       best.units
     } else {
-      max(estimate.mean, mean_of(pooled_total, pooled_runs))
+      max(estimate.mean_value, mean_of(pooled_total, pooled_runs))
     }
   }
 
-  if estimate.followed == 0 { return Forecast { ..nothing_seen, value: Worth.units(mean) } }
+  if estimate.until.shares == 0 { return Forecast { ..nothing_seen, value: Worth.units(mean) } }
 
   // More runs may have left this place than arrived, since a log can start here.
   checked = max(profile.arrivals_at(step, level), moves.sum(move => move.runs))
-  share = Int(estimate.followed / checked)
-  witnesses = estimate.witnesses
-  are_enough = witnesses.are_enough(doubt.min_runs)
+  until = estimate.until.out_of(checked)
   Forecast {
     value: Worth.units(mean),
-    until: estimate.until,
+    mean_unseen: estimate.mean_unseen,
     // However few were followed, they mustn't round to none.
-    share: max(share, 1),
-    unseen: estimate.unseen,
+    until: Portion { ..until, share: max(until.share, 1) },
     dead_end: estimate.dead_end,
-    reach: if are_enough { witnesses.step } else { step },
-    // These are usually the same runs, and dividing is slow.
-    reach_share: if not are_enough {
-      whole
-    } else if witnesses.runs == estimate.followed {
-      share
+    reach: if estimate.reach.are_enough(doubt.min_runs) {
+      // These are usually the same runs, and dividing is slow.
+      if estimate.reach == estimate.until { until } else { estimate.reach.out_of(checked) }
     } else {
-      Int(witnesses.runs / checked)
+      Portion { step }
     },
   }
 }

@@ -1,6 +1,6 @@
 import random
 
-import ./estimate { whole }
+import ./estimate { shares_per_run }
 import ./helpers { Digit, blank_profile, every_step, log, logs, profile_of }
 import ./profile { Checkpoint }
 
@@ -266,20 +266,20 @@ test "a hopeful forecast supposes the best until enough runs have gone on" {
 fn follow_ups(profile: Profile, look: Size) -> List<List<(Int, Int)>> {
   worth = List.filled(profile.scale.level_count(), Worth(0))
   forecasts(profile, worth, :cautious, 1, look, worth)
-    .map(row => row.map(each => (Int(each.until), each.share)))
+    .map(row => row.map(each => (Int(each.until.step), each.until.share)))
 }
 
 test "a forecast says how far runs went on, and what share of them did" {
   runs = [every_step([0, 0, 0]), every_step([0, 0]), every_step([0, 1]), every_step([0, 1])]
   rows = follow_ups(profile_of(2, runs), 3)
-  expect rows[3][0] == (2, whole / 4)
-  expect rows[2] == [(2, whole / 2), (1, whole)]
+  expect rows[3][0] == (2, shares_per_run / 4)
+  expect rows[2] == [(2, shares_per_run / 2), (1, shares_per_run)]
 }
 
 test "runs that start late don't make a share more than whole" {
   late = every_step([0, 0, 0]).filter(seen => seen.step > 0)
   rows = follow_ups(profile_of(1, [every_step([0, 0]), late, late]), 2)
-  expect rows[2][0] == (2, whole)
+  expect rows[2][0] == (2, shares_per_run)
 }
 
 test "a share that's too small to count is still more than none" {
