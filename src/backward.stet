@@ -27,6 +27,7 @@ pub fn best_waits(profile: Profile, stakes: Stakes, stance: Stance, min_runs: In
   spec outlook = stance.outlook(min_runs)
 
   proved require stakes.delay_fits(), stakes.wait_fits(), stakes.deadline <= max_deadline
+  proved require stakes.worth.size == profile.scale.level_count()
   claim is_solved(profile, stakes, outlook, result)
 
   var waits = List.filled_by(stakes.deadline + 1, _ => List<Wait?>.filled(stakes.worth.size, none))

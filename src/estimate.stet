@@ -10,7 +10,7 @@ import ./stakes { Worth }
 pub const shares_per_run = 1_000_000_000_000_000_000
 
 // Steps that nobody saw are counted in parts, since they're a mean over the runs.
-pub const parts_per_step = 1_000_000_000_000
+const parts_per_step = 1_000_000_000_000
 
 type StepParts = Int
 type Millionths = Int
@@ -19,7 +19,7 @@ type Millionths = Int
 pub data Witnesses { step: Size = 0, shares: i128 = 0 } where shares >= 0
 
 // Shares are rounded down, and any part of a run stands for a real one. So a part counts as a run.
-pub fn Witnesses.are_enough(self, min_runs: Int) -> Bool {
+fn Witnesses.are_enough(self, min_runs: Int) -> Bool {
   claim result == is_enough(@shares, min_runs)
 
   @shares > (i128(min_runs) - 1) * shares_per_run
@@ -56,7 +56,7 @@ fn Portion.of(self, runs: Int) -> Witnesses {
   Witnesses { step: @step, shares: i128(runs) * @share }
 }
 
-pub fn Witnesses.out_of(self, runs: Int) -> Portion {
+fn Witnesses.out_of(self, runs: Int) -> Portion {
   Portion { step: @step, share: Int(@shares / runs) }
 }
 
@@ -114,10 +114,12 @@ pub fn Tally.add(edit self, runs: Int, next: Forecast) {
 }
 
 // It's rounded down, so that rounding never invents a gain.
-pub fn mean_of(total_value: i128, runs: Int) -> Millionths { Int(total_value.floor_div(runs)) }
+pub inline fn mean_of(total_value: i128, runs: Int) -> Millionths {
+  Int(total_value.floor_div(runs))
+}
 
 // The moves end at the step `end`, so all their runs got that far.
-fn Tally.estimate(self, end: Size, min_runs: Int) -> Estimate {
+inline fn Tally.estimate(self, end: Size, min_runs: Int) -> Estimate {
   claim result.blend() == by_itself(@sums(), end, min_runs)
 
   Estimate {
@@ -145,6 +147,16 @@ pub data Estimate {
 // The most that one step could change a run's worth by, how many runs it takes to lower a mean, and
 // the step at which the wait ends.
 pub data Doubt { spread: Millionths, min_runs: Int, look: Size } where spread >= 0
+
+// Where a blend starts: no run has been followed past `step`, so its value is a guess.
+pub fn Estimate.nothing_seen(guess: Worth, step: Size, doubt: Doubt) -> Estimate {
+  Estimate {
+    mean_value: guess.units,
+    mean_unseen: (doubt.look - step) * parts_per_step,
+    until: Witnesses { step },
+    reach: Witnesses { step: doubt.look },
+  }
+}
 
 // Takes in the next shorter moves, of runs that were still working at their check at `end`.
 //
@@ -228,6 +240,35 @@ pub fn Estimate.with_ended(self, tally: Tally, doubt: Doubt) -> Estimate {
     until: Witnesses { ..@until, shares },
     dead_end: @dead_end,
     reach: @reach.plus(tally.reach, doubt.min_runs),
+  }
+}
+
+// The forecast for one of the `checked` runs at the place that the moves leave, at this step.
+pub fn Estimate.for_one_run(
+  self,
+  value: Worth,
+  step: Size,
+  checked: Int,
+  doubt: Doubt,
+) -> Forecast {
+  if @until.shares == 0 { return Forecast.last_seen_at(step, value, doubt.look - step) }
+
+  until = @until.out_of(checked)
+  reach = if not @reach.are_enough(doubt.min_runs) {
+    Portion { step }
+  } else if @reach == @until {
+    until  // These are usually the same runs, and dividing is slow.
+  } else {
+    @reach.out_of(checked)
+  }
+
+  Forecast {
+    value,
+    mean_unseen: @mean_unseen,
+    // However few were followed, they mustn't round to none.
+    until: Portion { ..until, share: max(until.share, 1) },
+    dead_end: @dead_end,
+    reach,
   }
 }
 

@@ -1,9 +1,11 @@
 // Predicts what a run can expect from a wait, by joining the moves that were seen end to end.
 
-import ./blending { Question, Sequel, blend, one_more_move, runs_within, sums, total_within }
-import ./estimate { Doubt, Estimate, Forecast, Portion, Tally, Witnesses, mean_of, parts_per_step }
-import ./meaning { Outlook, expected, question, rule_of, sequels, spread_of }
-import ./profile { Move, Profile }
+import ./blending {
+  Expected, Question, Sequel, blend, one_more_move, runs_within, sums, total_within,
+}
+import ./estimate { Doubt, Estimate, Forecast, Tally, mean_of }
+import ./meaning { Outlook, expected, rule_of, seen_at, sequels, spread_of }
+import ./profile { Move, Profile, is_longest_first }
 import ./stakes { Worth }
 
 // What to suppose where evidence is missing.
@@ -27,6 +29,7 @@ pub fn forecasts(
   spec outlook = stance.outlook(min_runs)
   spec ends = values.map(value => value.units)
 
+  proved require values.size == profile.scale.level_count()
   claim result.size == look + 1
   claim every wait, row in result { is_forecast(profile, worth, outlook, ends, look, wait, row) }
 
@@ -62,36 +65,65 @@ fn forecast(
   spec outlook = stance.outlook(doubt.min_runs)
   spec look = doubt.look
 
-  proved require 1 <= rows.size <= look
+  proved require 1 <= rows.size <= look, rows[0].size == profile.scale.level_count()
   proved require doubt.rule() == rule_of(worth, outlook, look)
   proved require every earlier, row in rows {
     is_forecast(profile, worth, outlook, rows[0].map(each => each.value.units), look, earlier, row)
   }
 
   spec ends = rows[0].map(each => each.value.units)
-  spec onward = sequels(profile, worth, outlook, ends, look - rows.size, level, look)
-  spec asked = question(worth, outlook, look - rows.size, level, look)
 
   claim result.expected() == expected(profile, worth, outlook, ends, look - rows.size, level, look)
 
   wait = rows.size
   step = doubt.look - wait
   moves = profile.moves_from(step, level)
-  unknown = if stance is :hopeful(best) { best } else { worth[level] }
-  nothing_seen = Forecast.last_seen_at(step, unknown, wait)
-  if moves.is_empty() { return nothing_seen }
+  guess = if stance is :hopeful(best) { best } else { worth[level] }
+  prove sequels_in(moves, worth, rows, look)
+    == sequels(profile, worth, outlook, ends, step, level, look)
+  if not moves.any(move => move.steps <= wait) { return Forecast.last_seen_at(step, guess, wait) }
 
-  var estimate = Estimate {
-    mean_value: unknown.units,
-    mean_unseen: wait * parts_per_step,
-    until: Witnesses { step },
-    reach: Witnesses { step: doubt.look },
+  estimate = blended(moves, worth, rows, guess, doubt)
+  value = match stance {
+    :cautious => estimate.mean_value
+    // The higher mean, so that a few long moves can't end the hope for runs that were stopped.
+    :hopeful(best) => match pooled_mean(moves, worth, rows, doubt) {
+      some(pooled) => max(estimate.mean_value, pooled)
+      none => best.units
+    }
   }
 
-  var pooled_runs = 0, pooled_total: i128 = 0, working = Tally {}, ended = Tally {}
+  // The estimate has counted every run that left. More may have left than arrived, since a log can
+  // start here.
+  checked = max(profile.arrivals_at(step, level), estimate.runs)
+  estimate.for_one_run(Worth.units(value), step, checked, doubt)
+}
+
+// Blends the moves from one place, longest first. If they show nothing of the wait, it's `guess`.
+// This is planning's inner loop, so it's inlined, as are two of its helpers in estimate.stet.
+inline fn blended(
+  moves: [Move],
+  worth: [Worth],
+  rows: [List<Forecast>],
+  guess: Worth,
+  doubt: Doubt,
+) -> Estimate {
+  spec onward = sequels_in(moves, worth, rows, doubt.look)
+  spec asked = Question {
+    step: doubt.look - rows.size,
+    wait: rows.size,
+    unknown: guess.units,
+    rule: doubt.rule(),
+  }
+
+  proved require 1 <= rows.size <= doubt.look, is_longest_first(moves)
+  claim result.blend() == blend(onward, asked, 1)
+  claim result.runs == moves.sum(move => move.runs)
+
+  wait = rows.size
+  step = doubt.look - wait
+  var estimate = Estimate.nothing_seen(guess, step, doubt), working = Tally {}, ended = Tally {}
   for at, move in moves {
-    invariant pooled_runs == runs_within(onward[..at], wait)
-      and pooled_total == total_within(onward[..at], wait)
     invariant is_blended(
       onward[..at],
       asked,
@@ -100,6 +132,7 @@ fn forecast(
       working,
       ended,
     )
+    invariant estimate.runs + working.runs + ended.runs == moves[..at].sum(each => each.runs)
 
     spec done = onward[..at + 1]
     prove done[..at] == onward[..at] and done[at].move == move
@@ -110,57 +143,54 @@ fn forecast(
     }
 
     // A run that has ended keeps its worth for good, and can gain nothing more.
-    has_ended = move.ended_after is not none
-    next = if has_ended {
-      Forecast.last_seen_at(doubt.look, worth[move.level])
+    if move.ended_after is none {
+      working.add(move.runs, rows[wait - move.steps][move.level])
     } else {
-      rows[wait - move.steps][move.level]
+      ended.add(move.runs, Forecast.last_seen_at(doubt.look, worth[move.level]))
     }
 
-    prove next.expected() == done[at].next
-    if move.steps <= wait {
-      pooled_runs += move.runs
-      pooled_total += i128(move.runs) * next.value.units
-    }
-
-    if has_ended { ended.add(move.runs, next) } else { working.add(move.runs, next) }
     if moves.get(at + 1)?.length() != move.length() {
-      end = step + move.length()
-      estimate = estimate.with_working(working, end, doubt).with_ended(ended, doubt)
+      estimate =
+        estimate.with_working(working, step + move.length(), doubt).with_ended(ended, doubt)
       working = Tally {}
       ended = Tally {}
     }
   }
 
-  if pooled_runs == 0 { return nothing_seen }
+  estimate
+}
 
-  mean = match stance {
-    :cautious => estimate.mean_value
-    :hopeful(best) => if pooled_runs < doubt.min_runs {
-      best.units
+// The mean for all the runs that were checked again within the wait, however soon they were then
+// stopped. It's none if they're fewer than `min_runs`.
+fn pooled_mean(moves: [Move], worth: [Worth], rows: [List<Forecast>], doubt: Doubt) -> Int? {
+  spec onward = sequels_in(moves, worth, rows, doubt.look)
+  spec count = runs_within(onward, rows.size)
+
+  claim (result is none) == (count < doubt.min_runs)
+  claim if result is some(mean) {
+    count > 0 and mean == total_within(onward, rows.size).floor_div(count)
+  }
+
+  wait = rows.size
+  var runs = 0, total_value: i128 = 0
+  for at, move in moves {
+    invariant runs == runs_within(onward[..at], wait)
+      and total_value == total_within(onward[..at], wait)
+
+    prove onward[..at + 1][..at] == onward[..at]
+    if move.steps > wait { continue }
+
+    value = if move.ended_after is none {
+      rows[wait - move.steps][move.level].value
     } else {
-      max(estimate.mean_value, mean_of(pooled_total, pooled_runs))
+      worth[move.level]
     }
+
+    runs += move.runs
+    total_value += i128(move.runs) * value.units
   }
 
-  if estimate.until.shares == 0 { return Forecast { ..nothing_seen, value: Worth.units(mean) } }
-
-  // More runs may have left this place than arrived, since a log can start here.
-  checked = max(profile.arrivals_at(step, level), moves.sum(move => move.runs))
-  until = estimate.until.out_of(checked)
-  Forecast {
-    value: Worth.units(mean),
-    mean_unseen: estimate.mean_unseen,
-    // However few were followed, they mustn't round to none.
-    until: Portion { ..until, share: max(until.share, 1) },
-    dead_end: estimate.dead_end,
-    reach: if estimate.reach.are_enough(doubt.min_runs) {
-      // These are usually the same runs, and dividing is slow.
-      if estimate.reach == estimate.until { until } else { estimate.reach.out_of(checked) }
-    } else {
-      Portion { step }
-    },
-  }
+  if runs < doubt.min_runs { none } else { mean_of(total_value, runs) }
 }
 
 pub spec fn Stance.outlook(self, min_runs: Int) -> Outlook {
@@ -181,6 +211,21 @@ pub spec fn is_forecast(
 ) -> Bool {
   row.size == ends.size and every level, each in row {
     each.expected() == expected(profile, worth, outlook, ends, look - wait, level, look)
+  }
+}
+
+// Each move, and what `rows` says that its runs can expect after it.
+spec fn sequels_in(moves: [Move], worth: [Worth], rows: [List<Forecast>], look: Int) -> [Sequel] {
+  moves.map(move => Sequel { move, next: after_in(move, worth, rows, look) })
+}
+
+spec fn after_in(move: Move, worth: [Worth], rows: [List<Forecast>], look: Int) -> Expected {
+  if move.ended_after is none
+      and move.steps <= rows.size
+      and move.level < rows[rows.size - move.steps].size {
+    rows[rows.size - move.steps][move.level].expected()
+  } else {
+    seen_at(look, worth.get(move.level)?.units else 0)
   }
 }
 
