@@ -90,7 +90,7 @@ test "another budget's run frees nothing, unless a run under way has its number 
   expect budget.has(free: 30, held: 20)
 }
 
-test "another budget's run that does match frees this one's hold, and its own budget keeps its hold" {
+test "another budget's run that does match frees this one's hold, and not its own" {
   plan = Plan.new(blank_profile(2), Stakes { ..usual_stakes, check_cost: 1 }, min_runs: 10)
   var budget = Budget.new(50, 0), other = Budget.new(50, 0)
   _ = budget.start(plan)
