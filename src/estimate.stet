@@ -1,4 +1,42 @@
 // Works out what a wait brings from the moves that leave one place, a length of move at a time.
+//
+// The moves of one length are added up in a Tally. Each tally is blended into an Estimate, longest
+// first, and a Doubt limits how far one mean may move another. One run's share of the estimate is
+// the place's Forecast, which the moves that lead there add to their own tallies.
+//
+// The claims define all this again in blending.stet, which shares no code with it. The spec
+// functions at the end of this file translate, field by field.
+//
+//   Here                 In blending.stet
+//   Forecast             Expected
+//   Tally                Sums
+//   Estimate             Blend
+//   Doubt                Rule
+//   Witnesses, Portion   Count, or `until` with `followed` or `share`
+//
+// An example shows how `until`, `dead_end` and `reach` work together, and estimate.tests runs it.
+// The wait is from step 0 to step 6, `min_runs` is 10, and a good answer is worth 100.
+//
+//   Step   0     1     2     3     4     5     6
+//   A      +-----------------good                    10 runs, stopped at step 3
+//          +-----------------poor--------------good  10 runs
+//   B      +-----poor--------------poor              9 runs, canceled at step 4
+//          +-----poor--------------poor--------poor  1 run
+//
+//       mean_value   mean_unseen   until          dead_end   reach
+//   A   100          1.5 steps     10 at step 6   3          10 at step 6
+//   B   0            0             1 at step 6    none       10 at step 4
+//
+// A's mean is partly a guess, since nobody saw the last 3 steps of half its runs. B's leaves
+// nothing unseen, since the run that went on stands for the nine that were canceled at the same
+// place.
+// - `reach` is how far `min_runs` of B's runs got, which is step 4. Only they can lower the guess.
+// - `dead_end` is where A's guessing starts, which is step 3. B's reach is past it, so B speaks for
+//   every step up to A's `until`. Each unseen step could explain a fall of 100, so A's falls to 0.
+// - `until` weighs the two means, here by 10 to 1. The forecast is 0.
+//
+// Had B's runs been checked and canceled at step 3, their reach wouldn't be past the dead end, and
+// they would show none of the unseen steps. A's mean would stay at 100, for a forecast of 90.9.
 
 import ./blending {
   Blend, Count, Expected, Rule, Sums, and_ended, and_working, by_itself, further, in_line,
