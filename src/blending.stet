@@ -55,7 +55,7 @@ pub spec fn blend(sequels: [Sequel], question: Question, length: Int) -> Blend {
 
   if length > question.wait {
     return Blend {
-      runs: sequels.sum(each => if each.move.length() > question.wait {
+      runs: sequels.sum(each => if each.move.steps_worked() > question.wait {
         each.move.runs
       } else {
         0
@@ -100,7 +100,7 @@ pub spec fn no_sums() -> Sums {
 }
 
 pub spec fn is_alike(move: Move, length: Int, have_ended: Bool) -> Bool {
-  move.length() == length and (move.ended_after is not none) == have_ended
+  move.steps_worked() == length and (move.ended_after is not none) == have_ended
 }
 
 pub spec fn plus(others: Sums, runs: Int, next: Expected) -> Sums {

@@ -12,10 +12,10 @@ pub proof fn is_rounded_down(part: Int, product: Int, all: Int) {
 pub proof fn one_more_move(done: [Sequel], question: Question, next: Int) {
   require done.size >= 1
 
-  spec length = done[done.size - 1].move.length()
+  spec length = done[done.size - 1].move.steps_worked()
   spec shortest = min(length, question.wait + 1)
 
-  require every each in done { each.move.length() >= length }
+  require every each in done { each.move.steps_worked() >= length }
 
   claim if length <= question.wait {
     blend(done, question, length + 1) == blend(done[..done.size - 1], question, length + 1)
@@ -34,7 +34,7 @@ pub proof fn one_more_move(done: [Sequel], question: Question, next: Int) {
 }
 
 proof fn shorter_move_changes_nothing(sequels: [Sequel], question: Question, length: Int) {
-  require sequels.last() is some(last) and last.move.length() < length <= question.wait + 1
+  require sequels.last() is some(last) and last.move.steps_worked() < length <= question.wait + 1
   decreases question.wait + 1 - length
   claim blend(sequels, question, length) == blend(sequels[..sequels.size - 1], question, length)
 
@@ -58,7 +58,8 @@ proof fn missing_lengths_add_nothing(
   length: Int,
   shortest: Int,
 ) {
-  require shortest <= question.wait + 1, every each in sequels { each.move.length() >= shortest }
+  require shortest <= question.wait + 1,
+    every each in sequels { each.move.steps_worked() >= shortest }
   decreases max(shortest - length, 0)
   claim if length <= shortest {
     blend(sequels, question, length) == blend(sequels, question, shortest)
@@ -112,9 +113,9 @@ pub proof fn blend_is_sound(sequels: [Sequel], question: Question, length: Int) 
   }
 
   // So were some if all the runs had ended within the wait.
-  claim if every each in sequels { each.move.length() <= question.wait } {
+  claim if every each in sequels { each.move.steps_worked() <= question.wait } {
     (found.runs > 0) == (found.followed > 0)
-      and if any each in sequels { length <= each.move.length() } { found.runs > 0 }
+      and if any each in sequels { length <= each.move.steps_worked() } { found.runs > 0 }
   }
 
   if length <= question.wait {
@@ -128,7 +129,7 @@ pub proof fn blend_is_sound(sequels: [Sequel], question: Question, length: Int) 
 // lower limit.
 pub spec fn are_between(sequels: [Sequel], wait: Int, low: Int?, high: Int) -> Bool {
   every each in sequels {
-    each.move.length() > wait or is_between(each.next.mean, 1, low, high)
+    each.move.steps_worked() > wait or is_between(each.next.mean, 1, low, high)
   }
 }
 
@@ -252,7 +253,7 @@ pub proof fn blend_is_between(
 pub spec fn are_below(lower: [Sequel], higher: [Sequel], wait: Int) -> Bool {
   lower.size == higher.size and every at, each in lower {
     each.move == higher[at].move
-      and (each.move.length() > wait or each.next.mean <= higher[at].next.mean)
+      and (each.move.steps_worked() > wait or each.next.mean <= higher[at].next.mean)
   }
 }
 
@@ -423,7 +424,10 @@ pub proof fn one_length_rises(
   spec found_high = blend(higher, high, length)
 
   require are_below(lower, higher, low.wait), low.unknown <= high.unknown, low.wait == high.wait
-  require every each in lower { each.move.length() > low.wait or each.move.steps == steps }
+  require every each in lower {
+    each.move.steps_worked() > low.wait or each.move.steps == steps
+  }
+
   decreases max(low.wait + 1 - length, 0)
 
   claim found_low.runs == found_high.runs and found_low.mean <= found_high.mean

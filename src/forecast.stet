@@ -137,7 +137,7 @@ inline fn blended(
     spec done = onward[..at + 1]
     prove done[..at] == onward[..at] and done[at].move == move
     proof one_more_move(done, asked, next_length(moves, at + 1, wait))
-    if move.length() > wait {
+    if move.steps_worked() > wait {
       estimate.runs += move.runs
       continue
     }
@@ -149,9 +149,9 @@ inline fn blended(
       ended.add(move.runs, Forecast.last_seen_at(doubt.look, worth[move.level]))
     }
 
-    if moves.get(at + 1)?.length() != move.length() {
+    if moves.get(at + 1)?.steps_worked() != move.steps_worked() {
       estimate =
-        estimate.with_working(working, step + move.length(), doubt).with_ended(ended, doubt)
+        estimate.with_working(working, step + move.steps_worked(), doubt).with_ended(ended, doubt)
       working = Tally {}
       ended = Tally {}
     }
@@ -231,7 +231,7 @@ spec fn after_in(move: Move, worth: [Worth], rows: [List<Forecast>], look: Int) 
 
 // The length that's being added up once this many moves are done, or 0 when they all are.
 spec fn next_length(moves: [Move], done: Int, wait: Int) -> Int {
-  if 0 <= done < moves.size { min(moves[done].length(), wait) } else { 0 }
+  if 0 <= done < moves.size { min(moves[done].steps_worked(), wait) } else { 0 }
 }
 
 // The estimate is of the moves that are longer than `length`, and the tallies are of the rest.

@@ -293,7 +293,7 @@ pub spec fn has_one_length_ahead(
     or every move in moves {
       if step + move.steps <= deadline {
         (every other in moves {
-          other.steps == move.steps or step + other.length() > deadline
+          other.steps == move.steps or step + other.steps_worked() > deadline
         })
           and (move.ended_after is not none
             or has_one_length_ahead(profile, min_runs, deadline, step + move.steps, move.level))
@@ -307,10 +307,10 @@ pub spec fn is_one_course(profile: Profile, course: [Int]) -> Bool {
   (every level in course { 0 <= level < profile.scale.level_count() })
     and every step: Size, level: Size {
       every move in profile.moves_from(step, level) {
-        step + move.length() < course.size
+        step + move.steps_worked() < course.size
           and level == course[step]
-          and move.level == course[step + move.length()]
-          and (move.ended_after is not none) == (step + move.length() == course.size - 1)
+          and move.level == course[step + move.steps_worked()]
+          and (move.ended_after is not none) == (step + move.steps_worked() == course.size - 1)
       }
     }
 }

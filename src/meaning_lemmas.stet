@@ -87,7 +87,7 @@ proof fn mean_is_at_most(
     spec moves = profile.moves_from(step, level)
     spec onward = sequels(profile, worth, outlook, values, step, level, look)
     prove every at, move in moves {
-      move.length() > look - step or onward[at].next.mean <= most
+      move.steps_worked() > look - step or onward[at].next.mean <= most
     } by {
       if move.ended_after is none and step + move.steps <= look {
         mean_is_at_most(profile, worth, outlook, values, most, step + move.steps, move.level, look)
@@ -223,7 +223,7 @@ proof fn hope_covers_mean(
     spec lower = sequels(profile, worth, :cautious(min_runs), known, step, level, look)
     spec higher = sequels(profile, worth, :hopeful(min_runs, best), hoped, step, level, look)
     prove every at, move in profile.moves_from(step, level) {
-      (move.length() > look - step or lower[at].next.mean <= higher[at].next.mean)
+      (move.steps_worked() > look - step or lower[at].next.mean <= higher[at].next.mean)
         and is_followed_alike(lower[at].next, higher[at].next)
     } by {
       if move.ended_after is none and step + move.steps <= look {
@@ -396,7 +396,7 @@ proof fn hope_bounds_mean(
       spec lower = sequels(truth, worth, outlook, real, step, level, look)
       spec higher = sequels(seen, worth, :hopeful(min_runs, best), hoped, step, level, look)
       prove every at, move in moves {
-        move.length() > look - step or lower[at].next.mean <= higher[at].next.mean
+        move.steps_worked() > look - step or lower[at].next.mean <= higher[at].next.mean
       } by {
         if move.ended_after is none and step + move.steps <= look {
           hope_bounds_mean(
@@ -455,7 +455,7 @@ pub proof fn known_course_is_exact(
     spec onward = sequels(profile, worth, outlook, values, step, course[step], look)
     spec asked = question(worth, outlook, step, course[step], look)
     prove every at, move in moves {
-      move.length() > look - step or onward[at].next.mean == value
+      move.steps_worked() > look - step or onward[at].next.mean == value
     } by {
       if move.ended_after is none and step + move.steps <= look {
         known_course_is_exact(

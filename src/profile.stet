@@ -18,6 +18,7 @@ pub data Position { step: Size, level: Level }
 
 // This many runs were next looked at `steps` later, and were then at `level`.
 pub data Move {
+  // From one checkpoint to the next, whether or not the runs worked all that time.
   steps: Size,
   level: Level,
   runs: Int,
@@ -25,8 +26,14 @@ pub data Move {
   ended_after: Size? = none,
 } where steps >= 1 and runs >= 1 and 1 <= (ended_after else steps) <= steps
 
-// How many steps the runs are known to have worked.
-internal fn Move.length(self) -> Size { @ended_after else @steps }
+// How many steps the runs are known to have worked. That's fewer than `steps` if they ended before
+// the check. Wherever a move is said to have a length, or to be longer than another, it's this.
+internal fn Move.steps_worked(self) -> Size { @ended_after else @steps }
+
+// The two differ at most in how many runs made them.
+fn Move.is_like(self, other: Move) -> Bool {
+  @steps == other.steps and @level == other.level and @ended_after == other.ended_after
+}
 
 // The runs were looked at one step later, and were still working.
 internal fn Move.is_working_step(self) -> Bool { @steps == 1 and @ended_after is none }
@@ -138,7 +145,9 @@ pub fn Profile.learn(edit self, checkpoints: [Checkpoint]) fails OutOfOrder | Qu
     start = path[at - 1]
     steps = path[at].step - start.step
 
-    // An end that was noticed late counts from the first step after the last report.
+    // An end has to fall inside its move. One that was noticed late, at or before the move's start,
+    // counts from its first step. A caller's own log may give one that's after the checkpoint, but
+    // the mark says that the run had ended by then, so that counts from the move's last step.
     ended_after = checkpoints[at].ended_at.map(step => Size((step - start.step).clamp(1, steps)))
     @add(start, Move { steps, level: path[at].level, runs: 1, ended_after })
   }
@@ -188,11 +197,15 @@ fn Profile.add(edit self, start: Position, seen: Move) {
         }
   }
 
+  // Like moves are counted together. A new one goes after all those that are as long, since a
+  // forecast takes them longest first.
   edit moves = @moves.get_or_insert(start, [])
-  match moves.find_where(move => Move { ..move, runs: seen.runs } == seen) {
+  match moves.find_where(move => move.is_like(seen)) {
     some(at) => moves[at] = Move { ..seen, runs: moves[at].runs + seen.runs }
-    none =>
-      moves.insert(moves.find_where(move => move.length() < seen.length()) else moves.size, seen)
+    none => moves.insert(
+      moves.find_where(move => move.steps_worked() < seen.steps_worked()) else moves.size,
+      seen,
+    )
   }
 
   if seen.ended_after is none {
@@ -201,6 +214,9 @@ fn Profile.add(edit self, start: Position, seen: Move) {
   }
 }
 
+// How many runs were checked at this step and level, and were still working. That's those that
+// arrived, unless more left, as they can where logs start. A log that starts and stops here leaves
+// no trace. A forecast gives the runs that were followed as a share of these.
 pub spec fn Profile.checked(self, step: Size, level: Level) -> Int {
   left = @moves_from(step, level).sum(move => move.runs)
   max(runs_that_arrived(@moves, Position { step, level }), left)
@@ -213,7 +229,7 @@ spec fn runs_that_arrived(moves: Map<Position, List<Move>>, end: Position) -> In
 
 pub spec fn is_longest_first(moves: [Move]) -> Bool {
   every later in 0..moves.size {
-    every at in 0..later { moves[at].length() >= moves[later].length() }
+    every at in 0..later { moves[at].steps_worked() >= moves[later].steps_worked() }
   }
 }
 

@@ -48,7 +48,7 @@ test "a run that ended by itself makes one move, which says when it ended" {
 test "runs that ended are saved, and counted apart from those that worked on" {
   working = ended_at(0).map(seen => Checkpoint { ..seen, ended_at: none })
   profile = profile_of(2, [ended_at(3), working, ended_at(8), ended_at(3)])
-  expect profile.moves_from(2, 0).map(move => (move.length(), move.runs))
+  expect profile.moves_from(2, 0).map(move => (move.steps_worked(), move.runs))
     == [(6, 1), (6, 1), (1, 2)]
   expect json.decode<Profile>(json.encode(profile)) == profile
 }
