@@ -1,16 +1,19 @@
 // The stopping table, and the advice that it gives at a checkpoint.
 
+part plan_text, plan_meaning, plan_laws, plan_lemmas
+
 import unicode
 
-import ./backward { Wait, Waits, best_waits, is_solved, pays, tables_agree }
+import ./backward { Wait, Waits, best_waits, is_solved, pays, profit, tables_agree }
 import ./exploring {
   explores_with_cause, goes_on_until_thin, is_hoped_for, is_open_at, is_open_before,
   places_to_explore,
 }
 import ./meaning {
-  agrees_where_known, has_move_within, has_one_length_ahead, hope_covers_evidence, is_never_limited,
-  is_one_course, no_truth_beats_the_hope, no_wait_beats_the_best, runs_needed, single_step_runs,
-  thin_step_is_hoped_for, unseen_waits_gain_nothing, value_is_at_most, wait_cost, wait_gain,
+  Outlook, agrees_where_known, has_move_within, has_one_length_ahead, hope_covers_evidence,
+  is_never_limited, is_one_course, no_truth_beats_the_hope, no_wait_beats_the_best, runs_needed,
+  single_step_runs, thin_step_is_hoped_for, unseen_waits_gain_nothing, value_is_at_most, wait_cost,
+  wait_gain,
 }
 import ./profile { Profile }
 import ./scale { QualityError, Scale }
@@ -242,97 +245,10 @@ pub fn Plan.advise(self, step: Size, quality: F64, exploration: Exploration) -> 
   // A run that may explore is never stopped for lack of evidence.
   claim if succeeds and exploration != :off { result != :stop(:too_little_evidence) }
 
-  proof no_wait_beats_the_best(@evidence, @stakes, :cautious(@min_runs), step, level, step + 1)
-  proof no_wait_beats_the_best(
-    @evidence,
-    @stakes,
-    :hopeful(@min_runs, @best),
-    step,
-    level,
-    step + 1,
-  )
-  proof hope_covers_evidence(@evidence, @stakes, @min_runs, @best, step, level, step + 1)
+  proof wait_is_the_best(self, step, level)
+  proof hope_is_enough(self, step, level)
   proof explores_for_an_open_place(self, step, level)
-  proof thin_step_is_hoped_for(@evidence, @stakes, @min_runs, @best, step, level)
-  proof unseen_waits_gain_nothing(@evidence, @stakes, @min_runs, step, level)
-  proof no_truth_beats_the_hope(@evidence, @stakes, :pooled, @min_runs, @best, step, level)
-  proof no_truth_beats_the_hope(
-    @evidence,
-    @stakes,
-    :cautious(@min_runs),
-    @min_runs,
-    @best,
-    step,
-    level,
-  )
-  proof value_is_at_most(
-    @evidence,
-    @stakes,
-    :cautious(@min_runs),
-    @best.units,
-    step,
-    level,
-    step + 1,
-  )
-  proof value_is_at_most(
-    @evidence,
-    @stakes,
-    :hopeful(@min_runs, @best),
-    @best.units,
-    step,
-    level,
-    step + 1,
-  )
   @look_up(step, @scale.level_of(quality), exploration)
-}
-
-// Say that all runs took one course. Then a run on it that's told to explore is at a thin place, or
-// is still working at the next step, and is told to explore there too. So each such run takes a
-// step from a thin place.
-pub proof fn exploring_is_never_in_vain(
-  plan: Plan,
-  course: [Int],
-  step: Size,
-  quality: F64,
-  next_quality: F64,
-) {
-  require is_one_course(plan.evidence, course), step < plan.stakes.deadline, step + 1 < course.size
-  require not quality.is_nan(), plan.evidence.scale.level(quality) == course[step]
-  require not next_quality.is_nan(), plan.evidence.scale.level(next_quality) == course[step + 1]
-  claim if plan.advise(step, quality, :where_unsure) == :explore {
-    plan.is_thin(step, course[step])
-      or (step + 2 < course.size and plan.advise(step + 1, next_quality, :where_unsure) == :explore)
-  }
-}
-
-// A longest wait that's at least the deadline changes no advice.
-pub proof fn a_distant_limit_changes_nothing(
-  plain: Plan,
-  limited: Plan,
-  step: Size,
-  quality: F64,
-  exploration: Exploration,
-) {
-  require identical(limited.evidence, plain.evidence), limited.min_runs == plain.min_runs
-  require is_never_limited(plain.stakes, limited.stakes), not quality.is_nan()
-  claim limited.advise(step, quality, exploration) == plain.advise(step, quality, exploration)
-
-  tables_agree(
-    plain.evidence,
-    plain.stakes,
-    limited.stakes,
-    :cautious(plain.min_runs),
-    plain.waits,
-    limited.waits,
-  )
-  tables_agree(
-    plain.evidence,
-    plain.stakes,
-    limited.stakes,
-    :hopeful(plain.min_runs, plain.best),
-    plain.hopes,
-    limited.hopes,
-  )
 }
 
 fn Plan.look_up(self, step: Size, level: Size, exploration: Exploration) -> Advice {
@@ -348,120 +264,4 @@ fn Plan.should_explore(self, step: Size, level: Size, exploration: Exploration) 
     :where_unsure => @explores[step][level]
     :throughout => true
   }
-}
-
-// Prints the stopping table, with a row for each step and a column for each level. A number is the
-// steps to wait, "." is a stop, and "?" is a stop for too little evidence.
-pub Plan is Shown {
-  fn text(self) -> Text {
-    levels = @scale.level_count()
-    var rows: List<List<Text>> = [["step"] + List.filled_by(levels, level => "L{level}")]
-    for step in 0..=@stakes.deadline {
-      rows.push(["{step}"] + List.filled_by(levels, level => symbol(@look_up(step, level, :off))))
-    }
-
-    unicode.format_table(rows, List.filled(levels + 1, unicode.Align.right))
-  }
-}
-
-fn symbol(advice: Advice) -> Text {
-  if advice.wait() is some(steps) { return "{steps}" }
-  if advice == :stop(:too_little_evidence) { "?" } else { "." }
-}
-
-// The last step at which a wait from this one may end.
-pub spec fn Plan.latest_check(self, step: Int) -> Int {
-  if @stakes.longest_wait is some(longest) {
-    min(step + longest, @stakes.deadline)
-  } else {
-    @stakes.deadline
-  }
-}
-
-// The expected gain of waiting until `look`, less its cost.
-pub spec fn Plan.profit(self, step: Int, level: Int, look: Int) -> Int {
-  wait_gain(@evidence, @stakes, :cautious(@min_runs), step, level, look)
-    - wait_cost(@stakes, step, look)
-}
-
-// Some level is worth enough more than this one to repay waiting until `look`.
-pub spec fn Plan.could_repay(self, step: Int, level: Int, look: Int) -> Bool {
-  0 <= level < @stakes.worth.size and any worth in @stakes.worth {
-    worth.units - @stakes.worth[level].units > wait_cost(@stakes, step, look)
-  }
-}
-
-// Some wait pays, if a run is supposed to reach the best level from wherever the evidence is thin.
-pub spec fn Plan.might_pay(self, step: Int, level: Int) -> Bool {
-  any look in step + 1..=@stakes.deadline {
-    wait_gain(@evidence, @stakes, :hopeful(@min_runs, @best), step, level, look)
-      > wait_cost(@stakes, step, look)
-  }
-}
-
-// Some wait that's allowed pays on the evidence as it stands.
-pub spec fn Plan.is_known_to_pay(self, step: Int, level: Int) -> Bool {
-  any look in step + 1..=@latest_check(step) { @profit(step, level, look) > 0 }
-}
-
-pub spec fn Plan.is_thin(self, step: Int, level: Int) -> Bool {
-  single_step_runs(@evidence, step, level) < @min_runs
-}
-
-// Missing evidence could change the answer here.
-pub spec fn Plan.is_open(self, step: Int, level: Int) -> Bool {
-  @might_pay(step, level) and (@is_thin(step, level) or not @is_known_to_pay(step, level))
-}
-
-pub spec fn Plan.is_open_before(self, step: Int) -> Bool {
-  any earlier in 0..step {
-    any level in 0..@stakes.worth.size { @is_open(earlier, level) }
-  }
-}
-
-// Some wait that starts by this step and ends after it pays, supposing the best.
-pub spec fn Plan.might_pay_past(self, step: Int) -> Bool {
-  any start in 0..=step {
-    any level in 0..@stakes.worth.size {
-      any look in step + 1..=@stakes.deadline {
-        wait_gain(@evidence, @stakes, :hopeful(@min_runs, @best), start, level, look)
-          > wait_cost(@stakes, start, look)
-      }
-    }
-  }
-}
-
-// Restates `explores_with_cause`, which is about the tables, in terms of what pays.
-proof fn explores_for_an_open_place(plan: Plan, step: Int, level: Int) {
-  require 0 <= step, 0 <= level < plan.stakes.worth.size
-  claim if step < plan.stakes.deadline and plan.is_open(step, level) { plan.explores[step][level] }
-  claim if step < plan.stakes.deadline
-      and plan.explores[step][level]
-      and not plan.is_open(step, level) {
-    plan.is_open_before(step) and plan.might_pay_past(step)
-  }
-
-  prove every at in 0..=plan.stakes.deadline {
-    every each in 0..plan.stakes.worth.size {
-      plan.is_open(at, each)
-        == is_open_at(plan.evidence, plan.waits, plan.hopes, plan.min_runs, at, each)
-    }
-  } by {
-    no_wait_beats_the_best(plan.evidence, plan.stakes, :cautious(plan.min_runs), at, each, at + 1)
-    no_wait_beats_the_best(
-      plan.evidence,
-      plan.stakes,
-      :hopeful(plan.min_runs, plan.best),
-      at,
-      each,
-      at + 1,
-    )
-  }
-
-  prove if step < plan.stakes.deadline
-      and is_open_before(plan.evidence, plan.waits, plan.hopes, plan.min_runs, step) {
-    plan.is_open_before(step)
-  }
-
-  prove if is_hoped_for(plan.hopes, step + 1, step + 1) { plan.might_pay_past(step) }
 }
