@@ -15,6 +15,17 @@ pub const usual_stakes = Stakes {
   check_cost: 2,
 }
 
+pub const six_steps = Stakes {
+  worth: [0, 10, 100],
+  delay: :per_step(1),
+  deadline: 6,
+  check_cost: 2,
+}
+
+pub fn stakes_until(deadline: Size) -> Stakes {
+  Stakes { worth: [0, 1, 100], delay: :per_step(2), deadline }
+}
+
 // From level 1, no level could repay another step and its check. A step's price is 5, and a
 // budget's hold is 20.
 pub const costly_checks = Stakes {

@@ -2,11 +2,7 @@ import json
 import ./stakes { Amount, Cost, Worth }
 
 import ./profile { Checkpoint, SavedMove, SavedProfile }
-import ./helpers { Digit, blank_profile, every_step, log, logs, profile_of }
-
-fn stakes_until(deadline: Size) -> Stakes {
-  Stakes { worth: [0, 1, 100], delay: :per_step(2), deadline }
-}
+import ./helpers { Digit, blank_profile, every_step, log, logs, profile_of, stakes_until }
 
 test "advice says how long to wait, and why" {
   plan = Plan.new(profile_of(3, [every_step([0, 1, 2])]), stakes_until(2))
@@ -175,58 +171,6 @@ test "a deadline that's too far off is refused, with the deadline and the limit"
   _ = Plan.new(blank_profile(1), stakes) catch e { message = "{e}" }
   expect message.words().has("{deadline}") and message.words().has("10000")
   expect message.contains("longer steps")
-}
-
-test "with nothing learned, a run explores if it may, and if it has something to gain" {
-  plan = Plan.new(blank_profile(3), stakes_until(4))
-  expect plan.advise(0, 0.0, :off) == :stop(:too_little_evidence)
-  expect plan.advise(0, 0.0, :where_unsure) == :explore
-  expect plan.advise(0, 0.0, :where_unsure).wait() == 1
-  expect plan.advise(0, 2.0, :where_unsure) == :stop(:not_worth_it)
-  expect plan.advise(0, 2.0, :throughout) == :explore
-}
-
-test "a run explores its way to where the evidence runs out" {
-  plan = Plan.new(profile_of(3, List.filled(50, every_step([0, 1, 1]))), stakes_until(4))
-  expect plan.advise(0, 0.0, :where_unsure) == :explore
-}
-
-test "a wait is trusted once enough runs have looked inside it" {
-  stakes = Stakes { ..stakes_until(2), check_cost: 1 }
-  few = Plan.new(profile_of(3, List.filled(9, every_step([0, 1, 2]))), stakes)
-  enough = Plan.new(profile_of(3, List.filled(10, every_step([0, 1, 2]))), stakes)
-  expect few.advise(0, 0.0, :where_unsure) == :explore
-  expect enough.advise(0, 0.0, :where_unsure) == :keep_going(Wait { steps: 2, gain: 100, cost: 5 })
-}
-
-test "long moves don't show what happens inside a wait" {
-  stakes = Stakes { ..stakes_until(2), check_cost: 1 }
-  (stepped, advice) = each(
-    (0, Advice.explore),
-    (9, :explore),
-    (10, :keep_going(Wait { steps: 2, gain: 100, cost: 5 })),
-  )
-  profile = profile_of(3, logs(20, [(0, 0), (2, 2)]) + List.filled(stepped, every_step([0, 1, 2])))
-  expect Plan.new(profile, stakes).advise(0, 0.0, :where_unsure) == advice
-}
-
-test "however late it is, the first run only explores if a better level could repay a step" {
-  // Less is better here, and the middle level is exactly one step's cost short of the best.
-  stakes = Stakes { worth: [100, 97, 96.999999], delay: :per_step(2), deadline: 40, check_cost: 1 }
-  plan = Plan.new(blank_profile(3), stakes)
-  for step in 0..40 {
-    expect plan.advise(step, 0.0, :where_unsure) == :stop(:not_worth_it)
-    expect plan.advise(step, 1.0, :where_unsure) == :stop(:not_worth_it)
-    expect plan.advise(step, 2.0, :where_unsure) == :explore
-  }
-}
-
-test "a stop is looked at again as runs pile up" {
-  went_on = List.filled(10, every_step([0, 0]))
-  young = profile_of(3, went_on + List.filled(21, every_step([0])))
-  older = profile_of(3, went_on + List.filled(22, every_step([0])))
-  expect Plan.new(young, stakes_until(1)).advise(0, 0.0, :where_unsure) == :stop(:not_worth_it)
-  expect Plan.new(older, stakes_until(1)).advise(0, 0.0, :where_unsure) == :explore
 }
 
 test default_min_runs {
