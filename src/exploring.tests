@@ -219,7 +219,7 @@ test "an open place that no run comes to any more doesn't keep the others explor
 }
 
 // At each step, these runs have a 30% chance of rising a level.
-fn learned_from_chancy_runs(seed: Int) -> Profile {
+pub fn learned_from_chancy_runs(seed: Int) -> Profile {
   var rng = random.new(seed), profile = blank_profile(3)
   for _ in 0..1500 {
     var course: List<Int> = [0]
@@ -231,23 +231,6 @@ fn learned_from_chancy_runs(seed: Int) -> Profile {
   }
 
   profile
-}
-
-test "learning from its own stopped runs doesn't skew the chance of improving" {
-  profile = learned_from_chancy_runs(7)
-
-  // One step and level has too few runs to measure this, so they're all added up.
-  var stayed = 0, expected = 0.0
-  for step in 0..6 {
-    for level in 0..2 {
-      for move in profile.moves_from(step, level) {
-        expected += F64(move.runs) * 0.7.powi(move.steps)
-        if move.level == level { stayed += move.runs }
-      }
-    }
-  }
-
-  expect 0.95 <= F64(stayed) / expected <= 1.05
 }
 
 // With this seed, none of the first ten runs that go on from step 5 at level 1 improves.

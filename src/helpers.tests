@@ -1,7 +1,7 @@
 // The stakes, logs and profiles that several test files use.
 
 import ./backward { Wait }
-import ./plan { Advice }
+import ./plan { Advice, Plan }
 import ./profile { Checkpoint, Profile }
 import ./scale { Scale }
 import ./stakes { Amount, Stakes }
@@ -62,4 +62,9 @@ pub fn profile_of(levels: Size, runs: [List<Checkpoint>]) -> Profile {
   var profile = blank_profile(levels)
   for run in runs { profile.learn(run) }
   profile
+}
+
+// A plan whose `min_runs` stays at 10, however many runs there are.
+pub fn plan_for(profile: Profile, stakes: Stakes = usual_stakes) -> Plan {
+  Plan.new(profile, stakes, min_runs: 10)
 }

@@ -2,7 +2,7 @@ import json
 import ./stakes { Amount, Cost, Worth }
 
 import ./profile { Checkpoint, SavedMove, SavedProfile }
-import ./helpers { Digit, blank_profile, every_step, log, logs, profile_of, stakes_until }
+import ./helpers { blank_profile, every_step, log, logs, profile_of, stakes_until }
 
 test "advice says how long to wait, and why" {
   plan = Plan.new(profile_of(3, [every_step([0, 1, 2])]), stakes_until(2))
@@ -34,20 +34,6 @@ test "a run stops at its deadline, and however late it reports" {
   expect Plan.new(blank_profile(3), stakes_until(0)).advise(0, 0.0, :off) == :stop(:deadline)
 }
 
-test "runs that were cut short don't show that waiting is useless" {
-  cut_short = profile_of(3, List.filled(1000, every_step([0, 1, 1])))
-  expect Plan.new(cut_short, stakes_until(4)).advise(each(0..4), 1.0, :off)
-    == :stop(:too_little_evidence)
-  expect Plan.new(cut_short, stakes_until(4)).advise(0, 0.0, :off) == :stop(:too_little_evidence)
-}
-
-test "enough runs that went on without improving do show it" {
-  profile = profile_of(3, List.filled(10, every_step([0, 1, 1, 1, 1])))
-  expect Plan.new(profile, stakes_until(4)).advise(0, 0.0, :off) == :stop(:not_worth_it)
-  expect Plan.new(profile, stakes_until(4), min_runs: 11).advise(0, 0.0, :off)
-    == :stop(:too_little_evidence)
-}
-
 test "thin evidence inside a long wait keeps it from being ruled out" {
   // Step 0 is well known. Checks cost so much that only one wait, with none inside it, could pay.
   known = each(1, 3)
@@ -63,39 +49,6 @@ test "thin evidence doesn't matter where even the best level would only cover th
   stakes = Stakes { worth: [0, 1, 100], delay: :per_step(30), deadline: 4, check_cost: 10 }
   expect Plan.new(profile, stakes).advise(0, 0.0, :off) == :stop(:not_worth_it)
   expect Plan.new(profile, Stakes { ..stakes, check_cost: 9.999999 }).advise(0, 0.0, :off)
-    == :stop(:too_little_evidence)
-}
-
-test "one run that went on outweighs any number that were stopped" {
-  runs = List.filled(1000, every_step([0, 1])) + [every_step([0, 1, 2])]
-  plan = Plan.new(profile_of(3, runs), stakes_until(4))
-  expect plan.advise(1, 1.0, :off) == :keep_going(Wait { steps: 1, gain: 99, cost: 2 })
-}
-
-test "runs that were stopped inside a wait don't water down the ones that took it" {
-  runs = logs(50, [(0, 0), (5, 2)]) + logs(each(0, 500), [(0, 0), (1, 0)])
-  expect Plan.new(profile_of(3, runs), stakes_until(5)).advise(0, 0.0, :off)
-    == :keep_going(Wait { steps: 5, gain: 100, cost: 10 })
-}
-
-test "runs that were stopped add no weight to a few that went on in vain" {
-  // Of the 250 runs that reached step 5, 50 improved.
-  runs = logs(50, [(0, 0), (5, 2)])
-    + logs(150, [(0, 0), (5, 0)])
-    + List.filled(50, every_step([0, 0, 0, 0, 0, 0]))
-    + logs(each(0, 750), [(0, 0), (1, 0)])
-  exploration = each(Exploration.off, :where_unsure)
-  expect Plan.new(profile_of(3, runs), stakes_until(5)).advise(0, 0.0, exploration)
-    == :keep_going(Wait { steps: 5, gain: 20, cost: 10 })
-}
-
-test "runs that were stopped don't rule out a wait that might pay" {
-  // A quarter of the long moves reached level 1, and nobody knows what follows that.
-  runs = logs(50, [(0, 0), (3, 1)])
-    + logs(150, [(0, 0), (3, 0)])
-    + List.filled(50, every_step([0, 0, 0, 0, 0, 0]))
-    + logs(each(0, 750), [(0, 0), (1, 0)])
-  expect Plan.new(profile_of(3, runs), stakes_until(5)).advise(0, 0.0, :off)
     == :stop(:too_little_evidence)
 }
 
@@ -122,27 +75,6 @@ test "good news from a thin place doesn't overturn :not_worth_it" {
 test "good news can overturn :not_worth_it where moves of several lengths leave one place" {
   expect before_and_after_good_news(log([(0, 0), (2, 1)]))
     == (:stop(:not_worth_it), :keep_going(Wait { steps: 3, gain: 90.90909, cost: 60 }))
-}
-
-type Course = List<Digit> where 1 <= it.size <= 8
-
-test "wherever runs are stopped, a wait that really pays is never ruled out" (
-  course: Course,
-  stops: List<Digit>,
-  cost: Digit,
-) {
-  // Every run takes the same course, in which a level is worth ten times its number.
-  runs = stops.map(stop => every_step(course.first_items(stop)))
-  worth: List<Worth> = List.filled_by(10, level => Worth(10 * level))
-  stakes = Stakes { worth, delay: :per_step(Amount(cost)), deadline: course.size - 1 }
-  plan = Plan.new(profile_of(10, runs), stakes, min_runs: 1)
-  for step, level in course {
-    for later in step + 1..course.size {
-      if 10 * (course[later] - level) > cost * (later - step) {
-        expect plan.advise(step, F64(level), :off) != :stop(:not_worth_it)
-      }
-    }
-  }
 }
 
 test "any amounts can be planned for, with the most runs that can be read" (

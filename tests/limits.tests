@@ -1,12 +1,10 @@
 // The limits that README.md warns of, each on an example. If one is lifted, take it out there too.
 
-import ponder { Amount, Exploration, Plan, Profile, Stakes }
+import ponder { Amount, Exploration, Stakes }
 
 import ../src/following { Job, learn_by_doing }
-import ../src/helpers { blank_profile, every_step, go, log, logs, profile_of, usual_stakes }
-
-fn plan_for(profile: Profile, stakes: Stakes = usual_stakes) -> Plan {
-  Plan.new(profile, stakes, min_runs: 10)
+import ../src/helpers {
+  blank_profile, every_step, go, log, logs, plan_for, profile_of, usual_stakes,
 }
 
 test "a short wait that's known to pay hides a better one, until a run goes on throughout" {

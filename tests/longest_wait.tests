@@ -2,9 +2,7 @@
 
 import random
 
-import ponder {
-  Advice, Amount, Budget, Checkpoint, Cost, Exploration, Plan, Profile, Run, Stakes, Wait,
-}
+import ponder { Advice, Amount, Budget, Checkpoint, Cost, Exploration, Plan, Profile, Run, Stakes }
 
 import ../src/following { follow, late, learn_by_doing }
 import ../src/helpers { blank_profile, every_step, go, log, logs, profile_of, usual_stakes }

@@ -2,9 +2,9 @@
 
 import json
 
-import ponder { Advice, Amount, Checkpoint, Cost, Plan, Profile, Run, Stakes, Wait }
+import ponder { Advice, Amount, Checkpoint, Cost, Plan, Profile, Run, Stakes }
 
-import ../src/helpers { every_step, go, logs, profile_of, usual_stakes }
+import ../../src/helpers { every_step, go, logs, profile_of, usual_stakes }
 
 // Half of these were good at step 3 and were stopped there, and the rest were good at step 6.
 fn usual_and(others: [List<Checkpoint>]) -> Profile {
@@ -47,11 +47,8 @@ test "canceling nine runs at step 1 doesn't stop every run at step 0" {
 }
 
 test "runs that were stopped early don't make up the default min_runs" {
-  plan = Plan.new(usual_and(unlucky(1) + short(each(0, 20, 21, 1000))), Stakes {
-    ..usual_stakes,
-    check_cost: 60,
-  })
-
+  stakes = Stakes { ..usual_stakes, check_cost: 60 }
+  plan = Plan.new(usual_and(unlucky(1) + short(each(0, 20, 21, 1000))), stakes)
   expect is_wait(plan.advise(0, 0.0, :off), 6, 99.900099, 66)
 }
 
