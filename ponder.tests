@@ -1,5 +1,10 @@
-// Compares all that a caller sees with a slow model, which is written from the README. It reads the
-// runs themselves and shares no code with the package or its claims. Amounts are in millionths.
+// Compares all that a caller sees with a slow model. It reads the runs themselves and shares no
+// code with the package or its claims. Amounts are in millionths.
+//
+// The model follows the README, except in how it counts the runs that may lower a guess. The README
+// only says that the count can come out low. So `best_count`, `joint_count` and the dead ends
+// follow the method of src/estimate.stet, and can't show that it's the right one. The tests in
+// tests/stopped_runs/ check that against the rule.
 
 import random
 

@@ -60,6 +60,8 @@ test "the largest amounts don't overflow" {
 }
 
 // A slow model, in floats, that reads the runs themselves and tries every wait from the top down.
+// It covers only a `min_runs` of 1, the cautious stance, no longest wait, and no runs that end by
+// themselves. The model in ponder.tests covers the rest.
 data Model { runs: List<List<Checkpoint>>, worth: List<F64>, delay: List<F64>, check: F64 }
 
 fn Model.value(self, step: Int, level: Int) -> F64 {

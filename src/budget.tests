@@ -223,8 +223,8 @@ test "a budget with the largest count that can be read can still start a run and
   expect json.encode(budget).contains("{(1 << 56) + 1}")
 }
 
-// The tests below compare a budget with a ledger that's written from the ticket. It's in
-// millionths, and follows each run with a plain Run.
+// The next test compares a budget with a ledger that follows the README's table of a budget's
+// calls. It's in millionths, and follows each run with a plain Run.
 
 type Small = Int where 0 <= it <= 5
 
@@ -390,7 +390,7 @@ test "with costly checks, a budget has the first 300 runs earn more than 45 each
 
 // Every run gets its hold of 195, as if there were no budget. The mean of ten such trials is noisy:
 // ten sets of seeds gave from 21 to 32.
-test "with money that never runs out, they earn about 30 each" {
+test "with money that never runs out, they earn between 20 and 40 each" {
   earned = List.filled_by(10, seed => trial(seed, limit: 195, refill: 195).0).sum()
   expect 20 * 3_000 < earned < 40 * 3_000
 }
