@@ -27,14 +27,10 @@
     it's never told to explore again, and closing it twice frees nothing.
 
 ## Other rules
-- The caller defines a step: an iteration, a batch, or a slice of time.
-- Runs that went on are trusted over those that were stopped, however few they are, except to lower
-  a guess. One long move can decide a wait, so a lucky one overstates the gain until more are learned.
 - A long move only counts for a wait that starts where it does, or earlier. It shows no gain for the
   places that it passes over.
 - A run that reports is taken to be still working, so runs that had ended by then don't lower its
   gain.
-- Runs that end inside a wait are still charged for all of it.
 - Every wait is charged one check, even a wait that ends at the deadline.
 - A plan is the best that keeps to the longest wait, and not the usual plan with its waits cut up.
   So a run may check at other steps.

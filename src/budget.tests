@@ -223,7 +223,7 @@ test "a budget with the largest count that can be read can still start a run and
   expect json.encode(budget).contains("{(1 << 56) + 1}")
 }
 
-// The next test compares a budget with a ledger that follows the README's table of a budget's
+// The next test compares a budget with a ledger that's written from the README's list of a budget's
 // calls. It's in millionths, and follows each run with a plain Run.
 
 type Small = Int where 0 <= it <= 5

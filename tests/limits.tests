@@ -1,4 +1,4 @@
-// The limits that README.md warns of, each on an example. If one is lifted, take it out there too.
+// Examples of the limits that README.md warns of. If one is lifted, take it out there too.
 
 import ponder { Amount, Exploration, Stakes }
 
