@@ -27,10 +27,11 @@ pub proof fn one_more_move(done: [Sequel], question: Question, next: Int) {
       and sums(done, next, true) == no_sums()
   }
 
+  // The new move is the shortest, so the blend of the longer ones stands.
   if length <= question.wait { shorter_move_changes_nothing(done, question, length + 1) }
   missing_lengths_add_nothing(done, question, next + 1, shortest)
-  no_move_adds_nothing(done, next, false)
-  no_move_adds_nothing(done, next, true)  // The same goes for runs that had ended.
+  no_move_adds_nothing(done, next, false)  // No move so far has the next length.
+  no_move_adds_nothing(done, next, true)   // The same goes for runs that had ended.
 }
 
 proof fn shorter_move_changes_nothing(sequels: [Sequel], question: Question, length: Int) {

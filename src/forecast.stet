@@ -177,7 +177,6 @@ fn pooled_mean(moves: [Move], worth: [Worth], rows: [List<Forecast>], doubt: Dou
     invariant runs == runs_within(onward[..at], wait)
       and total_value == total_within(onward[..at], wait)
 
-    prove onward[..at + 1][..at] == onward[..at]
     if move.steps > wait { continue }
 
     value = if move.ended_after is none {
