@@ -282,7 +282,7 @@ pub fn Estimate.with_ended(self, tally: Tally, doubt: Doubt) -> Estimate {
 }
 
 // The forecast for one of the `checked` runs at the place that the moves leave, at this step.
-pub fn Estimate.for_one_run(
+pub inline fn Estimate.for_one_run(
   self,
   value: Worth,
   step: Size,

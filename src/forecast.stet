@@ -53,8 +53,9 @@ fn spread_between(worth: [Worth]) -> Int {
   (best - worst).units
 }
 
-// The forecast for a wait that's one step longer than the longest in `rows`.
-fn forecast(
+// The forecast for a wait that's one step longer than the longest in `rows`. Planning spends its
+// time here, so this and some of its helpers are inlined. Time any change to which ones are.
+inline fn forecast(
   profile: Profile,
   worth: [Worth],
   stance: Stance,
@@ -83,6 +84,8 @@ fn forecast(
     == sequels(profile, worth, outlook, ends, step, level, look)
   if not moves.any(move => move.steps <= wait) { return Forecast.last_seen_at(step, guess, wait) }
 
+  // This lookup is slow, and overlaps with the blending if it comes first.
+  arrived = profile.arrivals_at(step, level)
   estimate = blended(moves, worth, rows, guess, doubt)
   value = match stance {
     :cautious => estimate.mean_value
@@ -95,12 +98,11 @@ fn forecast(
 
   // The estimate has counted every run that left. More may have left than arrived, since a log can
   // start here.
-  checked = max(profile.arrivals_at(step, level), estimate.runs)
+  checked = max(arrived, estimate.runs)
   estimate.for_one_run(Worth.units(value), step, checked, doubt)
 }
 
 // Blends the moves from one place, longest first. If they show nothing of the wait, it's `guess`.
-// This is planning's inner loop, so it's inlined, as are two of its helpers in estimate.stet.
 inline fn blended(
   moves: [Move],
   worth: [Worth],
